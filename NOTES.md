@@ -1,0 +1,22 @@
+# Notes
+
+## Open questions for the owner
+- **What did the older module leave out?** SPEC.md gives train length and reaction delay only to the
+  new calculation. So the older module here treats the train as a point whose brakes act at once, and
+  it rounds to the nearest value.
+- **What are the real braking rates?** SPEC.md gives none. Those in legacy/speed_table.c are invented,
+  and have to be replaced before a study means anything about a real train.
+- **Which slope counts when the train is on several?** The most downhill one, which is safe however
+  the train is loaded. Their average would permit more.
+- **What does the train do during the reaction delay?** It gains speed downhill, and holds its speed
+  elsewhere. Nothing is allowed for motors that go on accelerating, or for rotating mass.
+
+## Rules that must always hold
+1. From the permitted speed, a train can still slow for each restriction ahead, and the permitted
+   speed is the highest of which that's true.
+2. Rounding always goes toward the lower speed.
+3. A restriction applies until the rear of the train has cleared it.
+4. Tightening a restriction never raises a permitted speed.
+5. Every position where the new speed exceeds the old is listed for review.
+6. Every stretch is marked truly as allowing more, less or the same, and names what governs it.
+7. Both calculations use the same braking rates.
