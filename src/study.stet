@@ -1,0 +1,81 @@
+// What a study file holds. Positions are whole metres along the track, in the direction of travel.
+import json { Json }
+
+// These ranges keep the older module's 32-bit arithmetic from overflowing.
+pub type Metres = Int where 0 <= it <= 1_000_000
+pub type Kmh = Decimal(1)
+pub type Speed = Kmh where 0 <= it <= 1000
+
+// Metres of rise in 1,000 metres of track, so downhill is negative.
+pub type Permille = Decimal(1) where -1000 <= it <= 1000
+pub type Seconds = Decimal(2) where 0 <= it <= 60
+pub type Name = Text where not it.is_blank(), "can't be blank"
+
+pub data Train { length: Metres, top_speed: Speed, reaction: Seconds }
+  where length > 0, "length_m must be above 0"
+
+pub data Slope { from: Metres, to: Metres, rise: Permille }
+  where from < to, "to_m must be beyond from_m"
+
+// It includes both ends, so a stopping point has `from == to` and a speed of 0.
+pub data Restriction { name: Name, from: Metres, to: Metres, speed: Speed }
+  where from <= to, "to_m can't be before from_m"
+
+pub type Slopes = List<Slope>
+  where it.size > 0 and it[0].from == 0 and every i in 1..it.size { it[i - 1].to == it[i].from },
+    "must start at 0 m, and each must start where the last one ended"
+
+pub data Study {
+  train: Train,
+  slopes: Slopes,    // As surveyed, for the new calculation.
+  sections: Slopes,  // One slope for each track section, for the older module.
+  restrictions: List<Restriction>,
+}
+
+Train is Json {
+  length as "length_m"
+  top_speed as "top_speed_kmh"
+  reaction as "reaction_s"
+}
+
+Slope is Json {
+  from as "from_m"
+  to as "to_m"
+  rise as "permille"
+}
+
+Restriction is Json {
+  from as "from_m"
+  to as "to_m"
+  speed as "speed_kmh"
+}
+
+Study is Json
+
+pub data InvalidStudy { message: Text }
+
+pub fn line_end(slopes: Slopes) -> Metres { slopes[slopes.size - 1].to }
+
+pub fn parse(bytes: [u8]) -> Study {
+  study = json.decode_strict<Study>(bytes) catch e { fail InvalidStudy { message: "{e}" } }
+  end = line_end(study.slopes)
+  if line_end(study.sections) != end {
+    fail InvalidStudy { message: "the sections must end where the slopes do, at {end} m" }
+  }
+
+  var names = Set<Text>()
+  for restriction in study.restrictions {
+    name = restriction.name
+    if restriction.to > end {
+      fail InvalidStudy { message: "\"{name}\" goes beyond the end of the line, at {end} m" }
+    }
+
+    if names.has(name) {
+      fail InvalidStudy { message: "two restrictions are named \"{name}\"" }
+    }
+
+    names.add(name)
+  }
+
+  study
+}

@@ -1,0 +1,41 @@
+const riverside: Str = embed "../examples/riverside.json"
+
+// Returns the complaint about the example after one edit to its text.
+fn complaint(before: Str, after: Str) -> Text {
+  _ = parse(riverside.replace(before, after)) catch e { return e.message }
+  "accepted"
+}
+
+test "a study is read exactly" {
+  study = parse(riverside)
+  expect study.train == Train { length: 90, top_speed: 80, reaction: 1.5 }
+  expect study.slopes[3] == Slope { from: 1000, to: 1150, rise: -12.5 }
+  expect study.restrictions[0] == Restriction { name: "River curve", from: 700, to: 850, speed: 40 }
+  expect line_end(study.slopes) == 1800
+}
+
+test "a number that's out of range or too fine is refused, and never rounded" {
+  expect complaint(`"speed_kmh": 40`, `"speed_kmh": 39.99`).contains("at most 1 digits")
+  expect complaint(`"speed_kmh": 40`, `"speed_kmh": -1`).contains("restrictions[0].speed_kmh")
+  expect complaint(`"to_m": 850`, `"to_m": 850.5`).contains("restrictions[0].to_m")
+  expect complaint(`"length_m": 90`, `"length_m": 0`).contains("length_m must be above 0")
+}
+
+test "every metre has exactly one slope and one section" {
+  expect complaint(`"to_m": 300`, each(`"to_m": 299`, `"to_m": 301`)).contains("last one ended")
+  expect complaint(`"from_m": 0`, `"from_m": 1`).contains("must start at 0 m")
+  expect complaint(`1150, "to_m": 1800`, `1150, "to_m": 1900`)
+    == "the sections must end where the slopes do, at 1900 m"
+}
+
+test "a restriction lies on the line, and has a name of its own" {
+  expect complaint(`"to_m": 850`, `"to_m": 699`).contains("to_m can't be before from_m")
+  expect complaint(`"to_m": 850`, `"to_m": 1801`)
+    == `"River curve" goes beyond the end of the line, at 1800 m`
+  expect complaint("River curve", "Hill stop") == `two restrictions are named "Hill stop"`
+  expect complaint("River curve", " ").contains("can't be blank")
+}
+
+test "a field that isn't known is refused" {
+  expect complaint(`"length_m"`, `"mass_t": 200, "length_m"`).contains("column 14 isn't allowed")
+}
