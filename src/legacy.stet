@@ -1,0 +1,24 @@
+// The older C module, which is in legacy/. legacy.c answers the port by calling it.
+import ./study { Speed, Study }
+
+// A deceleration on level track, in mm/s².
+pub type Rate = Int where 1 <= it <= 10_000
+
+// The braking rate for speeds up to `top`, and above the band before.
+pub data Band { top: Speed, rate: Rate }
+
+// The new calculation relies on the brakes being no stronger at a higher speed.
+pub type Bands = List<Band>
+  where it.size > 0
+    and every i in 1..it.size { it[i - 1].top < it[i].top and it[i - 1].rate >= it[i].rate }
+
+// The speed that's permitted at one position, and the index of the restriction that governs it.
+// That's none if the train's top speed does.
+pub data Permitted { speed: Speed, cause: Size? }
+
+pub port Legacy {
+  braking_rates() readonly -> Bands
+
+  // Returns an item for each whole metre, including both ends of the line.
+  profile(study: Study) readonly -> List<Permitted>
+}
