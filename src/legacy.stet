@@ -12,13 +12,9 @@ pub type Bands = List<Band>
   where it.size > 0
     and every i in 1..it.size { it[i - 1].top < it[i].top and it[i - 1].rate >= it[i].rate }
 
-// The speed that's permitted at one position, and the index of the restriction that governs it.
-// That's none if the train's top speed does.
-pub data Permitted { speed: Speed, cause: Size? }
-
 pub port Legacy {
   braking_rates() readonly -> Bands
 
   // Returns an item for each whole metre, including both ends of the line.
-  profile(study: Study) readonly -> List<Permitted>
+  profile(study: Study) readonly -> List<study.Permitted>
 }

@@ -11,16 +11,16 @@ test "the braking rates weaken with speed" {
 test "it rounds to the nearest speed" {
   profile = Legacy.profile(even_line(0, [limit(1000, 1000, 0)]))
   expect profile.size == 1001
-  expect profile[1000] == Permitted { speed: 0, cause: 0 }
-  expect profile[990] == Permitted { speed: 16.9, cause: 0 }  // 16.885
-  expect profile[999] == Permitted { speed: 5.3, cause: 0 }   // 5.340
-  expect profile[0] == Permitted { speed: 80, cause: none }
+  expect profile[1000] == study.Permitted { speed: 0, cause: 0 }
+  expect profile[990] == study.Permitted { speed: 16.9, cause: 0 }  // 16.885
+  expect profile[999] == study.Permitted { speed: 5.3, cause: 0 }   // 5.340
+  expect profile[0] == study.Permitted { speed: 80, cause: none }
 }
 
 test "it lifts a restriction as soon as the front has passed" {
   profile = Legacy.profile(even_line(0, [limit(100, 200, 60), limit(500, 600, 40)]))
-  expect profile[600] == Permitted { speed: 40, cause: 1 }
-  expect profile[601] == Permitted { speed: 80, cause: none }
+  expect profile[600] == study.Permitted { speed: 40, cause: 1 }
+  expect profile[601] == study.Permitted { speed: 80, cause: none }
 }
 
 test "it uses each section's slope, and not the survey's" {

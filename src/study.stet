@@ -79,3 +79,7 @@ pub fn parse(bytes: [u8]) -> Study {
 
   study
 }
+
+// The speed that's permitted at one position, and the index of the restriction that governs it.
+// That's none if the train's top speed does.
+pub data Permitted { speed: Speed, cause: Size? }

@@ -1,0 +1,82 @@
+// What holds under the whole train, for each whole metre that its front can be at.
+import ./study { Metres, Permille, Permitted, Restriction, Slope, Slopes, Speed, Train, line_end }
+
+// How hard gravity pulls a train forward, in mm/s². It's negative uphill.
+pub type Pull = Int where -9807 <= it <= 9807
+
+// Whether the front has reached the restriction, and the rear hasn't cleared it.
+pub spec fn applies(restriction: Restriction, train: Train, front: Int) -> Bool {
+  restriction.from <= front and front - train.length <= restriction.to
+}
+
+// Whether a limit is the speed of what it names as its cause.
+pub spec fn is_due(
+  limit: Permitted,
+  restrictions: [Restriction],
+  train: Train,
+  front: Int,
+) -> Bool {
+  index = limit.cause else return limit.speed == train.top_speed
+  index < restrictions.size
+    and applies(restrictions[index], train, front)
+    and restrictions[index].speed == limit.speed
+}
+
+// Returns the lowest limit on any part of the train.
+pub fn limits(restrictions: [Restriction], train: Train, end: Metres) -> List<Permitted> {
+  claim result.size == end + 1
+  claim every front, limit in result {
+    limit.speed <= train.top_speed and is_due(limit, restrictions, train, front)
+  }
+
+  claim every front, limit in result {
+    every restriction in restrictions {
+      if applies(restriction, train, front) { limit.speed <= restriction.speed }
+    }
+  }
+
+  var lowest = List.filled(end + 1, Permitted { speed: train.top_speed, cause: none })
+  for index, restriction in restrictions {
+    for front in restriction.from..min(restriction.to + train.length, end) + 1 {
+      if restriction.speed < lowest[front].speed {
+        lowest[front] = Permitted { speed: restriction.speed, cause: index }
+      }
+    }
+  }
+
+  lowest
+}
+
+// Rounds up, since a stronger pull means a lower speed.
+pub fn pull_of(rise: Permille) -> Pull {
+  // Gravity is 9.80665 m/s², and a rise's units are ten-thousandths.
+  claim (result - 1) * 1_000_000 < -rise.units * 980_665 <= result * 1_000_000
+
+  (-rise.units * 980_665).ceil_div(1_000_000)
+}
+
+// Whether any of the train is on the slope while its front moves on by a metre.
+pub spec fn is_under(slope: Slope, train: Train, front: Int) -> Bool {
+  slope.from < front + 1 and front - train.length < slope.to
+}
+
+// Returns the pull of the most downhill slope under the train, which is safe however it's loaded.
+pub fn pulls(slopes: Slopes, train: Train) -> List<Pull> {
+  claim result.size == line_end(slopes) + 1
+  claim every front, pull in result {
+    every slope in slopes {
+      if is_under(slope, train, front) { pull >= pull_of(slope.rise) }
+    }
+  }
+
+  // The slopes have no gaps, so one of them reaches each item.
+  var strongest = List.filled(line_end(slopes) + 1, pull_of(1000))
+  for slope in slopes {
+    pull = pull_of(slope.rise)
+    for front in slope.from..min(slope.to + train.length, strongest.size) {
+      strongest[front] = max(strongest[front], pull)
+    }
+  }
+
+  strongest
+}

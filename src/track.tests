@@ -1,0 +1,34 @@
+import ./samples { limit }
+
+const train = Train { length: 100, top_speed: 80, reaction: 0 }
+
+test "a restriction applies from when the front reaches it until the rear has cleared it" {
+  lowest = limits([limit(200, 300, 40)], train, 1000)
+  expect lowest[each(199, 401)] == Permitted { speed: 80, cause: none }
+  expect lowest[each(200, 400)] == Permitted { speed: 40, cause: 0 }
+}
+
+test "the lowest restriction governs, and in a tie the first that's listed" {
+  lowest = limits([limit(500, 1000, 40), limit(0, 600, 40), limit(550, 550, 20)], train, 1000)
+  expect [499, 500, 550, 650, 651, 1000].map(front => lowest[front].cause) == [1, 0, 2, 2, 0, 0]
+}
+
+test "a restriction that the train can't exceed governs nothing" {
+  expect limits([limit(0, 9, each(80, 100))], train, 9).all(lowest => lowest.cause is none)
+}
+
+test "gravity is rounded up both downhill and uphill" {
+  expect pull_of(-30) == 295  // 294.2
+  expect pull_of(30) == -294
+  expect pull_of(0) == 0
+}
+
+test "a descent counts until the rear leaves it, and a climb once the whole train is on it" {
+  slopes: Slopes = [
+    Slope { from: 0, to: 200, rise: 0 },
+    Slope { from: 200, to: 210, rise: -30 },
+    Slope { from: 210, to: 500, rise: 30 },
+  ]
+  strongest = pulls(slopes, train)
+  expect [0, 199, 200, 309, 310, 500].map(front => strongest[front]) == [0, 0, 295, 295, -294, -294]
+}
