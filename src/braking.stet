@@ -1,0 +1,101 @@
+// The braking curve: how fast a train may be going at each metre if its brakes are already on.
+import ./legacy { Band, Bands }
+import ./study { Kmh, Permitted, Speed }
+import ./track { Pull }
+
+// A speed squared, in (m/h)². Each limit and each metre of braking is a whole number of these, so
+// no rounding builds up along a curve.
+type Square = Int where 0 <= it <= 1_000_000_000_000
+
+pub fn square_of(speed: Speed) -> Square { speed.units * speed.units * 10_000 }
+
+// Rounds down.
+fn speed_of(square: Square) -> Speed {
+  claim every speed: Speed { (speed <= result) == (square_of(speed) <= square) }
+
+  Kmh.units((square / 10_000).isqrt())
+}
+
+// What a metre of braking takes off a Square, by v² = u² − 2as, where 25,920 is 2 × 3,600² ÷ 1,000.
+// It's negative if the slope is stronger than the brakes.
+fn loss(band: Band, pull: Pull) -> Int { (band.rate - pull) * 25_920 }
+
+// Whether a train that begins a metre at `entry` can end it at `exit` or less. It can count on a
+// band's rate only if it's never above that band during the metre.
+spec fn slows(bands: Bands, pull: Pull, entry: Int, exit: Int) -> Bool {
+  any band in bands {
+    entry <= square_of(band.top) and entry - loss(band, pull) <= min(exit, square_of(band.top))
+  }
+}
+
+// Whether the brakes can keep a standing train still.
+pub fn holds(bands: Bands, pull: Pull) -> Bool { pull <= bands[0].rate }
+
+fn highest_entry(bands: Bands, pull: Pull, exit: Square) -> Square {
+  require holds(bands, pull)
+  claim every entry: Int { slows(bands, pull, entry, exit) == (entry <= result) }
+
+  var highest = 0
+  for band in bands {
+    top = square_of(band.top)
+    highest = max(highest, min(top, min(exit, top) + loss(band, pull)))
+  }
+
+  highest
+}
+
+// Whether a train that's braking at `front` can keep to every limit from there to the end.
+pub spec fn can_brake(
+  limits: [Permitted],
+  pulls: [Pull],
+  bands: Bands,
+  front: Int,
+  square: Int,
+) -> Bool {
+  decreases limits.size - front
+
+  limit = limits.get(front) else return false
+  pull = pulls.get(front) else return false
+  if square > square_of(limit.speed) { return false }
+  front == limits.size - 1 or any exit: Square {
+    slows(bands, pull, square, exit) and can_brake(limits, pulls, bands, front + 1, exit)
+  }
+}
+
+// Works backward from the end of the line. A limit that ties with one ahead is the cause.
+pub fn curve(limits: [Permitted], pulls: [Pull], bands: Bands) -> List<Permitted> {
+  require limits.size == pulls.size, limits.size > 0
+  require every pull in pulls { holds(bands, pull) }
+  claim result.size == limits.size
+  claim every front, highest in result {
+    every speed: Speed {
+      can_brake(limits, pulls, bands, front, square_of(speed)) == (speed <= highest.speed)
+    }
+  }
+
+  claim every front, highest in result { highest.speed <= limits[front].speed }
+
+  var speeds = copy limits
+  var square = square_of(limits[limits.size - 1].speed)
+  for front in reverse 0..limits.size - 1 {
+    invariant every other: Square {
+      can_brake(limits, pulls, bands, front, other) == (other <= square)
+    }
+
+    invariant every at in 0..front { speeds[at] == limits[at] }
+    invariant every at in front..limits.size {
+      every speed: Speed {
+        can_brake(limits, pulls, bands, at, square_of(speed)) == (speed <= speeds[at].speed)
+      }
+    }
+
+    entry = highest_entry(bands, pulls[front], square)
+    limit = square_of(limits[front].speed)
+    square = min(entry, limit)
+    if entry < limit {
+      speeds[front] = Permitted { speed: speed_of(entry), cause: speeds[front + 1].cause }
+    }
+  }
+
+  speeds
+}

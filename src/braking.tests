@@ -1,0 +1,34 @@
+// The speeds here were worked out by hand, from v² = u² + 2as.
+const bands: Bands = [Band { top: 36, rate: 1000 }, Band { top: 100, rate: 500 }]
+
+// The curve toward one restriction at the last position.
+fn toward(target: Speed, pulls: [Pull]) -> List<Permitted> {
+  var limits = List.filled(pulls.size - 1, Permitted { speed: 72, cause: none })
+  limits.push(Permitted { speed: target, cause: 7 })
+  curve(limits, pulls, bands)
+}
+
+test "each band has its own rate, and exact speeds stay exact" {
+  speeds = toward(0, List.filled(401, Pull(0)))
+  expect speeds[350] == Permitted { speed: 36, cause: 7 }  // 10 m/s stops in 50 m.
+  expect speeds[225] == Permitted { speed: 54, cause: 7 }  // 15 m/s takes 125 m more.
+  expect speeds[50] == Permitted { speed: 72, cause: none }
+}
+
+test "other speeds are rounded down" {
+  speeds = toward(0, List.filled(401, Pull(0)))
+  expect speeds[399].speed == 5   // 5.091
+  expect speeds[390].speed == 16  // 16.0997
+}
+
+test "each metre has its own slope" {
+  speeds = toward(0, List.filled(25, Pull(-500)) + List.filled(26, Pull(500)))
+  expect speeds[25].speed == 18
+  expect speeds[1].speed == 35.4  // 35.456
+}
+
+test "a train that would gain speed while braking has to enter below the limit" {
+  speeds = toward(54, List.filled(301, Pull(1000)))
+  expect speeds[219].speed == 43.2  // 12 m/s becomes 15 m/s in 81 m.
+  expect speeds[0].speed == 36      // The brakes hold this speed, and none above it.
+}
