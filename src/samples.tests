@@ -1,5 +1,6 @@
 // Studies that several modules' tests share.
-import ./study { Metres, Permille, Restriction, Slope, Speed, Study, Train }
+import random
+import ./study { Kmh, Metres, Permille, Restriction, Seconds, Slope, Speed, Study, Train }
 
 pub fn limit(from: Metres, to: Metres, speed: Speed) -> Restriction {
   Restriction { name: "{speed} at {from}", from, to, speed }
@@ -10,4 +11,36 @@ pub fn even_line(rise: Permille, take restrictions: List<Restriction>) -> Study 
   slope = Slope { from: 0, to: 1000, rise }
   train = Train { length: 100, top_speed: 80, reaction: 0 }
   Study { train, slopes: [slope], sections: [slope], restrictions }
+}
+
+// A study of a kilometre or so, with everything drawn evenly, so that long curves are common. Its
+// steepest descents are stronger than the brakes are at speed.
+pub fn random_line(seed: u64) -> Study {
+  var rng = random.new(seed), slopes = List<Slope>(), end = 0
+  for _ in 0..=rng.below(8) {
+    length = 1 + rng.below(400)
+    slopes.push(Slope { from: end, to: end + length, rise: Permille.units(rng.below(2001) - 1000) })
+    end += length
+  }
+
+  var restrictions = List<Restriction>()
+  for index in 0..rng.below(6) {
+    from = rng.below(end + 1)
+    to = min(from + rng.below(3) * rng.below(100), end)
+    speed = Kmh.units(if rng.below(5) == 0 { 0 } else { rng.below(1000) })
+    restrictions.push(Restriction { name: "R{index}", from, to, speed })
+  }
+
+  train = Train {
+    length: 1 + rng.below(150),
+    top_speed: Kmh.units(400 + rng.below(801)),
+    reaction: Seconds.units(rng.below(4) * rng.below(200)),
+  }
+
+  Study {
+    train,
+    sections: [Slope { from: 0, to: end, rise: slopes[0].rise }],
+    slopes,
+    restrictions,
+  }
 }
