@@ -99,3 +99,42 @@ pub fn curve(limits: [Permitted], pulls: [Pull], bands: Bands) -> List<Permitted
 
   speeds
 }
+
+pub spec fn is_no_higher(low: [Permitted], high: [Permitted]) -> Bool {
+  low.size == high.size and every front in 0..low.size { low[front].speed <= high[front].speed }
+}
+
+proof fn higher_limits_are_kept_too(
+  low: [Permitted],
+  high: [Permitted],
+  pulls: [Pull],
+  bands: Bands,
+  front: Size,
+) {
+  require is_no_higher(low, high)
+  decreases low.size - front
+  claim every square: Square {
+    if can_brake(low, pulls, bands, front, square) { can_brake(high, pulls, bands, front, square) }
+  }
+
+  if front < low.size - 1 {
+    higher_limits_are_kept_too(low, high, pulls, bands, front + 1)
+  }
+}
+
+pub proof fn lower_limits_give_a_lower_curve(
+  low: [Permitted],
+  high: [Permitted],
+  pulls: [Pull],
+  bands: Bands,
+) {
+  require is_no_higher(low, high), low.size == pulls.size, low.size > 0
+  require every pull in pulls { holds(bands, pull) }
+  claim is_no_higher(curve(low, pulls, bands), curve(high, pulls, bands))
+
+  prove every front in 0..low.size {
+    curve(low, pulls, bands)[front].speed <= curve(high, pulls, bands)[front].speed
+  } by {
+    higher_limits_are_kept_too(low, high, pulls, bands, front)
+  }
+}

@@ -2,13 +2,32 @@
 import ./braking
 import ./legacy { Bands }
 import ./reaction
-import ./study { InvalidStudy, Permitted, Study, line_end }
+import ./study { InvalidStudy, Permitted, Restriction, Speed, Study, line_end }
 import ./track
 
-// Returns an item for each whole metre, including both ends of the line. It fails if the braking
-// rates don't cover the study.
+// Whether there's a braking rate for the train's top speed, and the brakes hold on every slope.
+spec fn rates_cover(study: Study, bands: Bands) -> Bool {
+  study.train.top_speed <= bands[bands.size - 1].top
+    and every slope in study.slopes { track.pull_of(slope.rise) <= bands[0].rate }
+}
+
+// Returns an item for each whole metre, including both ends of the line.
 pub fn permitted_speeds(study: Study, bands: Bands) -> List<Permitted> {
+  claim succeeds == rates_cover(study, bands)
   claim if succeeds { result.size == line_end(study.slopes) + 1 }
+
+  // Each speed is the highest from which a train can react, and then brake for all that's ahead.
+  claim if succeeds {
+    pulls = track.pulls(study.slopes, study.train)
+    limits = track.limits(study.restrictions, study.train, line_end(study.slopes))
+    curve = braking.curve(limits, pulls, bands)
+    every front, permitted in result {
+      every speed: Speed {
+        (speed <= permitted.speed)
+          == reaction.can_react(curve[front..], pulls[front..], study.train.reaction, speed)
+      }
+    }
+  }
 
   // No part of a train is ever permitted to go faster than a restriction that it's in.
   claim if succeeds {
@@ -27,6 +46,7 @@ pub fn permitted_speeds(study: Study, bands: Bands) -> List<Permitted> {
   }
 
   pulls = track.pulls(study.slopes, study.train)
+  prove every slope in study.slopes { pulls[slope.from] >= track.pull_of(slope.rise) }
   if pulls.find_where(pull => not braking.holds(bands, pull)) is some(front) {
     fail InvalidStudy {
       message: "the brakes can't hold a standing train on the slope at {front} m",
@@ -38,5 +58,39 @@ pub fn permitted_speeds(study: Study, bands: Bands) -> List<Permitted> {
   List.filled_by(
     curve.size,
     front => reaction.permitted(curve[front..], pulls[front..], study.train.reaction),
+  )
+}
+
+// Whether restrictions have only been lowered, lengthened or added, in any order.
+spec fn is_tightened(before: [Restriction], after: [Restriction]) -> Bool {
+  every loose in before {
+    any tight in after {
+      tight.speed <= loose.speed and tight.from <= loose.from and tight.to >= loose.to
+    }
+  }
+}
+
+pub proof fn tightening_never_raises_a_speed(
+  before: Study,
+  after: Study,
+  bands: Bands,
+  front: Size,
+) {
+  require after.train == before.train, after.slopes == before.slopes
+  require is_tightened(before.restrictions, after.restrictions)
+  require rates_cover(before, bands), front <= line_end(before.slopes)
+  claim permitted_speeds(after, bands)[front].speed <= permitted_speeds(before, bands)[front].speed
+
+  end = line_end(before.slopes)
+  pulls = track.pulls(before.slopes, before.train)
+  tight = track.limits(after.restrictions, after.train, end)
+  loose = track.limits(before.restrictions, before.train, end)
+  braking.lower_limits_give_a_lower_curve(tight, loose, pulls, bands)
+  reaction.a_higher_curve_is_safe_too(
+    braking.curve(tight, pulls, bands)[front..],
+    braking.curve(loose, pulls, bands)[front..],
+    pulls[front..],
+    before.train.reaction,
+    permitted_speeds(after, bands)[front].speed,
   )
 }

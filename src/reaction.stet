@@ -1,4 +1,5 @@
 // Allows for the reaction delay, during which a train runs on with no brakes.
+import ./braking { is_no_higher }
 import ./study { Kmh, Permitted, Seconds, Speed }
 import ./track { Pull }
 
@@ -98,4 +99,15 @@ pub fn permitted(curve: [Permitted], pulls: [Pull], delay: Seconds) -> Permitted
   }
 
   Permitted { speed: Kmh.units(highest / tenth_of_kmh), cause: lowest.cause }
+}
+
+pub proof fn a_higher_curve_is_safe_too(
+  low: [Permitted],
+  high: [Permitted],
+  pulls: [Pull],
+  delay: Seconds,
+  speed: Speed,
+) {
+  require is_no_higher(low, high), can_react(low, pulls, delay, speed)
+  claim can_react(high, pulls, delay, speed)
 }

@@ -54,7 +54,11 @@ Study is Json
 
 pub data InvalidStudy { message: Text }
 
-pub fn line_end(slopes: Slopes) -> Metres { slopes[slopes.size - 1].to }
+pub fn line_end(slopes: Slopes) -> Metres {
+  claim every slope in slopes { slope.to <= result }
+
+  slopes[slopes.size - 1].to
+}
 
 pub fn parse(bytes: [u8]) -> Study {
   study = json.decode_strict<Study>(bytes) catch e { fail InvalidStudy { message: "{e}" } }

@@ -69,6 +69,12 @@ pub fn pulls(slopes: Slopes, train: Train) -> List<Pull> {
     }
   }
 
+  claim every front, pull in result {
+    pull == pull_of(1000) or any slope in slopes {
+      is_under(slope, train, front) and pull == pull_of(slope.rise)
+    }
+  }
+
   // The slopes have no gaps, so one of them reaches each item.
   var strongest = List.filled(line_end(slopes) + 1, pull_of(1000))
   for slope in slopes {
