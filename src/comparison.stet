@@ -1,0 +1,89 @@
+// Sets the two speed profiles side by side.
+import ./study { Kmh, Permitted, Restriction }
+
+// What each calculation permits at one position. A list of these has one for each metre from 0.
+pub data Point { older: Permitted, newer: Permitted }
+
+pub fn pair(older: [Permitted], newer: [Permitted]) -> List<Point> {
+  require older.size == newer.size
+  claim result.size == newer.size
+  claim every at, point in result { point.older == older[at] and point.newer == newer[at] }
+
+  List.filled_by(newer.size, at => Point { older: older[at], newer: newer[at] })
+}
+
+pub fn Point.difference(self) -> Kmh { @newer.speed - @older.speed }
+
+// What the new calculation allows, beside the older module.
+pub type Change = more | less | same
+
+fn Point.change(self) -> Change {
+  claim (result is :more) == (@newer.speed > @older.speed)
+  claim (result is :less) == (@newer.speed < @older.speed)
+
+  if @difference() > 0 { :more } else if @difference() < 0 { :less } else { :same }
+}
+
+// What sets a speed. A restriction is given by its index, and by where it is from the train's
+// front.
+pub type Governor = top_speed | ahead(Size) | here(Size) | behind(Size)
+
+fn governor(permitted: Permitted, restrictions: [Restriction], front: Int) -> Governor {
+  index = permitted.cause else return :top_speed
+  if front < restrictions[index].from { return :ahead(index) }
+  if front <= restrictions[index].to { :here(index) } else { :behind(index) }
+}
+
+pub data Marking { change: Change, older: Governor, newer: Governor }
+
+fn marking_at(point: Point, restrictions: [Restriction], front: Int) -> Marking {
+  Marking {
+    change: point.change(),
+    older: governor(point.older, restrictions, front),
+    newer: governor(point.newer, restrictions, front),
+  }
+}
+
+// A run of positions that have the same marking, including both ends.
+pub data Stretch { from: Size, to: Size, marking: Marking }
+
+pub fn stretches(points: [Point], restrictions: [Restriction]) -> List<Stretch> {
+  require points.size > 0
+
+  // They cover the line with no gap or overlap, and each is as long as it can be.
+  claim result.size > 0 and result[0].from == 0 and result[result.size - 1].to == points.size - 1
+  claim every i in 1..result.size {
+    result[i].from == result[i - 1].to + 1 and result[i].marking != result[i - 1].marking
+  }
+
+  // A stretch's marking is true of every position in it.
+  claim every stretch in result {
+    stretch.from <= stretch.to < points.size and every at in stretch.from..=stretch.to {
+      marking_at(points[at], restrictions, at) == stretch.marking
+    }
+  }
+
+  var found = List<Stretch>()
+  for at, point in points {
+    marking = marking_at(point, restrictions, at)
+    if found.last()?.marking == marking {
+      found[found.size - 1].to = at
+    } else {
+      found.push(Stretch { from: at, to: at, marking })
+    }
+  }
+
+  found
+}
+
+pub fn positions_to_review(points: [Point]) -> List<Size> {
+  claim every at, point in points { result.has(at) == (point.newer.speed > point.older.speed) }
+  claim every at in result { at < points.size }
+
+  var positions = List<Size>()
+  for at, point in points {
+    if point.change() is :more { positions.push(at) }
+  }
+
+  positions
+}
