@@ -28,7 +28,7 @@ fn Point.change(self) -> Change {
 // front.
 pub type Governor = top_speed | ahead(Size) | here(Size) | behind(Size)
 
-fn governor(permitted: Permitted, restrictions: [Restriction], front: Int) -> Governor {
+pub fn governor(permitted: Permitted, restrictions: [Restriction], front: Int) -> Governor {
   index = permitted.cause else return :top_speed
   if front < restrictions[index].from { return :ahead(index) }
   if front <= restrictions[index].to { :here(index) } else { :behind(index) }

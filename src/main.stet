@@ -1,17 +1,26 @@
-// braking STUDY
+// braking STUDY [--step METRES]
 import cli
 import io
 import system
+import ./comparison
+import ./legacy { Legacy }
+import ./profile
+import ./report
 import ./study { InvalidStudy }
 
 // Compares a metro line's permitted speeds with those of the older module.
-data Options { file: cli.FileOrDash }
+data Options {
+  file: cli.FileOrDash,     // a JSON file, or - for standard input
+  step: report.Step = 100,  // the distance between rows of the speed profiles
+}
 
-Options is cli.Cli { file as "STUDY" }
+Options is cli.Cli { file as "STUDY", step as "--step METRES" }
 
 fn run(options: Options) -> Text {
   line = study.parse(io.reader_or_stdin(options.file.path()).read_all())
-  "The line is {study.line_end(line.slopes)} m long.\n"
+  newer = profile.permitted_speeds(line, Legacy.braking_rates())
+  older = Legacy.profile(line)
+  report.render(comparison.pair(older, newer), line.restrictions, options.step)
 }
 
 fn main() -> u8 {

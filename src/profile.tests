@@ -96,3 +96,29 @@ test "a slope on which no speed is safe is refused" {
     message: "the brakes can't hold a standing train on the slope at 0 m",
   }
 }
+
+// The speed in km/h from which a train stops in this distance, with no rounding.
+fn exact_speed(bands: Bands, pull: F64, distance: F64) -> F64 {
+  var square = 0.0, left = distance
+  for band in bands {
+    deceleration = F64(band.rate) / 1000.0 - pull
+    in_band = min(left, (per_second(band.top).powi(2) - square) / (2.0 * deceleration))
+    square += 2.0 * deceleration * in_band
+    left -= in_band
+  }
+
+  square.sqrt() * 3.6
+}
+
+// Rounding the speed costs up to 0.1 km/h, and rounding gravity as much again over a kilometre.
+test "on one slope with no delay, both follow the exact curve, and the new is never above it" {
+  var line = even_line(each(-30, 0, 30), [limit(1000, 1000, 0)])
+  line.train.top_speed = 120
+  bands = Legacy.braking_rates()
+  older = Legacy.profile(line)
+  for front, newer in speeds(line) {
+    exact = exact_speed(bands, gravity_at(line, 0.0), F64(1000 - front))
+    expect exact - 0.2 < F64(newer.speed.units) / 10.0 <= exact + 1e-9
+    expect exact - 0.2 < F64(older[front].speed.units) / 10.0 < exact + 0.2
+  }
+}

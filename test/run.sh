@@ -27,7 +27,8 @@ cat > study.json <<'END'
 }
 END
 expect_exit 0 "$PROGRAM" study.json
-expect_text out '1000 m'
+expect_text out ' 700  80.0  25.0   -55.0'
+expect_text out 'clearing Points'
 
 echo '{}' > empty.json
 expect_exit 1 "$PROGRAM" empty.json

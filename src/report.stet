@@ -1,0 +1,103 @@
+// Prints a comparison as plain-text tables.
+import unicode
+import ./comparison { Change, Governor, Point, Stretch }
+import ./study { Kmh, Restriction, Speed }
+
+// The metres between rows of the speed profiles.
+pub type Step = Int where it >= 1
+
+pub fn render(points: [Point], restrictions: [Restriction], step: Step) -> Text {
+  stretches = comparison.stretches(points, restrictions)
+  parts = [
+    summary(stretches),
+    profile_table(points, step),
+    stretch_table(stretches, points, restrictions),
+    review_table(points, restrictions),
+  ]
+
+  parts.join("\n")
+}
+
+fn count_positions(stretches: [Stretch], change: Change) -> Int {
+  stretches.filter(each => each.marking.change == change).sum(each => each.to - each.from + 1)
+}
+
+fn summary(stretches: [Stretch]) -> Text {
+  more = count_positions(stretches, :more).with_noun("position", "positions")
+  less = count_positions(stretches, :less)
+  same = count_positions(stretches, :same)
+  "Positions are of the train's front, in metres. Speeds are in km/h.\n"
+    + "The new calculation allows more at {more}, less at {less} and the same at {same}.\n"
+}
+
+fn signed(difference: Kmh) -> Text {
+  if difference > 0 { "+{difference}" } else { "{difference}" }
+}
+
+fn speed_cells(at: Int, point: Point) -> List<Text> {
+  ["{at}", "{point.older.speed}", "{point.newer.speed}", signed(point.difference())]
+}
+
+fn profile_table(points: [Point], step: Step) -> Text {
+  var rows: List<List<Text>> = [["At", "Old", "New", "Change"]]
+  for at, point in points {
+    if at % step == 0 or at == points.size - 1 { rows.push(speed_cells(at, point)) }
+  }
+
+  "Speed profiles, every {step} m\n" + unicode.format_table(rows, [:right; 4])
+}
+
+table mark(change: Change) -> Str {
+  :more => "MORE"
+  :less => "less"
+  :same => "same"
+}
+
+fn describe(governor: Governor, restrictions: [Restriction]) -> Text {
+  match governor {
+    :top_speed => "top speed"
+    :ahead(index) => "before {restrictions[index].name}"
+    :here(index) => "at {restrictions[index].name}"
+    :behind(index) => "clearing {restrictions[index].name}"
+  }
+}
+
+fn first_to_last(first: Speed, last: Speed) -> Text { "{first} to {last.text().pad_start(4)}" }
+
+fn stretch_table(stretches: [Stretch], points: [Point], restrictions: [Restriction]) -> Text {
+  var rows: List<List<Text>> = [
+    ["From", "To", "Old", "New", "Allows", "By up to", "Old set by", "New set by"],
+  ]
+  for Stretch { from, to, marking } in stretches {
+    widest = points[from..to + 1].max_by(point => point.difference().abs())
+      else panic("a stretch isn't empty")
+    rows.push([
+      "{from}",
+      "{to}",
+      first_to_last(points[from].older.speed, points[to].older.speed),
+      first_to_last(points[from].newer.speed, points[to].newer.speed),
+      mark(marking.change),
+      signed(widest.difference()),
+      describe(marking.older, restrictions),
+      describe(marking.newer, restrictions),
+    ])
+  }
+
+  "Stretches\n" + unicode.format_table(rows, [:right, :right, :right, :right, :left, :right])
+}
+
+fn review_table(points: [Point], restrictions: [Restriction]) -> Text {
+  positions = comparison.positions_to_review(points)
+  if positions.is_empty() {
+    return "For review: nothing, since the new speed never exceeds the old\n"
+  }
+
+  var rows: List<List<Text>> = [["At", "Old", "New", "Change", "New set by"]]
+  for at in positions {
+    governor = comparison.governor(points[at].newer, restrictions, at)
+    rows.push(speed_cells(at, points[at]) + [describe(governor, restrictions)])
+  }
+
+  "For review: every position where the new speed exceeds the old\n"
+    + unicode.format_table(rows, [:right; 4])
+}

@@ -1,0 +1,46 @@
+import ./study { Permitted }
+
+fn point(older: Speed, newer: Speed) -> Point {
+  Point {
+    older: Permitted { speed: older, cause: none },
+    newer: Permitted { speed: newer, cause: 0 },
+  }
+}
+
+fn named(name: Str) -> List<Restriction> { [Restriction { name, from: 3, to: 3, speed: 9 }] }
+
+test "a whole report" {
+  points = [point(10, 10.1), point(10, 12), point(10, 11), point(9, 9), point(10, 9)]
+  expect render(points, named("Depot"), 3) == """
+    Positions are of the train's front, in metres. Speeds are in km/h.
+    The new calculation allows more at 3 positions, less at 1 and the same at 1.
+
+    Speed profiles, every 3 m
+    At   Old   New  Change
+     0  10.0  10.1    +0.1
+     3   9.0   9.0     0.0
+     4  10.0   9.0    -1.0
+
+    Stretches
+    From  To           Old           New  Allows  By up to  Old set by  New set by
+       0   2  10.0 to 10.0  10.1 to 11.0  MORE        +2.0  top speed   before Depot
+       3   3   9.0 to  9.0   9.0 to  9.0  same         0.0  top speed   at Depot
+       4   4  10.0 to 10.0   9.0 to  9.0  less        -1.0  top speed   clearing Depot
+
+    For review: every position where the new speed exceeds the old
+    At   Old   New  Change  New set by
+     0  10.0  10.1    +0.1  before Depot
+     1  10.0  12.0    +2.0  before Depot
+     2  10.0  11.0    +1.0  before Depot
+
+    """
+}
+
+test "it says so if there's nothing to review" {
+  expect render([point(10, 9)], named("Depot"), 1)
+    .ends_with("For review: nothing, since the new speed never exceeds the old\n")
+}
+
+test "a name can't add a row to a table" {
+  expect not render([point(9, 10)], named("a\nb"), 1).contains("\nb")
+}
