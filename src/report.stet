@@ -24,8 +24,8 @@ fn count_positions(stretches: [Stretch], change: Change) -> Int {
 
 fn summary(stretches: [Stretch]) -> Text {
   more = count_positions(stretches, :more).with_noun("position", "positions")
-  less = count_positions(stretches, :less)
-  same = count_positions(stretches, :same)
+  less = count_positions(stretches, :less).with_commas()
+  same = count_positions(stretches, :same).with_commas()
   "Positions are of the train's front, in metres. Speeds are in km/h.\n"
     + "The new calculation allows more at {more}, less at {less} and the same at {same}.\n"
 }
