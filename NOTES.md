@@ -20,3 +20,20 @@
 5. Every position where the new speed exceeds the old is listed for review.
 6. Every stretch is marked truly as allowing more, less or the same, and names what governs it.
 7. Both calculations use the same braking rates.
+
+## Other rules
+- Speeds are compared at each whole metre, to 0.1 km/h, with no tolerance. So where the profiles
+  cross, there may be a few very short stretches.
+- A restriction includes both its ends, so it still applies when the rear is exactly at `to_m`.
+- The train's top speed is a limit like any other. Downhill, the permitted speed is below a limit by
+  what the train would gain during the delay.
+- A permitted speed of 0 means that the train has to stand with its brakes on.
+- The end of the line isn't a stop unless a restriction says so. Beyond it, the slope and the limit
+  under the train go on unchanged. Track before 0 m isn't counted.
+- If limits give the same speed, the nearer is named. At one place, that's the top speed, and then the
+  restriction that's listed first.
+- A study is refused if the train is faster than the rates go, or if the brakes can't hold a standing
+  train on one of its surveyed slopes.
+- A study is also refused for a number with too many decimal places, a field that isn't known, two
+  restrictions with one name, or a restriction that goes beyond the line.
+- Positions to review don't change the exit code.
