@@ -28,8 +28,8 @@
 - The train's top speed is a limit like any other. Downhill, the permitted speed is below a limit by
   what the train would gain during the delay.
 - A permitted speed of 0 means that the train has to stand with its brakes on.
-- The end of the line isn't a stop unless a restriction says so. Beyond it, the slope and the limit
-  under the train go on unchanged. Track before 0 m isn't counted.
+- The end of the line isn't a stop unless a restriction says so. A train that runs past it during
+  the delay keeps the slope and the limit that it had there. Track before 0 m isn't counted.
 - If limits give the same speed, the nearer is named. At one place, that's the top speed, and then the
   restriction that's listed first.
 - A study is refused if the train is faster than the rates go, or if the brakes can't hold a standing
