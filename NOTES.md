@@ -1,15 +1,7 @@
 # Notes
 
 ## Open questions for the owner
-- **What did the older module leave out?** SPEC.md gives train length and reaction delay only to the
-  new calculation. So the older module here treats the train as a point whose brakes act at once, and
-  it rounds to the nearest value.
-- **What are the real braking rates?** SPEC.md gives none. Those in legacy/speed_table.c are invented,
-  and have to be replaced before a study means anything about a real train.
-- **Which slope counts when the train is on several?** The most downhill one, which is safe however
-  the train is loaded. Their average would permit more.
-- **What does the train do during the reaction delay?** It gains speed downhill, and holds its speed
-  elsewhere. Nothing is allowed for motors that go on accelerating, or for rotating mass.
+None.
 
 ## Rules that must always hold
 1. From the permitted speed, a train can still slow for each restriction ahead, and the permitted
@@ -22,6 +14,8 @@
 7. Both calculations use the same braking rates.
 
 ## Other rules
+- The braking rates in legacy/speed_table.c are placeholders, and have to be replaced before a study
+  means anything about a real train.
 - Speeds are compared at each whole metre, to 0.1 km/h, with no tolerance. So where the profiles
   cross, there may be a few very short stretches.
 - A restriction includes both its ends, so it still applies when the rear is exactly at `to_m`.

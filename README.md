@@ -12,6 +12,8 @@ more or less than an older C module allows.
 | Reaction delay | None                         | Runs on, and gains speed downhill |
 | Rounding       | To the nearest               | Toward the lower speed            |
 
+Nothing is allowed for motors that go on accelerating during the delay, or for rotating mass.
+
 **The braking rates are invented.** NOTES.md lists that and the other assumptions.
 
 ## Running it
