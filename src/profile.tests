@@ -1,6 +1,6 @@
 import ./legacy { Legacy }
 import ./samples { even_line, limit, random_line }
-import ./study { Kmh }
+import ./study { Kmh, Train }
 
 fn speeds(line: Study) -> List<Permitted> { permitted_speeds(line, Legacy.braking_rates()) }
 
@@ -78,6 +78,12 @@ test "the cause that's named would give the same speed by itself" (seed: u64) {
 
     expect permitted.speed == expected.speed
   }
+}
+
+test "a restriction downhill counts only until the rear has cleared it" {
+  var line = even_line(-30, [limit(0, 100, 40)])
+  line.train = Train { length: 90, top_speed: 80, reaction: 1.5 }
+  expect speeds(line)[185] == Permitted { speed: 39.5, cause: 0 }
 }
 
 test "a train that's faster than the braking rates go is refused" {

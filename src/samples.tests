@@ -13,6 +13,21 @@ pub fn even_line(rise: Permille, take restrictions: List<Restriction>) -> Study 
   Study { train, slopes: [slope], sections: [slope], restrictions }
 }
 
+// Each slope is given by where it ends. The older module takes the whole line to be level.
+pub fn line_of(
+  train: Train,
+  ends: [(Metres, Permille)],
+  take restrictions: List<Restriction>,
+) -> Study {
+  var slopes = List<Slope>(), end = 0
+  for (to, rise) in ends {
+    slopes.push(Slope { from: end, to, rise })
+    end = to
+  }
+
+  Study { train, slopes, sections: [Slope { from: 0, to: end, rise: 0 }], restrictions }
+}
+
 // A study of a kilometre or so, with everything drawn evenly, so that long curves are common. Its
 // steepest descents are stronger than the brakes are at speed.
 pub fn random_line(seed: u64) -> Study {
