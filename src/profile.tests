@@ -1,6 +1,6 @@
 import ./legacy { Legacy }
-import ./samples { even_line, limit, random_line }
-import ./study { Kmh, Train }
+import ./samples { even_line, gentle_line, limit, line_of, random_line }
+import ./study { Kmh, Metres, Permille, Train }
 
 fn speeds(line: Study) -> List<Permitted> { permitted_speeds(line, Legacy.braking_rates()) }
 
@@ -19,30 +19,59 @@ fn gravity_at(line: Study, front: F64) -> F64 {
   worst
 }
 
-fn is_speeding(line: Study, front: F64, speed: F64) -> Bool {
-  speed > per_second(line.train.top_speed) or line.restrictions.any(given => {
-    F64(given.from) <= front <= F64(given.to + line.train.length)
-      and speed > per_second(given.speed)
+// A train may meet a limit exactly, so this allows for the error in floating point.
+fn is_speeding(line: Study, front: F64, square: F64) -> Bool {
+  is_above(square, line.train.top_speed) or line.restrictions.any(given => {
+    F64(given.from) <= front <= F64(given.to + line.train.length) and is_above(square, given.speed)
   })
 }
 
-// Whether a train that's told to brake at `start` keeps to every limit until it stops.
-fn stops_safely(line: Study, bands: Bands, start: Int, start_speed: Kmh) -> Bool {
-  var front = F64(start), speed = per_second(start_speed), millisecond = 0
-  while speed > 0.0 and front <= F64(line_end(line.slopes)) {
-    if is_speeding(line, front, speed) { return false }
+fn is_above(square: F64, limit: Kmh) -> Bool { square > per_second(limit).powi(2) + 1e-9 }
 
-    pull = gravity_at(line, front)
-    band = bands.first_where(band => speed <= per_second(band.top))
-      else panic("it's under its top speed")
-    is_braking = millisecond >= line.train.reaction.units * 10
-    acceleration = if is_braking { pull - F64(band.rate) / 1000.0 } else { max(pull, 0.0) }
-    front += speed / 1000.0 + acceleration / 2_000_000.0
-    speed += acceleration / 1000.0
-    millisecond += 1
+// Whether a train that's told to brake at `start` keeps to every limit until it stops. Each step
+// ends where the acceleration or a limit may change, so it's exact.
+fn stops_safely(line: Study, bands: Bands, start: Int, start_speed: Kmh) -> Bool {
+  end = F64(line_end(line.slopes))
+  var front = F64(start), square = per_second(start_speed).powi(2)
+  var delay = F64(line.train.reaction.units) / 100.0
+  while square > 0.0 {
+    if is_speeding(line, min(front, end), square) { return false }
+    if delay == 0.0 and front >= end { break }
+
+    pull = gravity_at(line, min(front, end))
+    room = front.floor() + 1.0 - front
+    if delay > 0.0 {
+      speed = square.sqrt()
+      acceleration = max(pull, 0.0)
+      time = 2.0 * room / (speed + (square + 2.0 * acceleration * room).sqrt())
+      run = if time <= delay { room } else { (speed + acceleration * delay / 2.0) * delay }
+      front += run
+      square += 2.0 * acceleration * run
+      delay = max(delay - time, 0.0)
+    } else {
+      (acceleration, until) = braking_from(bands, pull, square) else return false
+      run = min(room, (until - square) / (2.0 * acceleration))
+      front += run
+      square = if run < room { until } else { square + 2.0 * acceleration * run }
+    }
   }
 
   true
+}
+
+// Returns a braking train's acceleration, and the squared speed at which it leaves its band. That's
+// none if it's running away above the last band.
+fn braking_from(bands: Bands, pull: F64, square: F64) -> (F64, F64)? {
+  var bottom = 0.0
+  for band in bands {
+    top = per_second(band.top).powi(2)
+    acceleration = pull - F64(band.rate) / 1000.0
+    if acceleration < 0.0 and square <= top { return (acceleration, bottom) }
+    if square < top { return (acceleration, top) }
+    bottom = top
+  }
+
+  none
 }
 
 test "a simulated train at the permitted speed keeps to every restriction" (seed: u64) {
@@ -52,6 +81,34 @@ test "a simulated train at the permitted speed keeps to every restriction" (seed
   for start in Int(seed % 67)..permitted.size by 67 {
     expect stops_safely(line, bands, start, permitted[start].speed)
   }
+}
+
+// Expects a speed to be safe, and at most 0.5 km/h below the lowest true highest speed within 2 m.
+fn expect_accurate(line: Study, start: Int, speed: Kmh) {
+  bands = Legacy.braking_rates()
+  expect stops_safely(line, bands, start, speed)
+  expect [0, -1, 1, -2, 2].any(offset => {
+    0 <= start + offset <= line_end(line.slopes)
+      and not stops_safely(line, bands, start + offset, speed + 0.5)
+  })
+}
+
+test "on slopes up to 40 per mille, no more than 0.5 km/h is withheld" (seed: u64) {
+  line = gentle_line(seed)
+  permitted = speeds(line)
+  stride = 1 + permitted.size / 50
+  for start in Int(seed % u64(stride))..permitted.size by stride {
+    expect_accurate(line, start, permitted[start].speed)
+  }
+}
+
+// A small error in the pull or in where the delay ends is a large one in a speed this low.
+test "nor is it from a train that creeps onto a descent" {
+  train = Train { length: 1, top_speed: 80, reaction: each(0.5, 4, 60) }
+  ends: List<(Metres, Permille)> = [(20, 0), (each(21, 119), -5), (300, 0)]
+  line = line_of(train, ends, [limit(0, each(22, 300), each(3, 11.5)), limit(300, 300, 0)])
+  permitted = speeds(line)
+  for start in 0..30 { expect_accurate(line, start, permitted[start].speed) }
 }
 
 test "on an even slope, a simulated train that's 0.6 km/h faster doesn't" {

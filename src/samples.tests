@@ -59,3 +59,31 @@ pub fn random_line(seed: u64) -> Study {
     restrictions,
   }
 }
+
+// A study whose slopes are at most 40 per mille. Its distances, speeds and delay are each drawn at
+// several scales, since whole metres and rounding cost most where things are short or slow.
+pub fn gentle_line(seed: u64) -> Study {
+  var rng = random.new(seed), ends = List<(Metres, Permille)>(), end = 0
+  longest = [4, 30, 300][rng.below(3)]
+  for _ in 0..=rng.below(8) {
+    end += 1 + rng.below(longest)
+    ends.push((end, Permille.units([-400, 0, rng.below(801) - 400][rng.below(3)])))
+  }
+
+  var restrictions = List<Restriction>()
+  fastest = [60, 300, 1200][rng.below(3)]
+  for index in 0..rng.below(6) {
+    from = rng.below(end + 1)
+    to = min(from + rng.below(longest), end)
+    speed = Kmh.units(if rng.below(8) == 0 { 0 } else { rng.below(fastest) })
+    restrictions.push(Restriction { name: "R{index}", from, to, speed })
+  }
+
+  train = Train {
+    length: 1 + rng.below(longest),
+    top_speed: Kmh.units(1200 - rng.below(1200)),
+    reaction: Seconds.units(rng.below([101, 601, 601, 6001][rng.below(4)])),
+  }
+
+  line_of(train, ends, restrictions)
+}
