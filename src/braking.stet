@@ -1,7 +1,7 @@
 // The braking curve: how fast a train may be going at each metre if its brakes are already on.
 import ./legacy { Band, Bands }
 import ./study { Kmh, Permitted, Speed }
-import ./track { Pull }
+import ./track { Pull, rounded_up }
 
 // A speed squared, in (m/h)². Each limit and each metre of braking is a whole number of these, so
 // no rounding builds up along a curve.
@@ -18,7 +18,7 @@ fn speed_of(square: Square) -> Speed {
 
 // What a metre of braking takes off a Square, by v² = u² − 2as, where 25,920 is 2 × 3,600² ÷ 1,000.
 // It's negative if the slope is stronger than the brakes.
-fn loss(band: Band, pull: Pull) -> Int { (band.rate - pull) * 25_920 }
+fn loss(band: Band, pull: Pull) -> Int { (band.rate - rounded_up(pull)) * 25_920 }
 
 // Whether a train that begins a metre at `entry` can end it at `exit` or less. It can count on a
 // band's rate only if it's never above that band during the metre.
@@ -29,7 +29,7 @@ spec fn slows(bands: Bands, pull: Pull, entry: Int, exit: Int) -> Bool {
 }
 
 // Whether the brakes can keep a standing train still.
-pub fn holds(bands: Bands, pull: Pull) -> Bool { pull <= bands[0].rate }
+pub fn holds(bands: Bands, pull: Pull) -> Bool { rounded_up(pull) <= bands[0].rate }
 
 fn highest_entry(bands: Bands, pull: Pull, exit: Square) -> Square {
   require holds(bands, pull)

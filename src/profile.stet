@@ -8,7 +8,7 @@ import ./track
 // Whether there's a braking rate for the train's top speed, and the brakes hold on every slope.
 spec fn rates_cover(study: Study, bands: Bands) -> Bool {
   study.train.top_speed <= bands[bands.size - 1].top
-    and every slope in study.slopes { track.pull_of(slope.rise) <= bands[0].rate }
+    and every slope in study.slopes { track.rounded_up(track.pull_of(slope.rise)) <= bands[0].rate }
 }
 
 // Returns an item for each whole metre, including both ends of the line.

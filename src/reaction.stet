@@ -12,7 +12,7 @@ const metre = 360_000_000
 fn mm_per_hour(speed: Speed) -> Int { speed.units * tenth_of_kmh }
 
 // What a train gains if it's pulled like this for the whole delay.
-fn gain(pull: Pull, delay: Seconds) -> Int { pull * delay.units * 36 }
+fn gain(pull: Pull, delay: Seconds) -> Int { track.rounded_up(pull) * delay.units * 36 }
 
 // Whether a train at `speed` stays under `peak` and within `reach` metres for the whole delay, and
 // could begin to brake from that peak anywhere in those metres. Past its end, the line goes on as

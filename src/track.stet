@@ -2,7 +2,7 @@
 import ./study { Metres, Permille, Permitted, Restriction, Slope, Slopes, Speed, Train, line_end }
 
 // How hard gravity pulls a train forward, in mm/s². It's negative uphill.
-pub type Pull = Int where -9807 <= it <= 9807
+pub type Pull = Decimal(6) where -9807 <= it <= 9807
 
 // Whether the front has reached the restriction, and the rear hasn't cleared it.
 pub spec fn applies(restriction: Restriction, train: Train, front: Int) -> Bool {
@@ -47,12 +47,14 @@ pub fn limits(restrictions: [Restriction], train: Train, end: Metres) -> List<Pe
   lowest
 }
 
-// Rounds up, since a stronger pull means a lower speed.
-pub fn pull_of(rise: Permille) -> Pull {
-  // Gravity is 9.80665 m/s², and a rise's units are ten-thousandths.
-  claim (result - 1) * 1_000_000 < -rise.units * 980_665 <= result * 1_000_000
+// This is exact, as gravity is 9.80665 m/s², and a rise's units are ten-thousandths.
+pub fn pull_of(rise: Permille) -> Pull { Pull.units(-rise.units * 980_665) }
 
-  (-rise.units * 980_665).ceil_div(1_000_000)
+// Returns whole mm/s², as the braking rates are. A stronger pull means a lower speed.
+pub fn rounded_up(pull: Pull) -> Int {
+  claim (result - 1) * 1_000_000 < pull.units <= result * 1_000_000
+
+  pull.units.ceil_div(1_000_000)
 }
 
 // Whether any of the train is on the slope while its front moves on by a metre.

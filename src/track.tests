@@ -18,9 +18,10 @@ test "a restriction that the train can't exceed governs nothing" {
 }
 
 test "gravity is rounded up both downhill and uphill" {
-  expect pull_of(-30) == 295  // 294.2
-  expect pull_of(30) == -294
-  expect pull_of(0) == 0
+  expect pull_of(-30) == 294.1995
+  expect rounded_up(pull_of(-30)) == 295
+  expect rounded_up(pull_of(30)) == -294
+  expect rounded_up(pull_of(0)) == 0
 }
 
 test "a descent counts until the rear leaves it, and a climb once the whole train is on it" {
@@ -30,5 +31,6 @@ test "a descent counts until the rear leaves it, and a climb once the whole trai
     Slope { from: 210, to: 500, rise: 30 },
   ]
   strongest = pulls(slopes, train)
-  expect [0, 199, 200, 309, 310, 500].map(front => strongest[front]) == [0, 0, 295, 295, -294, -294]
+  expect [0, 199, 200, 309, 310, 500].map(front => strongest[front])
+    == [0, 0, 294.1995, 294.1995, -294.1995, -294.1995]
 }
