@@ -3,42 +3,52 @@ import ./legacy { Band, Bands }
 import ./study { Kmh, Permitted, Speed }
 import ./track { Pull, rounded_up }
 
-// A speed squared, in (m/h)². Each limit and each metre of braking is a whole number of these, so
-// no rounding builds up along a curve.
-type Square = Int where 0 <= it <= 1_000_000_000_000
+// A speed squared, in (mm/h)². Each limit and each millimetre of braking is a whole number of
+// these, so no rounding builds up along a curve.
+pub type Square = Int where 0 <= it <= 1_000_000_000_000_000_000
 
-pub fn square_of(speed: Speed) -> Square { speed.units * speed.units * 10_000 }
+// A distance within one metre, in millimetres.
+pub type Part = Int where 0 <= it <= metre
+pub const metre = 1000
+
+// The most that a braking train may be doing at one position, and the restriction that governs it.
+pub data Ceiling { square: Square, cause: Size? }
+
+pub fn square_of(speed: Speed) -> Square { speed.units * speed.units * 10_000_000_000 }
 
 // Rounds down.
-fn speed_of(square: Square) -> Speed {
+pub fn speed_of(square: Square) -> Speed {
   claim every speed: Speed { (speed <= result) == (square_of(speed) <= square) }
 
-  Kmh.units((square / 10_000).isqrt())
+  Kmh.units((square / 10_000_000_000).isqrt())
 }
 
-// What a metre of braking takes off a Square, by v² = u² − 2as, where 25,920 is 2 × 3,600² ÷ 1,000.
-// It's negative if the slope is stronger than the brakes.
-fn loss(band: Band, pull: Pull) -> Int { (band.rate - rounded_up(pull)) * 25_920 }
+// What a millimetre of braking takes off a Square, by v² = u² − 2as, where 25,920,000 is 2 ×
+// 3,600². It's negative if the slope is stronger than the brakes.
+fn loss(band: Band, pull: Pull) -> Int { (band.rate - rounded_up(pull)) * 25_920_000 }
 
-// Whether a train that begins a metre at `entry` can end it at `exit` or less. It can count on a
-// band's rate only if it's never above that band during the metre.
-spec fn slows(bands: Bands, pull: Pull, entry: Int, exit: Int) -> Bool {
+// Whether a train that begins `distance` at `entry` can end it at `exit` or less. It can count on a
+// band's rate only if it's never above that band on the way.
+pub spec fn slows(bands: Bands, pull: Pull, distance: Part, entry: Int, exit: Int) -> Bool {
   any band in bands {
-    entry <= square_of(band.top) and entry - loss(band, pull) <= min(exit, square_of(band.top))
+    entry <= square_of(band.top)
+      and entry - loss(band, pull) * distance <= min(exit, square_of(band.top))
   }
 }
 
 // Whether the brakes can keep a standing train still.
 pub fn holds(bands: Bands, pull: Pull) -> Bool { rounded_up(pull) <= bands[0].rate }
 
-fn highest_entry(bands: Bands, pull: Pull, exit: Square) -> Square {
+pub fn highest_entry(bands: Bands, pull: Pull, distance: Part, exit: Square) -> Square {
   require holds(bands, pull)
-  claim every entry: Int { slows(bands, pull, entry, exit) == (entry <= result) }
+  claim every entry: Int {
+    slows(bands, pull, distance, entry, exit) == (entry <= result)
+  }
 
   var highest = 0
   for band in bands {
     top = square_of(band.top)
-    highest = max(highest, min(top, min(exit, top) + loss(band, pull)))
+    highest = max(highest, min(top, min(exit, top) + loss(band, pull) * distance))
   }
 
   highest
@@ -58,46 +68,40 @@ pub spec fn can_brake(
   pull = pulls.get(front) else return false
   if square > square_of(limit.speed) { return false }
   front == limits.size - 1 or any exit: Square {
-    slows(bands, pull, square, exit) and can_brake(limits, pulls, bands, front + 1, exit)
+    slows(bands, pull, metre, square, exit) and can_brake(limits, pulls, bands, front + 1, exit)
   }
 }
 
 // Works backward from the end of the line. A limit that ties with one ahead is the cause.
-pub fn curve(limits: [Permitted], pulls: [Pull], bands: Bands) -> List<Permitted> {
+pub fn curve(limits: [Permitted], pulls: [Pull], bands: Bands) -> List<Ceiling> {
   require limits.size == pulls.size, limits.size > 0
   require every pull in pulls { holds(bands, pull) }
   claim result.size == limits.size
   claim every front, highest in result {
-    every speed: Speed {
-      can_brake(limits, pulls, bands, front, square_of(speed)) == (speed <= highest.speed)
+    every square: Square {
+      can_brake(limits, pulls, bands, front, square) == (square <= highest.square)
     }
   }
 
-  claim every front, highest in result { highest.speed <= limits[front].speed }
+  claim every front, highest in result { highest.square <= square_of(limits[front].speed) }
 
-  var speeds = copy limits
-  var square = square_of(limits[limits.size - 1].speed)
+  var ceilings = limits.map(limit => Ceiling { square: square_of(limit.speed), cause: limit.cause })
   for front in reverse 0..limits.size - 1 {
-    invariant every other: Square {
-      can_brake(limits, pulls, bands, front, other) == (other <= square)
-    }
-
-    invariant every at in 0..front { speeds[at] == limits[at] }
+    invariant every at in 0..front { ceilings[at].square == square_of(limits[at].speed) }
     invariant every at in front..limits.size {
-      every speed: Speed {
-        can_brake(limits, pulls, bands, at, square_of(speed)) == (speed <= speeds[at].speed)
+      every square: Square {
+        can_brake(limits, pulls, bands, at, square) == (square <= ceilings[at].square)
       }
     }
 
-    entry = highest_entry(bands, pulls[front], square)
-    limit = square_of(limits[front].speed)
-    square = min(entry, limit)
-    if entry < limit {
-      speeds[front] = Permitted { speed: speed_of(entry), cause: speeds[front + 1].cause }
+    next = ceilings[front + 1]
+    entry = highest_entry(bands, pulls[front], metre, next.square)
+    if entry < ceilings[front].square {
+      ceilings[front] = Ceiling { square: entry, cause: next.cause }
     }
   }
 
-  speeds
+  ceilings
 }
 
 pub spec fn is_no_higher(low: [Permitted], high: [Permitted]) -> Bool {
@@ -130,10 +134,8 @@ pub proof fn lower_limits_give_a_lower_curve(
 ) {
   require is_no_higher(low, high), low.size == pulls.size, low.size > 0
   require every pull in pulls { holds(bands, pull) }
-  claim is_no_higher(curve(low, pulls, bands), curve(high, pulls, bands))
-
-  prove every front in 0..low.size {
-    curve(low, pulls, bands)[front].speed <= curve(high, pulls, bands)[front].speed
+  claim every front in 0..low.size {
+    curve(low, pulls, bands)[front].square <= curve(high, pulls, bands)[front].square
   } by {
     higher_limits_are_kept_too(low, high, pulls, bands, front)
   }

@@ -6,6 +6,7 @@ fn toward(target: Speed, pulls: [Pull]) -> List<Permitted> {
   var limits = List.filled(pulls.size - 1, Permitted { speed: 72, cause: none })
   limits.push(Permitted { speed: target, cause: 7 })
   curve(limits, pulls, bands)
+    .map(top => Permitted { speed: speed_of(top.square), cause: top.cause })
 }
 
 test "each band has its own rate, and exact speeds stay exact" {
@@ -31,4 +32,9 @@ test "a train that would gain speed while braking has to enter below the limit" 
   speeds = toward(54, List.filled(301, Pull(1000)))
   expect speeds[219].speed == 43.2  // 12 m/s becomes 15 m/s in 81 m.
   expect speeds[0].speed == 36      // The brakes hold this speed, and none above it.
+}
+
+test "part of a metre takes off its share" {
+  expect highest_entry(bands, 500, 250, 0) == square_of(1.8)  // 0.5 m/s stops in 25 cm.
+  expect highest_entry(bands, 500, 0, square_of(18)) == square_of(18)
 }

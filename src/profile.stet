@@ -11,6 +11,10 @@ spec fn rates_cover(study: Study, bands: Bands) -> Bool {
     and every slope in study.slopes { track.rounded_up(track.pull_of(slope.rise)) <= bands[0].rate }
 }
 
+fn rounded(curve: [braking.Ceiling]) -> List<Permitted> {
+  curve.map(top => Permitted { speed: braking.speed_of(top.square), cause: top.cause })
+}
+
 // Returns an item for each whole metre, including both ends of the line.
 pub fn permitted_speeds(study: Study, bands: Bands) -> List<Permitted> {
   claim succeeds == rates_cover(study, bands)
@@ -20,7 +24,7 @@ pub fn permitted_speeds(study: Study, bands: Bands) -> List<Permitted> {
   claim if succeeds {
     pulls = track.pulls(study.slopes, study.train)
     limits = track.limits(study.restrictions, study.train, line_end(study.slopes))
-    curve = braking.curve(limits, pulls, bands)
+    curve = rounded(braking.curve(limits, pulls, bands))
     every front, permitted in result {
       every speed: Speed {
         (speed <= permitted.speed)
@@ -54,7 +58,7 @@ pub fn permitted_speeds(study: Study, bands: Bands) -> List<Permitted> {
   }
 
   limits = track.limits(study.restrictions, study.train, line_end(study.slopes))
-  curve = braking.curve(limits, pulls, bands)
+  curve = rounded(braking.curve(limits, pulls, bands))
   List.filled_by(
     curve.size,
     front => reaction.permitted(curve[front..], pulls[front..], study.train.reaction),
@@ -87,8 +91,8 @@ pub proof fn tightening_never_raises_a_speed(
   loose = track.limits(before.restrictions, before.train, end)
   braking.lower_limits_give_a_lower_curve(tight, loose, pulls, bands)
   reaction.a_higher_curve_is_safe_too(
-    braking.curve(tight, pulls, bands)[front..],
-    braking.curve(loose, pulls, bands)[front..],
+    rounded(braking.curve(tight, pulls, bands))[front..],
+    rounded(braking.curve(loose, pulls, bands))[front..],
     pulls[front..],
     before.train.reaction,
     permitted_speeds(after, bands)[front].speed,
