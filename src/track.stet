@@ -4,9 +4,10 @@ import ./study { Metres, Permille, Permitted, Restriction, Slope, Slopes, Speed,
 // How hard gravity pulls a train forward, in mm/s². It's negative uphill.
 pub type Pull = Decimal(6) where -9807 <= it <= 9807
 
-// Whether the front has reached the restriction, and the rear hasn't cleared it.
-pub spec fn applies(restriction: Restriction, train: Train, front: Int) -> Bool {
-  restriction.from <= front and front - train.length <= restriction.to
+// Whether the front has reached the restriction at `first`, and the rear hasn't cleared it at
+// `last`.
+pub spec fn applies(restriction: Restriction, train: Train, first: Int, last: Int) -> Bool {
+  restriction.from <= first and last - train.length <= restriction.to
 }
 
 // Whether a limit is the speed of what it names as its cause.
@@ -14,30 +15,42 @@ pub spec fn is_due(
   limit: Permitted,
   restrictions: [Restriction],
   train: Train,
-  front: Int,
+  first: Int,
+  last: Int,
 ) -> Bool {
   index = limit.cause else return limit.speed == train.top_speed
   index < restrictions.size
-    and applies(restrictions[index], train, front)
+    and applies(restrictions[index], train, first, last)
     and restrictions[index].speed == limit.speed
 }
 
-// Returns the lowest limit on any part of the train.
-pub fn limits(restrictions: [Restriction], train: Train, end: Metres) -> List<Permitted> {
+// Returns the lowest limit on any part of the train, of those that still apply `span` metres on. So
+// with a span of 1, it's the limit between each position and the next.
+pub fn limits(
+  restrictions: [Restriction],
+  train: Train,
+  end: Metres,
+  span: Metres = 0,
+) -> List<Permitted> {
   claim result.size == end + 1
   claim every front, limit in result {
-    limit.speed <= train.top_speed and is_due(limit, restrictions, train, front)
+    limit.speed <= train.top_speed
+      and is_due(limit, restrictions, train, front, min(front + span, end))
   }
 
   claim every front, limit in result {
     every restriction in restrictions {
-      if applies(restriction, train, front) { limit.speed <= restriction.speed }
+      if applies(restriction, train, front, min(front + span, end)) {
+        limit.speed <= restriction.speed
+      }
     }
   }
 
   var lowest = List.filled(end + 1, Permitted { speed: train.top_speed, cause: none })
   for index, restriction in restrictions {
-    for front in restriction.from..min(restriction.to + train.length, end) + 1 {
+    cleared = restriction.to + train.length
+    last = if cleared < end { cleared - span } else { end }
+    for front in restriction.from..last + 1 {
       if restriction.speed < lowest[front].speed {
         lowest[front] = Permitted { speed: restriction.speed, cause: index }
       }

@@ -8,6 +8,12 @@ test "a restriction applies from when the front reaches it until the rear has cl
   expect lowest[each(200, 400)] == Permitted { speed: 40, cause: 0 }
 }
 
+test "between two positions, a restriction applies only if it does at both" {
+  lowest = limits([limit(200, 300, 40), limit(401, 900, 20)], train, 1000, span: 1)
+  expect [199, 200, 399, 400, 401, 1000].map(front => lowest[front].speed)
+    == [80, 40, 40, 80, 20, 20]
+}
+
 test "the lowest restriction governs, and in a tie the first that's listed" {
   lowest = limits([limit(500, 1000, 40), limit(0, 600, 40), limit(550, 550, 20)], train, 1000)
   expect [499, 500, 550, 650, 651, 1000].map(front => lowest[front].cause) == [1, 0, 2, 2, 0, 0]
