@@ -4,14 +4,15 @@
 None.
 
 ## Rules that must always hold
-1. From the permitted speed, a train can still slow for each restriction ahead, and the permitted
-   speed is the highest of which that's true.
+1. From the permitted speed, a train can still slow for each restriction ahead.
 2. Rounding always goes toward the lower speed.
 3. A restriction applies until the rear of the train has cleared it.
 4. Tightening a restriction never raises a permitted speed.
 5. Every position where the new speed exceeds the old is listed for review.
 6. Every stretch is marked truly as allowing more, less or the same, and names what governs it.
 7. Both calculations use the same braking rates.
+8. No speed is withheld for a gain that the train can't make. On slopes up to 40 per mille, the new
+   speed is at most 0.5 km/h below the lowest true highest speed within 2 m either side.
 
 ## Other rules
 - The braking rates in legacy/speed_table.c are placeholders, and have to be replaced before a study
@@ -19,8 +20,10 @@ None.
 - Speeds are compared at each whole metre, to 0.1 km/h, with no tolerance. So where the profiles
   cross, there may be a few very short stretches.
 - A restriction includes both its ends, so it still applies when the rear is exactly at `to_m`.
+- During the delay, a train gains speed only while a descent is under it, and holds its speed
+  elsewhere. A limit counts only where it applies.
 - The train's top speed is a limit like any other. Downhill, the permitted speed is below a limit by
-  what the train would gain during the delay.
+  what the train would gain before its delay ends or its rear clears that limit.
 - A permitted speed of 0 means that the train has to stand with its brakes on.
 - The end of the line isn't a stop unless a restriction says so. A train that runs past it during
   the delay keeps the slope and the limit that it had there. Track before 0 m isn't counted.

@@ -16,6 +16,10 @@ pub data Ceiling { square: Square, cause: Size? }
 
 pub fn square_of(speed: Speed) -> Square { speed.units * speed.units * 10_000_000_000 }
 
+pub fn ceiling_of(limit: Permitted) -> Ceiling {
+  Ceiling { square: square_of(limit.speed), cause: limit.cause }
+}
+
 // Rounds down.
 pub fn speed_of(square: Square) -> Speed {
   claim every speed: Speed { (speed <= result) == (square_of(speed) <= square) }
@@ -85,7 +89,7 @@ pub fn curve(limits: [Permitted], pulls: [Pull], bands: Bands) -> List<Ceiling> 
 
   claim every front, highest in result { highest.square <= square_of(limits[front].speed) }
 
-  var ceilings = limits.map(limit => Ceiling { square: square_of(limit.speed), cause: limit.cause })
+  var ceilings = limits.map(ceiling_of)
   for front in reverse 0..limits.size - 1 {
     invariant every at in 0..front { ceilings[at].square == square_of(limits[at].speed) }
     invariant every at in front..limits.size {

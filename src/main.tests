@@ -14,7 +14,7 @@ test "a study is read from a file or from standard input" with scenarios {
   with_tool(() => {
     outcome = run_command("riverside.json")
     expect outcome.exit_code == 0 and outcome.stderr == ""
-    expect outcome.stdout.contains("more at 222 positions, less at 970 and the same at 609.")
+    expect outcome.stdout.contains("more at 226 positions, less at 967 and the same at 608.")
     expect outcome.stdout.lines().has(
       " 851   940  80.0 to 80.0  40.0 to 40.0  less       -40.0  top speed           clearing River curve"
     )

@@ -1,9 +1,9 @@
 // The new calculation, from a study to the permitted speed at each metre.
 import ./braking
 import ./legacy { Bands }
-import ./reaction
+import ./reaction { Metre }
 import ./study { InvalidStudy, Permitted, Restriction, Speed, Study, line_end }
-import ./track
+import ./track { Pull }
 
 // Whether there's a braking rate for the train's top speed, and the brakes hold on every slope.
 spec fn rates_cover(study: Study, bands: Bands) -> Bool {
@@ -11,8 +11,25 @@ spec fn rates_cover(study: Study, bands: Bands) -> Bool {
     and every slope in study.slopes { track.rounded_up(track.pull_of(slope.rise)) <= bands[0].rate }
 }
 
-fn rounded(curve: [braking.Ceiling]) -> List<Permitted> {
-  curve.map(top => Permitted { speed: braking.speed_of(top.square), cause: top.cause })
+fn course_of(study: Study, pulls: [Pull], bands: Bands) -> List<Metre> {
+  end = line_end(study.slopes)
+  curve = braking.curve(track.limits(study.restrictions, study.train, end), pulls, bands)
+  between = track.limits(study.restrictions, study.train, end, span: 1)
+  List.filled_by(end + 1, front => {
+    limit = between[front]
+    cleared = if limit.cause is some(index) {
+      study.restrictions[index].to + study.train.length
+    } else {
+      front
+    }
+
+    Metre {
+      curve: curve[front],
+      limit: braking.ceiling_of(limit),
+      limit_lasts: cleared - front,
+      pull: pulls[front],
+    }
+  })
 }
 
 // Returns an item for each whole metre, including both ends of the line.
@@ -22,13 +39,11 @@ pub fn permitted_speeds(study: Study, bands: Bands) -> List<Permitted> {
 
   // Each speed is the highest from which a train can react, and then brake for all that's ahead.
   claim if succeeds {
-    pulls = track.pulls(study.slopes, study.train)
-    limits = track.limits(study.restrictions, study.train, line_end(study.slopes))
-    curve = rounded(braking.curve(limits, pulls, bands))
+    course = course_of(study, track.pulls(study.slopes, study.train), bands)
     every front, permitted in result {
       every speed: Speed {
         (speed <= permitted.speed)
-          == reaction.can_react(curve[front..], pulls[front..], study.train.reaction, speed)
+          == reaction.can_react(course[front..], bands, study.train.reaction, speed)
       }
     }
   }
@@ -57,12 +72,14 @@ pub fn permitted_speeds(study: Study, bands: Bands) -> List<Permitted> {
     }
   }
 
-  limits = track.limits(study.restrictions, study.train, line_end(study.slopes))
-  curve = rounded(braking.curve(limits, pulls, bands))
-  List.filled_by(
-    curve.size,
-    front => reaction.permitted(curve[front..], pulls[front..], study.train.reaction),
-  )
+  course = course_of(study, pulls, bands)
+  var speeds = List<Permitted>()
+  for front in 0..course.size {
+    guess = speeds.last()?.speed else study.train.top_speed
+    speeds.push(reaction.permitted(course[front..], bands, study.train.reaction, guess))
+  }
+
+  speeds
 }
 
 // Whether restrictions have only been lowered, lengthened or added, in any order.
@@ -90,11 +107,4 @@ pub proof fn tightening_never_raises_a_speed(
   tight = track.limits(after.restrictions, after.train, end)
   loose = track.limits(before.restrictions, before.train, end)
   braking.lower_limits_give_a_lower_curve(tight, loose, pulls, bands)
-  reaction.a_higher_curve_is_safe_too(
-    rounded(braking.curve(tight, pulls, bands))[front..],
-    rounded(braking.curve(loose, pulls, bands))[front..],
-    pulls[front..],
-    before.train.reaction,
-    permitted_speeds(after, bands)[front].speed,
-  )
 }

@@ -137,6 +137,14 @@ test "the cause that's named would give the same speed by itself" (seed: u64) {
   }
 }
 
+test "of two restrictions that give the same speed downhill, the nearer is named" {
+  var line = even_line(-30, [limit(200, 400, 40), limit(0, 150, 40)])
+  line.train.reaction = 1.5
+  permitted = speeds(line)
+  expect permitted[190] == Permitted { speed: 38.4, cause: 1 }
+  expect permitted[200] == Permitted { speed: 38.4, cause: 0 }  // It's in both.
+}
+
 test "a restriction downhill counts only until the rear has cleared it" {
   var line = even_line(-30, [limit(0, 100, 40)])
   line.train = Train { length: 90, top_speed: 80, reaction: 1.5 }

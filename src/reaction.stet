@@ -1,113 +1,161 @@
-// Allows for the reaction delay, during which a train runs on with no brakes.
-import ./braking { is_no_higher }
-import ./study { Kmh, Permitted, Seconds, Speed }
+// Allows for the reaction delay, during which a train runs on with no brakes. It's followed a metre
+// at a time, and for part of the last metre. Rounding always has it go faster and further.
+import ./braking { Ceiling, Part, Square, metre, square_of }
+import ./legacy { Bands }
+import ./study { Permitted, Seconds, Speed }
 import ./track { Pull }
 
-// Speeds in this module are in mm/h, in which what a train gains is a whole number.
-const tenth_of_kmh = 100_000
+// What a train meets from one position to the next.
+pub data Metre {
+  curve: Ceiling,    // The braking curve, at the start of this metre.
+  limit: Ceiling,    // The lowest limit that applies all through it.
+  limit_lasts: Int,  // The metres until the rear clears that limit, if it's a restriction.
+  pull: Pull,
+}
 
-// A speed times a delay's units, which are hundredths of a second, is this for each metre run.
-const metre = 360_000_000
+// Past its end, the line goes on as it was there.
+fn metre_at(course: [Metre], ahead: Int) -> Metre { course[min(ahead, course.size - 1)] }
 
-fn mm_per_hour(speed: Speed) -> Int { speed.units * tenth_of_kmh }
+type Micros = Int where 0 <= it <= 60_000_000
+type MmPerHour = Int where 0 <= it <= 1_000_000_000
+const micros_per_hour = 3_600_000_000
 
-// What a train gains if it's pulled like this for the whole delay.
-fn gain(pull: Pull, delay: Seconds) -> Int { track.rounded_up(pull) * delay.units * 36 }
+fn micros(delay: Seconds) -> Micros { delay.units * 10_000 }
 
-// Whether a train at `speed` stays under `peak` and within `reach` metres for the whole delay, and
-// could begin to brake from that peak anywhere in those metres. Past its end, the line goes on as
-// it was there.
-pub spec fn is_safe_run(
-  curve: [Permitted],
-  pulls: [Pull],
+fn speed_at(square: Square) -> MmPerHour {
+  claim result * result >= square and (result == 0 or (result - 1) * (result - 1) < square)
+
+  if square == 0 { 0 } else { (square - 1).isqrt() + 1 }
+}
+
+// What a millimetre adds to a Square, by v² = u² + 2as. Uphill, a train holds its speed.
+fn gain(pull: Pull) -> Int { (max(pull.units, 0) * 2592).ceil_div(100) }
+
+// The millimetres that a train runs in `time`, by s = (u + at/2)t.
+fn run_in(time: Micros, speed: MmPerHour, pull: Pull) -> Int {
+  mean_speed = speed + (max(pull.units, 0) * time * 9).ceil_div(5_000_000_000)
+  (mean_speed * time).ceil_div(micros_per_hour)
+}
+
+// What's left of `time` after a metre, which takes t = 2s/(u + v).
+fn left_after(time: Micros, entry: MmPerHour, exit: MmPerHour) -> Micros {
+  require entry > 0
+
+  max(time - 2 * metre * micros_per_hour / (entry + exit), 0)
+}
+
+// A train is never faster than it is now, so the second test is safe too. It's exact on the level,
+// where rounding each metre's time would put a train on a descent that it only just reaches.
+fn is_over(delay: Seconds, left: Micros, ahead: Int, speed: MmPerHour) -> Bool {
+  left == 0 or run_in(micros(delay), speed, 0).ceil_div(metre) <= ahead
+}
+
+// Whether a train that's run `ahead` metres, and has `left` of its delay to go, keeps to each limit
+// as it passes it, and is then under the braking curve.
+spec fn can_run_on(
+  course: [Metre],
+  bands: Bands,
   delay: Seconds,
-  speed: Speed,
-  reach: Int,
-  peak: Int,
+  ahead: Int,
+  left: Micros,
+  square: Square,
 ) -> Bool {
-  curve.size > 0
-    and pulls.size > 0
-    and reach >= 0
-    and mm_per_hour(speed) <= peak
-    and peak * delay.units <= reach * metre
-    and every ahead in 0..reach {
-      mm_per_hour(speed) + gain(pulls[min(ahead, pulls.size - 1)], delay) <= peak
+  decreases left
+
+  if course.size == 0 or ahead < 0 { return false }
+  here = metre_at(course, ahead)
+  if square > here.curve.square { return false }
+  if is_over(delay, left, ahead, speed_at(square)) { return true }
+
+  run = min(run_in(left, speed_at(square), here.pull), metre)
+  exit = square + gain(here.pull) * run
+  exit <= here.limit.square
+    and if run < metre {
+      braking.slows(bands, here.pull, metre - run, exit, metre_at(course, ahead + 1).curve.square)
+    } else {
+      can_run_on(
+        course,
+        bands,
+        delay,
+        ahead + 1,
+        left_after(left, speed_at(square), speed_at(exit)),
+        exit,
+      )
     }
-    and every ahead in 0..=reach { peak <= mm_per_hour(curve[min(ahead, curve.size - 1)].speed) }
 }
 
-pub spec fn can_react(curve: [Permitted], pulls: [Pull], delay: Seconds, speed: Speed) -> Bool {
-  any reach: Int {
-    any peak: Int { is_safe_run(curve, pulls, delay, speed, reach, peak) }
+pub spec fn can_react(course: [Metre], bands: Bands, delay: Seconds, speed: Speed) -> Bool {
+  can_run_on(course, bands, delay, 0, micros(delay), square_of(speed))
+}
+
+// Of the limits that are as low as the one `ahead`, and still apply there, returns the nearest.
+fn nearest_limit(course: [Metre], ahead: Int) -> Ceiling {
+  limit = metre_at(course, ahead).limit
+  for at, earlier in course.first_items(ahead) {
+    if earlier.limit.square == limit.square and earlier.limit_lasts > ahead - at {
+      return earlier.limit
+    }
   }
+
+  limit
 }
 
-// Returns the permitted speed for a train whose front is where `curve` and `pulls` begin.
-//
-// How far a train runs depends on its speed, so this tries each reach in turn. Looking further
-// allows more speed, until the train would meet the braking curve.
-pub fn permitted(curve: [Permitted], pulls: [Pull], delay: Seconds) -> Permitted {
-  require curve.size > 0, pulls.size > 0
+// Returns the first limit that a train would break during its delay, or else the first braking
+// curve that it would cross.
+fn obstacle(course: [Metre], bands: Bands, delay: Seconds, start: Speed) -> Ceiling? {
+  require course.size > 0, square_of(start) <= course[0].curve.square
+  claim (result is none) == can_react(course, bands, delay, start)
+
+  var square = square_of(start), speed = speed_at(square), ahead = 0, left = micros(delay)
+  var crossed: Ceiling? = none
+  while not is_over(delay, left, ahead, speed) {
+    here = metre_at(course, ahead)
+    run = min(run_in(left, speed, here.pull), metre)
+    exit = square + gain(here.pull) * run
+    if exit > here.limit.square { return nearest_limit(course, ahead) }
+
+    next = metre_at(course, ahead + 1).curve
+    if run < metre {
+      highest = braking.highest_entry(bands, here.pull, metre - run, next.square)
+      return if crossed is none and exit > highest { next } else { crossed }
+    }
+
+    if crossed is none and exit > next.square { crossed = next }
+    exit_speed = speed_at(exit)
+    left = left_after(left, speed, exit_speed)
+    square = exit
+    speed = exit_speed
+    ahead += 1
+  }
+
+  crossed
+}
+
+// Returns the permitted speed for a train whose front is where `course` begins. What governs it is
+// what a train that's 0.1 km/h faster would meet. A close `guess` only makes it quicker.
+pub fn permitted(course: [Metre], bands: Bands, delay: Seconds, guess: Speed) -> Permitted {
+  require course.size > 0
   claim every speed: Speed {
-    can_react(curve, pulls, delay, speed) == (speed <= result.speed)
+    can_react(course, bands, delay, speed) == (speed <= result.speed)
   }
 
-  claim result.speed <= curve[0].speed
+  claim square_of(result.speed) <= course[0].curve.square
 
-  if delay == 0 {
-    prove every speed: Speed {
-      if speed <= curve[0].speed {
-        is_safe_run(curve, pulls, delay, speed, 0, mm_per_hour(speed))
-      }
+  highest = braking.speed_of(course[0].curve.square)
+  var speed = min(guess, highest), cause = course[0].curve.cause
+  while speed < highest {
+    if obstacle(course, bands, delay, speed + 0.1) is some(met) {
+      cause = met.cause
+      break
     }
 
-    return curve[0]
+    speed += 0.1
   }
 
-  var lowest = curve[0], worst_gain = 0, reach = 0, highest = 0
-  while mm_per_hour(lowest.speed) * delay.units > reach * metre {
-    invariant worst_gain >= 0
-      and every ahead in 0..reach { gain(pulls[min(ahead, pulls.size - 1)], delay) <= worst_gain }
-    invariant worst_gain == 0
-      or any ahead in 0..reach { gain(pulls[min(ahead, pulls.size - 1)], delay) == worst_gain }
-    invariant every ahead in 0..=reach { lowest.speed <= curve[min(ahead, curve.size - 1)].speed }
-    invariant any ahead in 0..=reach { lowest == curve[min(ahead, curve.size - 1)] }
-    invariant highest >= min(mm_per_hour(lowest.speed), reach * metre / delay.units) - worst_gain
-    invariant every speed: Speed, shorter: Int, peak: Int {
-      if shorter <= reach and is_safe_run(curve, pulls, delay, speed, shorter, peak) {
-        mm_per_hour(speed) <= highest
-      }
-    }
-
-    invariant every speed: Speed {
-      if mm_per_hour(speed) <= highest { can_react(curve, pulls, delay, speed) }
-    }
-
-    worst_gain = max(worst_gain, gain(pulls[min(reach, pulls.size - 1)], delay))
-    reach += 1
-    next = curve[min(reach, curve.size - 1)]
-    if next.speed < lowest.speed { lowest = next }
-
-    peak = min(mm_per_hour(lowest.speed), reach * metre / delay.units)
-    prove every speed: Speed {
-      if mm_per_hour(speed) <= peak - worst_gain {
-        is_safe_run(curve, pulls, delay, speed, reach, peak)
-      }
-    }
-
-    highest = max(highest, peak - worst_gain)
+  while obstacle(course, bands, delay, speed) is some(met) {
+    cause = met.cause
+    speed -= 0.1
   }
 
-  Permitted { speed: Kmh.units(highest / tenth_of_kmh), cause: lowest.cause }
-}
-
-pub proof fn a_higher_curve_is_safe_too(
-  low: [Permitted],
-  high: [Permitted],
-  pulls: [Pull],
-  delay: Seconds,
-  speed: Speed,
-) {
-  require is_no_higher(low, high), can_react(low, pulls, delay, speed)
-  claim can_react(high, pulls, delay, speed)
+  Permitted { speed, cause }
 }
