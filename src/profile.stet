@@ -12,6 +12,19 @@ spec fn rates_cover(study: Study, bands: Bands) -> Bool {
 }
 
 fn course_of(study: Study, pulls: [Pull], bands: Bands) -> List<Metre> {
+  require pulls.size == line_end(study.slopes) + 1
+  require every pull in pulls { braking.holds(bands, pull) }
+  claim result.size == pulls.size
+  claim every front, here in result {
+    limits = track.limits(study.restrictions, study.train, pulls.size - 1)
+    between = track.limits(study.restrictions, study.train, pulls.size - 1, span: 1)
+    here.pull == pulls[front]
+      and here.limit.square == braking.square_of(between[front].speed)
+      and every square: braking.Square {
+        (square <= here.curve.square) == braking.can_brake(limits, pulls, bands, front, square)
+      }
+  }
+
   end = line_end(study.slopes)
   curve = braking.curve(track.limits(study.restrictions, study.train, end), pulls, bands)
   between = track.limits(study.restrictions, study.train, end, span: 1)
@@ -75,6 +88,14 @@ pub fn permitted_speeds(study: Study, bands: Bands) -> List<Permitted> {
   course = course_of(study, pulls, bands)
   var speeds = List<Permitted>()
   for front in 0..course.size {
+    invariant speeds.size == front
+    invariant every at, permitted in speeds {
+      braking.square_of(permitted.speed) <= course[at].curve.square and every speed: Speed {
+        (speed <= permitted.speed)
+          == reaction.can_react(course[at..], bands, study.train.reaction, speed)
+      }
+    }
+
     guess = speeds.last()?.speed else study.train.top_speed
     speeds.push(reaction.permitted(course[front..], bands, study.train.reaction, guess))
   }
@@ -100,11 +121,20 @@ pub proof fn tightening_never_raises_a_speed(
   require after.train == before.train, after.slopes == before.slopes
   require is_tightened(before.restrictions, after.restrictions)
   require rates_cover(before, bands), front <= line_end(before.slopes)
-  claim permitted_speeds(after, bands)[front].speed <= permitted_speeds(before, bands)[front].speed
+  claim if permitted_speeds(after, bands) returns lower {
+    if permitted_speeds(before, bands) returns higher { lower[front].speed <= higher[front].speed }
+  }
 
   end = line_end(before.slopes)
   pulls = track.pulls(before.slopes, before.train)
   tight = track.limits(after.restrictions, after.train, end)
   loose = track.limits(before.restrictions, before.train, end)
   braking.lower_limits_give_a_lower_curve(tight, loose, pulls, bands)
+  prove reaction.is_no_higher(course_of(after, pulls, bands), course_of(before, pulls, bands))
+  reaction.a_higher_curve_is_safe_too(
+    course_of(after, pulls, bands)[front..],
+    course_of(before, pulls, bands)[front..],
+    bands,
+    before.train.reaction,
+  )
 }

@@ -1,5 +1,7 @@
 // Allows for the reaction delay, during which a train runs on with no brakes. It's followed a metre
 // at a time, and for part of the last metre. Rounding always has it go faster and further.
+part proofs/reaction
+
 import ./braking { Ceiling, Part, Square, metre, square_of }
 import ./legacy { Bands }
 import ./study { Permitted, Seconds, Speed }
@@ -14,7 +16,11 @@ pub data Metre {
 }
 
 // Past its end, the line goes on as it was there.
-fn metre_at(course: [Metre], ahead: Int) -> Metre { course[min(ahead, course.size - 1)] }
+fn metre_at(course: [Metre], ahead: Int) -> Metre {
+  require course.size > 0, ahead >= 0
+
+  course[min(ahead, course.size - 1)]
+}
 
 type Micros = Int where 0 <= it <= 60_000_000
 type MmPerHour = Int where 0 <= it <= 1_000_000_000
@@ -29,10 +35,19 @@ fn speed_at(square: Square) -> MmPerHour {
 }
 
 // What a millimetre adds to a Square, by v² = u² + 2as. Uphill, a train holds its speed.
-fn gain(pull: Pull) -> Int { (max(pull.units, 0) * 2592).ceil_div(100) }
+fn gain(pull: Pull) -> Int {
+  claim result >= 0 and result * 1_000_000 >= 2 * pull.units * 3600 * 3600
+  claim (result == 0) == (pull <= 0)
+
+  (max(pull.units, 0) * 2592).ceil_div(100)
+}
 
 // The millimetres that a train runs in `time`, by s = (u + at/2)t.
 fn run_in(time: Micros, speed: MmPerHour, pull: Pull) -> Int {
+  // That's in mm/h and microseconds, and a Pull's units are nm/s².
+  claim result * micros_per_hour * 2_000_000_000_000
+    >= (speed * 2_000_000_000_000 + max(pull.units, 0) * 3600 * time) * time
+
   mean_speed = speed + (max(pull.units, 0) * time * 9).ceil_div(5_000_000_000)
   (mean_speed * time).ceil_div(micros_per_hour)
 }
@@ -40,6 +55,7 @@ fn run_in(time: Micros, speed: MmPerHour, pull: Pull) -> Int {
 // What's left of `time` after a metre, which takes t = 2s/(u + v).
 fn left_after(time: Micros, entry: MmPerHour, exit: MmPerHour) -> Micros {
   require entry > 0
+  claim (time - result) * (entry + exit) <= 2 * metre * micros_per_hour
 
   max(time - 2 * metre * micros_per_hour / (entry + exit), 0)
 }
@@ -88,6 +104,11 @@ pub spec fn can_react(course: [Metre], bands: Bands, delay: Seconds, speed: Spee
   can_run_on(course, bands, delay, 0, micros(delay), square_of(speed))
 }
 
+// Whether there's a braking rate for each speed on the curve.
+pub spec fn is_rated(course: [Metre], bands: Bands) -> Bool {
+  every here in course { here.curve.square <= square_of(bands[bands.size - 1].top) }
+}
+
 // Of the limits that are as low as the one `ahead`, and still apply there, returns the nearest.
 fn nearest_limit(course: [Metre], ahead: Int) -> Ceiling {
   limit = metre_at(course, ahead).limit
@@ -109,6 +130,11 @@ fn obstacle(course: [Metre], bands: Bands, delay: Seconds, start: Speed) -> Ceil
   var square = square_of(start), speed = speed_at(square), ahead = 0, left = micros(delay)
   var crossed: Ceiling? = none
   while not is_over(delay, left, ahead, speed) {
+    invariant ahead >= 0 and speed == speed_at(square)
+    invariant if crossed is none { square <= metre_at(course, ahead).curve.square }
+    invariant can_react(course, bands, delay, start)
+      == (crossed is none and can_run_on(course, bands, delay, ahead, left, square))
+
     here = metre_at(course, ahead)
     run = min(run_in(left, speed, here.pull), metre)
     exit = square + gain(here.pull) * run
@@ -135,6 +161,7 @@ fn obstacle(course: [Metre], bands: Bands, delay: Seconds, start: Speed) -> Ceil
 // what a train that's 0.1 km/h faster would meet. A close `guess` only makes it quicker.
 pub fn permitted(course: [Metre], bands: Bands, delay: Seconds, guess: Speed) -> Permitted {
   require course.size > 0
+  proved require is_rated(course, bands)
   claim every speed: Speed {
     can_react(course, bands, delay, speed) == (speed <= result.speed)
   }
@@ -144,6 +171,8 @@ pub fn permitted(course: [Metre], bands: Bands, delay: Seconds, guess: Speed) ->
   highest = braking.speed_of(course[0].curve.square)
   var speed = min(guess, highest), cause = course[0].curve.cause
   while speed < highest {
+    invariant speed <= highest
+
     if obstacle(course, bands, delay, speed + 0.1) is some(met) {
       cause = met.cause
       break
@@ -153,9 +182,38 @@ pub fn permitted(course: [Metre], bands: Bands, delay: Seconds, guess: Speed) ->
   }
 
   while obstacle(course, bands, delay, speed) is some(met) {
+    invariant speed <= highest
+    invariant speed == highest or not can_react(course, bands, delay, speed + 0.1)
+
     cause = met.cause
     speed -= 0.1
   }
 
+  prove every other: Speed { can_react(course, bands, delay, other) == (other <= speed) } by {
+    a_slower_start_is_safe_too(course, bands, delay, other, speed)
+    if speed < highest {
+      a_slower_start_is_safe_too(course, bands, delay, speed + 0.1, other)
+    }
+  }
+
   Permitted { speed, cause }
+}
+
+pub spec fn is_no_higher(low: [Metre], high: [Metre]) -> Bool {
+  low.size == high.size and every at in 0..low.size {
+    low[at].pull == high[at].pull
+      and low[at].curve.square <= high[at].curve.square
+      and low[at].limit.square <= high[at].limit.square
+  }
+}
+
+pub proof fn a_higher_curve_is_safe_too(low: [Metre], high: [Metre], bands: Bands, delay: Seconds) {
+  require is_no_higher(low, high)
+  claim every speed: Speed {
+    if can_react(low, bands, delay, speed) { can_react(high, bands, delay, speed) }
+  } by {
+    if can_react(low, bands, delay, speed) {
+      a_run_is_safe_under_higher_limits(low, high, bands, delay, 0, micros(delay), square_of(speed))
+    }
+  }
 }

@@ -1,0 +1,164 @@
+// Why a train that can react in time also can from a lower speed, or under higher limits.
+part of reaction
+
+proof fn slower_is_lower(slow: Square, fast: Square) {
+  require slow <= fast
+  claim speed_at(slow) <= speed_at(fast)
+}
+
+proof fn slower_runs_less(
+  short: Micros,
+  long: Micros,
+  slow: MmPerHour,
+  fast: MmPerHour,
+  pull: Pull,
+) {
+  require short <= long, slow <= fast
+  claim 0 <= run_in(short, slow, pull) <= run_in(long, fast, pull)
+}
+
+proof fn slower_takes_longer(
+  short: Micros,
+  long: Micros,
+  slow_entry: MmPerHour,
+  slow_exit: MmPerHour,
+  fast_entry: MmPerHour,
+  fast_exit: MmPerHour,
+) {
+  require short <= long, 0 < slow_entry <= fast_entry, slow_exit <= fast_exit
+  claim left_after(short, slow_entry, slow_exit) <= left_after(long, fast_entry, fast_exit)
+}
+
+// A slower train's delay may end in a metre that a faster one runs right through.
+proof fn braking_sooner_is_safe_too(
+  bands: Bands,
+  pull: Pull,
+  slow: Square,
+  fast: Square,
+  sooner: Part,
+  later: Part,
+  exit: Square,
+) {
+  require slow <= fast, sooner <= later, exit <= square_of(bands[bands.size - 1].top)
+  require if later < metre {
+    braking.slows(bands, pull, metre - later, fast + gain(pull) * later, exit)
+  } else {
+    fast + gain(pull) * later <= exit
+  }
+
+  claim slow + gain(pull) * sooner <= fast + gain(pull) * later
+  claim braking.slows(bands, pull, metre - sooner, slow + gain(pull) * sooner, exit)
+}
+
+proof fn a_slower_run_is_safe_too(
+  course: [Metre],
+  bands: Bands,
+  delay: Seconds,
+  ahead: Int,
+  short: Micros,
+  long: Micros,
+  slow: Square,
+  fast: Square,
+) {
+  require is_rated(course, bands), short <= long, slow <= fast
+  require can_run_on(course, bands, delay, ahead, long, fast)
+  decreases long
+  claim can_run_on(course, bands, delay, ahead, short, slow)
+
+  slower_is_lower(slow, fast)
+  slower_runs_less(micros(delay), micros(delay), speed_at(slow), speed_at(fast), 0)
+  if is_over(delay, short, ahead, speed_at(slow)) { return }
+
+  prove not is_over(delay, long, ahead, speed_at(fast))
+  pull = metre_at(course, ahead).pull
+  slower_runs_less(short, long, speed_at(slow), speed_at(fast), pull)
+  sooner = min(run_in(short, speed_at(slow), pull), metre)
+  later = min(run_in(long, speed_at(fast), pull), metre)
+  braking_sooner_is_safe_too(
+    bands,
+    pull,
+    slow,
+    fast,
+    sooner,
+    later,
+    metre_at(course, ahead + 1).curve.square,
+  )
+  if sooner == metre {
+    slow_exit = slow + gain(pull) * metre
+    fast_exit = fast + gain(pull) * metre
+    slower_is_lower(slow_exit, fast_exit)
+    slower_takes_longer(
+      short,
+      long,
+      speed_at(slow),
+      speed_at(slow_exit),
+      speed_at(fast),
+      speed_at(fast_exit),
+    )
+    a_slower_run_is_safe_too(
+      course,
+      bands,
+      delay,
+      ahead + 1,
+      left_after(short, speed_at(slow), speed_at(slow_exit)),
+      left_after(long, speed_at(fast), speed_at(fast_exit)),
+      slow_exit,
+      fast_exit,
+    )
+  }
+}
+
+proof fn a_slower_start_is_safe_too(
+  course: [Metre],
+  bands: Bands,
+  delay: Seconds,
+  slow: Speed,
+  fast: Speed,
+) {
+  require is_rated(course, bands)
+  claim if slow <= fast and can_react(course, bands, delay, fast) {
+    can_react(course, bands, delay, slow)
+  }
+
+  if slow <= fast and can_react(course, bands, delay, fast) {
+    a_slower_run_is_safe_too(
+      course,
+      bands,
+      delay,
+      0,
+      micros(delay),
+      micros(delay),
+      square_of(slow),
+      square_of(fast),
+    )
+  }
+}
+
+proof fn a_run_is_safe_under_higher_limits(
+  low: [Metre],
+  high: [Metre],
+  bands: Bands,
+  delay: Seconds,
+  ahead: Int,
+  left: Micros,
+  square: Square,
+) {
+  require is_no_higher(low, high), can_run_on(low, bands, delay, ahead, left, square)
+  decreases left
+  claim can_run_on(high, bands, delay, ahead, left, square)
+
+  pull = metre_at(low, ahead).pull
+  if not is_over(delay, left, ahead, speed_at(square))
+      and run_in(left, speed_at(square), pull) >= metre {
+    exit = square + gain(pull) * metre
+    a_run_is_safe_under_higher_limits(
+      low,
+      high,
+      bands,
+      delay,
+      ahead + 1,
+      left_after(left, speed_at(square), speed_at(exit)),
+      exit,
+    )
+  }
+}
