@@ -86,6 +86,12 @@ pub fn permitted_speeds(study: Study, bands: Bands) -> List<Permitted> {
   }
 
   course = course_of(study, pulls, bands)
+
+  // This shows that there's a braking rate for every speed on the curve.
+  prove every here in course {
+    here.curve.square <= braking.square_of(study.train.top_speed)
+  }
+
   var speeds = List<Permitted>()
   for front in 0..course.size {
     invariant speeds.size == front

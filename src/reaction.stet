@@ -171,8 +171,6 @@ pub fn permitted(course: [Metre], bands: Bands, delay: Seconds, guess: Speed) ->
   highest = braking.speed_of(course[0].curve.square)
   var speed = min(guess, highest), cause = course[0].curve.cause
   while speed < highest {
-    invariant speed <= highest
-
     if obstacle(course, bands, delay, speed + 0.1) is some(met) {
       cause = met.cause
       break
@@ -182,7 +180,6 @@ pub fn permitted(course: [Metre], bands: Bands, delay: Seconds, guess: Speed) ->
   }
 
   while obstacle(course, bands, delay, speed) is some(met) {
-    invariant speed <= highest
     invariant speed == highest or not can_react(course, bands, delay, speed + 0.1)
 
     cause = met.cause
@@ -191,9 +188,6 @@ pub fn permitted(course: [Metre], bands: Bands, delay: Seconds, guess: Speed) ->
 
   prove every other: Speed { can_react(course, bands, delay, other) == (other <= speed) } by {
     a_slower_start_is_safe_too(course, bands, delay, other, speed)
-    if speed < highest {
-      a_slower_start_is_safe_too(course, bands, delay, speed + 0.1, other)
-    }
   }
 
   Permitted { speed, cause }

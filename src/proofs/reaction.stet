@@ -1,11 +1,6 @@
 // Why a train that can react in time also can from a lower speed, or under higher limits.
 part of reaction
 
-proof fn slower_is_lower(slow: Square, fast: Square) {
-  require slow <= fast
-  claim speed_at(slow) <= speed_at(fast)
-}
-
 proof fn slower_runs_less(
   short: Micros,
   long: Micros,
@@ -65,8 +60,6 @@ proof fn a_slower_run_is_safe_too(
   decreases long
   claim can_run_on(course, bands, delay, ahead, short, slow)
 
-  slower_is_lower(slow, fast)
-  slower_runs_less(micros(delay), micros(delay), speed_at(slow), speed_at(fast), 0)
   if is_over(delay, short, ahead, speed_at(slow)) { return }
 
   prove not is_over(delay, long, ahead, speed_at(fast))
@@ -86,7 +79,6 @@ proof fn a_slower_run_is_safe_too(
   if sooner == metre {
     slow_exit = slow + gain(pull) * metre
     fast_exit = fast + gain(pull) * metre
-    slower_is_lower(slow_exit, fast_exit)
     slower_takes_longer(
       short,
       long,
