@@ -123,7 +123,7 @@ test "on an even slope, a simulated train that's 0.6 km/h faster doesn't" {
 }
 
 test "the cause that's named would give the same speed by itself" (seed: u64) {
-  line = random_line(seed)
+  line = if each(false, true) { gentle_line(seed) } else { random_line(seed) }
   unrestricted = speeds(Study { ..line, restrictions: [] })
   alone = line.restrictions.map(only => speeds(Study { ..line, restrictions: [only] }))
   for front, permitted in speeds(line) {
