@@ -60,8 +60,12 @@ pub fn limits(
   lowest
 }
 
-// This is exact, as gravity is 9.80665 m/s², and a rise's units are ten-thousandths.
-pub fn pull_of(rise: Permille) -> Pull { Pull.units(-rise.units * 980_665) }
+pub fn pull_of(rise: Permille) -> Pull {
+  // It's exact. Gravity is 9.80665 m/s², and a rise's units are ten-thousandths.
+  claim result.units * 10_000 == -rise.units * 9_806_650_000
+
+  Pull.units(-rise.units * 980_665)
+}
 
 // Returns whole mm/s², as the braking rates are. A stronger pull means a lower speed.
 pub fn rounded_up(pull: Pull) -> Int {
