@@ -4,7 +4,8 @@
 None.
 
 ## Rules that must always hold
-1. From the permitted speed, a train can still slow for each restriction ahead.
+1. From the permitted speed, a train can still slow for each restriction ahead, and the permitted
+   speed is the highest of which that's true, within the limit in rule 8.
 2. Rounding always goes toward the lower speed.
 3. A restriction applies until the rear of the train has cleared it.
 4. Tightening a restriction never raises a permitted speed.

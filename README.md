@@ -12,8 +12,8 @@ more or less than an older C module allows.
 | Reaction delay | None                         | Runs on, and gains speed downhill |
 | Rounding       | To the nearest               | Toward the lower speed            |
 
-During the delay, a train gains speed only while a descent is under it, and a limit counts only where
-it applies. Nothing is allowed for motors that go on accelerating, or for rotating mass.
+During the delay, a train gains speed only while a descent is under it, and a limit counts only
+where it applies. Nothing is allowed for motors that go on accelerating, or for rotating mass.
 
 Rounding and whole metres cost a little. **On slopes up to 40 per mille, the new speed is at most
 0.5 km/h below the lowest true highest speed within 2 m either side.**
