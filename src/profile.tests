@@ -1,5 +1,5 @@
-import ./legacy { Legacy }
-import ./samples { even_line, gentle_line, limit, line_of, random_line }
+import ./legacy { Band, Legacy }
+import ./samples { even_line, gentle_line, limit, line_of, random_line, rates_for }
 import ./study { Kmh, Metres, Permille, Train }
 
 fn speeds(line: Study) -> List<Permitted> { permitted_speeds(line, Legacy.braking_rates()) }
@@ -66,7 +66,7 @@ fn braking_from(bands: Bands, pull: F64, square: F64) -> (F64, F64)? {
   for band in bands {
     top = per_second(band.top).powi(2)
     acceleration = pull - F64(band.rate) / 1000.0
-    if acceleration < 0.0 and square <= top { return (acceleration, bottom) }
+    if acceleration < 0.0 and not is_above(square, band.top) { return (acceleration, bottom) }
     if square < top { return (acceleration, top) }
     bottom = top
   }
@@ -74,13 +74,25 @@ fn braking_from(bands: Bands, pull: F64, square: F64) -> (F64, F64)? {
   none
 }
 
+// Has the test run with the older module's rates, and again with drawn ones.
+fn each_rates(line: Study, seed: u64) -> Bands {
+  if each(false, true) { rates_for(line, seed) } else { Legacy.braking_rates() }
+}
+
 test "a simulated train at the permitted speed keeps to every restriction" (seed: u64) {
   line = random_line(seed)
-  bands = Legacy.braking_rates()
-  permitted = speeds(line)
+  bands = each_rates(line, seed)
+  permitted = permitted_speeds(line, bands)
   for start in Int(seed % 67)..permitted.size by 67 {
     expect stops_safely(line, bands, start, permitted[start].speed)
   }
+}
+
+test "a delay may end exactly at a descent, at the highest speed that the brakes hold there" {
+  line = line_of(Train { length: 39, top_speed: 10, reaction: 5.4 }, [(3, 0), (200, -27.6)], [])
+  bands: Bands = [Band { top: 2, rate: 314 }, Band { top: 10, rate: 94 }]
+  expect permitted_speeds(line, bands)[0].speed == 2  // That runs 3 m.
+  expect stops_safely(line, bands, 0, 2) and not stops_safely(line, bands, 0, 2.1)
 }
 
 // Expects a speed to be safe, and at most 0.5 km/h below the lowest true highest speed within 2 m.

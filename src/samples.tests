@@ -1,5 +1,6 @@
-// Studies that several modules' tests share.
+// Studies and braking rates that several modules' tests share.
 import random
+import ./legacy { Band, Bands }
 import ./study { Kmh, Metres, Permille, Restriction, Seconds, Slope, Speed, Study, Train }
 
 pub fn limit(from: Metres, to: Metres, speed: Speed) -> Restriction {
@@ -86,4 +87,21 @@ pub fn gentle_line(seed: u64) -> Study {
   }
 
   line_of(train, ends, restrictions)
+}
+
+// Rates with which `line` isn't refused. They range from barely holding a train on its steepest
+// descent to the strongest there can be, and from all alike to falling sharply at a walking pace.
+pub fn rates_for(line: Study, seed: u64) -> Bands {
+  steepest = line.slopes.map(slope => -slope.rise.units).max() else panic("a line has a slope")
+  weakest = max((steepest * 980_665).ceil_div(1_000_000), 1)
+  var rng = random.new(~seed), bands = List<Band>(), top = 0
+  var rate = min(weakest + rng.below([10, 1000, 10_000][rng.below(3)]), 10_000)
+  widest = [20, 150, 600][rng.below(3)]
+  for _ in 0..rng.below(8) {
+    top += 1 + rng.below(widest)
+    bands.push(Band { top: Kmh.units(top), rate })
+    rate -= rng.below([1, 1 + rate / 10, rate][rng.below(3)])
+  }
+
+  bands + [Band { top: max(Kmh.units(top + 1), line.train.top_speed), rate }]
 }
