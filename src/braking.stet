@@ -27,9 +27,16 @@ pub fn speed_of(square: Square) -> Speed {
   Kmh.units((square / 10_000_000_000).isqrt())
 }
 
-// What a millimetre of braking takes off a Square, by v² = u² − 2as, where 25,920,000 is 2 ×
-// 3,600². It's negative if the slope is stronger than the brakes.
-fn loss(band: Band, pull: Pull) -> Int { (band.rate - rounded_up(pull)) * 25_920_000 }
+// What a millimetre of braking takes off a Square, by v² = u² − 2as. It's negative if the slope is
+// stronger than the brakes. The pull isn't rounded first, since the two may all but cancel.
+fn loss(band: Band, pull: Pull) -> Int {
+  // It's rounded down. A Pull's units are nm/s², and an hour is 3,600 s.
+  claim result * 1_000_000
+    <= 2 * (band.rate * 1_000_000 - pull.units) * 3600 * 3600
+    < (result + 1) * 1_000_000
+
+  band.rate * 25_920_000 - (pull.units * 2592).ceil_div(100)
+}
 
 // Whether a train that begins `distance` at `entry` can end it at `exit` or less. It can count on a
 // band's rate only if it's never above that band on the way.

@@ -96,8 +96,7 @@ test "a delay may end exactly at a descent, at the highest speed that the brakes
 }
 
 // Expects a speed to be safe, and at most 0.5 km/h below the lowest true highest speed within 2 m.
-fn expect_accurate(line: Study, start: Int, speed: Kmh) {
-  bands = Legacy.braking_rates()
+fn expect_accurate(line: Study, bands: Bands, start: Int, speed: Kmh) {
   expect stops_safely(line, bands, start, speed)
   expect [0, -1, 1, -2, 2].any(offset => {
     0 <= start + offset <= line_end(line.slopes)
@@ -107,10 +106,11 @@ fn expect_accurate(line: Study, start: Int, speed: Kmh) {
 
 test "on slopes up to 40 per mille, no more than 0.5 km/h is withheld" (seed: u64) {
   line = gentle_line(seed)
-  permitted = speeds(line)
+  bands = Legacy.braking_rates()
+  permitted = permitted_speeds(line, bands)
   stride = 1 + permitted.size / 50
   for start in Int(seed % u64(stride))..permitted.size by stride {
-    expect_accurate(line, start, permitted[start].speed)
+    expect_accurate(line, bands, start, permitted[start].speed)
   }
 }
 
@@ -119,8 +119,22 @@ test "nor is it from a train that creeps onto a descent" {
   train = Train { length: 1, top_speed: 80, reaction: each(0.5, 4, 60) }
   ends: List<(Metres, Permille)> = [(20, 0), (each(21, 119), -5), (300, 0)]
   line = line_of(train, ends, [limit(0, each(22, 300), each(3, 11.5)), limit(300, 300, 0)])
+  bands = Legacy.braking_rates()
   permitted = speeds(line)
-  for start in 0..30 { expect_accurate(line, start, permitted[start].speed) }
+  for start in 0..30 { expect_accurate(line, bands, start, permitted[start].speed) }
+}
+
+fn expect_accurate_everywhere(line: Study, bands: Bands) {
+  for start, permitted in permitted_speeds(line, bands) {
+    expect_accurate(line, bands, start, permitted.speed)
+  }
+}
+
+test "nor from one whose brakes are barely stronger than the slope" {
+  line = even_line(-40, [limit(1000, 1000, 0)])
+  bands: Bands = [Band { top: 80, rate: 393 }]
+  expect permitted_speeds(line, bands)[0].speed == 4.3  // 4.362, from the 0.734 mm/s² that's left.
+  expect_accurate_everywhere(line, bands)
 }
 
 test "on an even slope, a simulated train that's 0.6 km/h faster doesn't" {
@@ -174,7 +188,7 @@ test "a train that's faster than the braking rates go is refused" {
 }
 
 test "a slope on which no speed is safe is refused" {
-  expect speeds(even_line(-112.1, [limit(1000, 1000, 20)]))[0].speed == 20
+  expect speeds(even_line(-112.1, [limit(1000, 1000, 20)]))[0].speed == 20.4  // 20.432
   expect speeds(even_line(-112.2, [])) fails InvalidStudy {
     message: "the brakes can't hold a standing train on the slope at 0 m",
   }
@@ -193,7 +207,7 @@ fn exact_speed(bands: Bands, pull: F64, distance: F64) -> F64 {
   square.sqrt() * 3.6
 }
 
-// Rounding the speed costs up to 0.1 km/h, and rounding gravity as much again over a kilometre.
+// Rounding the speed costs up to 0.1 km/h. The older module rounds gravity too.
 test "on one slope with no delay, both follow the exact curve, and the new is never above it" {
   var line = even_line(each(-30, 0, 30), [limit(1000, 1000, 0)])
   line.train.top_speed = 120
