@@ -137,6 +137,13 @@ test "nor from one whose brakes are barely stronger than the slope" {
   expect_accurate_everywhere(line, bands)
 }
 
+test "nor from one whose delay ends past the end of the line, with nothing left to brake for" {
+  line = line_of(Train { length: 2, top_speed: 5.4, reaction: 2.25 }, [(10, -40)], [])
+  bands: Bands = [Band { top: 1.1, rate: 394 }, Band { top: 6, rate: 167 }]
+  expect permitted_speeds(line, bands)[10].speed == 2.2  // It gains 3.177.
+  expect_accurate_everywhere(line, bands)
+}
+
 test "on an even slope, a simulated train that's 0.6 km/h faster doesn't" {
   var line = even_line(each(-40, 0, 25), [limit(900, 950, 30)])
   line.train.reaction = each(0, 1.5)

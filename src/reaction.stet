@@ -67,7 +67,7 @@ fn is_over(delay: Seconds, left: Micros, ahead: Int, speed: MmPerHour) -> Bool {
 }
 
 // Whether a train that's run `ahead` metres, and has `left` of its delay to go, keeps to each limit
-// as it passes it, and is then under the braking curve.
+// as it passes it, and is then under the braking curve, unless it's past the end of the line.
 spec fn can_run_on(
   course: [Metre],
   bands: Bands,
@@ -87,7 +87,8 @@ spec fn can_run_on(
   exit = square + gain(here.pull) * run
   exit <= here.limit.square
     and if run < metre {
-      braking.slows(bands, here.pull, metre - run, exit, metre_at(course, ahead + 1).curve.square)
+      ahead + 1 >= course.size
+        or braking.slows(bands, here.pull, metre - run, exit, course[ahead + 1].curve.square)
     } else {
       can_run_on(
         course,
@@ -142,6 +143,7 @@ fn obstacle(course: [Metre], bands: Bands, delay: Seconds, start: Speed) -> Ceil
 
     next = metre_at(course, ahead + 1).curve
     if run < metre {
+      if ahead + 1 >= course.size { return crossed }
       highest = braking.highest_entry(bands, here.pull, metre - run, next.square)
       return if crossed is none and exit > highest { next } else { crossed }
     }

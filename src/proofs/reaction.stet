@@ -41,7 +41,6 @@ proof fn braking_sooner_is_safe_too(
     fast + gain(pull) * later <= exit
   }
 
-  claim slow + gain(pull) * sooner <= fast + gain(pull) * later
   claim braking.slows(bands, pull, metre - sooner, slow + gain(pull) * sooner, exit)
 }
 
@@ -67,15 +66,11 @@ proof fn a_slower_run_is_safe_too(
   slower_runs_less(short, long, speed_at(slow), speed_at(fast), pull)
   sooner = min(run_in(short, speed_at(slow), pull), metre)
   later = min(run_in(long, speed_at(fast), pull), metre)
-  braking_sooner_is_safe_too(
-    bands,
-    pull,
-    slow,
-    fast,
-    sooner,
-    later,
-    metre_at(course, ahead + 1).curve.square,
-  )
+  prove slow + gain(pull) * sooner <= fast + gain(pull) * later
+  if course.get(ahead + 1) is some(next) {
+    braking_sooner_is_safe_too(bands, pull, slow, fast, sooner, later, next.curve.square)
+  }
+
   if sooner == metre {
     slow_exit = slow + gain(pull) * metre
     fast_exit = fast + gain(pull) * metre
