@@ -32,10 +32,10 @@ position where the new speed exceeds the old. These are some of the example's st
 speeds at their two ends:
 
     From    To           Old           New  Allows  By up to  Old set by          New set by
-     458   699  80.0 to 40.3  69.3 to 38.4  less       -10.7  before River curve  before River curve
+     458   699  80.0 to 40.3  69.4 to 38.4  less       -10.6  before River curve  before River curve
      790   850  40.0 to 40.0  40.0 to 40.0  same         0.0  at River curve      at River curve
      851   940  80.0 to 80.0  40.0 to 40.0  less       -40.0  top speed           clearing River curve
-    1536  1716  74.8 to 44.7  79.8 to 44.8  MORE        +5.1  before Hill stop    before Hill stop
+    1536  1716  74.8 to 44.7  79.9 to 44.8  MORE        +5.1  before Hill stop    before Hill stop
 
 It exits with 0 after a report, 1 for a study that it refuses, 2 for a wrong option or a file that
 it can't read, and 3 if the report couldn't be written.

@@ -1,4 +1,6 @@
 // The braking curve: how fast a train may be going at each metre if its brakes are already on.
+part proofs/braking
+
 import ./legacy { Band, Bands }
 import ./study { Kmh, Permitted, Speed }
 import ./track { Pull, rounded_up }
@@ -38,17 +40,51 @@ fn loss(band: Band, pull: Pull) -> Int {
   band.rate * 25_920_000 - (pull.units * 2592).ceil_div(100)
 }
 
-// Whether a train that begins `distance` at `entry` can end it at `exit` or less. It can count on a
-// band's rate only if it's never above that band on the way.
-pub spec fn slows(bands: Bands, pull: Pull, distance: Part, entry: Int, exit: Int) -> Bool {
+// Whether a train that begins a millimetre at `entry` can end it at `exit` or less. It can count on
+// a band's rate only if it's never above that band on the way.
+spec fn slows_in_a_millimetre(bands: Bands, pull: Pull, entry: Int, exit: Int) -> Bool {
   any band in bands {
-    entry <= square_of(band.top)
-      and entry - loss(band, pull) * distance <= min(exit, square_of(band.top))
+    entry <= square_of(band.top) and entry - loss(band, pull) <= min(exit, square_of(band.top))
+  }
+}
+
+// The same, for a train that brakes over `distance`, and may pass from band to band.
+pub spec fn slows(bands: Bands, pull: Pull, distance: Part, entry: Int, exit: Int) -> Bool {
+  if distance == 0 { return entry <= exit }
+  any square: Square {
+    slows(bands, pull, distance - 1, entry, square)
+      and slows_in_a_millimetre(bands, pull, square, exit)
   }
 }
 
 // Whether the brakes can keep a standing train still.
 pub fn holds(bands: Bands, pull: Pull) -> Bool { rounded_up(pull) <= bands[0].rate }
+
+fn a_millimetre_before(bands: Bands, pull: Pull, exit: Square) -> Square {
+  require holds(bands, pull)
+  claim every entry: Int {
+    slows_in_a_millimetre(bands, pull, entry, exit) == (entry <= result)
+  }
+
+  var highest = 0
+  for band in bands {
+    top = square_of(band.top)
+    highest = max(highest, min(top, min(exit, top) + loss(band, pull)))
+  }
+
+  highest
+}
+
+// Working back from `exit`, returns how many millimetres of `distance` each add `step`, as the
+// first does. They do until the train reaches an end of its band.
+fn steady_run(bands: Bands, distance: Part, exit: Square, step: Int) -> Part {
+  require distance > 0, step != 0
+
+  at = bands.find_where(band => exit <= square_of(band.top)) else return 1
+  bottom = if at == 0 { 0 } else { square_of(bands[at - 1].top) }
+  edge = if step > 0 { square_of(bands[at].top) } else { bottom }
+  ((edge - exit) / step).clamp(1, distance)
+}
 
 pub fn highest_entry(bands: Bands, pull: Pull, distance: Part, exit: Square) -> Square {
   require holds(bands, pull)
@@ -56,13 +92,21 @@ pub fn highest_entry(bands: Bands, pull: Pull, distance: Part, exit: Square) -> 
     slows(bands, pull, distance, entry, exit) == (entry <= result)
   }
 
-  var highest = 0
-  for band in bands {
-    top = square_of(band.top)
-    highest = max(highest, min(top, min(exit, top) + loss(band, pull) * distance))
+  var square: Square = exit, left: Part = distance
+  while left > 0 {
+    invariant every entry: Int {
+      slows(bands, pull, distance, entry, exit) == slows(bands, pull, left, entry, square)
+    }
+
+    step = a_millimetre_before(bands, pull, square) - square
+    run = if step == 0 { left } else { steady_run(bands, left, square, step) }
+    proof a_run_is_steady(bands, pull, left, square, step, run)
+    proof a_steady_run_is_one_step(bands, pull, left, square, step, run)
+    square += step * run
+    left -= run
   }
 
-  highest
+  square
 }
 
 // Whether a train that's braking at `front` can keep to every limit from there to the end.
@@ -119,24 +163,6 @@ pub spec fn is_no_higher(low: [Permitted], high: [Permitted]) -> Bool {
   low.size == high.size and every front in 0..low.size { low[front].speed <= high[front].speed }
 }
 
-proof fn higher_limits_are_kept_too(
-  low: [Permitted],
-  high: [Permitted],
-  pulls: [Pull],
-  bands: Bands,
-  front: Size,
-) {
-  require is_no_higher(low, high)
-  decreases low.size - front
-  claim every square: Square {
-    if can_brake(low, pulls, bands, front, square) { can_brake(high, pulls, bands, front, square) }
-  }
-
-  if front < low.size - 1 {
-    higher_limits_are_kept_too(low, high, pulls, bands, front + 1)
-  }
-}
-
 pub proof fn lower_limits_give_a_lower_curve(
   low: [Permitted],
   high: [Permitted],
@@ -149,5 +175,56 @@ pub proof fn lower_limits_give_a_lower_curve(
     curve(low, pulls, bands)[front].square <= curve(high, pulls, bands)[front].square
   } by {
     higher_limits_are_kept_too(low, high, pulls, bands, front)
+  }
+}
+
+pub proof fn a_slower_train_slows_too(
+  bands: Bands,
+  pull: Pull,
+  short: Part,
+  long: Part,
+  slow: Square,
+  fast: Int,
+  exit: Square,
+  gain: Int,
+) {
+  require short <= long, exit <= square_of(bands[bands.size - 1].top)
+
+  // With no brakes, and so gaining this much in each millimetre, it wouldn't catch up.
+  require gain >= 0, gain * 1_000_000 >= 2 * pull.units * 3600 * 3600
+  require slow + gain * (long - short) <= fast
+  decreases long
+  claim if slows(bands, pull, short, fast, exit) { slows(bands, pull, long, slow, exit) }
+
+  if not slows(bands, pull, short, fast, exit) { return }
+  bands_are_in_order(bands)
+  if short > 0 {
+    prove every square: Square {
+      if slows(bands, pull, short - 1, fast, square)
+          and slows_in_a_millimetre(bands, pull, square, exit) {
+        slows(bands, pull, long - 1, slow, square)
+      }
+    } by {
+      a_slower_train_slows_too(bands, pull, short - 1, long - 1, slow, fast, square, gain)
+    }
+  } else if long > 0 {
+    prove gain * long >= gain
+    a_slower_train_slows_too(bands, pull, 0, long - 1, slow, exit - gain, exit - gain, gain)
+    prove loss(bands[bands.size - 1], pull) >= -gain
+    prove slows_in_a_millimetre(bands, pull, exit - gain, exit)
+  }
+}
+
+pub proof fn a_higher_exit_is_reached_too(
+  bands: Bands,
+  pull: Pull,
+  distance: Part,
+  entry: Int,
+  high: Square,
+) {
+  claim every low: Square {
+    if low <= high and slows(bands, pull, distance, entry, low) {
+      slows(bands, pull, distance, entry, high)
+    }
   }
 }

@@ -38,3 +38,9 @@ test "part of a metre takes off its share" {
   expect highest_entry(bands, 500, 250, 0) == square_of(1.8)  // 0.5 m/s stops in 25 cm.
   expect highest_entry(bands, 500, 0, square_of(18)) == square_of(18)
 }
+
+test "a train that passes into another band has each one's rate for its part of the metre" {
+  // From 100.75 (m/s)², 750 mm take off 0.75 at the weaker rate, and the other 250 take off 0.5.
+  per_second = square_of(3.6)
+  expect highest_entry(bands, 0, metre, per_second * 995 / 10) == per_second * 10_075 / 100
+}

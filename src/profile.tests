@@ -106,7 +106,7 @@ fn expect_accurate(line: Study, bands: Bands, start: Int, speed: Kmh) {
 
 test "on slopes up to 40 per mille, no more than 0.5 km/h is withheld" (seed: u64) {
   line = gentle_line(seed)
-  bands = Legacy.braking_rates()
+  bands = each_rates(line, seed)
   permitted = permitted_speeds(line, bands)
   stride = 1 + permitted.size / 50
   for start in Int(seed % u64(stride))..permitted.size by stride {
@@ -142,6 +142,12 @@ test "nor from one whose delay ends past the end of the line, with nothing left 
   bands: Bands = [Band { top: 1.1, rate: 394 }, Band { top: 6, rate: 167 }]
   expect permitted_speeds(line, bands)[10].speed == 2.2  // It gains 3.177.
   expect_accurate_everywhere(line, bands)
+}
+
+test "nor from one that slows into a much stronger band partway through a metre" {
+  train = Train { length: 17, top_speed: 20, reaction: each(0, 5.64) }
+  line = line_of(train, [(59, -40), (90, 0)], [limit(84, 89, 0)])
+  expect_accurate_everywhere(line, [Band { top: 3.9, rate: 7868 }, Band { top: 20, rate: 412 }])
 }
 
 test "on an even slope, a simulated train that's 0.6 km/h faster doesn't" {
@@ -222,7 +228,7 @@ test "on one slope with no delay, both follow the exact curve, and the new is ne
   older = Legacy.profile(line)
   for front, newer in speeds(line) {
     exact = exact_speed(bands, gravity_at(line, 0.0), F64(1000 - front))
-    expect exact - 0.2 < F64(newer.speed.units) / 10.0 <= exact + 1e-9
+    expect exact - 0.101 < F64(newer.speed.units) / 10.0 <= exact + 1e-9
     expect exact - 0.2 < F64(older[front].speed.units) / 10.0 < exact + 0.2
   }
 }

@@ -35,6 +35,7 @@ proof fn braking_sooner_is_safe_too(
   exit: Square,
 ) {
   require slow <= fast, sooner <= later, exit <= square_of(bands[bands.size - 1].top)
+  require fast + gain(pull) * later <= square_of(1000)
   require if later < metre {
     braking.slows(bands, pull, metre - later, fast + gain(pull) * later, exit)
   } else {
@@ -42,6 +43,17 @@ proof fn braking_sooner_is_safe_too(
   }
 
   claim braking.slows(bands, pull, metre - sooner, slow + gain(pull) * sooner, exit)
+
+  braking.a_slower_train_slows_too(
+    bands,
+    pull,
+    metre - later,
+    metre - sooner,
+    slow + gain(pull) * sooner,
+    fast + gain(pull) * later,
+    exit,
+    gain(pull),
+  )
 }
 
 proof fn a_slower_run_is_safe_too(
