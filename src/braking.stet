@@ -16,7 +16,12 @@ pub const metre = 1000
 // The most that a braking train may be doing at one position, and the restriction that governs it.
 pub data Ceiling { square: Square, cause: Size? }
 
-pub fn square_of(speed: Speed) -> Square { speed.units * speed.units * 10_000_000_000 }
+pub fn square_of(speed: Speed) -> Square {
+  // A Speed's units are tenths of a km/h, and a kilometre is 1,000,000 mm.
+  claim result * 10 * 10 == (speed.units * 1_000_000) * (speed.units * 1_000_000)
+
+  speed.units * speed.units * 10_000_000_000
+}
 
 pub fn ceiling_of(limit: Permitted) -> Ceiling {
   Ceiling { square: square_of(limit.speed), cause: limit.cause }

@@ -18,6 +18,7 @@ pub data Metre {
 // Past its end, the line goes on as it was there.
 fn metre_at(course: [Metre], ahead: Int) -> Metre {
   require course.size > 0, ahead >= 0
+  claim result == (course.get(ahead) else course[course.size - 1])
 
   course[min(ahead, course.size - 1)]
 }
@@ -26,7 +27,14 @@ type Micros = Int where 0 <= it <= 60_000_000
 type MmPerHour = Int where 0 <= it <= 1_000_000_000
 const micros_per_hour = 3_600_000_000
 
-fn micros(delay: Seconds) -> Micros { delay.units * 10_000 }
+// `can_react` shares the functions from here to `is_over` with the code. So each one's claims bound
+// it on both sides by the physics, and use none of the code's constants.
+fn micros(delay: Seconds) -> Micros {
+  // A delay's units are hundredths of a second.
+  claim result * 100 == delay.units * 1_000_000
+
+  delay.units * 10_000
+}
 
 fn speed_at(square: Square) -> MmPerHour {
   claim result * result >= square and (result == 0 or (result - 1) * (result - 1) < square)
@@ -37,6 +45,7 @@ fn speed_at(square: Square) -> MmPerHour {
 // What a millimetre adds to a Square, by v² = u² + 2as. Uphill, a train holds its speed.
 fn gain(pull: Pull) -> Int {
   claim result >= 0 and result * 1_000_000 >= 2 * pull.units * 3600 * 3600
+  claim result == 0 or (result - 1) * 1_000_000 < 2 * pull.units * 3600 * 3600
   claim (result == 0) == (pull <= 0)
 
   (max(pull.units, 0) * 2592).ceil_div(100)
@@ -45,8 +54,12 @@ fn gain(pull: Pull) -> Int {
 // The millimetres that a train runs in `time`, by s = (u + at/2)t.
 fn run_in(time: Micros, speed: MmPerHour, pull: Pull) -> Int {
   // That's in mm/h and microseconds, and a Pull's units are nm/s².
-  claim result * micros_per_hour * 2_000_000_000_000
-    >= (speed * 2_000_000_000_000 + max(pull.units, 0) * 3600 * time) * time
+  spec fine = 2_000_000_000_000
+  spec exact_mean = speed * fine + max(pull.units, 0) * 3600 * time
+  claim result * 3600 * 1_000_000 * fine >= exact_mean * time
+
+  // Rounding adds less than 1 mm/h to the mean speed, and then less than 1 mm to the distance.
+  claim (result - 1) * 3600 * 1_000_000 * fine < (exact_mean + fine) * time
 
   mean_speed = speed + (max(pull.units, 0) * time * 9).ceil_div(5_000_000_000)
   (mean_speed * time).ceil_div(micros_per_hour)
@@ -55,7 +68,10 @@ fn run_in(time: Micros, speed: MmPerHour, pull: Pull) -> Int {
 // What's left of `time` after a metre, which takes t = 2s/(u + v).
 fn left_after(time: Micros, entry: MmPerHour, exit: MmPerHour) -> Micros {
   require entry > 0
-  claim (time - result) * (entry + exit) <= 2 * metre * micros_per_hour
+
+  // The time that's taken off is rounded down to a microsecond.
+  claim (time - result) * (entry + exit) <= 2 * 1000 * 3600 * 1_000_000
+  claim result == 0 or (time - result + 1) * (entry + exit) > 2 * 1000 * 3600 * 1_000_000
 
   max(time - 2 * metre * micros_per_hour / (entry + exit), 0)
 }
@@ -63,6 +79,9 @@ fn left_after(time: Micros, entry: MmPerHour, exit: MmPerHour) -> Micros {
 // A train is never faster than it is now, so the second test is safe too. It's exact on the level,
 // where rounding each metre's time would put a train on a descent that it only just reaches.
 fn is_over(delay: Seconds, left: Micros, ahead: Int, speed: MmPerHour) -> Bool {
+  // At this speed, the whole delay would take it no further than `ahead` metres.
+  claim result == (left == 0 or speed * delay.units <= ahead * 1000 * 3600 * 100)
+
   left == 0 or run_in(micros(delay), speed, 0).ceil_div(metre) <= ahead
 }
 

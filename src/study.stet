@@ -56,6 +56,7 @@ pub data InvalidStudy { message: Text }
 
 pub fn line_end(slopes: Slopes) -> Metres {
   claim every slope in slopes { slope.to <= result }
+  claim any slope in slopes { slope.to == result }
 
   slopes[slopes.size - 1].to
 }

@@ -89,7 +89,7 @@ pub fn pulls(slopes: Slopes, train: Train) -> List<Pull> {
   }
 
   claim every front, pull in result {
-    pull == pull_of(1000) or any slope in slopes {
+    any slope in slopes {
       is_under(slope, train, front) and pull == pull_of(slope.rise)
     }
   }
@@ -103,5 +103,24 @@ pub fn pulls(slopes: Slopes, train: Train) -> List<Pull> {
     }
   }
 
+  prove every front, pull in strongest {
+    pull == pull_of(1000) or any slope in slopes {
+      is_under(slope, train, front) and pull == pull_of(slope.rise)
+    }
+  }
+
+  prove every front in 0..strongest.size {
+    any slope in slopes { is_under(slope, train, front) }
+  } by {
+    a_slope_is_under_the_train(slopes, train, front, slopes.size - 1)
+  }
+
   strongest
+}
+
+proof fn a_slope_is_under_the_train(slopes: Slopes, train: Train, front: Size, last: Size) {
+  require last < slopes.size, front <= slopes[last].to
+  claim any slope in slopes { is_under(slope, train, front) }
+
+  if front < slopes[last].from { a_slope_is_under_the_train(slopes, train, front, last - 1) }
 }
