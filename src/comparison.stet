@@ -28,7 +28,26 @@ fn Point.change(self) -> Change {
 // front.
 pub type Governor = top_speed | ahead(Size) | here(Size) | behind(Size)
 
+// Whether `named` is the speed's cause, and is where it says that it is.
+pub spec fn governs(
+  named: Governor,
+  permitted: Permitted,
+  restrictions: [Restriction],
+  front: Int,
+) -> Bool {
+  index = permitted.cause else return named is :top_speed
+  restriction = restrictions.get(index) else return false
+  match named {
+    :top_speed => false
+    :ahead(given) => given == index and front < restriction.from
+    :here(given) => given == index and restriction.from <= front <= restriction.to
+    :behind(given) => given == index and restriction.to < front
+  }
+}
+
 pub fn governor(permitted: Permitted, restrictions: [Restriction], front: Int) -> Governor {
+  claim governs(result, permitted, restrictions, front)
+
   index = permitted.cause else return :top_speed
   if front < restrictions[index].from { return :ahead(index) }
   if front <= restrictions[index].to { :here(index) } else { :behind(index) }
@@ -36,7 +55,21 @@ pub fn governor(permitted: Permitted, restrictions: [Restriction], front: Int) -
 
 pub data Marking { change: Change, older: Governor, newer: Governor }
 
+pub spec fn is_true_of(
+  marking: Marking,
+  point: Point,
+  restrictions: [Restriction],
+  front: Int,
+) -> Bool {
+  (marking.change is :more) == (point.newer.speed > point.older.speed)
+    and (marking.change is :less) == (point.newer.speed < point.older.speed)
+    and governs(marking.older, point.older, restrictions, front)
+    and governs(marking.newer, point.newer, restrictions, front)
+}
+
 fn marking_at(point: Point, restrictions: [Restriction], front: Int) -> Marking {
+  claim is_true_of(result, point, restrictions, front)
+
   Marking {
     change: point.change(),
     older: governor(point.older, restrictions, front),
@@ -59,7 +92,7 @@ pub fn stretches(points: [Point], restrictions: [Restriction]) -> List<Stretch> 
   // A stretch's marking is true of every position in it.
   claim every stretch in result {
     stretch.from <= stretch.to < points.size and every at in stretch.from..=stretch.to {
-      marking_at(points[at], restrictions, at) == stretch.marking
+      is_true_of(stretch.marking, points[at], restrictions, at)
     }
   }
 
@@ -79,6 +112,7 @@ pub fn stretches(points: [Point], restrictions: [Restriction]) -> List<Stretch> 
 pub fn positions_to_review(points: [Point]) -> List<Size> {
   claim every at, point in points { result.has(at) == (point.newer.speed > point.older.speed) }
   claim every at in result { at < points.size }
+  claim every i in 1..result.size { result[i - 1] < result[i] }
 
   var positions = List<Size>()
   for at, point in points {
