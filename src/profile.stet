@@ -1,7 +1,7 @@
 // The new calculation, from a study to the permitted speed at each metre.
 import ./braking
 import ./legacy { Bands }
-import ./reaction { Metre }
+import ./reaction { Metre, Obstacle }
 import ./study { InvalidStudy, Permitted, Restriction, Speed, Study, line_end }
 import ./track { Pull }
 
@@ -29,20 +29,16 @@ fn course_of(study: Study, pulls: [Pull], bands: Bands) -> List<Metre> {
   curve = braking.curve(track.limits(study.restrictions, study.train, end), pulls, bands)
   between = track.limits(study.restrictions, study.train, end, span: 1)
   List.filled_by(end + 1, front => {
-    limit = between[front]
-    cleared = if limit.cause is some(index) {
-      study.restrictions[index].to + study.train.length
-    } else {
-      front
-    }
-
-    Metre {
-      curve: curve[front],
-      limit: braking.ceiling_of(limit),
-      limit_lasts: cleared - front,
-      pull: pulls[front],
-    }
+    Metre { curve: curve[front], limit: braking.ceiling_of(between[front]), pull: pulls[front] }
   })
+}
+
+// Returns the restriction that puts `met` in the way of a train at `front`.
+fn cause_of(met: Obstacle, front: Size, course: [Metre], study: Study) -> Size? {
+  cause = try reaction.ceiling_at(course[front..], met).cause
+  :limit(ahead) = met else return cause
+  last = min(front + ahead + 1, course.size - 1)
+  track.nearest_like(cause, study.restrictions, study.train, front, last)
 }
 
 // Returns an item for each whole metre, including both ends of the line.
@@ -103,7 +99,8 @@ pub fn permitted_speeds(study: Study, bands: Bands) -> List<Permitted> {
     }
 
     guess = speeds.last()?.speed else study.train.top_speed
-    speeds.push(reaction.permitted(course[front..], bands, study.train.reaction, guess))
+    (speed, met) = reaction.permitted(course[front..], bands, study.train.reaction, guess)
+    speeds.push(Permitted { speed, cause: cause_of(met, front, course, study) })
   }
 
   speeds

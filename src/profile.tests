@@ -1,5 +1,5 @@
 import ./legacy { Band, Legacy }
-import ./samples { even_line, gentle_line, limit, line_of, random_line, rates_for }
+import ./samples { crowded_line, even_line, gentle_line, limit, line_of, random_line, rates_for }
 import ./study { Kmh, Metres, Permille, Train }
 
 fn speeds(line: Study) -> List<Permitted> { permitted_speeds(line, Legacy.braking_rates()) }
@@ -182,6 +182,29 @@ test "of two restrictions that give the same speed downhill, the nearer is named
   permitted = speeds(line)
   expect permitted[190] == Permitted { speed: 38.4, cause: 1 }
   expect permitted[200] == Permitted { speed: 38.4, cause: 0 }  // It's in both.
+}
+
+test "that's so even if a third that's as low hides the nearer one until the other begins" {
+  train = Train { length: 5, top_speed: 40, reaction: 2 }
+  line = line_of(train, [(80, -30)], [limit(45, 45, 20), limit(50, 60, 20), limit(40, 55, 20)])
+  expect speeds(line)[45] == Permitted { speed: 17.8, cause: 2 }
+}
+
+test "of equal limits that give the same speed, the nearest is named, and then the first" (
+  seed: u64,
+) {
+  line = crowded_line(seed)
+  alone = line.restrictions.map(only => speeds(Study { ..line, restrictions: [only] }))
+  for front, permitted in speeds(line) {
+    cause = permitted.cause else continue
+    named = line.restrictions[cause]
+    expect named.speed < line.train.top_speed
+    for index, other in line.restrictions {
+      if other.speed == named.speed and alone[index][front].speed == permitted.speed {
+        expect (max(named.from, front), cause) <= (max(other.from, front), index)
+      }
+    }
+  }
 }
 
 test "a restriction downhill counts only until the rear has cleared it" {

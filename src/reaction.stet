@@ -4,14 +4,13 @@ part proofs/reaction
 
 import ./braking { Ceiling, Part, Square, metre, square_of }
 import ./legacy { Bands }
-import ./study { Permitted, Seconds, Speed }
+import ./study { Seconds, Speed }
 import ./track { Pull }
 
 // What a train meets from one position to the next.
 pub data Metre {
-  curve: Ceiling,    // The braking curve, at the start of this metre.
-  limit: Ceiling,    // The lowest limit that applies all through it.
-  limit_lasts: Int,  // The metres until the rear clears that limit, if it's a restriction.
+  curve: Ceiling,  // The braking curve, at the start of this metre.
+  limit: Ceiling,  // The lowest limit that applies all through it.
   pull: Pull,
 }
 
@@ -129,26 +128,26 @@ pub spec fn is_rated(course: [Metre], bands: Bands) -> Bool {
   every here in course { here.curve.square <= square_of(bands[bands.size - 1].top) }
 }
 
-// Of the limits that are as low as the one `ahead`, and still apply there, returns the nearest.
-fn nearest_limit(course: [Metre], ahead: Int) -> Ceiling {
-  limit = metre_at(course, ahead).limit
-  for at, earlier in course.first_items(ahead) {
-    if earlier.limit.square == limit.square and earlier.limit_lasts > ahead - at {
-      return earlier.limit
-    }
-  }
+// What a train is too fast for: the limit in the metre this far ahead, or the curve at its start.
+pub type Obstacle = limit(Size) | curve(Size)
 
-  limit
+pub fn ceiling_at(course: [Metre], met: Obstacle) -> Ceiling {
+  require course.size > 0
+
+  match met {
+    :limit(ahead) => metre_at(course, ahead).limit
+    :curve(ahead) => metre_at(course, ahead).curve
+  }
 }
 
 // Returns the first limit that a train would break during its delay, or else the first braking
 // curve that it would cross.
-fn obstacle(course: [Metre], bands: Bands, delay: Seconds, start: Speed) -> Ceiling? {
+fn obstacle(course: [Metre], bands: Bands, delay: Seconds, start: Speed) -> Obstacle? {
   require course.size > 0, square_of(start) <= course[0].curve.square
   claim (result is none) == can_react(course, bands, delay, start)
 
   var square = square_of(start), speed = speed_at(square), ahead = 0, left = micros(delay)
-  var crossed: Ceiling? = none
+  var crossed: Obstacle? = none
   while not is_over(delay, left, ahead, speed) {
     invariant ahead >= 0 and speed == speed_at(square)
     invariant if crossed is none { square <= metre_at(course, ahead).curve.square }
@@ -158,16 +157,16 @@ fn obstacle(course: [Metre], bands: Bands, delay: Seconds, start: Speed) -> Ceil
     here = metre_at(course, ahead)
     run = min(run_in(left, speed, here.pull), metre)
     exit = square + gain(here.pull) * run
-    if exit > here.limit.square { return nearest_limit(course, ahead) }
+    if exit > here.limit.square { return :limit(ahead) }
 
     next = metre_at(course, ahead + 1).curve
     if run < metre {
       if ahead + 1 >= course.size { return crossed }
       highest = braking.highest_entry(bands, here.pull, metre - run, next.square)
-      return if crossed is none and exit > highest { next } else { crossed }
+      return if crossed is none and exit > highest { :curve(ahead + 1) } else { crossed }
     }
 
-    if crossed is none and exit > next.square { crossed = next }
+    if crossed is none and exit > next.square { crossed = :curve(ahead + 1) }
     exit_speed = speed_at(exit)
     left = left_after(left, speed, exit_speed)
     square = exit
@@ -178,22 +177,22 @@ fn obstacle(course: [Metre], bands: Bands, delay: Seconds, start: Speed) -> Ceil
   crossed
 }
 
-// Returns the permitted speed for a train whose front is where `course` begins. What governs it is
-// what a train that's 0.1 km/h faster would meet. A close `guess` only makes it quicker.
-pub fn permitted(course: [Metre], bands: Bands, delay: Seconds, guess: Speed) -> Permitted {
+// Returns the permitted speed for a train whose front is where `course` begins, and what one that's
+// 0.1 km/h faster would meet. A close `guess` only makes it quicker.
+pub fn permitted(course: [Metre], bands: Bands, delay: Seconds, guess: Speed) -> (Speed, Obstacle) {
   require course.size > 0
   proved require is_rated(course, bands)
   claim every speed: Speed {
-    can_react(course, bands, delay, speed) == (speed <= result.speed)
+    can_react(course, bands, delay, speed) == (speed <= result.0)
   }
 
-  claim square_of(result.speed) <= course[0].curve.square
+  claim square_of(result.0) <= course[0].curve.square
 
   highest = braking.speed_of(course[0].curve.square)
-  var speed = min(guess, highest), cause = course[0].curve.cause
+  var speed = min(guess, highest), cause = Obstacle.curve(0)
   while speed < highest {
     if obstacle(course, bands, delay, speed + 0.1) is some(met) {
-      cause = met.cause
+      cause = met
       break
     }
 
@@ -203,7 +202,7 @@ pub fn permitted(course: [Metre], bands: Bands, delay: Seconds, guess: Speed) ->
   while obstacle(course, bands, delay, speed) is some(met) {
     invariant speed == highest or not can_react(course, bands, delay, speed + 0.1)
 
-    cause = met.cause
+    cause = met
     speed -= 0.1
   }
 
@@ -211,7 +210,7 @@ pub fn permitted(course: [Metre], bands: Bands, delay: Seconds, guess: Speed) ->
     a_slower_start_is_safe_too(course, bands, delay, other, speed)
   }
 
-  Permitted { speed, cause }
+  (speed, cause)
 }
 
 pub spec fn is_no_higher(low: [Metre], high: [Metre]) -> Bool {

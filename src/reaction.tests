@@ -1,5 +1,6 @@
 import ./braking { ceiling_of }
 import ./legacy { Band }
+import ./study { Permitted }
 
 const bands: Bands = [Band { top: 100, rate: 1000 }]
 const open = Permitted { speed: 72, cause: none }
@@ -13,12 +14,12 @@ fn dip_at(distance: Size) -> List<Permitted> {
 fn permitted_on(curve: [Permitted], pulls: [Pull], delay: Seconds) -> Permitted {
   course = List.filled_by(max(curve.size, pulls.size), at => {
     limit = ceiling_of(curve[min(at, curve.size - 1)])
-    Metre { curve: limit, limit, limit_lasts: 1, pull: pulls[min(at, pulls.size - 1)] }
+    Metre { curve: limit, limit, pull: pulls[min(at, pulls.size - 1)] }
   })
 
-  from_below = permitted(course, bands, delay, 0)
-  expect permitted(course, bands, delay, 1000) == from_below
-  from_below
+  (speed, met) = permitted(course, bands, delay, 0)
+  expect permitted(course, bands, delay, 1000) == (speed, met)
+  Permitted { speed, cause: ceiling_at(course, met).cause }
 }
 
 test "with no delay, the braking curve is permitted" {

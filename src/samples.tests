@@ -105,3 +105,17 @@ pub fn rates_for(line: Study, seed: u64) -> Bands {
 
   bands + [Band { top: max(Kmh.units(top + 1), line.train.top_speed), rate }]
 }
+
+// A short study with few places and speeds to draw from, so that limits often overlap and tie.
+pub fn crowded_line(seed: u64) -> Study {
+  var rng = random.new(seed), restrictions = List<Restriction>()
+  for index in 0..2 + rng.below(24) {
+    from = 5 * rng.below(28)
+    speed = Kmh.units([190, 200, 200, 200, 400][rng.below(5)])
+    restrictions.push(Restriction { name: "R{index}", from, to: from + 5 * rng.below(5), speed })
+  }
+
+  ends: List<(Metres, Permille)> = [(30, Permille.units(-300 * rng.below(2))), (160, -30)]
+  train = Train { length: 5, top_speed: 40, reaction: Seconds.units(200 * rng.below(3)) }
+  line_of(train, ends, restrictions)
+}

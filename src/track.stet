@@ -60,6 +60,27 @@ pub fn limits(
   lowest
 }
 
+// Of the restrictions that have the speed of `first_listed`, and aren't cleared by `last`, returns
+// the nearest to `front`.
+pub fn nearest_like(
+  first_listed: Size,
+  restrictions: [Restriction],
+  train: Train,
+  front: Int,
+  last: Int,
+) -> Size {
+  var nearest = first_listed
+  for index, other in restrictions {
+    best = restrictions[nearest]
+    if best.from <= front { break }
+    if other.speed == best.speed and other.from < best.from and last <= other.to + train.length {
+      nearest = index
+    }
+  }
+
+  nearest
+}
+
 pub fn pull_of(rise: Permille) -> Pull {
   // It's exact. Gravity is 9.80665 m/s², and a rise's units are ten-thousandths.
   claim result.units * 10_000 == -rise.units * 9_806_650_000
