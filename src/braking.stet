@@ -145,6 +145,14 @@ pub fn curve(limits: [Permitted], pulls: [Pull], bands: Bands) -> List<Ceiling> 
 
   claim every front, highest in result { highest.square <= square_of(limits[front].speed) }
 
+  claim every front, highest in result {
+    if highest.square == square_of(limits[front].speed) {
+      highest.cause == limits[front].cause
+    } else {
+      front + 1 < result.size and highest.cause == result[front + 1].cause
+    }
+  }
+
   var ceilings = limits.map(ceiling_of)
   for front in reverse 0..limits.size - 1 {
     invariant every at in 0..front { ceilings[at].square == square_of(limits[at].speed) }
@@ -180,6 +188,46 @@ pub proof fn lower_limits_give_a_lower_curve(
     curve(low, pulls, bands)[front].square <= curve(high, pulls, bands)[front].square
   } by {
     higher_limits_are_kept_too(low, high, pulls, bands, front)
+  }
+}
+
+pub proof fn a_curve_needs_only_its_cause(
+  all: [Permitted],
+  kept: [Permitted],
+  pulls: [Pull],
+  bands: Bands,
+  front: Size,
+) {
+  require all.size == pulls.size, kept.size == pulls.size, front < pulls.size
+  require every pull in pulls { holds(bands, pull) }
+
+  spec ceiling = curve(all, pulls, bands)[front]
+
+  require every at, limit in all {
+    if limit.cause == ceiling.cause { kept[at].speed <= limit.speed }
+  }
+
+  decreases pulls.size - front
+
+  claim curve(kept, pulls, bands)[front].square <= ceiling.square
+
+  if ceiling.square < square_of(all[front].speed) {
+    a_curve_needs_only_its_cause(all, kept, pulls, bands, front + 1)
+    entry = curve(kept, pulls, bands)[front].square
+    exit = curve(all, pulls, bands)[front + 1].square
+    prove can_brake(kept, pulls, bands, front, entry)
+    prove every square: Square {
+      if can_brake(kept, pulls, bands, front + 1, square) { square <= exit }
+    }
+
+    a_higher_exit_is_reached_too(bands, pulls[front], metre, entry, exit)
+    prove slows(bands, pulls[front], metre, entry, exit)
+    highest = highest_entry(bands, pulls[front], metre, exit)
+    prove entry <= highest
+    allowed = min(highest, square_of(all[front].speed))
+    prove slows(bands, pulls[front], metre, allowed, exit)
+    prove can_brake(all, pulls, bands, front + 1, exit)
+    prove can_brake(all, pulls, bands, front, allowed)
   }
 }
 

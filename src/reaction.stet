@@ -140,11 +140,57 @@ pub fn ceiling_at(course: [Metre], met: Obstacle) -> Ceiling {
   }
 }
 
+// Whether the train of `can_run_on` is too fast for `met`, and breaks no limit on the way there.
+spec fn runs_into(
+  course: [Metre],
+  bands: Bands,
+  delay: Seconds,
+  ahead: Int,
+  left: Micros,
+  square: Square,
+  met: Obstacle,
+) -> Bool {
+  decreases left
+  claim if result and met is :curve(at) { at >= ahead }
+
+  if course.size == 0 or ahead < 0 { return false }
+  here = metre_at(course, ahead)
+  if met is :curve(at) and at == ahead { return square > here.curve.square }
+  if is_over(delay, left, ahead, speed_at(square)) { return false }
+
+  run = min(run_in(left, speed_at(square), here.pull), metre)
+  exit = square + gain(here.pull) * run
+  if exit > here.limit.square { return met is :limit(at) and at == ahead }
+  if run < metre {
+    met is :curve(at)
+      and at == ahead + 1
+      and at < course.size
+      and not braking.slows(bands, here.pull, metre - run, exit, course[at].curve.square)
+  } else {
+    still_left = left_after(left, speed_at(square), speed_at(exit))
+    runs_into(course, bands, delay, ahead + 1, still_left, exit, met)
+  }
+}
+
+// Whether a train that's 0.1 km/h above `speed` is too fast for `met`.
+pub spec fn is_held_by(
+  course: [Metre],
+  bands: Bands,
+  delay: Seconds,
+  speed: Speed,
+  met: Obstacle,
+) -> Bool {
+  speed == 1000 or runs_into(course, bands, delay, 0, micros(delay), square_of(speed + 0.1), met)
+}
+
 // Returns the first limit that a train would break during its delay, or else the first braking
 // curve that it would cross.
 fn obstacle(course: [Metre], bands: Bands, delay: Seconds, start: Speed) -> Obstacle? {
   require course.size > 0, square_of(start) <= course[0].curve.square
   claim (result is none) == can_react(course, bands, delay, start)
+  claim if result is some(met) {
+    runs_into(course, bands, delay, 0, micros(delay), square_of(start), met)
+  }
 
   var square = square_of(start), speed = speed_at(square), ahead = 0, left = micros(delay)
   var crossed: Obstacle? = none
@@ -153,6 +199,11 @@ fn obstacle(course: [Metre], bands: Bands, delay: Seconds, start: Speed) -> Obst
     invariant if crossed is none { square <= metre_at(course, ahead).curve.square }
     invariant can_react(course, bands, delay, start)
       == (crossed is none and can_run_on(course, bands, delay, ahead, left, square))
+    invariant every met: Obstacle {
+      if crossed == met or runs_into(course, bands, delay, ahead, left, square, met) {
+        runs_into(course, bands, delay, 0, micros(delay), square_of(start), met)
+      }
+    }
 
     here = metre_at(course, ahead)
     run = min(run_in(left, speed, here.pull), metre)
@@ -187,6 +238,7 @@ pub fn permitted(course: [Metre], bands: Bands, delay: Seconds, guess: Speed) ->
   }
 
   claim square_of(result.0) <= course[0].curve.square
+  claim is_held_by(course, bands, delay, result.0, result.1)
 
   highest = braking.speed_of(course[0].curve.square)
   var speed = min(guess, highest), cause = Obstacle.curve(0)
@@ -201,6 +253,7 @@ pub fn permitted(course: [Metre], bands: Bands, delay: Seconds, guess: Speed) ->
 
   while obstacle(course, bands, delay, speed) is some(met) {
     invariant speed == highest or not can_react(course, bands, delay, speed + 0.1)
+    invariant is_held_by(course, bands, delay, speed, cause)
 
     cause = met
     speed -= 0.1
@@ -229,5 +282,38 @@ pub proof fn a_higher_curve_is_safe_too(low: [Metre], high: [Metre], bands: Band
     if can_react(low, bands, delay, speed) {
       a_run_is_safe_under_higher_limits(low, high, bands, delay, 0, micros(delay), square_of(speed))
     }
+  }
+}
+
+// Whether `kept` has the same slopes as `all`, and `met` is as low there.
+pub spec fn still_has(all: [Metre], kept: [Metre], met: Obstacle) -> Bool {
+  kept.size == all.size
+    and all.size > 0
+    and ceiling_at(kept, met).square <= ceiling_at(all, met).square
+    and every at in 0..all.size { kept[at].pull == all[at].pull }
+}
+
+pub proof fn a_speed_needs_only_its_obstacle(
+  all: [Metre],
+  kept: [Metre],
+  bands: Bands,
+  delay: Seconds,
+  speed: Speed,
+  met: Obstacle,
+) {
+  require is_held_by(all, bands, delay, speed, met), still_has(all, kept, met)
+  claim speed == 1000 or not can_react(kept, bands, delay, speed + 0.1)
+
+  if speed < 1000 {
+    a_run_needs_only_its_obstacle(
+      all,
+      kept,
+      bands,
+      delay,
+      0,
+      micros(delay),
+      square_of(speed + 0.1),
+      met,
+    )
   }
 }

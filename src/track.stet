@@ -24,6 +24,31 @@ pub spec fn is_due(
     and restrictions[index].speed == limit.speed
 }
 
+// Whether `cause` is the one to name for a train at `front`, of the limits that apply from `first`
+// to `last`. That's the lowest, then the top speed, then the nearest, and then the first listed.
+pub spec fn comes_first(
+  cause: Size?,
+  restrictions: [Restriction],
+  train: Train,
+  front: Int,
+  first: Int,
+  last: Int,
+) -> Bool {
+  index = cause else return every other in restrictions {
+    if applies(other, train, first, last) { train.top_speed <= other.speed }
+  }
+
+  named = restrictions.get(index) else return false
+  applies(named, train, first, last)
+    and named.speed < train.top_speed
+    and every at, other in restrictions {
+      if applies(other, train, first, last) and other.speed <= named.speed {
+        further = max(other.from, front) - max(named.from, front)
+        other.speed == named.speed and (further > 0 or (further == 0 and index <= at))
+      }
+    }
+}
+
 // Returns the lowest limit on any part of the train, of those that still apply `span` metres on. So
 // with a span of 1, it's the limit between each position and the next.
 pub fn limits(
@@ -44,6 +69,10 @@ pub fn limits(
         limit.speed <= restriction.speed
       }
     }
+  }
+
+  claim every front, limit in result {
+    comes_first(limit.cause, restrictions, train, front, front, min(front + span, end))
   }
 
   var lowest = List.filled(end + 1, Permitted { speed: train.top_speed, cause: none })
@@ -69,6 +98,12 @@ pub fn nearest_like(
   front: Int,
   last: Int,
 ) -> Size {
+  claim every first: Metres {
+    if front <= first and comes_first(first_listed, restrictions, train, first, first, last) {
+      comes_first(result, restrictions, train, front, first, last)
+    }
+  }
+
   var nearest = first_listed
   for index, other in restrictions {
     best = restrictions[nearest]

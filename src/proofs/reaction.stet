@@ -161,3 +161,27 @@ proof fn a_run_is_safe_under_higher_limits(
     )
   }
 }
+
+proof fn a_run_needs_only_its_obstacle(
+  all: [Metre],
+  kept: [Metre],
+  bands: Bands,
+  delay: Seconds,
+  ahead: Int,
+  left: Micros,
+  square: Square,
+  met: Obstacle,
+) {
+  require runs_into(all, bands, delay, ahead, left, square, met), still_has(all, kept, met)
+  decreases left
+  claim not can_run_on(kept, bands, delay, ahead, left, square)
+
+  if met is :curve(at) and at == ahead { return }
+  here = metre_at(all, ahead)
+  prove metre_at(kept, ahead).pull == here.pull
+  exit = square + gain(here.pull) * metre
+  if run_in(left, speed_at(square), here.pull) >= metre and exit <= here.limit.square {
+    still_left = left_after(left, speed_at(square), speed_at(exit))
+    a_run_needs_only_its_obstacle(all, kept, bands, delay, ahead + 1, still_left, exit, met)
+  }
+}
