@@ -1,4 +1,6 @@
 // The new calculation, from a study to the permitted speed at each metre.
+part proofs/profile
+
 import ./braking
 import ./legacy { Bands }
 import ./reaction { Metre, Obstacle }
@@ -19,6 +21,8 @@ fn course_of(study: Study, pulls: [Pull], bands: Bands) -> List<Metre> {
     limits = track.limits(study.restrictions, study.train, pulls.size - 1)
     between = track.limits(study.restrictions, study.train, pulls.size - 1, span: 1)
     here.pull == pulls[front]
+      and here.curve == braking.curve(limits, pulls, bands)[front]
+      and here.limit.cause == between[front].cause
       and here.limit.square == braking.square_of(between[front].speed)
       and every square: braking.Square {
         (square <= here.curve.square) == braking.can_brake(limits, pulls, bands, front, square)
@@ -33,12 +37,43 @@ fn course_of(study: Study, pulls: [Pull], bands: Bands) -> List<Metre> {
   })
 }
 
-// Returns the restriction that puts `met` in the way of a train at `front`.
+// Whether `cause` is what puts `met` in the way of a train at `front`.
+spec fn is_cause(cause: Size?, met: Obstacle, front: Size, course: [Metre], study: Study) -> Bool {
+  end = course.size - 1
+  front <= end and match met {
+    :curve(ahead) => cause == course[min(front + ahead, end)].curve.cause
+    :limit(ahead) => {
+      first = min(front + ahead, end)
+      track.comes_first(cause, study.restrictions, study.train, front, first, min(first + 1, end))
+    }
+  }
+}
+
 fn cause_of(met: Obstacle, front: Size, course: [Metre], study: Study) -> Size? {
+  proved require course.size == line_end(study.slopes) + 1
+  proved require every at, here in course {
+    is_cause(here.limit.cause, :limit(0), at, course, study)
+  }
+
+  claim is_cause(result, met, front, course, study)
+
   cause = try reaction.ceiling_at(course[front..], met).cause
   :limit(ahead) = met else return cause
   last = min(front + ahead + 1, course.size - 1)
   track.nearest_like(cause, study.restrictions, study.train, front, last)
+}
+
+spec fn is_explained(
+  permitted: Permitted,
+  front: Size,
+  course: [Metre],
+  study: Study,
+  bands: Bands,
+) -> Bool {
+  any met: Obstacle {
+    is_cause(permitted.cause, met, front, course, study)
+      and reaction.is_held_by(course[front..], bands, study.train.reaction, permitted.speed, met)
+  }
 }
 
 // Returns an item for each whole metre, including both ends of the line.
@@ -55,6 +90,12 @@ pub fn permitted_speeds(study: Study, bands: Bands) -> List<Permitted> {
           == reaction.can_react(course[front..], bands, study.train.reaction, speed)
       }
     }
+  }
+
+  // What's named for a speed is what a train that's 0.1 km/h faster would run into.
+  claim if succeeds {
+    course = course_of(study, track.pulls(study.slopes, study.train), bands)
+    every front, permitted in result { is_explained(permitted, front, course, study, bands) }
   }
 
   // No part of a train is ever permitted to go faster than a restriction that it's in.
@@ -91,6 +132,7 @@ pub fn permitted_speeds(study: Study, bands: Bands) -> List<Permitted> {
   var speeds = List<Permitted>()
   for front in 0..course.size {
     invariant speeds.size == front
+    invariant every at, permitted in speeds { is_explained(permitted, at, course, study, bands) }
     invariant every at, permitted in speeds {
       braking.square_of(permitted.speed) <= course[at].curve.square and every speed: Speed {
         (speed <= permitted.speed)
@@ -140,4 +182,34 @@ pub proof fn tightening_never_raises_a_speed(
     bands,
     before.train.reaction,
   )
+}
+
+// Whether `alone` is `study` with no restriction but `cause`.
+spec fn has_only(cause: Size?, study: Study, alone: Study) -> Bool {
+  alone.train == study.train
+    and alone.slopes == study.slopes
+    and if cause is some(index) {
+      index < study.restrictions.size and alone.restrictions == [study.restrictions[index]]
+    } else {
+      alone.restrictions.size == 0
+    }
+}
+
+pub proof fn the_cause_gives_the_speed_by_itself(
+  study: Study,
+  alone: Study,
+  bands: Bands,
+  front: Size,
+) {
+  require rates_cover(study, bands), front <= line_end(study.slopes)
+  claim if permitted_speeds(study, bands) returns all {
+    if has_only(all[front].cause, study, alone) and permitted_speeds(alone, bands) returns own {
+      own[front].speed == all[front].speed
+    }
+  }
+
+  if permitted_speeds(study, bands) returns all and has_only(all[front].cause, study, alone) {
+    tightening_never_raises_a_speed(alone, study, bands, front)
+    the_cause_allows_no_more(study, alone, bands, front, all[front])
+  }
 }
