@@ -29,6 +29,20 @@ pub fn line_of(
   Study { train, slopes, sections: [Slope { from: 0, to: end, rise: 0 }], restrictions }
 }
 
+// These have nothing to do with the survey, so either calculation may allow more. Some are a metre
+// long, and some are too steep for any braking rate.
+fn random_sections(edit rng: random.Rng, end: Metres) -> List<Slope> {
+  var sections = List<Slope>(), from = 0
+  while from < end {
+    to = min(from + 1 + rng.below(4) * rng.below(1 + end / 4), end)
+    steepest = [400, 1500][rng.below(2)]
+    sections.push(Slope { from, to, rise: Permille.units(rng.below(2 * steepest + 1) - steepest) })
+    from = to
+  }
+
+  sections
+}
+
 // A study of a kilometre or so, with everything drawn evenly, so that long curves are common. Its
 // steepest descents are stronger than the brakes are at speed.
 pub fn random_line(seed: u64) -> Study {
@@ -53,12 +67,7 @@ pub fn random_line(seed: u64) -> Study {
     reaction: Seconds.units(rng.below(4) * rng.below(200)),
   }
 
-  Study {
-    train,
-    sections: [Slope { from: 0, to: end, rise: slopes[0].rise }],
-    slopes,
-    restrictions,
-  }
+  Study { train, slopes, sections: random_sections(edit rng, end), restrictions }
 }
 
 // A study whose slopes are at most 40 per mille. Its distances, speeds and delay are each drawn at
@@ -86,7 +95,7 @@ pub fn gentle_line(seed: u64) -> Study {
     reaction: Seconds.units(rng.below([101, 601, 601, 6001][rng.below(4)])),
   }
 
-  line_of(train, ends, restrictions)
+  Study { ..line_of(train, ends, restrictions), sections: random_sections(edit rng, end) }
 }
 
 // Rates with which `line` isn't refused. They range from barely holding a train on its steepest
@@ -117,5 +126,5 @@ pub fn crowded_line(seed: u64) -> Study {
 
   ends: List<(Metres, Permille)> = [(30, Permille.units(-300 * rng.below(2))), (160, -30)]
   train = Train { length: 5, top_speed: 40, reaction: Seconds.units(200 * rng.below(3)) }
-  line_of(train, ends, restrictions)
+  Study { ..line_of(train, ends, restrictions), sections: random_sections(edit rng, 160) }
 }
