@@ -14,6 +14,16 @@ pub fn pair(older: [Permitted], newer: [Permitted]) -> List<Point> {
 
 pub fn Point.difference(self) -> Kmh { @newer.speed - @older.speed }
 
+pub fn widest_difference(points: [Point]) -> Kmh {
+  claim any point in points { result == point.newer.speed - point.older.speed }
+  claim every point in points {
+    (point.newer.speed - point.older.speed).abs() <= result.abs()
+  }
+
+  widest = points.max_by(point => point.difference().abs()) else panic("a stretch isn't empty")
+  widest.difference()
+}
+
 // What the new calculation allows, beside the older module.
 pub type Change = more | less | same
 

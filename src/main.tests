@@ -1,8 +1,8 @@
 // These tests run the real main on a simulated machine.
 import json
 import server/scenarios { CommandResult, run_command }
-import ./samples { line_of, random_line }
-import ./study { Restriction, Study, Train }
+import ./samples { crowded_line, line_of, random_line }
+import ./study { Permitted, Restriction, Study, Train }
 
 const riverside: Str = embed "../examples/riverside.json"
 
@@ -41,38 +41,85 @@ test "a study that's wrong or missing prints no report" with scenarios {
   })
 }
 
-// Returns the position, the old speed and the new speed from each row of a printed table.
-fn speeds_in(printed: Str) -> List<Text> {
-  printed.lines()
-    .filter(row => row.trim()[0].is_digit())
-    .map(row => row.words().list()[..3].join(" "))
+// Returns the cells of each row of a printed table, without its title or its heading.
+fn rows_in(printed: Str) -> List<Text> {
+  printed.lines().filter(row => row.trim()[0].is_digit()).map(row => row.words().list().join(" "))
 }
 
 test "Riverside's speeds are the highest at both ends of its descent" with scenarios {
   with_tool(() => {
-    rows = speeds_in(run_command("riverside.json --step 1").stdout.replace("\n\n", "\n"))
-    expect rows[268] == "268 80.0 79.9"
-    expect rows[789] == "789 40.0 39.9"
+    rows = rows_in(run_command("riverside.json --step 1").stdout.replace("\n\n", "\n"))
+    expect rows[268] == "268 80.0 79.9 -0.1"
+    expect rows[789] == "789 40.0 39.9 -0.1"
   })
 }
 
-test "both profiles are printed, and so is each position where the new is higher" (seed: u64)
-    with scenarios {
-  line = random_line(seed)
-  older = Legacy.profile(line)
-  var everywhere = List<Text>(), higher = List<Text>()
-  for at, newer in profile.permitted_speeds(line, Legacy.braking_rates()) {
-    row = "{at} {older[at].speed} {newer.speed}"
-    everywhere.push(row)
-    if newer.speed > older[at].speed { higher.push(row) }
+// From here to the test is a plain version of the report, which calls nothing of the real one's.
+fn plain_change(tenths: Int) -> Text {
+  sign = ["-", "", "+"][tenths.sign() + 1]
+  "{sign}{tenths.abs() / 10}.{tenths.abs() % 10}"
+}
+
+fn plain_cause(line: Study, speeds: [Permitted], at: Int) -> Text {
+  index = speeds[at].cause else return "top speed"
+  named = line.restrictions[index]
+  place = if at < named.from { "before" } else if at > named.to { "clearing" } else { "at" }
+  "{place} {named.name}"
+}
+
+fn plain_stretches(
+  line: Study,
+  older: [Permitted],
+  newer: [Permitted],
+  changes: [Int],
+) -> List<Text> {
+  marks = changes.map(change => Text(["less", "same", "MORE"][change.sign() + 1]))
+  causes = List.filled_by(
+    changes.size,
+    at => "{plain_cause(line, older, at)} {plain_cause(line, newer, at)}",
+  )
+  var rows = List<Text>(), from = 0, widest = 0
+  for to, change in changes {
+    if change.abs() > widest.abs() { widest = change }
+    if to + 1 < changes.size and marks[to + 1] == marks[to] and causes[to + 1] == causes[to] {
+      continue
+    }
+
+    ends = "{older[from].speed} to {older[to].speed} {newer[from].speed} to {newer[to].speed}"
+    rows.push("{from} {to} {ends} {marks[to]} {plain_change(widest)} {causes[to]}")
+    from = to + 1
+    widest = 0
   }
 
+  rows
+}
+
+test "both profiles are printed, with every stretch and each position to review" (seed: u64)
+    with scenarios {
+  line = if each(false, true) { crowded_line(seed) } else { random_line(seed) }
+  step = each(1, 2 + Int(seed % 200))
+  older = Legacy.profile(line)
+  newer = profile.permitted_speeds(line, Legacy.braking_rates())
+  changes = List.filled_by(newer.size, at => newer[at].speed.units - older[at].speed.units)
+  var sampled = List<Text>(), higher = List<Text>()
+  for at, change in changes {
+    row = "{at} {older[at].speed} {newer[at].speed} {plain_change(change)}"
+    if at % step == 0 or at == changes.size - 1 { sampled.push(row) }
+    if change > 0 { higher.push("{row} {plain_cause(line, newer, at)}") }
+  }
+
+  less = changes.count(change => change < 0).with_commas()
+  same = changes.count(change => change == 0).with_commas()
   with_tool(() => {
-    printed = run_command("- --step 1", input: json.encode(line)).stdout
-    [_, profiles, _, review] =
+    printed = run_command("- --step {step}", input: json.encode(line)).stdout
+    [summary, profiles, stretches, review] =
       printed.split_text("\n\n").list() else panic("a report has four parts")
-    expect speeds_in(profiles) == everywhere
-    expect speeds_in(review) == higher
+    expect summary.contains("more at {higher.size.with_commas()} position")
+    expect summary.ends_with("less at {less} and the same at {same}.")
+    expect rows_in(profiles) == sampled
+    expect rows_in(stretches) == plain_stretches(line, older, newer, changes)
+    expect rows_in(review) == higher
+    expect review.starts_with("For review: nothing") == higher.is_empty()
   })
 }
 

@@ -34,6 +34,16 @@ fn signed(difference: Kmh) -> Text {
   if difference > 0 { "+{difference}" } else { "{difference}" }
 }
 
+// Whether a row begins with a position, its old and new speeds, and the change between them.
+spec fn shows_speeds(row: [Text], points: [Point], at: Int) -> Bool {
+  Point { older, newer } = points.get(at) else return false
+  row.size >= 4
+    and row[0] == "{at}"
+    and row[1] == "{older.speed}"
+    and row[2] == "{newer.speed}"
+    and row[3] == signed(newer.speed - older.speed)
+}
+
 fn speed_cells(at: Int, point: Point) -> List<Text> {
   ["{at}", "{point.older.speed}", "{point.newer.speed}", signed(point.difference())]
 }
@@ -69,15 +79,13 @@ fn stretch_table(stretches: [Stretch], points: [Point], restrictions: [Restricti
     ["From", "To", "Old", "New", "Allows", "By up to", "Old set by", "New set by"],
   ]
   for Stretch { from, to, marking } in stretches {
-    widest = points[from..to + 1].max_by(point => point.difference().abs())
-      else panic("a stretch isn't empty")
     rows.push([
       "{from}",
       "{to}",
       first_to_last(points[from].older.speed, points[to].older.speed),
       first_to_last(points[from].newer.speed, points[to].newer.speed),
       mark(marking.change),
-      signed(widest.difference()),
+      signed(comparison.widest_difference(points[from..to + 1])),
       describe(marking.older, restrictions),
       describe(marking.newer, restrictions),
     ])
@@ -86,16 +94,25 @@ fn stretch_table(stretches: [Stretch], points: [Point], restrictions: [Restricti
   "Stretches\n" + unicode.format_table(rows, [:right, :right, :right, :right, :left, :right])
 }
 
-fn review_table(points: [Point], restrictions: [Restriction]) -> Text {
-  positions = comparison.positions_to_review(points)
-  if positions.is_empty() {
-    return "For review: nothing, since the new speed never exceeds the old\n"
-  }
+// The first row is the heading.
+fn review_rows(points: [Point], restrictions: [Restriction]) -> List<List<Text>> {
+  spec positions = comparison.positions_to_review(points)
+  claim result.size == positions.size + 1
+  claim every i, at in positions { shows_speeds(result[i + 1], points, at) }
 
   var rows: List<List<Text>> = [["At", "Old", "New", "Change", "New set by"]]
-  for at in positions {
+  for at in comparison.positions_to_review(points) {
     governor = comparison.governor(points[at].newer, restrictions, at)
     rows.push(speed_cells(at, points[at]) + [describe(governor, restrictions)])
+  }
+
+  rows
+}
+
+fn review_table(points: [Point], restrictions: [Restriction]) -> Text {
+  rows = review_rows(points, restrictions)
+  if rows.size == 1 {
+    return "For review: nothing, since the new speed never exceeds the old\n"
   }
 
   "For review: every position where the new speed exceeds the old\n"

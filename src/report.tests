@@ -41,6 +41,11 @@ test "it says so if there's nothing to review" {
     .ends_with("For review: nothing, since the new speed never exceeds the old\n")
 }
 
+test "one position is enough to review" {
+  expect render([point(9, 9.1)], named("Depot"), 1)
+    .ends_with(" 0  9.0  9.1    +0.1  before Depot\n")
+}
+
 test "a name can't add a row to a table" {
   expect not render([point(9, 10)], named("a\nb"), 1).contains("\nb")
 }
