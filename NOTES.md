@@ -1,7 +1,9 @@
 # Notes
 
 ## Open questions for the owner
-None.
+- If two different limits give the same speed only once it's rounded, should the nearer always be
+  named? Today it's the one that a train 0.1 km/h faster would run into first, which can be the
+  farther. Always naming the nearer could split one braking curve into many short stretches.
 
 ## Rules that must always hold
 1. From the permitted speed, a train can still slow for each restriction ahead, and the permitted
@@ -27,9 +29,12 @@ None.
   what the train would gain before its delay ends or its rear clears that limit.
 - A permitted speed of 0 means that the train has to stand with its brakes on.
 - The end of the line isn't a stop unless a restriction says so. A train that runs past it during
-  the delay keeps the slope and the limit that it had there. Track before 0 m isn't counted.
-- If limits give the same speed, the nearer is named. At one place, that's the top speed, and then the
-  restriction that's listed first.
+  the delay keeps the slope and the limit that it had there, and has nothing to brake for afterward.
+  Track before 0 m isn't counted.
+- If limits give the same speed, the nearer is named: the first that a train 0.1 km/h faster would
+  break during its delay, or else the one whose braking curve it would cross first. Of equal limits
+  that it would break together during its delay, that's the one that its front reaches first. At one
+  place, it's the lowest, then the top speed, and then the restriction that's listed first.
 - A study is refused if the train is faster than the rates go, or if the brakes can't hold a standing
   train on one of its surveyed slopes.
 - A study is also refused for a number with too many decimal places, a field that isn't known, two

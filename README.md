@@ -59,22 +59,38 @@ Speeds and slopes may have one decimal place.
 These hold for the new calculation, for any study and any rates that don't grow with speed.
 
 - Each speed is the highest, in steps of 0.1 km/h, from which a train can run for the reaction delay
-  and then brake to keep every limit ahead. That's in a cautious model that moves a metre at a time,
-  and ends the delay to the millimetre (`can_react` in src/reaction.stet and `can_brake` in
-  src/braking.stet).
-- Speeds are rounded down, and gravity's forward pull is rounded up wherever it's rounded.
+  and then brake to keep every limit ahead. That's in a cautious model, which runs through the delay
+  a metre at a time, ends it to the millimetre and brakes a millimetre at a time (`can_react` in
+  src/reaction.stet and `can_brake` in src/braking.stet).
+- Each step of that model follows the equations of motion. It's rounded toward the lower speed, and
+  by no more than a fixed amount, such as a microsecond. What the steps cost together is only tested.
 - No speed is above the train's top speed, or above a restriction that any part of the train is in.
 - Lowering, lengthening or adding restrictions never raises the speed anywhere.
-- The stretches cover the line with no gap or overlap, and more, less or same is true of every
-  position in each.
-- The positions chosen for review are exactly those where the new speed exceeds the old.
+- The restriction that's named for a speed would give that speed with no others on the line. If the
+  top speed is named, a line with no restrictions would.
+- Of limits that are equally low at one place, the top speed comes first, and then the first listed.
+  If a train would break them during its delay, the nearest comes before the first listed. A limit
+  comes before a braking curve that exactly ties with it.
+
+These hold for the comparison. They stop before the tables are laid out and printed.
+
+- Both calculations get the same study, and the new one gets the rates that the C module reports.
+- The stretches cover the line with no gap or overlap. At every position in each, more, less or same
+  is true, and so are the restrictions that it gives for both speeds, and before, at or clearing.
+- The widest difference that's found for a run of positions is one of theirs, and none is wider.
+- The table for review has one row for each position where the new speed exceeds the old, in order
+  and with both speeds, and has no others.
 
 ## What's only tested or checked
 
-- That the model matches the physics is tested, against exact curves and a train that's simulated in
-  floating point on random lines. That train has to keep every limit from the permitted speed.
-- The limit of 0.5 km/h is tested with the same train, and only with the placeholder braking rates.
-- That the restriction named for a new speed would give that speed by itself is tested on random
-  lines.
-- The C module, reading a study and printing the report are tested.
+- That the whole model matches the physics is tested, against exact curves and a train that's
+  simulated in floating point. On random lines, with the placeholder rates and with random ones, that
+  train has to keep every limit from the permitted speed.
+- The limit of 0.5 km/h is tested with the same train, and with both kinds of rates.
+- That the nearest of equal limits is named wherever they give the same speed is tested on random
+  lines, with the placeholder rates.
+- Nothing is proved about the C module. Its speeds and the restrictions that it names are tested
+  against a plain version that uses the rates it reports, on random lines with several sections.
+- Every number and name in the printed tables and counts is tested against a plain version on random
+  lines. The layout, and reading a study, are tested on fixed examples.
 - That the C module's rates don't grow with speed is checked on every run.
