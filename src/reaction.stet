@@ -60,8 +60,13 @@ fn run_in(time: Micros, speed: MmPerHour, pull: Pull) -> Int {
   // Rounding adds less than 1 mm/h to the mean speed, and then less than 1 mm to the distance.
   claim (result - 1) * 3600 * 1_000_000 * fine < (exact_mean + fine) * time
 
-  mean_speed = speed + (max(pull.units, 0) * time * 9).ceil_div(5_000_000_000)
+  mean_speed = speed + mean_gain(time, pull)
   (mean_speed * time).ceil_div(micros_per_hour)
+}
+
+// That's at/2 in mm/h. The claims on `run_in` cover it.
+fn mean_gain(time: Micros, pull: Pull) -> Int {
+  (max(pull.units, 0) * time * 9).ceil_div(5_000_000_000)
 }
 
 // What's left of `time` after a metre, which takes t = 2s/(u + v).

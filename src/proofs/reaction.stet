@@ -10,6 +10,12 @@ proof fn slower_runs_less(
 ) {
   require short <= long, slow <= fast
   claim 0 <= run_in(short, slow, pull) <= run_in(long, fast, pull)
+
+  // The slower train has a lower mean speed, for a shorter time.
+  prove (slow + mean_gain(short, pull)) * short <= (fast + mean_gain(long, pull)) * long by {
+    prove max(pull.units, 0) * short <= max(pull.units, 0) * long
+    prove 0 <= mean_gain(short, pull) <= mean_gain(long, pull)
+  }
 }
 
 proof fn slower_takes_longer(
