@@ -215,18 +215,11 @@ pub proof fn a_curve_needs_only_its_cause(
     a_curve_needs_only_its_cause(all, kept, pulls, bands, front + 1)
     entry = curve(kept, pulls, bands)[front].square
     exit = curve(all, pulls, bands)[front + 1].square
-    prove can_brake(kept, pulls, bands, front, entry)
-    prove every square: Square {
-      if can_brake(kept, pulls, bands, front + 1, square) { square <= exit }
-    }
 
     a_higher_exit_is_reached_too(bands, pulls[front], metre, entry, exit)
-    prove slows(bands, pulls[front], metre, entry, exit)
     highest = highest_entry(bands, pulls[front], metre, exit)
-    prove entry <= highest
     allowed = min(highest, square_of(all[front].speed))
     prove slows(bands, pulls[front], metre, allowed, exit)
-    prove can_brake(all, pulls, bands, front + 1, exit)
     prove can_brake(all, pulls, bands, front, allowed)
   }
 }
@@ -250,7 +243,6 @@ pub proof fn a_slower_train_slows_too(
   claim if slows(bands, pull, short, fast, exit) { slows(bands, pull, long, slow, exit) }
 
   if not slows(bands, pull, short, fast, exit) { return }
-  bands_are_in_order(bands)
   if short > 0 {
     prove every square: Square {
       if slows(bands, pull, short - 1, fast, square)
@@ -261,10 +253,7 @@ pub proof fn a_slower_train_slows_too(
       a_slower_train_slows_too(bands, pull, short - 1, long - 1, slow, fast, square, gain)
     }
   } else if long > 0 {
-    prove gain * long >= gain
     a_slower_train_slows_too(bands, pull, 0, long - 1, slow, exit - gain, exit - gain, gain)
-    prove loss(bands[bands.size - 1], pull) >= -gain
-    prove slows_in_a_millimetre(bands, pull, exit - gain, exit)
   }
 }
 

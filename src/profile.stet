@@ -129,6 +129,15 @@ pub fn permitted_speeds(study: Study, bands: Bands) -> List<Permitted> {
     here.curve.square <= braking.square_of(study.train.top_speed)
   }
 
+  // The curve keeps to each restriction, so a speed that's under the curve does too.
+  prove every front, here in course {
+    every restriction in study.restrictions {
+      if track.applies(restriction, study.train, front, front) {
+        here.curve.square <= braking.square_of(restriction.speed)
+      }
+    }
+  }
+
   var speeds = List<Permitted>()
   for front in 0..course.size {
     invariant speeds.size == front

@@ -31,10 +31,10 @@ proof fn a_trains_own_band_is_best(bands: Bands, pull: Pull, at: Size, exit: Squ
   claim min(own, top) <= a_millimetre_before(bands, pull, exit) <= max(own, bottom)
 
   bands_are_in_order(bands)
-  prove slows_in_a_millimetre(bands, pull, min(own, top), exit)
   prove every i in 0..at { square_of(bands[i].top) <= bottom }
+
+  // A higher band's brakes are no stronger.
   prove every i in at..bands.size { loss(bands[i], pull) <= loss(bands[at], pull) }
-  prove slows_in_a_millimetre(bands, pull, a_millimetre_before(bands, pull, exit), exit)
 }
 
 proof fn a_run_is_steady(
@@ -56,9 +56,7 @@ proof fn a_run_is_steady(
   top = square_of(bands[at].top)
   last = exit + step * (run - 1)
   prove bottom <= exit + step * run <= top
-  prove if step > 0 { exit + step <= last } else { exit + step >= last }
   a_trains_own_band_is_best(bands, pull, at, exit)
-  prove step == loss(bands[at], pull)
   prove every square: Square {
     if min(exit, last) <= square <= max(exit, last) {
       a_millimetre_before(bands, pull, square) == square + step
@@ -84,16 +82,13 @@ proof fn a_steady_run_is_one_step(
   }
 
   before = a_millimetre_before(bands, pull, exit)
-  prove before == exit + step
   prove every entry: Int {
     slows(bands, pull, distance, entry, exit) == slows(bands, pull, distance - 1, entry, before)
   } by {
     a_higher_exit_is_reached_too(bands, pull, distance - 1, entry, before)
-    prove slows_in_a_millimetre(bands, pull, before, exit)
   }
 
   if run > 1 {
-    prove if step > 0 { step * (run - 2) >= 0 } else { step * (run - 2) <= 0 }
     a_steady_run_is_one_step(bands, pull, distance - 1, before, step, run - 1)
   }
 }

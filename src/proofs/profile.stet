@@ -26,15 +26,6 @@ proof fn the_cause_keeps_its_obstacle(
     limits = track.limits(study.restrictions, study.train, end)
     own_limits = track.limits(alone.restrictions, alone.train, end)
     braking.a_curve_needs_only_its_cause(limits, own_limits, pulls, bands, at)
-    prove kept[at].curve.square <= all[at].curve.square
-  }
-
-  if met is :limit(ahead) {
-    at = min(front + ahead, end)
-    lowest = track.limits(study.restrictions, study.train, end, span: 1)[at]
-    own = track.limits(alone.restrictions, alone.train, end, span: 1)[at]
-    prove own.speed <= lowest.speed
-    prove kept[at].limit.square <= all[at].limit.square
   }
 }
 

@@ -12,10 +12,7 @@ proof fn slower_runs_less(
   claim 0 <= run_in(short, slow, pull) <= run_in(long, fast, pull)
 
   // The slower train has a lower mean speed, for a shorter time.
-  prove (slow + mean_gain(short, pull)) * short <= (fast + mean_gain(long, pull)) * long by {
-    prove max(pull.units, 0) * short <= max(pull.units, 0) * long
-    prove 0 <= mean_gain(short, pull) <= mean_gain(long, pull)
-  }
+  prove (slow + mean_gain(short, pull)) * short <= (fast + mean_gain(long, pull)) * long
 }
 
 proof fn slower_takes_longer(
@@ -84,7 +81,6 @@ proof fn a_slower_run_is_safe_too(
   slower_runs_less(short, long, speed_at(slow), speed_at(fast), pull)
   sooner = min(run_in(short, speed_at(slow), pull), metre)
   later = min(run_in(long, speed_at(fast), pull), metre)
-  prove slow + gain(pull) * sooner <= fast + gain(pull) * later
   if course.get(ahead + 1) is some(next) {
     braking_sooner_is_safe_too(bands, pull, slow, fast, sooner, later, next.curve.square)
   }
