@@ -39,3 +39,12 @@ test "a restriction lies on the line, and has a name of its own" {
 test "a field that isn't known is refused" {
   expect complaint(`"length_m"`, `"mass_t": 200, "length_m"`).contains("column 14 isn't allowed")
 }
+
+test "names that print alike are one name" {
+  expect complaint("River curve", each("Hill stop ", "Hill\u{a0}stop", "Hill\u{200b} stop"))
+    .starts_with("two restrictions are named")
+}
+
+test "a name that prints as nothing is blank" {
+  expect complaint("River curve", "\u{200e}").contains("can't be blank")
+}
