@@ -1,10 +1,14 @@
+import random
+
 const riverside: Str = embed "../examples/riverside.json"
 
-// Returns the complaint about the example after one edit to its text.
-fn complaint(before: Str, after: Str) -> Text {
-  _ = parse(riverside.replace(before, after)) catch e { return e.message }
+fn complaint_about(text: Str) -> Text {
+  _ = parse(text) catch e { return e.message }
   "accepted"
 }
+
+// Returns the complaint about the example after one edit to its text.
+fn complaint(before: Str, after: Str) -> Text { complaint_about(riverside.replace(before, after)) }
 
 test "a study is read exactly" {
   study = parse(riverside)
@@ -47,4 +51,52 @@ test "names that print alike are one name" {
 
 test "a name that prints as nothing is blank" {
   expect complaint("River curve", "\u{200e}").contains("can't be blank")
+}
+
+// Each list has several ways to type what a reader takes for one thing.
+const letters: List<List<Text>> = [
+  ["e"],
+  ["E"],
+  ["\u{e9}", "e\u{301}"],
+  ["\u{d55c}", "\u{1112}\u{1161}\u{11ab}"],
+  ["\u{fffd}", "\n", "\t", "\u{1b}", "\u{202e}"],  // A table prints each of these as the first.
+]
+
+const gaps: List<Text> = [" ", "  ", "\u{a0}", "\u{3000}", " \u{200b} "]
+const unseen: List<Text> = ["", "", "\u{ad}", "\u{200b}", "\u{200e}", "\u{fe0f}", "\u{feff}"]
+
+// Draws up to two short words. Returns them as they look, and as someone might have typed them.
+fn drawn_name(edit rng: random.Rng) -> (List<List<Int>>, Text) {
+  look = List.filled_by(rng.below(3), _ => List.filled_by(1 + rng.below(2), _ => rng.below(5)))
+  var typed = unseen[rng.below(unseen.size)]
+  for index, word in look {
+    if index > 0 or rng.below(2) == 0 { typed.add(gaps[rng.below(gaps.size)]) }
+    for letter in word {
+      typed.add(letters[letter][rng.below(letters[letter].size)])
+      typed.add(unseen[rng.below(unseen.size)])
+    }
+  }
+
+  if rng.below(2) == 0 { typed.add(gaps[rng.below(gaps.size)]) }
+  (look, typed)
+}
+
+test "two names are accepted exactly when a reader can see both and tell them apart" (seed: u64) {
+  var rng = random.new(seed)
+  for _ in 0..50 {
+    (first_look, first) = drawn_name(edit rng)
+    (second_look, second) = drawn_name(edit rng)
+    answer = complaint_about(
+      riverside
+        .replace(`"River curve"`, json.encode(first))
+        .replace(`"Hill stop"`, json.encode(second))
+    )
+    if first_look.is_empty() or second_look.is_empty() {
+      expect answer.contains("can't be blank")
+    } else if first_look == second_look {
+      expect answer.starts_with("two restrictions are named")
+    } else {
+      expect answer == "accepted"
+    }
+  }
 }
