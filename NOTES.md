@@ -39,4 +39,6 @@
   train on one of its surveyed slopes.
 - A study is also refused for a number with too many decimal places, a field that isn't known, two
   restrictions with one name, or a restriction that goes beyond the line.
+- Two names are one if they differ only in spacing, in how an accent was typed, or in characters that
+  the report doesn't show. Capitals count, and so do letters of different alphabets that look alike.
 - Positions to review don't change the exit code.

@@ -1,5 +1,6 @@
 // What a study file holds. Positions are whole metres along the track, in the direction of travel.
 import json { Json }
+import unicode
 
 // These ranges keep the older module's 32-bit arithmetic from overflowing.
 pub type Metres = Int where 0 <= it <= 1_000_000
@@ -9,7 +10,15 @@ pub type Speed = Kmh where 0 <= it <= 1000
 // Metres of rise in 1,000 metres of track, so downhill is negative.
 pub type Permille = Decimal(1) where -1000 <= it <= 1000
 pub type Seconds = Decimal(2) where 0 <= it <= 60
-pub type Name = Text where not it.is_blank(), "can't be blank"
+pub type Name = Text where not it.is_blank() and not as_seen(it).is_empty(), "can't be blank"
+
+// What a reader can make out of a name in the report's tables. Unlike `unicode.name_key`, it keeps
+// capitals, and drops what's invisible.
+fn as_seen(name: Str) -> Text {
+  printed = unicode.format_table([[Text(name)]], [])
+  visible = unicode.split_where(printed, unicode.is_default_ignorable).join("")
+  unicode.nfc(unicode.words(visible).join(" "))
+}
 
 pub data Train { length: Metres, top_speed: Speed, reaction: Seconds }
   where length > 0, "length_m must be above 0"
@@ -75,11 +84,12 @@ pub fn parse(bytes: [u8]) -> Study {
       fail InvalidStudy { message: "\"{name}\" goes beyond the end of the line, at {end} m" }
     }
 
-    if names.has(name) {
-      fail InvalidStudy { message: "two restrictions are named \"{name}\"" }
+    seen = as_seen(name)
+    if names.has(seen) {
+      fail InvalidStudy { message: "two restrictions are named \"{seen}\"" }
     }
 
-    names.add(name)
+    names.add(seen)
   }
 
   study

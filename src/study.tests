@@ -37,7 +37,7 @@ test "a restriction lies on the line, and has a name of its own" {
   expect complaint(`"to_m": 850`, `"to_m": 1801`)
     == `"River curve" goes beyond the end of the line, at 1800 m`
   expect complaint("River curve", "Hill stop") == `two restrictions are named "Hill stop"`
-  expect complaint("River curve", " ").contains("can't be blank")
+  expect complaint("River curve", each(" ", `\t`)).contains("can't be blank")
 }
 
 test "a field that isn't known is refused" {
@@ -91,7 +91,7 @@ test "two names are accepted exactly when a reader can see both and tell them ap
         .replace(`"River curve"`, json.encode(first))
         .replace(`"Hill stop"`, json.encode(second))
     )
-    if first_look.is_empty() or second_look.is_empty() {
+    if first_look.is_empty() or second_look.is_empty() or first.is_blank() or second.is_blank() {
       expect answer.contains("can't be blank")
     } else if first_look == second_look {
       expect answer.starts_with("two restrictions are named")
