@@ -4,12 +4,12 @@
 #include "speed_table.h"
 #include "stet.h"
 
-static BandList legacy_braking_rates(void) {
-  BandList bands = {0};
+static RowList legacy_rate_table(void) {
+  RowList rows = {0};
   for (size_t i = 0; i < st_band_count; i++) {
-    stet_push(&bands, (Band){.top = {st_bands[i].top_speed}, .rate = st_bands[i].rate});
+    stet_push(&rows, (Row){.top = {st_bands[i].top_speed}, .rate = st_bands[i].rate});
   }
-  return bands;
+  return rows;
 }
 
 static st_line line_of(Study study) {

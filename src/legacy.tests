@@ -3,7 +3,7 @@ import ./samples { crowded_line, even_line, gentle_line, limit, random_line }
 import ./study { Kmh, Permitted, Slope }
 
 test "the braking rates weaken with speed" {
-  bands = Legacy.braking_rates()
+  bands = braking_rates()
   expect bands.first() == Band { top: 30, rate: 1100 }
   expect bands.last() == Band { top: 120, rate: 700 }
 }
@@ -73,7 +73,7 @@ fn plain_profile(line: Study, bands: Bands) -> List<Permitted> {
 
 test "its speeds and causes are a plain version's, with the rates that it reports" (seed: u64) {
   for line in [random_line(seed), gentle_line(seed), crowded_line(seed)] {
-    expect Legacy.profile(line) == plain_profile(line, Legacy.braking_rates())
+    expect Legacy.profile(line) == plain_profile(line, braking_rates())
   }
 }
 

@@ -19,13 +19,13 @@ Options is cli.Cli { file as "STUDY", step as "--step METRES" }
 fn run(options: Options) -> Text {
   // The new calculation gets the older module's rates, and both get the study that was read.
   claim before profile.permitted_speeds(given, bands) {
-    study.parse returned given and Legacy.braking_rates returned bands
+    study.parse returned given and legacy.braking_rates returned bands
   }
 
   claim before Legacy.profile(given) { study.parse returned given }
 
   line = study.parse(io.reader_or_stdin(options.file.path()).read_all())
-  newer = profile.permitted_speeds(line, Legacy.braking_rates())
+  newer = profile.permitted_speeds(line, legacy.braking_rates())
   older = Legacy.profile(line)
   report.render(comparison.pair(older, newer), line.restrictions, options.step)
 }

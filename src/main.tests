@@ -1,6 +1,7 @@
 // These tests run the real main on a simulated machine.
 import json
 import server/scenarios { CommandResult, run_command }
+import ./legacy { Row }
 import ./samples { crowded_line, line_of, random_line }
 import ./study { Permitted, Restriction, Study, Train }
 
@@ -38,6 +39,16 @@ test "a study that's wrong or missing prints no report" with scenarios {
       == CommandResult { exit_code: 2, stderr: "braking: --step must be at least 1 (see --help)\n" }
     expect run_command("x")
       == CommandResult { exit_code: 2, stderr: "braking: \"x\": no such file or folder\n" }
+  })
+}
+
+test "braking rates that grow with speed are refused, with the reason" with scenarios {
+  Legacy.rate_table.answer_next([Row { top: 10, rate: 900 }, Row { top: 120, rate: 1000 }])
+  with_tool(() => {
+    expect run_command("riverside.json") == CommandResult {
+      exit_code: 2,
+      stderr: "braking: legacy/speed_table.c: band 2's rate can't be above the one before\n",
+    }
   })
 }
 
@@ -99,7 +110,7 @@ test "both profiles are printed, with every stretch and each position to review"
   line = if each(false, true) { crowded_line(seed) } else { random_line(seed) }
   step = each(1, 2 + Int(seed % 200))
   older = Legacy.profile(line)
-  newer = profile.permitted_speeds(line, Legacy.braking_rates())
+  newer = profile.permitted_speeds(line, legacy.braking_rates())
   changes = List.filled_by(newer.size, at => newer[at].speed.units - older[at].speed.units)
   var sampled = List<Text>(), higher = List<Text>()
   for at, change in changes {

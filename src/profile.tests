@@ -2,7 +2,7 @@ import ./legacy { Band, Legacy }
 import ./samples { crowded_line, even_line, gentle_line, limit, line_of, random_line, rates_for }
 import ./study { Kmh, Metres, Permille, Train }
 
-fn speeds(line: Study) -> List<Permitted> { permitted_speeds(line, Legacy.braking_rates()) }
+fn speeds(line: Study) -> List<Permitted> { permitted_speeds(line, legacy.braking_rates()) }
 
 // A model of a real train, which runs forward in time in floating point, in metres and seconds.
 // It calls nothing of the calculation's.
@@ -76,7 +76,7 @@ fn braking_from(bands: Bands, pull: F64, square: F64) -> (F64, F64)? {
 
 // Has the test run with the older module's rates, and again with drawn ones.
 fn each_rates(line: Study, seed: u64) -> Bands {
-  if each(false, true) { rates_for(line, seed) } else { Legacy.braking_rates() }
+  if each(false, true) { rates_for(line, seed) } else { legacy.braking_rates() }
 }
 
 test "a simulated train at the permitted speed keeps to every restriction" (seed: u64) {
@@ -119,7 +119,7 @@ test "nor is it from a train that creeps onto a descent" {
   train = Train { length: 1, top_speed: 80, reaction: each(0.5, 4, 60) }
   ends: List<(Metres, Permille)> = [(20, 0), (each(21, 119), -5), (300, 0)]
   line = line_of(train, ends, [limit(0, each(22, 300), each(3, 11.5)), limit(300, 300, 0)])
-  bands = Legacy.braking_rates()
+  bands = legacy.braking_rates()
   permitted = speeds(line)
   for start in 0..30 { expect_accurate(line, bands, start, permitted[start].speed) }
 }
@@ -153,7 +153,7 @@ test "nor from one that slows into a much stronger band partway through a metre"
 test "on an even slope, a simulated train that's 0.6 km/h faster doesn't" {
   var line = even_line(each(-40, 0, 25), [limit(900, 950, 30)])
   line.train.reaction = each(0, 1.5)
-  bands = Legacy.braking_rates()
+  bands = legacy.braking_rates()
   permitted = speeds(line)
   for start in 0..=1000 by 13 {
     expect stops_safely(line, bands, start, permitted[start].speed)
@@ -247,7 +247,7 @@ fn exact_speed(bands: Bands, pull: F64, distance: F64) -> F64 {
 test "on one slope with no delay, both follow the exact curve, and the new is never above it" {
   var line = even_line(each(-30, 0, 30), [limit(1000, 1000, 0)])
   line.train.top_speed = 120
-  bands = Legacy.braking_rates()
+  bands = legacy.braking_rates()
   older = Legacy.profile(line)
   for front, newer in speeds(line) {
     exact = exact_speed(bands, gravity_at(line, 0.0), F64(1000 - front))
