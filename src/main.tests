@@ -1,9 +1,10 @@
 // These tests run the real main on a simulated machine.
 import json
+import random
 import server/scenarios { CommandResult, run_command }
 import ./legacy { Row }
 import ./samples { crowded_line, line_of, random_line }
-import ./study { Permitted, Restriction, Study, Train }
+import ./study { Kmh, Permitted, Restriction, Study, Train }
 
 const riverside: Str = embed "../examples/riverside.json"
 
@@ -48,6 +49,38 @@ test "braking rates that grow with speed are refused, with the reason" with scen
     expect run_command("riverside.json") == CommandResult {
       exit_code: 2,
       stderr: "braking: legacy/speed_table.c: band 2's rate can't be above the one before\n",
+    }
+  })
+}
+
+// Each band of a sound table is left alone, or gets a value that's at or beyond what it may have.
+test "any table of rates gets a report, or a complaint about its first bad band" (seed: u64)
+    with scenarios {
+  var rng = random.new(seed), rows = List<Row>(), bad = List<Int>()
+  for number in 1..=rng.below(5) {
+    (lowest_top, highest_rate) =
+      rows.last().map(row => (row.top.units + 1, row.rate)) else (0, 10_000)
+    var top = lowest_top + rng.below(500), rate = highest_rate - rng.below(500)
+    match rng.below(6) {
+      0 => top = [lowest_top - 1, lowest_top, 10_000, 10_001, 2_147_483_647][rng.below(5)]
+      1 => rate = [-1, 0, 1, highest_rate, highest_rate + 1][rng.below(5)]
+      else => {}
+    }
+
+    rows.push(Row { top: Kmh.units(top), rate })
+    if not (lowest_top <= top <= 10_000 and 1 <= rate <= highest_rate) { bad.push(number) }
+  }
+
+  standing = line_of(Train { length: 1, top_speed: 0, reaction: 0 }, [(1, 0)], [])
+  Legacy.rate_table.answer_next(rows)
+  with_tool(() => {
+    outcome = run_command("-", input: json.encode(standing))
+    if rows.is_empty() or not bad.is_empty() {
+      subject = if bad.first() is some(number) { "band {number}'s" } else { "there are no bands" }
+      expect outcome.exit_code == 2 and outcome.stdout == ""
+      expect outcome.stderr.starts_with("braking: legacy/speed_table.c: {subject}")
+    } else {
+      expect outcome.exit_code == 0 and outcome.stderr == ""
     }
   })
 }
