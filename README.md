@@ -18,7 +18,9 @@ where it applies. Nothing is allowed for motors that go on accelerating, or for 
 Rounding and whole metres cost a little. **On slopes up to 40 per mille, the new speed is at most
 0.5 km/h below the lowest true highest speed within 2 m either side.**
 
-**The braking rates are invented.** NOTES.md lists that and the other assumptions.
+**The braking rates are invented.** NOTES.md lists that and the other assumptions. Put the real
+ones in `st_bands` in legacy/speed_table.c, and build again. Each band has a top speed in 0.1 km/h,
+up to 10000, and a rate in mm/s², from 1 to 10000. The speeds must rise, and the rates must not.
 
 ## Running it
 
@@ -37,8 +39,8 @@ speeds at their two ends:
      851   940  80.0 to 80.0  40.0 to 40.0  less       -40.0  top speed           clearing River curve
     1536  1716  74.8 to 44.7  79.9 to 44.8  MORE        +5.1  before Hill stop    before Hill stop
 
-It exits with 0 after a report, 1 for a study that it refuses, 2 for a wrong option or a file that
-it can't read, and 3 if the report couldn't be written.
+It exits with 0 after a report, 1 for a study that it refuses, 2 for a wrong option, a file that it
+can't read or braking rates that it can't use, and 3 if the report couldn't be written.
 
 ## A study
 
@@ -93,4 +95,4 @@ These hold for the comparison. They stop before the tables are laid out and prin
   against a plain version that uses the rates it reports, on random lines with several sections.
 - Every number and name in the printed tables and counts is tested against a plain version on random
   lines. The layout, and reading a study, are tested on fixed examples.
-- That the C module's rates don't grow with speed is checked on every run.
+- The C module's rates are checked on every run. Which tables are refused is tested on random ones.

@@ -22,6 +22,40 @@ pub port Legacy {
   profile(study: Study) readonly -> List<study.Permitted>
 }
 
+pub data InvalidRates { message: Text }
+
 pub fn braking_rates() -> Bands {
-  Legacy.rate_table().map(row => Band { top: row.top, rate: row.rate })
+  claim before bands_of(rows) { Legacy.rate_table returned rows }
+  claim if succeeds { bands_of returned result }
+
+  bands_of(Legacy.rate_table())
+}
+
+fn bands_of(rows: [Row]) -> Bands {
+  claim if succeeds {
+    result.size == rows.size
+      and every i, band in result { band.top == rows[i].top and band.rate == rows[i].rate }
+  }
+
+  if rows.is_empty() { fail InvalidRates { message: "there are no bands" } }
+  var bands = List<Band>()
+  for index, row in rows {
+    top = Speed.of(row.top) else fail bad_band(index, "top speed must be 0 to 1000 km/h")
+    rate = Rate.of(row.rate) else fail bad_band(index, "rate must be 1 to 10000 mm/s²")
+    if bands.last() is some(slower) {
+      if top <= slower.top {
+        fail bad_band(index, "top speed must be above the one before")
+      }
+
+      if rate > slower.rate { fail bad_band(index, "rate can't be above the one before") }
+    }
+
+    bands.push(Band { top, rate })
+  }
+
+  bands
+}
+
+fn bad_band(index: Size, problem: Str) -> InvalidRates {
+  InvalidRates { message: "band {index + 1}'s {problem}" }
 }

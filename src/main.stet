@@ -3,7 +3,7 @@ import cli
 import io
 import system
 import ./comparison
-import ./legacy { Legacy }
+import ./legacy { InvalidRates, Legacy }
 import ./profile
 import ./report
 import ./study { InvalidStudy }
@@ -35,6 +35,8 @@ fn main() -> u8 {
   output = run(options) catch e {
     return match e {
       InvalidStudy(invalid) => io.report(1, "braking: {system.unquoted_line(invalid.message)}")
+      InvalidRates(invalid) =>
+        io.report(2, "braking: legacy/speed_table.c: {system.unquoted_line(invalid.message)}")
       io.Error(error) => io.report(2, "braking: {error}")
     }
   }
