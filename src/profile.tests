@@ -190,6 +190,13 @@ test "that's so even if a third that's as low hides the nearer one until the oth
   expect speeds(line)[45] == Permitted { speed: 17.8, cause: 2 }
 }
 
+test "a limit that's broken in the delay comes before a curve that a train starts above" {
+  var line = even_line(-34, [limit(24, 24, 41.5), limit(52, 56, 37.5)])
+  line.train = Train { length: 11, top_speed: 80, reaction: 0.01 }
+  expect speeds(Study { ..line, restrictions: [line.restrictions[each(0, 1)]] })[34].speed == 41.4
+  expect speeds(line)[34] == Permitted { speed: 41.4, cause: 0 }
+}
+
 test "of equal limits that give the same speed, the nearest is named, and then the first" (
   seed: u64,
 ) {
