@@ -22,6 +22,7 @@ fn course_of(study: Study, pulls: [Pull], bands: Bands) -> List<Metre> {
     between = track.limits(study.restrictions, study.train, pulls.size - 1, span: 1)
     here.pull == pulls[front]
       and here.curve == braking.curve(limits, pulls, bands)[front]
+      and here.is_on_limit == (here.curve.square == braking.square_of(limits[front].speed))
       and here.limit.cause == between[front].cause
       and here.limit.square == braking.square_of(between[front].speed)
       and every square: braking.Square {
@@ -30,10 +31,16 @@ fn course_of(study: Study, pulls: [Pull], bands: Bands) -> List<Metre> {
   }
 
   end = line_end(study.slopes)
-  curve = braking.curve(track.limits(study.restrictions, study.train, end), pulls, bands)
+  limits = track.limits(study.restrictions, study.train, end)
+  curve = braking.curve(limits, pulls, bands)
   between = track.limits(study.restrictions, study.train, end, span: 1)
   List.filled_by(end + 1, front => {
-    Metre { curve: curve[front], limit: braking.ceiling_of(between[front]), pull: pulls[front] }
+    Metre {
+      curve: curve[front],
+      is_on_limit: curve[front].square == braking.square_of(limits[front].speed),
+      limit: braking.ceiling_of(between[front]),
+      pull: pulls[front],
+    }
   })
 }
 

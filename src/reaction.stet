@@ -9,8 +9,9 @@ import ./track { Pull }
 
 // What a train meets from one position to the next.
 pub data Metre {
-  curve: Ceiling,  // The braking curve, at the start of this metre.
-  limit: Ceiling,  // The lowest limit that applies all through it.
+  curve: Ceiling,     // The braking curve, at the start of this metre.
+  is_on_limit: Bool,  // Whether the curve is a limit that applies there.
+  limit: Ceiling,     // The lowest limit that applies all through it.
   pull: Pull,
 }
 
@@ -177,7 +178,52 @@ spec fn runs_into(
   }
 }
 
-// Whether a train that's 0.1 km/h above `speed` is too fast for `met`.
+// Whether the train of `can_run_on` keeps to each limit for the rest of its delay, whatever curves
+// it crosses.
+spec fn keeps_limits(
+  course: [Metre],
+  delay: Seconds,
+  ahead: Int,
+  left: Micros,
+  square: Square,
+) -> Bool {
+  decreases left
+
+  if course.size == 0 or ahead < 0 { return false }
+  if is_over(delay, left, ahead, speed_at(square)) { return true }
+
+  here = metre_at(course, ahead)
+  run = min(run_in(left, speed_at(square), here.pull), metre)
+  exit = square + gain(here.pull) * run
+  if exit > here.limit.square { return false }
+  run < metre
+    or keeps_limits(
+      course,
+      delay,
+      ahead + 1,
+      left_after(left, speed_at(square), speed_at(exit)),
+      exit,
+    )
+}
+
+// Whether a train from `start` is too fast for `met`, and that's what to name. A limit that it's
+// already above comes first, then one that it breaks during its delay, and only then a curve.
+spec fn is_obstacle(
+  course: [Metre],
+  bands: Bands,
+  delay: Seconds,
+  start: Speed,
+  met: Obstacle,
+) -> Bool {
+  runs_into(course, bands, delay, 0, micros(delay), square_of(start), met)
+    and if course[0].is_on_limit and square_of(start) > course[0].curve.square {
+      met == :curve(0)
+    } else {
+      met is :limit(_) or keeps_limits(course, delay, 0, micros(delay), square_of(start))
+    }
+}
+
+// Whether `met` is the obstacle for a train that's 0.1 km/h above `speed`.
 pub spec fn is_held_by(
   course: [Metre],
   bands: Bands,
@@ -185,7 +231,7 @@ pub spec fn is_held_by(
   speed: Speed,
   met: Obstacle,
 ) -> Bool {
-  speed == 1000 or runs_into(course, bands, delay, 0, micros(delay), square_of(speed + 0.1), met)
+  speed == 1000 or is_obstacle(course, bands, delay, speed + 0.1, met)
 }
 
 // Returns the first limit that a train would break during its delay, or else the first braking
@@ -193,9 +239,7 @@ pub spec fn is_held_by(
 fn obstacle(course: [Metre], bands: Bands, delay: Seconds, start: Speed) -> Obstacle? {
   require course.size > 0, square_of(start) <= course[0].curve.square
   claim (result is none) == can_react(course, bands, delay, start)
-  claim if result is some(met) {
-    runs_into(course, bands, delay, 0, micros(delay), square_of(start), met)
-  }
+  claim if result is some(met) { is_obstacle(course, bands, delay, start, met) }
 
   var square = square_of(start), speed = speed_at(square), ahead = 0, left = micros(delay)
   var crossed: Obstacle? = none
@@ -204,6 +248,8 @@ fn obstacle(course: [Metre], bands: Bands, delay: Seconds, start: Speed) -> Obst
     invariant if crossed is none { square <= metre_at(course, ahead).curve.square }
     invariant can_react(course, bands, delay, start)
       == (crossed is none and can_run_on(course, bands, delay, ahead, left, square))
+    invariant keeps_limits(course, delay, 0, micros(delay), square_of(start))
+      == keeps_limits(course, delay, ahead, left, square)
     invariant every met: Obstacle {
       if crossed == met or runs_into(course, bands, delay, ahead, left, square, met) {
         runs_into(course, bands, delay, 0, micros(delay), square_of(start), met)
