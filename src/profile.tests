@@ -197,6 +197,14 @@ test "a limit that's broken in the delay comes before a curve that a train start
   expect speeds(line)[34] == Permitted { speed: 41.4, cause: 0 }
 }
 
+test "a limit that the rear is just clearing comes before one that's broken in the delay" {
+  var line = even_line(0, [limit(205, 300, 40), limit(0, 100, 40)])
+  line.train.reaction = 1.5
+  permitted = speeds(line)
+  expect permitted[200] == Permitted { speed: 40, cause: 1 }
+  expect permitted[201] == Permitted { speed: 40, cause: 0 }
+}
+
 test "of equal limits that give the same speed, the nearest is named, and then the first" (
   seed: u64,
 ) {

@@ -237,12 +237,17 @@ pub spec fn is_held_by(
 // Returns the first limit that a train would break during its delay, or else the first braking
 // curve that it would cross.
 fn obstacle(course: [Metre], bands: Bands, delay: Seconds, start: Speed) -> Obstacle? {
-  require course.size > 0, square_of(start) <= course[0].curve.square
+  require course.size > 0
   claim (result is none) == can_react(course, bands, delay, start)
   claim if result is some(met) { is_obstacle(course, bands, delay, start, met) }
 
   var square = square_of(start), speed = speed_at(square), ahead = 0, left = micros(delay)
   var crossed: Obstacle? = none
+  if square > course[0].curve.square {
+    if course[0].is_on_limit { return :curve(0) }
+    crossed = :curve(0)
+  }
+
   while not is_over(delay, left, ahead, speed) {
     invariant ahead >= 0 and speed == speed_at(square)
     invariant if crossed is none { square <= metre_at(course, ahead).curve.square }
@@ -291,9 +296,8 @@ pub fn permitted(course: [Metre], bands: Bands, delay: Seconds, guess: Speed) ->
   claim square_of(result.0) <= course[0].curve.square
   claim is_held_by(course, bands, delay, result.0, result.1)
 
-  highest = braking.speed_of(course[0].curve.square)
-  var speed = min(guess, highest), cause = Obstacle.curve(0)
-  while speed < highest {
+  var speed = min(guess, braking.speed_of(course[0].curve.square)), cause = Obstacle.curve(0)
+  while speed < 1000 {
     if obstacle(course, bands, delay, speed + 0.1) is some(met) {
       cause = met
       break
@@ -303,7 +307,7 @@ pub fn permitted(course: [Metre], bands: Bands, delay: Seconds, guess: Speed) ->
   }
 
   while obstacle(course, bands, delay, speed) is some(met) {
-    invariant speed == highest or not can_react(course, bands, delay, speed + 0.1)
+    invariant speed == 1000 or not can_react(course, bands, delay, speed + 0.1)
     invariant is_held_by(course, bands, delay, speed, cause)
 
     cause = met
