@@ -24,6 +24,16 @@ fn run(options: Options) -> Text {
 
   claim before Legacy.profile(given) { study.parse returned given }
 
+  // The two profiles aren't swapped, and the report is of them and of that study's restrictions.
+  claim before comparison.pair(first, second) {
+    Legacy.profile returned first and profile.permitted_speeds returned second
+  }
+
+  claim before report.render(points, restrictions, _) {
+    comparison.pair returned points
+      and any study.parse returned given { given.restrictions == restrictions }
+  }
+
   line = study.parse(io.reader_or_stdin(options.file.path()).read_all())
   newer = profile.permitted_speeds(line, legacy.braking_rates())
   older = Legacy.profile(line)
