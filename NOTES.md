@@ -1,9 +1,19 @@
 # Notes
 
 ## Open questions for the owner
-- If two different limits give the same speed only once it's rounded, should the nearer always be
-  named? Today it's the one that a train 0.1 km/h faster would run into first, which can be the
-  farther. Always naming the nearer could split one braking curve into many short stretches.
+- Should a study have to give the slope behind 0 m? Until the whole train is on the line, only the
+  part that's on it counts, so a speed there can be too high. Take a 120 m train with a 1.5 s delay,
+  a climb of 30 per mille from 0 m, and a stop at 120 m. At 0 m it's permitted 56.8 km/h. With level
+  track behind, that would be 51.2, and with a descent of 30, 42.8. For now, start the survey a
+  train's length early.
+- Should the end of the line be a stop? Today a study that leaves out its buffer stop permits the
+  top speed at the last metre, with no warning. A stop there would be wrong for part of a longer line.
+- Can the real brakes be weaker at a low speed than at a higher one? The older module takes such a
+  table, but the new calculation's proofs rely on there being none, so it's refused.
+- If two limits give the same speed only once it's rounded, should the nearer always be named? Today
+  it's the one that a train 0.1 km/h faster would run into first, which can be the farther. Always
+  naming the nearer can split one braking curve into many short stretches: over 100 on the level, for
+  40 km/h from 500 m and 36.5 km/h from 510 m.
 
 ## Rules that must always hold
 1. From the permitted speed, a train can still slow for each restriction ahead, and the permitted
@@ -31,7 +41,7 @@
 - The end of the line isn't a stop unless a restriction says so. A train that runs past it during
   the delay keeps the slope and the limit that it had there, and has nothing to brake for afterward.
   Track before 0 m isn't counted.
-- If limits give the same speed, the nearer is named: the first that a train 0.1 km/h faster would
+- If limits give the same speed, the one that's named is the first that a train 0.1 km/h faster would
   break during its delay, or else the one whose braking curve it would cross first. Of equal limits
   that it would break together during its delay, that's the one that its front reaches first. At one
   place, it's the lowest, then the top speed, and then the restriction that's listed first.

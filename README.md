@@ -71,12 +71,14 @@ These hold for the new calculation, for any study and any rates that don't grow 
 - The restriction that's named for a speed would give that speed with no others on the line. If the
   top speed is named, a line with no restrictions would.
 - Of limits that are equally low at one place, the top speed comes first, and then the first listed.
-  If a train would break them during its delay, the nearest comes before the first listed. A limit
-  comes before a braking curve that exactly ties with it.
+  If a train would break them during its delay, the nearest comes before the first listed.
+- If a train 0.1 km/h faster would break a limit before its brakes come on, the first such limit is
+  named, and not a braking curve. A limit also comes before a curve that exactly ties with it.
 
 These hold for the comparison. They stop before the tables are laid out and printed.
 
 - Both calculations get the same study, and the new one gets the rates that the C module reports.
+  Their two profiles are compared the right way round.
 - The stretches cover the line with no gap or overlap. At every position in each, more, less or same
   is true, and so are the restrictions that it gives for both speeds, and before, at or clearing.
 - The widest difference that's found for a run of positions is one of theirs, and none is wider.
@@ -89,8 +91,9 @@ These hold for the comparison. They stop before the tables are laid out and prin
   simulated in floating point. On random lines, with the placeholder rates and with random ones, that
   train has to keep every limit from the permitted speed.
 - The limit of 0.5 km/h is tested with the same train, and with both kinds of rates.
-- That the nearest of equal limits is named wherever they give the same speed is tested on random
-  lines, with the placeholder rates.
+- That the nearest of equal limits is named where they give the same speed is tested on random lines,
+  with the placeholder rates and descents up to 30 per mille. On a descent that's stronger than the
+  brakes, a farther one may be named.
 - Nothing is proved about the C module. Its speeds and the restrictions that it names are tested
   against a plain version that uses the rates it reports, on random lines with several sections.
 - Every number and name in the printed tables and counts is tested against a plain version on random
