@@ -219,6 +219,8 @@ pub proof fn a_curve_needs_only_its_cause(
     a_higher_exit_is_reached_too(bands, pulls[front], metre, entry, exit)
     highest = highest_entry(bands, pulls[front], metre, exit)
     allowed = min(highest, square_of(all[front].speed))
+
+    // A train at that speed reaches the curve a metre on, and so keeps every limit.
     prove slows(bands, pulls[front], metre, allowed, exit)
     prove can_brake(all, pulls, bands, front, allowed)
   }

@@ -165,6 +165,7 @@ pub fn pulls(slopes: Slopes, train: Train) -> List<Pull> {
     }
   }
 
+  // So an item that was never raised is a slope's pull too.
   prove every front in 0..strongest.size {
     any slope in slopes { is_under(slope, train, front) }
   } by {

@@ -31,6 +31,8 @@ proof fn a_trains_own_band_is_best(bands: Bands, pull: Pull, at: Size, exit: Squ
   claim min(own, top) <= a_millimetre_before(bands, pull, exit) <= max(own, bottom)
 
   bands_are_in_order(bands)
+
+  // A lower band ends where this one begins, or before.
   prove every i in 0..at { square_of(bands[i].top) <= bottom }
 
   // A higher band's brakes are no stronger.
