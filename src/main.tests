@@ -331,3 +331,52 @@ test "an even descent costs what a train gains in the whole delay" with scenario
 
     """)
 }
+
+// A climb to a stop, with this for the slope behind it.
+fn short_climb(behind: Str) -> Text {
+  climb = `[{"from_m": 0, "to_m": 120, "permille": 30}]`
+  """
+    \{
+      "train": \{"length_m": 120, "top_speed_kmh": 80, "reaction_s": 1.5},
+      "permille_behind_start": {behind},
+      "slopes": {climb},
+      "sections": {climb},
+      "restrictions": [\{"name": "Buffers", "from_m": 120, "to_m": 120, "speed_kmh": 0}]
+    }
+    """
+}
+
+test "a descent behind 0 m lowers the new speeds, and not the old" with scenarios {
+  expected = """
+    Positions are of the train's front, in metres. Speeds are in km/h.
+    The new calculation allows more at 0 positions, less at 120 and the same at 1.
+
+    Speed profiles, every 40 m
+     At   Old   New  Change
+      0  63.0  42.8   -20.2
+     40  52.2  34.5   -17.7
+     80  37.5  23.4   -14.1
+    120   0.0   0.0     0.0
+
+    Stretches
+    From   To           Old           New  Allows  By up to  Old set by      New set by
+       0  119  63.0 to  6.0  42.8 to  0.8  less       -20.2  before Buffers  before Buffers
+     120  120   0.0 to  0.0   0.0 to  0.0  same         0.0  at Buffers      at Buffers
+
+    For review: nothing, since the new speed never exceeds the old
+
+    """
+  with_tool(() => {
+    expect run_command("- --step 40", input: short_climb("-30"))
+      == CommandResult { exit_code: 0, stdout: expected }
+  })
+}
+
+test "a slope behind 0 m on which the brakes can't hold is refused by name" with scenarios {
+  with_tool(() => {
+    expect run_command("-", input: short_climb("-150")) == CommandResult {
+      exit_code: 1,
+      stderr: "braking: the brakes can't hold a standing train on the slope behind 0 m\n",
+    }
+  })
+}
