@@ -10,6 +10,10 @@ fn per_second(speed: Kmh) -> F64 { F64(speed.units) / 36.0 }
 
 fn gravity_at(line: Study, front: F64) -> F64 {
   var worst = -F64.infinity()
+  if line.rise_behind is some(rise) and front < F64(line.train.length) {
+    worst = -9.80665 * F64(rise.units) / 10_000.0
+  }
+
   for slope in line.slopes {
     if F64(slope.from) <= front < F64(slope.to + line.train.length) {
       worst = max(worst, -9.80665 * F64(slope.rise.units) / 10_000.0)
@@ -241,6 +245,43 @@ test "a train that's faster than the braking rates go is refused" {
 test "a slope on which no speed is safe is refused" {
   expect speeds(even_line(-112.1, [limit(1000, 1000, 20)]))[0].speed == 20.4  // 20.432
   expect speeds(even_line(-112.2, [])) fails InvalidStudy {
+    message: "the brakes can't hold a standing train on the slope at 0 m",
+  }
+}
+
+// The same line, renumbered so that its survey begins a train's length earlier, on this slope.
+fn surveyed_earlier(line: Study, rise: Permille) -> Study {
+  shift = line.train.length
+  var ends: List<(Metres, Permille)> = [(shift, rise)]
+  for slope in line.slopes { ends.push((slope.to + shift, slope.rise)) }
+  restrictions = line.restrictions.map(given => {
+    Restriction { ..given, from: given.from + shift, to: given.to + shift }
+  })
+
+  line_of(line.train, ends, restrictions)
+}
+
+test "the slope behind gives an earlier survey's speeds and causes, and raises none" (seed: u64) {
+  rise = Permille.units(Int(seed % 2001) - 1000)
+  for drawn in [random_line(seed), gentle_line(seed)] {
+    line = Study { ..drawn, rise_behind: rise }
+    bands = rates_for(line, seed)
+    given = permitted_speeds(line, bands)
+    expect given == permitted_speeds(surveyed_earlier(line, rise), bands)[line.train.length..]
+    for front, without in permitted_speeds(Study { ..line, rise_behind: none }, bands) {
+      expect given[front].speed <= without.speed
+      if front >= line.train.length { expect given[front] == without }
+    }
+  }
+}
+
+test "of the slope behind and the first surveyed one, the first that's too steep is named" {
+  expect speeds(Study { ..even_line(0, []), rise_behind: -112.1 }).size == 1001
+  expect speeds(Study { ..even_line(each(0, -200), []), rise_behind: -112.2 }) fails InvalidStudy {
+    message: "the brakes can't hold a standing train on the slope behind 0 m",
+  }
+
+  expect speeds(Study { ..even_line(-112.2, []), rise_behind: -112.1 }) fails InvalidStudy {
     message: "the brakes can't hold a standing train on the slope at 0 m",
   }
 }

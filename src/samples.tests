@@ -43,6 +43,11 @@ fn random_sections(edit rng: random.Rng, end: Metres) -> List<Slope> {
   sections
 }
 
+// Half of the studies don't give one. `steepest` is in tenths of a per mille.
+fn random_rise_behind(edit rng: random.Rng, steepest: Int) -> Permille? {
+  if rng.below(2) == 0 { none } else { Permille.units(rng.below(2 * steepest + 1) - steepest) }
+}
+
 // A study of a kilometre or so, with everything drawn evenly, so that long curves are common. Its
 // steepest descents are stronger than the brakes are at speed.
 pub fn random_line(seed: u64) -> Study {
@@ -67,7 +72,8 @@ pub fn random_line(seed: u64) -> Study {
     reaction: Seconds.units(rng.below(4) * rng.below(200)),
   }
 
-  Study { train, slopes, sections: random_sections(edit rng, end), restrictions }
+  sections = random_sections(edit rng, end)
+  Study { train, slopes, sections, restrictions, rise_behind: random_rise_behind(edit rng, 1000) }
 }
 
 // A study whose slopes are at most 40 per mille. Its distances, speeds and delay are each drawn at
@@ -95,13 +101,18 @@ pub fn gentle_line(seed: u64) -> Study {
     reaction: Seconds.units(rng.below([101, 601, 601, 6001][rng.below(4)])),
   }
 
-  Study { ..line_of(train, ends, restrictions), sections: random_sections(edit rng, end) }
+  Study {
+    ..line_of(train, ends, restrictions),
+    sections: random_sections(edit rng, end),
+    rise_behind: random_rise_behind(edit rng, 400),
+  }
 }
 
 // Rates with which `line` isn't refused. They range from barely holding a train on its steepest
 // descent to the strongest there can be, and from all alike to falling sharply at a walking pace.
 pub fn rates_for(line: Study, seed: u64) -> Bands {
-  steepest = line.slopes.map(slope => -slope.rise.units).max() else panic("a line has a slope")
+  var steepest = line.slopes.map(slope => -slope.rise.units).max() else panic("a line has a slope")
+  if line.rise_behind is some(rise) { steepest = max(steepest, -rise.units) }
   weakest = max((steepest * 980_665).ceil_div(1_000_000), 1)
   var rng = random.new(~seed), bands = List<Band>(), top = 0
   var rate = min(weakest + rng.below([10, 1000, 10_000][rng.below(3)]), 10_000)

@@ -39,6 +39,9 @@ pub data Study {
   slopes: Slopes,    // As surveyed, for the new calculation.
   sections: Slopes,  // One slope for each track section, for the older module.
   restrictions: List<Restriction>,
+
+  // The most downhill slope within a train's length behind 0 m, for the new calculation.
+  rise_behind: Permille? = none,
 }
 
 Train is Json {
@@ -59,7 +62,7 @@ Restriction is Json {
   speed as "speed_kmh"
 }
 
-Study is Json
+Study is Json { rise_behind as "permille_behind_start" }
 
 pub data InvalidStudy { message: Text }
 

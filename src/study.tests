@@ -25,6 +25,19 @@ test "a number that's out of range or too fine is refused, and never rounded" {
   expect complaint(`"length_m": 90`, `"length_m": 0`).contains("length_m must be above 0")
 }
 
+fn with_slope_behind(rise: Str) -> Text {
+  riverside.replace(`"slopes"`, "\"permille_behind_start\": {rise}, \"slopes\"")
+}
+
+test "the slope behind 0 m is optional, and has the range and decimal places of any slope" {
+  expect parse(riverside).rise_behind is none
+  expect parse(with_slope_behind("null")).rise_behind is none
+  rise: Permille = each(-1000, -35.5, 0, 1000)
+  expect parse(with_slope_behind("{rise}")).rise_behind == rise
+  expect complaint_about(with_slope_behind(each("-1000.1", "1000.1", "-35.55")))
+    .contains("permille_behind_start")
+}
+
 test "every metre has exactly one slope and one section" {
   expect complaint(`"to_m": 300`, each(`"to_m": 299`, `"to_m": 301`)).contains("last one ended")
   expect complaint(`"from_m": 0`, `"from_m": 1`).contains("must start at 0 m")
