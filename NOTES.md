@@ -1,11 +1,6 @@
 # Notes
 
 ## Open questions for the owner
-- Should a study have to give the slope behind 0 m? Until the whole train is on the line, only the
-  part that's on it counts, so a speed there can be too high. Take a 120 m train with a 1.5 s delay,
-  a climb of 30 per mille from 0 m, and a stop at 120 m. At 0 m it's permitted 56.8 km/h. With level
-  track behind, that would be 51.2, and with a descent of 30, 42.8. For now, start the survey a
-  train's length early.
 - Should the end of the line be a stop? Today a study that leaves out its buffer stop permits the
   top speed at the last metre, with no warning. A stop there would be wrong for part of a longer line.
 - Can the real brakes be weaker at a low speed than at a higher one? The older module takes such a
@@ -26,6 +21,9 @@
 7. Both calculations use the same braking rates.
 8. No speed is withheld for a gain that the train can't make. On slopes up to 40 per mille, the new
    speed is at most 0.5 km/h below the lowest true highest speed within 2 m either side.
+9. With the slope behind 0 m given, each new speed is the one that the same line would get if it were
+   surveyed from a train's length earlier, on that slope.
+10. Giving the slope behind 0 m never raises a speed.
 
 ## Other rules
 - The braking rates in legacy/speed_table.c are placeholders, and have to be replaced before a study
@@ -40,13 +38,13 @@
 - A permitted speed of 0 means that the train has to stand with its brakes on.
 - The end of the line isn't a stop unless a restriction says so. A train that runs past it during
   the delay keeps the slope and the limit that it had there, and has nothing to brake for afterward.
-  Track before 0 m isn't counted.
+- A `permille_behind_start` of null is the same as leaving it out.
 - If limits give the same speed, the one that's named is the first that a train 0.1 km/h faster would
   break during its delay, or else the one whose braking curve it would cross first. Of equal limits
   that it would break together during its delay, that's the one that its front reaches first. At one
   place, it's the lowest, then the top speed, and then the restriction that's listed first.
 - A study is refused if the train is faster than the rates go, or if the brakes can't hold a standing
-  train on one of its surveyed slopes.
+  train on one of its surveyed slopes or on the slope behind 0 m. The first such slope is named.
 - A study is also refused for a number with too many decimal places, a field that isn't known, two
   restrictions with one name, or a restriction that goes beyond the line.
 - Two names are one if they differ only in spacing, in how an accent was typed, or in characters that

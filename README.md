@@ -51,6 +51,9 @@ metres in the direction of travel, up to 1,000 km.
 - `slopes` are as surveyed. Each has `from_m`, `to_m` and `permille`, which is negative downhill.
   They run from 0 to the end of the line, with no gaps.
 - `sections` cover the line in the same way, with the one slope that the older module has for each.
+- `permille_behind_start` is optional, and goes beside `slopes`. It's the most downhill slope within a
+  train's length behind 0 m. The new calculation counts it like a surveyed slope that ends at 0 m, and
+  the older module doesn't use it.
 - `restrictions` each have a `name`, `from_m`, `to_m` and `speed_kmh`. They may overlap, and come in
   any order. A stopping point has a speed of 0.
 

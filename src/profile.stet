@@ -11,6 +11,13 @@ import ./track { Pull }
 spec fn rates_cover(study: Study, bands: Bands) -> Bool {
   study.train.top_speed <= bands[bands.size - 1].top
     and every slope in study.slopes { track.rounded_up(track.pull_of(slope.rise)) <= bands[0].rate }
+    and if study.rise_behind is some(rise) {
+      track.rounded_up(track.pull_of(rise)) <= bands[0].rate
+    }
+}
+
+fn pulls_of(study: Study) -> List<Pull> {
+  track.pulls(study.slopes, study.rise_behind, study.train)
 }
 
 fn course_of(study: Study, pulls: [Pull], bands: Bands) -> List<Metre> {
@@ -90,7 +97,7 @@ pub fn permitted_speeds(study: Study, bands: Bands) -> List<Permitted> {
 
   // Each speed is the highest from which a train can react, and then brake for all that's ahead.
   claim if succeeds {
-    course = course_of(study, track.pulls(study.slopes, study.train), bands)
+    course = course_of(study, pulls_of(study), bands)
     every front, permitted in result {
       every speed: Speed {
         (speed <= permitted.speed)
@@ -101,7 +108,7 @@ pub fn permitted_speeds(study: Study, bands: Bands) -> List<Permitted> {
 
   // What's named for a speed is what a train that's 0.1 km/h faster would run into.
   claim if succeeds {
-    course = course_of(study, track.pulls(study.slopes, study.train), bands)
+    course = course_of(study, pulls_of(study), bands)
     every front, permitted in result { is_explained(permitted, front, course, study, bands) }
   }
 
@@ -121,7 +128,11 @@ pub fn permitted_speeds(study: Study, bands: Bands) -> List<Permitted> {
     fail InvalidStudy { message: "there's no braking rate for speeds above {last_rated} km/h" }
   }
 
-  pulls = track.pulls(study.slopes, study.train)
+  if study.rise_behind is some(rise) and not braking.holds(bands, track.pull_of(rise)) {
+    fail InvalidStudy { message: "the brakes can't hold a standing train on the slope behind 0 m" }
+  }
+
+  pulls = pulls_of(study)
   prove every slope in study.slopes { pulls[slope.from] >= track.pull_of(slope.rise) }
   if pulls.find_where(pull => not braking.holds(bands, pull)) is some(front) {
     fail InvalidStudy {
@@ -180,6 +191,7 @@ pub proof fn tightening_never_raises_a_speed(
   front: Size,
 ) {
   require after.train == before.train, after.slopes == before.slopes
+  require after.rise_behind == before.rise_behind
   require is_tightened(before.restrictions, after.restrictions)
   require rates_cover(before, bands), front <= line_end(before.slopes)
   claim if permitted_speeds(after, bands) returns lower {
@@ -187,7 +199,7 @@ pub proof fn tightening_never_raises_a_speed(
   }
 
   end = line_end(before.slopes)
-  pulls = track.pulls(before.slopes, before.train)
+  pulls = pulls_of(before)
   tight = track.limits(after.restrictions, after.train, end)
   loose = track.limits(before.restrictions, before.train, end)
   braking.lower_limits_give_a_lower_curve(tight, loose, pulls, bands)
@@ -204,6 +216,7 @@ pub proof fn tightening_never_raises_a_speed(
 spec fn has_only(cause: Size?, study: Study, alone: Study) -> Bool {
   alone.train == study.train
     and alone.slopes == study.slopes
+    and alone.rise_behind == study.rise_behind
     and if cause is some(index) {
       index < study.restrictions.size and alone.restrictions == [study.restrictions[index]]
     } else {

@@ -136,7 +136,8 @@ pub spec fn is_under(slope: Slope, train: Train, front: Int) -> Bool {
 }
 
 // Returns the pull of the most downhill slope under the train, which is safe however it's loaded.
-pub fn pulls(slopes: Slopes, train: Train) -> List<Pull> {
+// The slope behind 0 m is under it until its rear reaches 0 m.
+pub fn pulls(slopes: Slopes, rise_behind: Permille?, train: Train) -> List<Pull> {
   claim result.size == line_end(slopes) + 1
   claim every front, pull in result {
     every slope in slopes {
@@ -145,9 +146,14 @@ pub fn pulls(slopes: Slopes, train: Train) -> List<Pull> {
   }
 
   claim every front, pull in result {
-    any slope in slopes {
-      is_under(slope, train, front) and pull == pull_of(slope.rise)
-    }
+    if rise_behind is some(rise) and front < train.length { pull >= pull_of(rise) }
+  }
+
+  claim every front, pull in result {
+    (rise_behind is some(rise) and front < train.length and pull == pull_of(rise))
+      or any slope in slopes {
+        is_under(slope, train, front) and pull == pull_of(slope.rise)
+      }
   }
 
   // The slopes have no gaps, so one of them reaches each item.
@@ -170,6 +176,12 @@ pub fn pulls(slopes: Slopes, train: Train) -> List<Pull> {
     any slope in slopes { is_under(slope, train, front) }
   } by {
     a_slope_is_under_the_train(slopes, train, front, slopes.size - 1)
+  }
+
+  if rise_behind is some(rise) {
+    for front in 0..min(train.length, strongest.size) {
+      strongest[front] = max(strongest[front], pull_of(rise))
+    }
   }
 
   strongest

@@ -36,7 +36,18 @@ test "a descent counts until the rear leaves it, and a climb once the whole trai
     Slope { from: 200, to: 210, rise: -30 },
     Slope { from: 210, to: 500, rise: 30 },
   ]
-  strongest = pulls(slopes, train)
+  strongest = pulls(slopes, none, train)
   expect [0, 199, 200, 309, 310, 500].map(front => strongest[front])
     == [0, 0, 294.1995, 294.1995, -294.1995, -294.1995]
+}
+
+test "the slope behind counts until the rear reaches 0 m, if it's the most downhill" {
+  level: Slopes = [Slope { from: 0, to: 200, rise: 0 }]
+  strongest = pulls(level, -30, train)
+  expect [0, 99, 100].map(front => strongest[front]) == [294.1995, 294.1995, 0]
+  expect pulls(level, 30, train) == pulls(level, none, train)
+}
+
+test "it counts to the end of a line that's shorter than the train" {
+  expect pulls([Slope { from: 0, to: 1, rise: 0 }], -30, train) == [294.1995, 294.1995]
 }

@@ -38,7 +38,7 @@ proof fn the_cause_allows_no_more(
 ) {
   require rates_cover(study, bands), has_only(permitted.cause, study, alone)
 
-  spec pulls = track.pulls(study.slopes, study.train)
+  spec pulls = pulls_of(study)
   spec all = course_of(study, pulls, bands)
   spec kept = course_of(alone, pulls, bands)
   spec delay = study.train.reaction
