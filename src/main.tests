@@ -4,7 +4,7 @@ import random
 import server/scenarios { CommandResult, run_command }
 import ./legacy { Row }
 import ./samples { crowded_line, line_of, random_line }
-import ./study { Kmh, Permitted, Restriction, Study, Train }
+import ./study { Kmh, Metres, Permitted, Restriction, Study, Train }
 
 const riverside: Str = embed "../examples/riverside.json"
 
@@ -198,6 +198,8 @@ test "a descent ahead costs only what a train gains once it's on it" with scenar
   expect_report(line_of(train, [(300, 0), (500, -30)], []), 135, """
     Positions are of the train's front, in metres. Speeds are in km/h.
     The new calculation allows more at 0 positions, less at 234 and the same at 267.
+    Warning: no slope is given behind 0 m, so new speeds before 90 m may be too high.
+    Warning: the line doesn't end in a stop, and nothing beyond 500 m is allowed for.
 
     Speed profiles, every 135 m
      At   Old   New  Change
@@ -222,6 +224,8 @@ test "a descent costs only what a train gains until its rear has left it" with s
   expect_report(line_of(train, [(100, -30), (300, 0)], []), 93, """
     Positions are of the train's front, in metres. Speeds are in km/h.
     The new calculation allows more at 0 positions, less at 190 and the same at 111.
+    Warning: no slope is given behind 0 m, so new speeds before 90 m may be too high.
+    Warning: the line doesn't end in a stop, and nothing beyond 300 m is allowed for.
 
     Speed profiles, every 93 m
      At   Old   New  Change
@@ -246,6 +250,8 @@ test "a long delay costs no more once the rear has left a descent" with scenario
   expect_report(line_of(train, [(100, -37), (400, 8)], []), 156, """
     Positions are of the train's front, in metres. Speeds are in km/h.
     The new calculation allows more at 0 positions, less at 161 and the same at 240.
+    Warning: no slope is given behind 0 m, so new speeds before 61 m may be too high.
+    Warning: the line doesn't end in a stop, and nothing beyond 400 m is allowed for.
 
     Speed profiles, every 156 m
      At    Old    New  Change
@@ -270,6 +276,8 @@ test "a descent that ends inside a restriction costs only what a train gains on 
   expect_report(line_of(train, [(100, -30), (300, 0)], [viaduct]), 188, """
     Positions are of the train's front, in metres. Speeds are in km/h.
     The new calculation allows more at 0 positions, less at 190 and the same at 111.
+    Warning: no slope is given behind 0 m, so new speeds before 90 m may be too high.
+    Warning: the line doesn't end in a stop, and nothing beyond 300 m is allowed for.
 
     Speed profiles, every 188 m
      At   Old   New  Change
@@ -292,6 +300,8 @@ test "a short descent costs only what a train gains while it's under the train" 
   expect_report(line_of(train, [(200, 0), (205, -40), (400, 0)], []), 200, """
     Positions are of the train's front, in metres. Speeds are in km/h.
     The new calculation allows more at 0 positions, less at 104 and the same at 297.
+    Warning: no slope is given behind 0 m, so new speeds before 20 m may be too high.
+    Warning: the line doesn't end in a stop, and nothing beyond 400 m is allowed for.
 
     Speed profiles, every 200 m
      At   Old   New  Change
@@ -315,6 +325,8 @@ test "an even descent costs what a train gains in the whole delay" with scenario
   expect_report(line_of(train, [(300, -30)], []), 100, """
     Positions are of the train's front, in metres. Speeds are in km/h.
     The new calculation allows more at 0 positions, less at 301 and the same at 0.
+    Warning: no slope is given behind 0 m, so new speeds before 90 m may be too high.
+    Warning: the line doesn't end in a stop, and nothing beyond 300 m is allowed for.
 
     Speed profiles, every 100 m
      At   Old   New  Change
@@ -379,4 +391,102 @@ test "a slope behind 0 m on which the brakes can't hold is refused by name" with
       stderr: "braking: the brakes can't hold a standing train on the slope behind 0 m\n",
     }
   })
+}
+
+fn buffers(at: Metres) -> Restriction {
+  Restriction { name: "Buffers", from: at, to: at, speed: 0 }
+}
+
+test "a study with no slope behind 0 m gets a warning" with scenarios {
+  train = Train { length: 120, top_speed: 80, reaction: 1.5 }
+  line = line_of(train, [(120, 30)], [buffers(120)])
+  expect_report(Study { ..line, sections: line.slopes }, 40, """
+    Positions are of the train's front, in metres. Speeds are in km/h.
+    The new calculation allows more at 0 positions, less at 120 and the same at 1.
+    Warning: no slope is given behind 0 m, so new speeds before 120 m may be too high.
+
+    Speed profiles, every 40 m
+     At   Old   New  Change
+      0  63.0  56.8    -6.2
+     40  52.2  45.8    -6.4
+     80  37.5  31.1    -6.4
+    120   0.0   0.0     0.0
+
+    Stretches
+    From   To           Old           New  Allows  By up to  Old set by      New set by
+       0  119  63.0 to  6.0  56.8 to  2.1  less        -6.7  before Buffers  before Buffers
+     120  120   0.0 to  0.0   0.0 to  0.0  same         0.0  at Buffers      at Buffers
+
+    For review: nothing, since the new speed never exceeds the old
+
+    """)
+}
+
+test "a line that doesn't end in a stop gets a warning" with scenarios {
+  train = Train { length: 60, top_speed: 80, reaction: 1.5 }
+  points = Restriction { name: "Points", from: 150, to: 180, speed: 40 }
+  expect_report(Study { ..line_of(train, [(1200, 0)], [points]), rise_behind: -35.5 }, 60, """
+    Positions are of the train's front, in metres. Speeds are in km/h.
+    The new calculation allows more at 0 positions, less at 210 and the same at 991.
+    Warning: the line doesn't end in a stop, and nothing beyond 1200 m is allowed for.
+
+    Speed profiles, every 60 m
+      At   Old   New  Change
+       0  71.8  63.4    -8.4
+      60  61.6  56.8    -4.8
+     120  48.8  43.6    -5.2
+     180  40.0  40.0     0.0
+     240  80.0  40.0   -40.0
+     300  80.0  80.0     0.0
+     360  80.0  80.0     0.0
+     420  80.0  80.0     0.0
+     480  80.0  80.0     0.0
+     540  80.0  80.0     0.0
+     600  80.0  80.0     0.0
+     660  80.0  80.0     0.0
+     720  80.0  80.0     0.0
+     780  80.0  80.0     0.0
+     840  80.0  80.0     0.0
+     900  80.0  80.0     0.0
+     960  80.0  80.0     0.0
+    1020  80.0  80.0     0.0
+    1080  80.0  80.0     0.0
+    1140  80.0  80.0     0.0
+    1200  80.0  80.0     0.0
+
+    Stretches
+    From    To           Old           New  Allows  By up to  Old set by     New set by
+       0   149  71.8 to 40.3  63.4 to 40.0  less        -8.4  before Points  before Points
+     150   180  40.0 to 40.0  40.0 to 40.0  same         0.0  at Points      at Points
+     181   240  80.0 to 80.0  40.0 to 40.0  less       -40.0  top speed      clearing Points
+     241  1200  80.0 to 80.0  80.0 to 80.0  same         0.0  top speed      top speed
+
+    For review: nothing, since the new speed never exceeds the old
+
+    """)
+}
+
+test "a stop that the rear hasn't cleared at the last metre needs no warning" with scenarios {
+  train = Train { length: 90, top_speed: 80, reaction: 1.5 }
+  expect_report(Study { ..line_of(train, [(200, 0)], [buffers(190)]), rise_behind: 25 }, 50, """
+    Positions are of the train's front, in metres. Speeds are in km/h.
+    The new calculation allows more at 0 positions, less at 200 and the same at 1.
+
+    Speed profiles, every 50 m
+     At   Old   New  Change
+      0  69.0  64.2    -4.8
+     50  59.9  55.2    -4.7
+    100  49.1  44.0    -5.1
+    150  33.5  28.3    -5.2
+    200  80.0   0.0   -80.0
+
+    Stretches
+    From   To           Old           New  Allows  By up to  Old set by      New set by
+       0  189  69.0 to  5.3  64.2 to  2.0  less        -5.4  before Buffers  before Buffers
+     190  190   0.0 to  0.0   0.0 to  0.0  same         0.0  at Buffers      at Buffers
+     191  200  80.0 to 80.0   0.0 to  0.0  less       -80.0  top speed       clearing Buffers
+
+    For review: nothing, since the new speed never exceeds the old
+
+    """)
 }
