@@ -3,7 +3,7 @@ import json
 import random
 import server/scenarios { CommandResult, run_command }
 import ./legacy { Row }
-import ./samples { crowded_line, line_of, random_line }
+import ./samples { crowded_line, limit, line_of, random_line }
 import ./study { Kmh, Metres, Permitted, Restriction, Study, Train }
 
 const riverside: Str = embed "../examples/riverside.json"
@@ -138,7 +138,26 @@ fn plain_stretches(
   rows
 }
 
-test "both profiles are printed, with every stretch and each position to review" (seed: u64)
+fn plain_warnings(line: Study, newer: [Permitted]) -> List<Text> {
+  var expected = List<Text>()
+  length = line.train.length
+  end = study.line_end(line.sections)
+  if not json.encode(line).contains("permille_behind_start") {
+    expected.push(
+      "Warning: no slope is given behind 0 m, so new speeds before {length} m may be too high."
+    )
+  }
+
+  if newer[end].speed != 0 {
+    expected.push(
+      "Warning: the line doesn't end in a stop, and nothing beyond {end} m is allowed for."
+    )
+  }
+
+  expected
+}
+
+test "both profiles are printed, with each warning, stretch and position to review" (seed: u64)
     with scenarios {
   line = if each(false, true) { crowded_line(seed) } else { random_line(seed) }
   step = each(1, 2 + Int(seed % 200))
@@ -159,7 +178,8 @@ test "both profiles are printed, with every stretch and each position to review"
     [summary, profiles, stretches, review] =
       printed.split_text("\n\n").list() else panic("a report has four parts")
     expect summary.contains("more at {higher.size.with_commas()} position")
-    expect summary.ends_with("less at {less} and the same at {same}.")
+    expect summary.lines()[1].ends_with("less at {less} and the same at {same}.")
+    expect summary.lines()[2..].join("\n") == plain_warnings(line, newer).join("\n")
     expect rows_in(profiles) == sampled
     expect rows_in(stretches) == plain_stretches(line, older, newer, changes)
     expect rows_in(review) == higher
@@ -489,4 +509,19 @@ test "a stop that the rear hasn't cleared at the last metre needs no warning" wi
     For review: nothing, since the new speed never exceeds the old
 
     """)
+}
+
+test "the end's warning goes by the new speed at the very last metre" with scenarios {
+  train = Train { length: 90, top_speed: 80, reaction: 1.5 }
+  (line, is_warned) = each(
+    (line_of(train, [(200, 0)], [buffers(110)]), false),
+    (line_of(train, [(200, 0)], [buffers(109)]), true),  // The rear has just cleared it.
+    (line_of(train, [(200, 0)], [limit(200, 200, 0.1)]), true),
+    (line_of(train, [(200, -30)], [limit(200, 200, 0.1)]), false),  // It would gain too much.
+  )
+  with_tool(() => {
+    outcome = run_command("-", input: json.encode(line))
+    expect outcome.exit_code == 0
+    expect outcome.stdout.contains("the line doesn't end in a stop") == is_warned
+  })
 }
