@@ -1,8 +1,6 @@
 # Notes
 
 ## Open questions for the owner
-- Should the end of the line be a stop? Today a study that leaves out its buffer stop permits the
-  top speed at the last metre, with no warning. A stop there would be wrong for part of a longer line.
 - Can the real brakes be weaker at a low speed than at a higher one? The older module takes such a
   table, but the new calculation's proofs rely on there being none, so it's refused.
 - If two limits give the same speed only once it's rounded, should the nearer always be named? Today
@@ -24,6 +22,7 @@
 9. With the slope behind 0 m given, each new speed is the one that the same line would get if it were
    surveyed from a train's length earlier, on that slope.
 10. Giving the slope behind 0 m never raises a speed.
+11. Each warning is printed exactly when its condition holds.
 
 ## Other rules
 - The braking rates in legacy/speed_table.c are placeholders, and have to be replaced before a study
@@ -38,6 +37,8 @@
 - A permitted speed of 0 means that the train has to stand with its brakes on.
 - The end of the line isn't a stop unless a restriction says so. A train that runs past it during
   the delay keeps the slope and the limit that it had there, and has nothing to brake for afterward.
+- A new speed of 0 at the last metre gets no warning, whatever its cause. That may be an earlier stop
+  that the rear hasn't cleared, or a limit so low that a train would break it by rolling downhill.
 - A `permille_behind_start` of null is the same as leaving it out.
 - If limits give the same speed, the one that's named is the first that a train 0.1 km/h faster would
   break during its delay, or else the one whose braking curve it would cross first. Of equal limits

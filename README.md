@@ -59,6 +59,22 @@ metres in the direction of travel, up to 1,000 km.
 
 Speeds and slopes may have one decimal place.
 
+## The line's two ends
+
+The calculation knows only what the study gives, which limits it at each end. The report warns of
+each limit that applies, in this order, under its line of counts. The exit code stays 0.
+
+Without `permille_behind_start`, only the part of the train that's past 0 m is counted. So speeds may
+be too high for the first train's length:
+
+    Warning: no slope is given behind 0 m, so new speeds before 120 m may be too high.
+
+The end of the line isn't a stop unless a restriction makes it one, since a study may cover part of a
+longer line. So a forgotten buffer stop permits the top speed there. Whenever the new speed at the
+last metre is above 0, the report says:
+
+    Warning: the line doesn't end in a stop, and nothing beyond 1200 m is allowed for.
+
 ## What's proved
 
 These hold for the new calculation, for any study and any rates that don't grow with speed.
@@ -100,5 +116,6 @@ These hold for the comparison. They stop before the tables are laid out and prin
 - Nothing is proved about the C module. Its speeds and the restrictions that it names are tested
   against a plain version that uses the rates it reports, on random lines with several sections.
 - Every number and name in the printed tables and counts is tested against a plain version on random
-  lines. The layout, and reading a study, are tested on fixed examples.
+  lines, and so is which warnings are printed. The layout, and reading a study, are tested on fixed
+  examples.
 - The C module's rates are checked on every run. Which tables are refused is tested on random ones.

@@ -24,20 +24,19 @@ fn run(options: Options) -> Text {
 
   claim before Legacy.profile(given) { study.parse returned given }
 
-  // The two profiles aren't swapped, and the report is of them and of that study's restrictions.
+  // The two profiles aren't swapped, and the report is of them and of that study.
   claim before comparison.pair(first, second) {
     Legacy.profile returned first and profile.permitted_speeds returned second
   }
 
-  claim before report.render(points, restrictions, _) {
-    comparison.pair returned points
-      and any study.parse returned given { given.restrictions == restrictions }
+  claim before report.render(points, given, _) {
+    comparison.pair returned points and study.parse returned given
   }
 
   line = study.parse(io.reader_or_stdin(options.file.path()).read_all())
   newer = profile.permitted_speeds(line, legacy.braking_rates())
   older = Legacy.profile(line)
-  report.render(comparison.pair(older, newer), line.restrictions, options.step)
+  report.render(comparison.pair(older, newer), line, options.step)
 }
 
 fn main() -> u8 {

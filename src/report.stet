@@ -1,15 +1,16 @@
 // Prints a comparison as plain-text tables.
 import unicode
 import ./comparison { Change, Governor, Point, Stretch }
-import ./study { Kmh, Restriction, Speed }
+import ./study { Kmh, Restriction, Speed, Study }
 
 // The metres between rows of the speed profiles.
 pub type Step = Int where it >= 1
 
-pub fn render(points: [Point], restrictions: [Restriction], step: Step) -> Text {
+pub fn render(points: [Point], study: Study, step: Step) -> Text {
+  restrictions = study.restrictions
   stretches = comparison.stretches(points, restrictions)
   parts = [
-    summary(stretches),
+    summary(stretches) + warnings(points, study),
     profile_table(points, step),
     stretch_table(stretches, points, restrictions),
     review_table(points, restrictions),
@@ -28,6 +29,22 @@ fn summary(stretches: [Stretch]) -> Text {
   same = count_positions(stretches, :same).with_commas()
   "Positions are of the train's front, in metres. Speeds are in km/h.\n"
     + "The new calculation allows more at {more}, less at {less} and the same at {same}.\n"
+}
+
+// What the study doesn't say about the track beyond the line's two ends.
+fn warnings(points: [Point], study: Study) -> Text {
+  var lines = ""
+  if study.rise_behind is none {
+    lines += "Warning: no slope is given behind 0 m, "
+      + "so new speeds before {study.train.length} m may be too high.\n"
+  }
+
+  end = points.size - 1
+  if points[end].newer.speed > 0 {
+    lines += "Warning: the line doesn't end in a stop, and nothing beyond {end} m is allowed for.\n"
+  }
+
+  lines
 }
 
 fn signed(difference: Kmh) -> Text {

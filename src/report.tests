@@ -1,4 +1,5 @@
-import ./study { Permitted }
+import ./samples { line_of }
+import ./study { Permitted, Train }
 
 fn point(older: Speed, newer: Speed) -> Point {
   Point {
@@ -7,13 +8,19 @@ fn point(older: Speed, newer: Speed) -> Point {
   }
 }
 
-fn named(name: Str) -> List<Restriction> { [Restriction { name, from: 3, to: 3, speed: 9 }] }
+// A line of 4 m, whose one restriction has this name.
+fn named(name: Str) -> Study {
+  train = Train { length: 2, top_speed: 12, reaction: 0 }
+  line_of(train, [(4, 0)], [Restriction { name, from: 3, to: 3, speed: 9 }])
+}
 
 test "a whole report" {
   points = [point(10, 10.1), point(10, 12), point(10, 11), point(9, 9), point(10, 9)]
   expect render(points, named("Depot"), 3) == """
     Positions are of the train's front, in metres. Speeds are in km/h.
     The new calculation allows more at 3 positions, less at 1 and the same at 1.
+    Warning: no slope is given behind 0 m, so new speeds before 2 m may be too high.
+    Warning: the line doesn't end in a stop, and nothing beyond 4 m is allowed for.
 
     Speed profiles, every 3 m
     At   Old   New  Change
