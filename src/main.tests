@@ -4,7 +4,7 @@ import random
 import server/scenarios { CommandResult, run_command }
 import ./legacy { Row }
 import ./samples { crowded_line, limit, line_of, random_line }
-import ./study { Kmh, Metres, Permitted, Restriction, Study, Train }
+import ./study { Kmh, Metres, Permitted, Restriction, Slope, Study, Train }
 
 const riverside: Str = embed "../examples/riverside.json"
 
@@ -523,5 +523,28 @@ test "the end's warning goes by the new speed at the very last metre" with scena
     outcome = run_command("-", input: json.encode(line))
     expect outcome.exit_code == 0
     expect outcome.stdout.contains("the line doesn't end in a stop") == is_warned
+  })
+}
+
+test "a gap or an overlap is refused with where it is" with scenarios {
+  train = Train { length: 60, top_speed: 80, reaction: 1.5 }
+  sound = json.encode(Study {
+    ..line_of(train, [(300, 0), (700, -30), (1200, 0)], [limit(150, 180, 40)]),
+    sections: [Slope { from: 0, to: 650, rise: 0 }, Slope { from: 650, to: 1200, rise: 0 }],
+    rise_behind: -35.5,
+  })
+
+  gap = sound.replace(`"from_m":700`, `"from_m":710`)
+  overlap = sound.replace(`"from_m":650`, `"from_m":640`)
+  with_tool(() => {
+    expect run_command("-", input: gap) == CommandResult {
+      exit_code: 1,
+      stderr: "braking: slopes[2] starts at 710 m, but should start at 700 m\n",
+    }
+
+    expect run_command("-", input: overlap) == CommandResult {
+      exit_code: 1,
+      stderr: "braking: sections[1] starts at 640 m, but should start at 650 m\n",
+    }
   })
 }
