@@ -39,10 +39,47 @@ test "the slope behind 0 m is optional, and has the range and decimal places of 
 }
 
 test "every metre has exactly one slope and one section" {
-  expect complaint(`"to_m": 300`, each(`"to_m": 299`, `"to_m": 301`)).contains("last one ended")
-  expect complaint(`"from_m": 0`, `"from_m": 1`).contains("must start at 0 m")
+  end = each(299, 301)
+  expect complaint(`"to_m": 300`, "\"to_m\": {end}")
+    == "slopes[1] starts at 300 m, but should start at {end} m"
+  expect complaint(`"from_m": 0`, `"from_m": 1`)
+    == "slopes[0] starts at 1 m, but should start at 0 m"
   expect complaint(`1150, "to_m": 1800`, `1150, "to_m": 1900`)
     == "the sections must end where the slopes do, at 1900 m"
+}
+
+// Some entries are moved a little, and some to behind 0 m or beyond their own end.
+test "of any entries that start in the wrong place, the first is named" (seed: u64) {
+  var rng = random.new(seed), sound = List<Slope>(), typed = List<Text>()
+  var complaints = List<Text>(), end = 0
+  (list, other) = each(("slopes", "sections"), ("sections", "slopes"))
+  for index in 0..=rng.below(12) {
+    to = end + 1 + rng.below(500)
+    from = if rng.below(6) == 0 { end + [-1, 1][rng.below(2)] * 10.pow(rng.below(8)) } else { end }
+    sound.push(Slope { from: end, to, rise: 0 })
+    typed.push("\{\"from_m\": {from}, \"to_m\": {to}, \"permille\": 0}")
+    if from != end {
+      complaints.push("{list}[{index}] starts at {from} m, but should start at {end} m")
+    }
+
+    end = to
+  }
+
+  text = """
+    \{
+      "train": \{"length_m": 90, "top_speed_kmh": 80, "reaction_s": 1.5},
+      "{other}": {json.encode(sound)},
+      "{list}": [{typed.join(", ")}],
+      "restrictions": []
+    }
+    """
+  expect complaint_about(text) == (complaints.first() else "accepted")
+}
+
+test "another mistake that's found first isn't taken for a gap" {
+  expect complaint(`"to_m": 700`, `"to_m": 70`) == `"slopes[1]": to_m must be beyond from_m`
+  gapped = riverside.replace(`"to_m": 300`, `"to_m": 299`)
+  expect complaint_about(gapped.replace(`"length_m": 90`, `"length_m": 0`)).contains("length_m")
 }
 
 test "a restriction lies on the line, and has a name of its own" {
