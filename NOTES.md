@@ -48,6 +48,8 @@
   train on one of its surveyed slopes or on the slope behind 0 m. The first such slope is named.
 - A study is also refused for a number with too many decimal places, a field that isn't known, two
   restrictions with one name, or a restriction that goes beyond the line.
+- A complaint numbers a list's entries from 0. If both `slopes` and `sections` have one that starts in
+  the wrong place, it's about the list that comes first in the file.
 - Two names are one if they differ only in spacing, in how an accent was typed, or in characters that
   the report doesn't show. Capitals count, and so do letters of different alphabets that look alike.
 - Positions to review don't change the exit code.

@@ -57,7 +57,10 @@ metres in the direction of travel, up to 1,000 km.
 - `restrictions` each have a `name`, `from_m`, `to_m` and `speed_kmh`. They may overlap, and come in
   any order. A stopping point has a speed of 0.
 
-Speeds and slopes may have one decimal place.
+Speeds and slopes may have one decimal place. A study is refused at the first entry of `slopes` or
+`sections` that starts in the wrong place:
+
+    braking: slopes[2] starts at 710 m, but should start at 700 m
 
 ## The line's two ends
 
@@ -117,5 +120,5 @@ These hold for the comparison. They stop before the tables are laid out and prin
   against a plain version that uses the rates it reports, on random lines with several sections.
 - Every number and name in the printed tables and counts is tested against a plain version on random
   lines, and so is which warnings are printed. The layout, and reading a study, are tested on fixed
-  examples.
+  examples, and the complaint about a gap or an overlap on random lists too.
 - The C module's rates are checked on every run. Which tables are refused is tested on random ones.

@@ -73,8 +73,34 @@ pub fn line_end(slopes: Slopes) -> Metres {
   slopes[slopes.size - 1].to
 }
 
+// If `error` is in a list whose first faulty entry starts in the wrong place, says where. The
+// message of a type's own rule can't hold a position.
+fn misplaced_start(bytes: [u8], error: json.Error) -> Text? {
+  list = error.path.cut('[').0
+  if list is not "slopes" | "sections" { return none }
+
+  document = json.parse(bytes) catch _ { return none }
+  entries = document.at(list).items() catch _ { return none }
+  var expected = 0
+  for index, entry in entries.list() {
+    place = "{list}[{index}]"
+    from = try entry.at("from_m").as_int()
+    if from != expected {
+      return "{place} starts at {from} m, but should start at {expected} m"
+    }
+
+    if error.path.starts_with(place) { break }
+    expected = try entry.at("to_m").as_int()
+  }
+
+  none
+}
+
 pub fn parse(bytes: [u8]) -> Study {
-  study = json.decode_strict<Study>(bytes) catch e { fail InvalidStudy { message: "{e}" } }
+  study = json.decode_strict<Study>(bytes) catch e {
+    fail InvalidStudy { message: misplaced_start(bytes, e) else "{e}" }
+  }
+
   end = line_end(study.slopes)
   if line_end(study.sections) != end {
     fail InvalidStudy { message: "the sections must end where the slopes do, at {end} m" }
