@@ -172,22 +172,40 @@ pub fn curve(limits: [Permitted], pulls: [Pull], bands: Bands) -> List<Ceiling> 
   ceilings
 }
 
-pub spec fn is_no_higher(low: [Permitted], high: [Permitted]) -> Bool {
-  low.size == high.size and every front in 0..low.size { low[front].speed <= high[front].speed }
-}
-
-pub proof fn lower_limits_give_a_lower_curve(
+// Whether, from `first` to its end, one line has limits as low and pulls as strong as another has
+// `shift` metres further on.
+pub spec fn is_no_higher(
   low: [Permitted],
   high: [Permitted],
-  pulls: [Pull],
+  strong: [Pull],
+  weak: [Pull],
+  first: Size,
+  shift: Int,
+) -> Bool {
+  strong.size == low.size
+    and weak.size == high.size
+    and high.size == low.size + shift
+    and first + shift >= 0
+    and every at in first..low.size {
+      low[at].speed <= high[at + shift].speed and strong[at] >= weak[at + shift]
+    }
+}
+
+pub proof fn a_harder_line_has_a_lower_curve(
+  low: [Permitted],
+  high: [Permitted],
+  strong: [Pull],
+  weak: [Pull],
   bands: Bands,
+  first: Size,
+  shift: Int,
 ) {
-  require is_no_higher(low, high), low.size == pulls.size, low.size > 0
-  require every pull in pulls { holds(bands, pull) }
-  claim every front in 0..low.size {
-    curve(low, pulls, bands)[front].square <= curve(high, pulls, bands)[front].square
+  require is_no_higher(low, high, strong, weak, first, shift), first < low.size
+  require every pull in strong { holds(bands, pull) }, every pull in weak { holds(bands, pull) }
+  claim every front in first..low.size {
+    curve(low, strong, bands)[front].square <= curve(high, weak, bands)[front + shift].square
   } by {
-    higher_limits_are_kept_too(low, high, pulls, bands, front)
+    higher_limits_are_kept_too(low, high, strong, weak, bands, front, shift)
   }
 }
 
@@ -270,5 +288,24 @@ pub proof fn a_higher_exit_is_reached_too(
     if low <= high and slows(bands, pull, distance, entry, low) {
       slows(bands, pull, distance, entry, high)
     }
+  }
+}
+
+pub proof fn it_slows_on_a_gentler_slope_too(
+  bands: Bands,
+  strong: Pull,
+  weak: Pull,
+  distance: Part,
+) {
+  require weak <= strong
+  decreases distance
+  claim every entry: Int {
+    every exit: Square {
+      if slows(bands, strong, distance, entry, exit) { slows(bands, weak, distance, entry, exit) }
+    }
+  }
+
+  if distance > 0 {
+    it_slows_on_a_gentler_slope_too(bands, strong, weak, distance - 1)
   }
 }

@@ -198,18 +198,26 @@ pub proof fn tightening_never_raises_a_speed(
     if permitted_speeds(before, bands) returns higher { lower[front].speed <= higher[front].speed }
   }
 
-  end = line_end(before.slopes)
-  pulls = pulls_of(before)
-  tight = track.limits(after.restrictions, after.train, end)
-  loose = track.limits(before.restrictions, before.train, end)
-  braking.lower_limits_give_a_lower_curve(tight, loose, pulls, bands)
-  prove reaction.is_no_higher(course_of(after, pulls, bands), course_of(before, pulls, bands))
-  reaction.a_higher_curve_is_safe_too(
-    course_of(after, pulls, bands)[front..],
-    course_of(before, pulls, bands)[front..],
-    bands,
-    before.train.reaction,
-  )
+  a_harder_line_allows_no_more(after, before, bands, front, 0)
+}
+
+pub proof fn the_slope_behind_never_raises_a_speed(study: Study, bands: Bands, front: Size) {
+  require rates_cover(study, bands), front <= line_end(study.slopes)
+
+  spec without = Study { ..study, rise_behind: none }
+
+  // Nor does it change one that the report's warning leaves out.
+  claim if permitted_speeds(study, bands) returns lower {
+    if permitted_speeds(without, bands) returns higher {
+      lower[front].speed <= higher[front].speed
+        and (front < study.train.length or lower[front].speed == higher[front].speed)
+    }
+  }
+
+  a_harder_line_allows_no_more(study, without, bands, front, 0)
+  if front >= study.train.length {
+    a_harder_line_allows_no_more(without, study, bands, front, 0)
+  }
 }
 
 // Whether `alone` is `study` with no restriction but `cause`.

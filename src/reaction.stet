@@ -316,28 +316,30 @@ pub fn permitted(course: [Metre], bands: Bands, delay: Seconds, guess: Speed) ->
   }
 
   prove every other: Speed { can_react(course, bands, delay, other) == (other <= speed) } by {
-    a_slower_start_is_safe_too(course, bands, delay, other, speed)
+    a_slower_start_is_safe_too(course, course, bands, delay, other, speed)
+    if speed < 1000 {
+      a_slower_start_is_safe_too(course, course, bands, delay, speed + 0.1, other)
+    }
   }
 
   (speed, cause)
 }
 
+// Whether `low` has curves and limits as low as `high` has, and is as far downhill.
 pub spec fn is_no_higher(low: [Metre], high: [Metre]) -> Bool {
   low.size == high.size and every at in 0..low.size {
-    low[at].pull == high[at].pull
+    low[at].pull >= high[at].pull
       and low[at].curve.square <= high[at].curve.square
       and low[at].limit.square <= high[at].limit.square
   }
 }
 
 pub proof fn a_higher_curve_is_safe_too(low: [Metre], high: [Metre], bands: Bands, delay: Seconds) {
-  require is_no_higher(low, high)
+  require is_no_higher(low, high), is_rated(low, bands)
   claim every speed: Speed {
     if can_react(low, bands, delay, speed) { can_react(high, bands, delay, speed) }
   } by {
-    if can_react(low, bands, delay, speed) {
-      a_run_is_safe_under_higher_limits(low, high, bands, delay, 0, micros(delay), square_of(speed))
-    }
+    a_slower_start_is_safe_too(low, high, bands, delay, speed, speed)
   }
 }
 

@@ -98,17 +98,22 @@ proof fn a_steady_run_is_one_step(
 proof fn higher_limits_are_kept_too(
   low: [Permitted],
   high: [Permitted],
-  pulls: [Pull],
+  strong: [Pull],
+  weak: [Pull],
   bands: Bands,
   front: Size,
+  shift: Int,
 ) {
-  require is_no_higher(low, high)
+  require is_no_higher(low, high, strong, weak, front, shift)
   decreases low.size - front
   claim every square: Square {
-    if can_brake(low, pulls, bands, front, square) { can_brake(high, pulls, bands, front, square) }
+    if can_brake(low, strong, bands, front, square) {
+      can_brake(high, weak, bands, front + shift, square)
+    }
   }
 
   if front < low.size - 1 {
-    higher_limits_are_kept_too(low, high, pulls, bands, front + 1)
+    it_slows_on_a_gentler_slope_too(bands, strong[front], weak[front + shift], metre)
+    higher_limits_are_kept_too(low, high, strong, weak, bands, front + 1, shift)
   }
 }

@@ -1,4 +1,5 @@
-// Why the restriction that's named for a speed would hold a train to it with no others.
+// Why the restriction that's named for a speed would hold a train to it with no others, and why
+// tighter restrictions and steeper descents never raise a speed.
 part of profile
 
 proof fn the_cause_keeps_its_obstacle(
@@ -65,4 +66,46 @@ proof fn the_cause_allows_no_more(
       met,
     )
   }
+}
+
+// It compares each position of `hard` with the one that's `shift` metres further along `easy`.
+proof fn a_harder_line_allows_no_more(
+  hard: Study,
+  easy: Study,
+  bands: Bands,
+  front: Size,
+  shift: Int,
+) {
+  spec end = line_end(hard.slopes)
+  spec strong = pulls_of(hard)
+  spec weak = pulls_of(easy)
+
+  require rates_cover(hard, bands), rates_cover(easy, bands), easy.train == hard.train
+  require line_end(easy.slopes) == end + shift, front <= end, front + shift >= 0
+  require every at in front..end + 1 { strong[at] >= weak[at + shift] }
+  require every loose in easy.restrictions {
+    any tight in hard.restrictions {
+      tight.speed <= loose.speed
+        and tight.from + shift <= loose.from
+        and tight.to + shift >= loose.to
+    }
+  }
+
+  claim if permitted_speeds(hard, bands) returns lower {
+    if permitted_speeds(easy, bands) returns higher {
+      lower[front].speed <= higher[front + shift].speed
+    }
+  }
+
+  low_limits = track.limits(hard.restrictions, hard.train, end)
+  high_limits = track.limits(easy.restrictions, easy.train, end + shift)
+  braking.a_harder_line_has_a_lower_curve(
+    low_limits, high_limits, strong, weak, bands, front, shift,
+  )
+  reaction.a_higher_curve_is_safe_too(
+    course_of(hard, strong, bands)[front..],
+    course_of(easy, weak, bands)[front + shift..],
+    bands,
+    hard.train.reaction,
+  )
 }

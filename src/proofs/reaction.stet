@@ -1,4 +1,5 @@
-// Why a train that can react in time also can from a lower speed, or under higher limits.
+// Why a train that can react in time also can from a lower speed, under higher limits or on gentler
+// slopes.
 part of reaction
 
 proof fn slower_runs_less(
@@ -6,13 +7,15 @@ proof fn slower_runs_less(
   long: Micros,
   slow: MmPerHour,
   fast: MmPerHour,
-  pull: Pull,
+  weak: Pull,
+  strong: Pull,
 ) {
-  require short <= long, slow <= fast
-  claim 0 <= run_in(short, slow, pull) <= run_in(long, fast, pull)
+  require short <= long, slow <= fast, weak <= strong
+  claim 0 <= run_in(short, slow, weak) <= run_in(long, fast, strong)
 
   // The slower train has a lower mean speed, for a shorter time.
-  prove (slow + mean_gain(short, pull)) * short <= (fast + mean_gain(long, pull)) * long
+  prove mean_gain(short, weak) <= mean_gain(long, strong)
+  prove (slow + mean_gain(short, weak)) * short <= (fast + mean_gain(long, strong)) * long
 }
 
 proof fn slower_takes_longer(
@@ -30,37 +33,43 @@ proof fn slower_takes_longer(
 // A slower train's delay may end in a metre that a faster one runs right through.
 proof fn braking_sooner_is_safe_too(
   bands: Bands,
-  pull: Pull,
+  weak: Pull,
+  strong: Pull,
   slow: Square,
   fast: Square,
   sooner: Part,
   later: Part,
   exit: Square,
 ) {
-  require slow <= fast, sooner <= later, exit <= square_of(bands[bands.size - 1].top)
-  require fast + gain(pull) * later <= square_of(1000)
+  require weak <= strong, slow <= fast, sooner <= later
+  require exit <= square_of(bands[bands.size - 1].top)
+  require fast + gain(strong) * later <= square_of(1000)
   require if later < metre {
-    braking.slows(bands, pull, metre - later, fast + gain(pull) * later, exit)
+    braking.slows(bands, strong, metre - later, fast + gain(strong) * later, exit)
   } else {
-    fast + gain(pull) * later <= exit
+    fast + gain(strong) * later <= exit
   }
 
-  claim braking.slows(bands, pull, metre - sooner, slow + gain(pull) * sooner, exit)
+  claim braking.slows(bands, weak, metre - sooner, slow + gain(weak) * sooner, exit)
+
+  prove gain(weak) * sooner <= gain(strong) * sooner
 
   braking.a_slower_train_slows_too(
     bands,
-    pull,
+    strong,
     metre - later,
     metre - sooner,
-    slow + gain(pull) * sooner,
-    fast + gain(pull) * later,
+    slow + gain(weak) * sooner,
+    fast + gain(strong) * later,
     exit,
-    gain(pull),
+    gain(strong),
   )
+  braking.it_slows_on_a_gentler_slope_too(bands, strong, weak, metre - sooner)
 }
 
 proof fn a_slower_run_is_safe_too(
-  course: [Metre],
+  low: [Metre],
+  high: [Metre],
   bands: Bands,
   delay: Seconds,
   ahead: Int,
@@ -69,25 +78,27 @@ proof fn a_slower_run_is_safe_too(
   slow: Square,
   fast: Square,
 ) {
-  require is_rated(course, bands), short <= long, slow <= fast
-  require can_run_on(course, bands, delay, ahead, long, fast)
+  require is_no_higher(low, high), is_rated(low, bands), short <= long, slow <= fast
+  require can_run_on(low, bands, delay, ahead, long, fast)
   decreases long
-  claim can_run_on(course, bands, delay, ahead, short, slow)
+  claim can_run_on(high, bands, delay, ahead, short, slow)
 
   if is_over(delay, short, ahead, speed_at(slow)) { return }
 
   prove not is_over(delay, long, ahead, speed_at(fast))
-  pull = metre_at(course, ahead).pull
-  slower_runs_less(short, long, speed_at(slow), speed_at(fast), pull)
-  sooner = min(run_in(short, speed_at(slow), pull), metre)
-  later = min(run_in(long, speed_at(fast), pull), metre)
-  if course.get(ahead + 1) is some(next) {
-    braking_sooner_is_safe_too(bands, pull, slow, fast, sooner, later, next.curve.square)
+  weak = metre_at(high, ahead).pull
+  strong = metre_at(low, ahead).pull
+  slower_runs_less(short, long, speed_at(slow), speed_at(fast), weak, strong)
+  sooner = min(run_in(short, speed_at(slow), weak), metre)
+  later = min(run_in(long, speed_at(fast), strong), metre)
+  prove gain(weak) * sooner <= gain(strong) * later
+  if low.get(ahead + 1) is some(next) {
+    braking_sooner_is_safe_too(bands, weak, strong, slow, fast, sooner, later, next.curve.square)
   }
 
   if sooner == metre {
-    slow_exit = slow + gain(pull) * metre
-    fast_exit = fast + gain(pull) * metre
+    slow_exit = slow + gain(weak) * metre
+    fast_exit = fast + gain(strong) * metre
     slower_takes_longer(
       short,
       long,
@@ -97,7 +108,8 @@ proof fn a_slower_run_is_safe_too(
       speed_at(fast_exit),
     )
     a_slower_run_is_safe_too(
-      course,
+      low,
+      high,
       bands,
       delay,
       ahead + 1,
@@ -110,20 +122,22 @@ proof fn a_slower_run_is_safe_too(
 }
 
 proof fn a_slower_start_is_safe_too(
-  course: [Metre],
+  low: [Metre],
+  high: [Metre],
   bands: Bands,
   delay: Seconds,
   slow: Speed,
   fast: Speed,
 ) {
-  require is_rated(course, bands)
-  claim if slow <= fast and can_react(course, bands, delay, fast) {
-    can_react(course, bands, delay, slow)
+  require is_no_higher(low, high), is_rated(low, bands)
+  claim if slow <= fast and can_react(low, bands, delay, fast) {
+    can_react(high, bands, delay, slow)
   }
 
-  if slow <= fast and can_react(course, bands, delay, fast) {
+  if slow <= fast and can_react(low, bands, delay, fast) {
     a_slower_run_is_safe_too(
-      course,
+      low,
+      high,
       bands,
       delay,
       0,
@@ -131,35 +145,6 @@ proof fn a_slower_start_is_safe_too(
       micros(delay),
       square_of(slow),
       square_of(fast),
-    )
-  }
-}
-
-proof fn a_run_is_safe_under_higher_limits(
-  low: [Metre],
-  high: [Metre],
-  bands: Bands,
-  delay: Seconds,
-  ahead: Int,
-  left: Micros,
-  square: Square,
-) {
-  require is_no_higher(low, high), can_run_on(low, bands, delay, ahead, left, square)
-  decreases left
-  claim can_run_on(high, bands, delay, ahead, left, square)
-
-  pull = metre_at(low, ahead).pull
-  if not is_over(delay, left, ahead, speed_at(square))
-      and run_in(left, speed_at(square), pull) >= metre {
-    exit = square + gain(pull) * metre
-    a_run_is_safe_under_higher_limits(
-      low,
-      high,
-      bands,
-      delay,
-      ahead + 1,
-      left_after(left, speed_at(square), speed_at(exit)),
-      exit,
     )
   }
 }
