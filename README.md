@@ -91,6 +91,8 @@ These hold for the new calculation, for any study and any rates that don't grow 
 - No speed is above the train's top speed, or above a restriction that any part of the train is in.
 - Lowering, lengthening or adding restrictions never raises the speed anywhere.
 - Nor does giving the slope behind 0 m, and it changes no speed from a train's length onward.
+- With that slope given, each speed is the one that the same line would get if it were surveyed from a
+  train's length earlier, on that slope.
 - The restriction that's named for a speed would give that speed with no others on the line. If the
   top speed is named, a line with no restrictions would.
 - Of limits that are equally low at one place, the top speed comes first, and then the first listed.

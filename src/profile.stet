@@ -220,6 +220,48 @@ pub proof fn the_slope_behind_never_raises_a_speed(study: Study, bands: Bands, f
   }
 }
 
+// Whether `longer` is the same line, surveyed from a train's length earlier on the slope behind it.
+spec fn is_surveyed_earlier(study: Study, longer: Study) -> Bool {
+  shift = study.train.length
+  longer.train == study.train
+    and longer.rise_behind is none
+    and longer.slopes.size == study.slopes.size + 1
+    and study.rise_behind == longer.slopes[0].rise
+    and longer.restrictions.size == study.restrictions.size
+    and every i, slope in study.slopes {
+      moved = longer.slopes[i + 1]
+      moved.from == slope.from + shift and moved.to == slope.to + shift and moved.rise == slope.rise
+    }
+    and every i, given in study.restrictions {
+      moved = longer.restrictions[i]
+      moved.from == given.from + shift
+        and moved.to == given.to + shift
+        and moved.speed == given.speed
+    }
+}
+
+pub proof fn the_slope_behind_counts_as_if_surveyed(
+  study: Study,
+  longer: Study,
+  bands: Bands,
+  front: Size,
+) {
+  require is_surveyed_earlier(study, longer), front <= line_end(study.slopes)
+  claim rates_cover(study, bands) == rates_cover(longer, bands)
+  claim if permitted_speeds(study, bands) returns given {
+    if permitted_speeds(longer, bands) returns surveyed {
+      given[front].speed == surveyed[front + study.train.length].speed
+    }
+  }
+
+  an_earlier_survey_has_the_same_pulls(study, longer)
+  if rates_cover(study, bands) {
+    shift = study.train.length
+    a_harder_line_allows_no_more(study, longer, bands, front, shift)
+    a_harder_line_allows_no_more(longer, study, bands, front + shift, -shift)
+  }
+}
+
 // Whether `alone` is `study` with no restriction but `cause`.
 spec fn has_only(cause: Size?, study: Study, alone: Study) -> Bool {
   alone.train == study.train

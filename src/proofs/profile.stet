@@ -109,3 +109,10 @@ proof fn a_harder_line_allows_no_more(
     hard.train.reaction,
   )
 }
+
+proof fn an_earlier_survey_has_the_same_pulls(study: Study, longer: Study) {
+  require is_surveyed_earlier(study, longer)
+  claim every front, pull in pulls_of(study) {
+    pull == pulls_of(longer)[front + study.train.length]
+  }
+}
