@@ -1,12 +1,8 @@
 # Notes
 
 ## Open questions for the owner
-- Can the real brakes be weaker at a low speed than at a higher one? The older module takes such a
-  table, but the new calculation's proofs rely on there being none, so it's refused.
-- If two limits give the same speed only once it's rounded, should the nearer always be named? Today
-  it's the one that a train 0.1 km/h faster would run into first, which can be the farther. Always
-  naming the nearer can split one braking curve into many short stretches: over 100 on the level, for
-  40 km/h from 500 m and 36.5 km/h from 510 m.
+- Should a study be able to give a restriction behind 0 m too? The rear may still be in one for the
+  first train's length, and nothing counts it or warns of it. For now, start the survey earlier.
 
 ## Rules that must always hold
 1. From the permitted speed, a train can still slow for each restriction ahead, and the permitted
@@ -26,7 +22,7 @@
 
 ## Other rules
 - The braking rates in legacy/speed_table.c are placeholders, and have to be replaced before a study
-  means anything about a real train.
+  means anything about a real train. Rates that grow with speed are refused.
 - Speeds are compared at each whole metre, to 0.1 km/h, with no tolerance. So where the profiles
   cross, there may be a few very short stretches.
 - A restriction includes both its ends, so it still applies when the rear is exactly at `to_m`.
@@ -43,7 +39,8 @@
 - If limits give the same speed, the one that's named is the first that a train 0.1 km/h faster would
   break during its delay, or else the one whose braking curve it would cross first. Of equal limits
   that it would break together during its delay, that's the one that its front reaches first. At one
-  place, it's the lowest, then the top speed, and then the restriction that's listed first.
+  place, it's the lowest, then the top speed, and then the restriction that's listed first. So of
+  two that tie only once the speed is rounded, the farther may be named.
 - A study is refused if the train is faster than the rates go, or if the brakes can't hold a standing
   train on one of its surveyed slopes or on the slope behind 0 m. The first such slope is named.
 - A study is also refused for a number with too many decimal places, a field that isn't known, two
