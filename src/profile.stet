@@ -254,6 +254,7 @@ pub proof fn the_slope_behind_counts_as_if_surveyed(
     }
   }
 
+  // The two have the same pulls and limits, so each is at least as hard as the other.
   an_earlier_survey_has_the_same_pulls(study, longer)
   if rates_cover(study, bands) {
     shift = study.train.length

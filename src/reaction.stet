@@ -307,8 +307,10 @@ pub fn permitted(course: [Metre], bands: Bands, delay: Seconds, guess: Speed) ->
   }
 
   while obstacle(course, bands, delay, speed) is some(met) {
-    // A train that's 0.1 km/h faster can't react in time, and `cause` is why.
+    // A train that's 0.1 km/h faster can't react in time.
     invariant speed == 1000 or not can_react(course, bands, delay, speed + 0.1)
+
+    // And `cause` is why.
     invariant is_held_by(course, bands, delay, speed, cause)
 
     cause = met

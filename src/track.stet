@@ -174,8 +174,6 @@ pub fn pulls(slopes: Slopes, rise_behind: Permille?, train: Train) -> List<Pull>
   // So an item that was never raised is a slope's pull too.
   prove every front in 0..strongest.size {
     any slope in slopes { is_under(slope, train, front) }
-  } by {
-    a_slope_is_under_the_train(slopes, train, front, slopes.size - 1)
   }
 
   if rise_behind is some(rise) {
@@ -185,11 +183,4 @@ pub fn pulls(slopes: Slopes, rise_behind: Permille?, train: Train) -> List<Pull>
   }
 
   strongest
-}
-
-proof fn a_slope_is_under_the_train(slopes: Slopes, train: Train, front: Size, last: Size) {
-  require last < slopes.size, front <= slopes[last].to
-  claim any slope in slopes { is_under(slope, train, front) }
-
-  if front < slopes[last].from { a_slope_is_under_the_train(slopes, train, front, last - 1) }
 }

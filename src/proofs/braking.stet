@@ -1,14 +1,6 @@
 // Why many millimetres of braking can be taken at once, and why higher limits are easier to keep.
 part of braking
 
-proof fn bands_are_in_order(bands: Bands) {
-  claim every high in 0..bands.size {
-    every low in 0..high {
-      bands[low].top < bands[high].top and bands[low].rate >= bands[high].rate
-    }
-  }
-}
-
 // Whether each of `run` millimetres before `exit` adds `step` to the highest Square.
 spec fn is_steady(bands: Bands, pull: Pull, exit: Square, step: Int, run: Part) -> Bool {
   last = exit + step * (run - 1)
@@ -29,8 +21,6 @@ proof fn a_trains_own_band_is_best(bands: Bands, pull: Pull, at: Size, exit: Squ
   require exit <= top
 
   claim min(own, top) <= a_millimetre_before(bands, pull, exit) <= max(own, bottom)
-
-  bands_are_in_order(bands)
 
   // A lower band ends where this one begins, or before.
   prove every i in 0..at { square_of(bands[i].top) <= bottom }

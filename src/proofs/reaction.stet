@@ -52,8 +52,6 @@ proof fn braking_sooner_is_safe_too(
 
   claim braking.slows(bands, weak, metre - sooner, slow + gain(weak) * sooner, exit)
 
-  prove gain(weak) * sooner <= gain(strong) * sooner
-
   braking.a_slower_train_slows_too(
     bands,
     strong,
