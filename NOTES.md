@@ -1,8 +1,8 @@
 # Notes
 
 ## Open questions for the owner
-- Should a study be able to give a restriction behind 0 m too? The rear may still be in one for the
-  first train's length, and nothing counts it or warns of it. For now, start the survey earlier.
+- A run that ends up to 10 m short of its station has no time for those metres, and the next run
+  still starts at the station. Should the table mark such a run? For now, it doesn't.
 
 ## Rules that must always hold
 1. From the permitted speed, a train can still slow for each restriction ahead, and the permitted
@@ -19,6 +19,12 @@
    surveyed from a train's length earlier, on that slope.
 10. Giving the slope behind 0 m never raises a speed.
 11. Each warning is printed exactly when its condition holds.
+12. At each position, both speeds and what's named for them are as if the stations at or ahead of it
+    were 0 km/h restrictions, listed before the others, and those behind it didn't exist.
+13. From any new permitted speed, a train can still stop at each station ahead.
+14. A station changes no speed beyond its own position, and never raises a new one.
+15. Tightening a restriction never shortens a new run time, or unblocks one.
+16. A run time is never below the exact sum of its metres' times, and is less than 0.11 s above it.
 
 ## Other rules
 - The braking rates in legacy/speed_table.c are placeholders, and have to be replaced before a study
@@ -35,16 +41,22 @@
   the delay keeps the slope and the limit that it had there, and has nothing to brake for afterward.
 - A new speed of 0 at the last metre gets no warning, whatever its cause. That may be an earlier stop
   that the rear hasn't cleared, or a limit so low that a train would break it by rolling downhill.
-- A `permille_behind_start` of null is the same as leaving it out.
+- A `permille_behind_start` or an `acceleration_ms2` of null is the same as leaving it out. `stations`
+  may be empty, but not null.
+- A train hasn't moved if the permitted speed is 0 a metre after its start. So a run between stations
+  that are 1 m apart is always blocked.
+- A run time whose exact sum is a whole number of tenths, or under 0.002 s short of one, may be
+  printed as the next tenth.
 - If limits give the same speed, the one that's named is the first that a train 0.1 km/h faster would
   break during its delay, or else the one whose braking curve it would cross first. Of equal limits
   that it would break together during its delay, that's the one that its front reaches first. At one
-  place, it's the lowest, then the top speed, and then the restriction that's listed first. So of
-  two that tie only once the speed is rounded, the farther may be named.
+  place, it's the lowest, then the top speed, then a station, and then the restriction that's listed
+  first. So of two that tie only once the speed is rounded, the farther may be named.
 - A study is refused if the train is faster than the rates go, or if the brakes can't hold a standing
   train on one of its surveyed slopes or on the slope behind 0 m. The first such slope is named.
 - A study is also refused for a number with too many decimal places, a field that isn't known, two
-  restrictions with one name, or a restriction that goes beyond the line.
+  restrictions with one name, or a restriction that goes beyond the line. If it has both a misplaced
+  station and a shared name, the complaint is about the station.
 - A complaint numbers a list's entries from 0. If both `slopes` and `sections` have one that starts in
   the wrong place, it's about the list that comes first in the file.
 - Two names are one if they differ only in spacing, in how an accent was typed, or in characters that
