@@ -19,10 +19,19 @@ static st_line line_of(Study study) {
     sections[i] = (st_section){.from = section.from, .slope = section.rise.units};
   }
 
-  st_restriction *restrictions = stet_allocate(study.restrictions.size * sizeof *restrictions);
+  // These are in the order of Study.all_restrictions. The module's train is a point, so a station's
+  // stop changes nothing beyond it.
+  size_t count = study.stations.size + study.restrictions.size;
+  st_restriction *restrictions = stet_allocate(count * sizeof *restrictions);
+  for (size_t i = 0; i < study.stations.size; i++) {
+    Station station = study.stations.data[i];
+    restrictions[i] = (st_restriction){.from = station.at, .to = station.at, .speed = 0};
+  }
+
   for (size_t i = 0; i < study.restrictions.size; i++) {
     Restriction given = study.restrictions.data[i];
-    restrictions[i] = (st_restriction){.from = given.from, .to = given.to, .speed = given.speed.units};
+    restrictions[study.stations.size + i] =
+      (st_restriction){.from = given.from, .to = given.to, .speed = given.speed.units};
   }
 
   return (st_line){
@@ -31,7 +40,7 @@ static st_line line_of(Study study) {
     .sections = sections,
     .section_count = study.sections.size,
     .restrictions = restrictions,
-    .restriction_count = study.restrictions.size,
+    .restriction_count = count,
   };
 }
 

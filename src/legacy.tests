@@ -77,6 +77,15 @@ test "its speeds and causes are a plain version's, with the rates that it report
   }
 }
 
+test "a station is a stop until the front has passed it, and then nothing" (seed: u64) {
+  for line in [random_line(seed), gentle_line(seed), crowded_line(seed)] {
+    samples.expect_stations_as_stops(
+      samples.with_stations(line, seed),
+      given => Legacy.profile(given),
+    )
+  }
+}
+
 test "a restriction that ties exactly with the curve to a later one is named" {
   // As the module rounds, a train on this slope stops from 12 km/h in exactly 6 m.
   line = even_line(-17.7, [limit(506, 506, 0), limit(500, 500, 12)])

@@ -4,7 +4,7 @@ import random
 import server/scenarios { CommandResult, run_command }
 import ./legacy { Row }
 import ./samples { crowded_line, limit, line_of, random_line }
-import ./study { Kmh, Metres, Permitted, Restriction, Slope, Study, Train }
+import ./study { Kmh, Metres, Permitted, Restriction, Slope, Station, Study, Train }
 
 const riverside: Str = embed "../examples/riverside.json"
 
@@ -106,7 +106,12 @@ fn plain_change(tenths: Int) -> Text {
 
 fn plain_cause(line: Study, speeds: [Permitted], at: Int) -> Text {
   index = speeds[at].cause else return "top speed"
-  named = line.restrictions[index]
+  if line.stations.get(index) is some(stop) {
+    expect at <= stop.at
+    return if at < stop.at { "before {stop.name}" } else { "at {stop.name}" }
+  }
+
+  named = line.restrictions[index - line.stations.size]
   place = if at < named.from { "before" } else if at > named.to { "clearing" } else { "at" }
   "{place} {named.name}"
 }
@@ -159,7 +164,8 @@ fn plain_warnings(line: Study, newer: [Permitted]) -> List<Text> {
 
 test "both profiles are printed, with each warning, stretch and position to review" (seed: u64)
     with scenarios {
-  line = if each(false, true) { crowded_line(seed) } else { random_line(seed) }
+  drawn = if each(false, true) { crowded_line(seed) } else { random_line(seed) }
+  line = if each(false, true) { samples.with_stations(drawn, seed) } else { drawn }
   step = each(1, 2 + Int(seed % 200))
   older = Legacy.profile(line)
   newer = profile.permitted_speeds(line, legacy.braking_rates())
@@ -547,4 +553,58 @@ test "a gap or an overlap is refused with where it is" with scenarios {
       stderr: "braking: sections[1] starts at 640 m, but should start at 650 m\n",
     }
   })
+}
+
+fn mill_and_quay(mill: Metres, quay: Metres) -> List<Station> {
+  [Station { name: "Mill", at: mill }, Station { name: "Quay", at: quay }]
+}
+
+fn points_before_mill() -> Study {
+  train = Train { length: 120, top_speed: 80, reaction: 1.5 }
+  points = Restriction { name: "Points", from: 300, to: 380, speed: 30 }
+  Study {
+    ..line_of(train, [(900, 0)], [points]),
+    rise_behind: 0,
+    stations: mill_and_quay(400, 850),
+  }
+}
+
+test "a train leaves a station at once, but not a restriction that its rear is in" with scenarios {
+  expect_report(points_before_mill(), 100, """
+    Positions are of the train's front, in metres. Speeds are in km/h.
+    The new calculation allows more at 0 positions, less at 715 and the same at 186.
+    Warning: the line doesn't end in a stop, and nothing beyond 900 m is allowed for.
+
+    Speed profiles, every 100 m
+     At   Old   New  Change
+      0  80.0  80.0     0.0
+    100  75.1  70.8    -4.3
+    200  58.3  53.5    -4.8
+    300  30.0  30.0     0.0
+    400   0.0   0.0     0.0
+    500  80.0  30.0   -50.0
+    600  77.6  73.3    -4.3
+    700  61.9  57.1    -4.8
+    800  37.1  32.1    -5.0
+    900  80.0  80.0     0.0
+
+    Stretches
+    From   To           Old           New  Allows  By up to  Old set by     New set by
+       0   29  80.0 to 80.0  80.0 to 80.0  same         0.0  top speed      top speed
+      30   63  80.0 to 80.0  79.9 to 75.8  less        -4.2  top speed      before Points
+      64  299  79.9 to 30.5  75.6 to 30.0  less        -5.2  before Points  before Points
+     300  355  30.0 to 30.0  30.0 to 30.0  same         0.0  at Points      at Points
+     356  368  30.0 to 30.0  29.9 to 24.8  less        -5.2  at Points      before Mill
+     369  399  29.7 to  5.3  24.3 to  2.0  less        -5.4  before Mill    before Mill
+     400  400   0.0 to  0.0   0.0 to  0.0  same         0.0  at Mill        at Mill
+     401  500  80.0 to 80.0  30.0 to 30.0  less       -50.0  top speed      clearing Points
+     501  548  80.0 to 80.0  80.0 to 80.0  same         0.0  top speed      top speed
+     549  581  80.0 to 80.0  79.8 to 75.8  less        -4.2  top speed      before Quay
+     582  849  80.0 to  5.3  75.7 to  2.0  less        -5.4  before Quay    before Quay
+     850  850   0.0 to  0.0   0.0 to  0.0  same         0.0  at Quay        at Quay
+     851  900  80.0 to 80.0  80.0 to 80.0  same         0.0  top speed      top speed
+
+    For review: nothing, since the new speed never exceeds the old
+
+    """)
 }

@@ -25,8 +25,8 @@ fn course_of(study: Study, pulls: [Pull], bands: Bands) -> List<Metre> {
   require every pull in pulls { braking.holds(bands, pull) }
   claim result.size == pulls.size
   claim every front, here in result {
-    limits = track.limits(study.restrictions, study.train, pulls.size - 1)
-    between = track.limits(study.restrictions, study.train, pulls.size - 1, span: 1)
+    limits = track.limits(study.all_restrictions(), study.train, pulls.size - 1)
+    between = track.limits(study.all_restrictions(), study.train, pulls.size - 1, span: 1)
     here.pull == pulls[front]
       and here.curve == braking.curve(limits, pulls, bands)[front]
       and here.is_on_limit == (here.curve.square == braking.square_of(limits[front].speed))
@@ -38,9 +38,10 @@ fn course_of(study: Study, pulls: [Pull], bands: Bands) -> List<Metre> {
   }
 
   end = line_end(study.slopes)
-  limits = track.limits(study.restrictions, study.train, end)
+  restrictions = study.all_restrictions()
+  limits = track.limits(restrictions, study.train, end)
   curve = braking.curve(limits, pulls, bands)
-  between = track.limits(study.restrictions, study.train, end, span: 1)
+  between = track.limits(restrictions, study.train, end, span: 1)
   List.filled_by(end + 1, front => {
     Metre {
       curve: curve[front],
@@ -58,12 +59,27 @@ spec fn is_cause(cause: Size?, met: Obstacle, front: Size, course: [Metre], stud
     :curve(ahead) => cause == course[min(front + ahead, end)].curve.cause
     :limit(ahead) => {
       first = min(front + ahead, end)
-      track.comes_first(cause, study.restrictions, study.train, front, first, min(first + 1, end))
+      track.comes_first(
+        cause,
+        study.all_restrictions(),
+        study.train,
+        front,
+        first,
+        min(first + 1, end),
+      )
     }
   }
 }
 
-fn cause_of(met: Obstacle, front: Size, course: [Metre], study: Study) -> Size? {
+// It's given the study's `restrictions`, so that they aren't listed again for each metre.
+fn cause_of(
+  met: Obstacle,
+  front: Size,
+  course: [Metre],
+  study: Study,
+  restrictions: [Restriction],
+) -> Size? {
+  proved require restrictions == study.all_restrictions()
   proved require course.size == line_end(study.slopes) + 1
   proved require every at, here in course {
     is_cause(here.limit.cause, :limit(0), at, course, study)
@@ -74,7 +90,7 @@ fn cause_of(met: Obstacle, front: Size, course: [Metre], study: Study) -> Size? 
   cause = try reaction.ceiling_at(course[front..], met).cause
   :limit(ahead) = met else return cause
   last = min(front + ahead + 1, course.size - 1)
-  track.nearest_like(cause, study.restrictions, study.train, front, last)
+  track.nearest_like(cause, restrictions, study.train, front, last)
 }
 
 spec fn is_explained(
@@ -156,6 +172,7 @@ pub fn permitted_speeds(study: Study, bands: Bands) -> List<Permitted> {
     }
   }
 
+  restrictions = study.all_restrictions()
   var speeds = List<Permitted>()
   for front in 0..course.size {
     invariant speeds.size == front
@@ -169,7 +186,7 @@ pub fn permitted_speeds(study: Study, bands: Bands) -> List<Permitted> {
 
     guess = speeds.last()?.speed else study.train.top_speed
     (speed, met) = reaction.permitted(course[front..], bands, study.train.reaction, guess)
-    speeds.push(Permitted { speed, cause: cause_of(met, front, course, study) })
+    speeds.push(Permitted { speed, cause: cause_of(met, front, course, study, restrictions) })
   }
 
   speeds

@@ -1,5 +1,6 @@
 import ./legacy { Band, Legacy }
 import ./samples { crowded_line, even_line, gentle_line, limit, line_of, random_line, rates_for }
+import ./samples { station, with_stations }
 import ./study { Kmh, Metres, Permille, Train }
 
 fn speeds(line: Study) -> List<Permitted> { permitted_speeds(line, legacy.braking_rates()) }
@@ -25,6 +26,7 @@ fn gravity_at(line: Study, front: F64) -> F64 {
 
 // A train may meet a limit exactly, so this allows for the error in floating point.
 fn is_speeding(line: Study, front: F64, square: F64) -> Bool {
+  if line.stations.any(stop => F64(stop.at) == front and is_above(square, 0)) { return true }
   is_above(square, line.train.top_speed) or line.restrictions.any(given => {
     F64(given.from) <= front <= F64(given.to + line.train.length) and is_above(square, given.speed)
   })
@@ -230,6 +232,38 @@ test "a restriction downhill counts only until the rear has cleared it" {
   var line = even_line(-30, [limit(0, 100, 40)])
   line.train = Train { length: 90, top_speed: 80, reaction: 1.5 }
   expect speeds(line)[185] == Permitted { speed: 39.5, cause: 0 }
+}
+
+test "a station is a stop until the front has passed it, and then nothing" (seed: u64) {
+  line = with_stations([random_line(seed), gentle_line(seed), crowded_line(seed)][each(0..3)], seed)
+  bands = each_rates(line, seed)
+  samples.expect_stations_as_stops(line, given => permitted_speeds(given, bands))
+}
+
+test "a simulated train stops at each station, and no more than 0.5 km/h is withheld" (seed: u64) {
+  line = with_stations(gentle_line(seed), seed)
+  bands = each_rates(line, seed)
+  permitted = permitted_speeds(line, bands)
+  for stop in line.stations {
+    for offset in [-200, -50, -10, -2, -1, 0, 1, 2] {
+      start = stop.at + offset
+      if permitted.get(start) is some(here) { expect_accurate(line, bands, start, here.speed) }
+    }
+  }
+}
+
+test "a station that's just behind isn't named in place of a stop that's just ahead" {
+  var line = Study { ..even_line(0, [limit(505, 505, 0)]), stations: [station(500)] }
+  line.train.reaction = 4
+  permitted = speeds(line)
+  expect [499, 500, 501, 505, 605].map(front => permitted[front].cause) == [0, 0, 1, 1, 1]
+}
+
+test "a restriction of 0 km/h holds across a station until the rear has cleared it" {
+  permitted = speeds(Study { ..even_line(0, [limit(490, 490, 0)]), stations: [station(500)] })
+  expect permitted[500] == Permitted { speed: 0, cause: 0 }
+  expect permitted[each(499, 501, 590)] == Permitted { speed: 0, cause: 1 }
+  expect permitted[591] == Permitted { speed: 80, cause: none }
 }
 
 test "a train that's faster than the braking rates go is refused" {

@@ -7,7 +7,7 @@ import ./study { Kmh, Restriction, Speed, Study }
 pub type Step = Int where it >= 1
 
 pub fn render(points: [Point], study: Study, step: Step) -> Text {
-  restrictions = study.restrictions
+  restrictions = study.all_restrictions()
   stretches = comparison.stretches(points, restrictions)
   parts = [
     summary(stretches) + warnings(points, study),

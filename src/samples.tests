@@ -1,11 +1,13 @@
 // Studies and braking rates that several modules' tests share.
 import random
 import ./legacy { Band, Bands }
-import ./study { Kmh, Metres, Permille, Restriction, Seconds, Slope, Speed, Study, Train }
+import ./study { Kmh, Metres, Permille, Restriction, Seconds, Slope, Speed, Station, Study, Train }
 
 pub fn limit(from: Metres, to: Metres, speed: Speed) -> Restriction {
   Restriction { name: "{speed} at {from}", from, to, speed }
 }
+
+pub fn station(at: Metres) -> Station { Station { name: "S{at}", at } }
 
 // A line of 1,000 m on one slope, and a train of 100 m that reacts at once.
 pub fn even_line(rise: Permille, take restrictions: List<Restriction>) -> Study {
@@ -138,4 +140,43 @@ pub fn crowded_line(seed: u64) -> Study {
   ends: List<(Metres, Permille)> = [(30, Permille.units(-300 * rng.below(2))), (160, -30)]
   train = Train { length: 5, top_speed: 40, reaction: Seconds.units(200 * rng.below(3)) }
   Study { ..line_of(train, ends, restrictions), sections: random_sections(edit rng, 160) }
+}
+
+// Adds up to five stations. Many are at an end of the line, or at or near a restriction or another
+// station. Some of the restrictions become stops, which can tie with them.
+pub fn with_stations(take line: Study, seed: u64) -> Study {
+  var rng = random.new(seed +% 1), places: List<Int> = [0, study.line_end(line.slopes)]
+  end = places[1]
+  for edit given in line.restrictions {
+    if rng.below(8) == 0 { given.speed = 0 }
+    places.extend([given.from, given.to, given.to + line.train.length])
+  }
+
+  var chosen = List<Int>()
+  for _ in 0..=rng.below(5) {
+    near = if rng.below(2) == 0 { places[rng.below(places.size)] } else { rng.below(end + 1) }
+    at = (near + rng.below(2) * (rng.below(25) - 12)).clamp(0, end)
+    chosen.push_unique(at)
+    places.push(at)
+  }
+
+  Study { ..line, stations: chosen.sorted().map(at => station(at)) }
+}
+
+// Expects each speed and cause to be what it would be if the stations at or ahead of its position
+// were 0 km/h restrictions, listed before the others, and those behind it didn't exist.
+pub fn expect_stations_as_stops(line: Study, profile_of: fn(Study) -> List<study.Permitted>) {
+  actual = profile_of(line)
+  var first = 0
+  for passed in 0..=line.stations.size {
+    stops = line.stations[passed..].map(ahead => limit(ahead.at, ahead.at, 0))
+    plain = profile_of(Study { ..line, stations: [], restrictions: stops + line.restrictions })
+    last = line.stations.get(passed)?.at else actual.size - 1
+    for at in first..last + 1 {
+      expect actual[at].speed == plain[at].speed
+      expect actual[at].cause == plain[at].cause.map(index => index + passed)
+    }
+
+    first = last + 1
+  }
 }

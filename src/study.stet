@@ -27,8 +27,18 @@ pub data Slope { from: Metres, to: Metres, rise: Permille }
   where from < to, "to_m must be beyond from_m"
 
 // It includes both ends, so a stopping point has `from == to` and a speed of 0.
-pub data Restriction { name: Name, from: Metres, to: Metres, speed: Speed }
-  where from <= to, "to_m can't be before from_m"
+pub data Restriction {
+  name: Name,
+  from: Metres,
+  to: Metres,
+  speed: Speed,
+
+  // A station's stop holds only the train's front. A file can't set this.
+  is_station: Bool = false,
+} where from <= to, "to_m can't be before from_m", not is_station or (from == to and speed == 0)
+
+// `at` is where the train's front stops.
+pub data Station { name: Name, at: Metres }
 
 pub type Slopes = List<Slope>
   where it.size > 0 and it[0].from == 0 and every i in 1..it.size { it[i - 1].to == it[i].from },
@@ -39,6 +49,7 @@ pub data Study {
   slopes: Slopes,    // As surveyed, for the new calculation.
   sections: Slopes,  // One slope for each track section, for the older module.
   restrictions: List<Restriction>,
+  stations: List<Station> = [],
 
   // The most downhill slope within a train's length behind 0 m, for the new calculation.
   rise_behind: Permille? = none,
@@ -60,7 +71,10 @@ Restriction is Json {
   from as "from_m"
   to as "to_m"
   speed as "speed_kmh"
+  skip is_station
 }
+
+Station is Json { at as "at_m" }
 
 Study is Json { rise_behind as "permille_behind_start" }
 
@@ -71,6 +85,15 @@ pub fn line_end(slopes: Slopes) -> Metres {
   claim any slope in slopes { slope.to == result }
 
   slopes[slopes.size - 1].to
+}
+
+fn Station.stop(self) -> Restriction {
+  Restriction { name: @name, from: @at, to: @at, speed: 0, is_station: true }
+}
+
+// The stations come first, so each has the same index here, and wins a tie with a restriction.
+pub fn Study.all_restrictions(self) -> List<Restriction> {
+  @stations.map(station => station.stop()) + @restrictions
 }
 
 // If `error` is in a list whose first faulty entry starts in the wrong place, says where. The
@@ -124,6 +147,6 @@ pub fn parse(bytes: [u8]) -> Study {
   study
 }
 
-// The speed that's permitted at one position, and the index of the restriction that governs it.
-// That's none if the train's top speed does.
+// The speed that's permitted at one position, and the index in `all_restrictions` of the one that
+// governs it. That's none if the train's top speed does.
 pub data Permitted { speed: Speed, cause: Size? }

@@ -92,6 +92,7 @@ test "a restriction lies on the line, and has a name of its own" {
 
 test "a field that isn't known is refused" {
   expect complaint(`"length_m"`, `"mass_t": 200, "length_m"`).contains("column 14 isn't allowed")
+  expect complaint(`"speed_kmh": 0`, `"speed_kmh": 0, "is_station": true`).contains("isn't allowed")
 }
 
 test "names that print alike are one name" {

@@ -5,9 +5,14 @@ import ./study { Metres, Permille, Permitted, Restriction, Slope, Slopes, Speed,
 pub type Pull = Decimal(6) where -9807 <= it <= 9807
 
 // Whether the front has reached the restriction at `first`, and the rear hasn't cleared it at
-// `last`.
+// `last`. A station applies if the front is at it at `first`, so no train can run on through it.
 pub spec fn applies(restriction: Restriction, train: Train, first: Int, last: Int) -> Bool {
-  restriction.from <= first and last - train.length <= restriction.to
+  restriction.from <= first
+    and if restriction.is_station {
+      first <= restriction.to
+    } else {
+      last - train.length <= restriction.to
+    }
 }
 
 // Whether a limit is the speed of what it names as its cause.
@@ -78,7 +83,14 @@ pub fn limits(
   var lowest = List.filled(end + 1, Permitted { speed: train.top_speed, cause: none })
   for index, restriction in restrictions {
     cleared = restriction.to + train.length
-    last = if cleared < end { cleared - span } else { end }
+    last = if restriction.is_station {
+      min(restriction.to, end)
+    } else if cleared < end {
+      cleared - span
+    } else {
+      end
+    }
+
     for front in restriction.from..last + 1 {
       if restriction.speed < lowest[front].speed {
         lowest[front] = Permitted { speed: restriction.speed, cause: index }
@@ -109,7 +121,8 @@ pub fn nearest_like(
     best = restrictions[nearest]
     if best.from <= front { break }
     if other.speed == best.speed and other.from < best.from and last <= other.to + train.length {
-      nearest = index
+      // A nearer station is behind the train, or the train would have met it first.
+      if not other.is_station { nearest = index }
     }
   }
 
