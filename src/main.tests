@@ -608,3 +608,20 @@ test "a train leaves a station at once, but not a restriction that its rear is i
 
     """)
 }
+
+test "a station that shares a name or is out of order is refused by name" with scenarios {
+  var same_name = points_before_mill(), same_place = points_before_mill()
+  same_name.stations[1].name = "Points"
+  same_place.stations.push(Station { name: "Park", at: 850 })
+  with_tool(() => {
+    expect run_command("-", input: json.encode(same_name)) == CommandResult {
+      exit_code: 1,
+      stderr: "braking: a station can't share the name \"Points\"\n",
+    }
+
+    expect run_command("-", input: json.encode(same_place)) == CommandResult {
+      exit_code: 1,
+      stderr: "braking: \"Park\" must be beyond the station that's listed before it\n",
+    }
+  })
+}

@@ -119,7 +119,31 @@ fn misplaced_start(bytes: [u8], error: json.Error) -> Text? {
   none
 }
 
+// Where a file puts its stations, even if no line reaches that far.
+data Layout is Json { slopes: Slopes, stations: List<Place> = [] }
+data Place is Json { name: Name, at_m: F64 }
+
+// Names the first station that's off the line or out of order. It reads the file for itself, since
+// a Study can't hold one that's behind 0 m or beyond the longest line.
+fn misplaced_station(bytes: [u8]) -> Text? {
+  layout = json.decode<Layout>(bytes) catch _ { return none }
+  end = line_end(layout.slopes)
+  for index, Place { name, at_m } in layout.stations {
+    if not (0.0 <= at_m <= F64(end)) {
+      return "\"{name}\" isn't on the line, which runs from 0 to {end} m"
+    }
+
+    if index > 0 and at_m <= layout.stations[index - 1].at_m {
+      return "\"{name}\" must be beyond the station that's listed before it"
+    }
+  }
+
+  none
+}
+
 pub fn parse(bytes: [u8]) -> Study {
+  if misplaced_station(bytes) is some(message) { fail InvalidStudy { message } }
+
   study = json.decode_strict<Study>(bytes) catch e {
     fail InvalidStudy { message: misplaced_start(bytes, e) else "{e}" }
   }
@@ -139,6 +163,15 @@ pub fn parse(bytes: [u8]) -> Study {
     seen = as_seen(name)
     if names.has(seen) {
       fail InvalidStudy { message: "two restrictions are named \"{seen}\"" }
+    }
+
+    names.add(seen)
+  }
+
+  for station in study.stations {
+    seen = as_seen(station.name)
+    if names.has(seen) {
+      fail InvalidStudy { message: "a station can't share the name \"{seen}\"" }
     }
 
     names.add(seen)
