@@ -10,6 +10,9 @@ pub type Speed = Kmh where 0 <= it <= 1000
 // Metres of rise in 1,000 metres of track, so downhill is negative.
 pub type Permille = Decimal(1) where -1000 <= it <= 1000
 pub type Seconds = Decimal(2) where 0 <= it <= 60
+
+// In m/s².
+pub type Acceleration = Decimal(2) where 0.01 <= it <= 5
 pub type Name = Text where not it.is_blank() and not as_seen(it).is_empty(), "can't be blank"
 
 // What a reader can make out of a name in the report's tables. Unlike `unicode.name_key`, it keeps

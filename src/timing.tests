@@ -1,0 +1,78 @@
+import random
+import ./study { Kmh }
+
+// A run that permits these speeds between its two stations. The second is named everywhere.
+fn run_of(speeds: [Speed]) -> List<Permitted> {
+  List.filled_by(speeds.size + 2, at => {
+    if at == 0 { return Permitted { speed: 0, cause: 0 } }
+    Permitted { speed: speeds.get(at - 1) else 0, cause: 1 }
+  })
+}
+
+// The times here were worked out by hand.
+test "a train accelerates from rest, keeps to the permitted speed and has its time rounded up" {
+  // It takes 10 s to reach 10 m/s in 50 m, and 4.9 s for 49 m more. Then it takes 2/19 s to slow to
+  // 9 m/s, and 2/9 s to stop.
+  expect run_time(run_of(List.filled(99, Speed(36)) + [32.4]), 1, 1) == 15.3  // 15.227
+}
+
+test "a time that's exactly a tenth isn't rounded if no metre's is" {
+  expect run_time(run_of(List.filled(99, Speed(0.1))), 1, 5) == 3672  // 72 + 98 × 36 + 72
+}
+
+test "a train that can't move is blocked" {
+  expect run_time(run_of([]), 1, 1) is none
+  expect run_time(run_of([0, 10]), 1, 1) is none
+  expect run_time(run_of([3.6, 0]), 1, 1) == 4
+}
+
+test "a train has arrived if it stops up to 10 m short, and those metres take no time" {
+  moving = List.filled(5, Speed(3.6))
+  expect run_time(run_of(moving + List.filled(each(0, 1, 10), Speed(0))), 1, 1) == 8
+  expect run_time(run_of(moving + List.filled(11, Speed(0))), 1, 1) is none
+}
+
+test "a train that's stopped by anything but the station is blocked, however near it is" {
+  var profile = run_of([3.6, 3.6, 0])
+  profile[3].cause = each(none, some(0), some(2))
+  expect run_time(profile, 1, 1) is none
+}
+
+// The sum in floating point, in metres and seconds. It calls nothing of the real one's.
+fn plain_time(speeds: [Speed], acceleration: Acceleration) -> F64 {
+  var entry = 0.0, total = 0.0, lost = 0.0
+  for at in 0..=speeds.size {
+    permitted = F64(speeds.get(at)?.units else 0) / 36.0
+    exit = min(permitted, (entry * entry + 2.0 * F64(acceleration.units) / 100.0).sqrt())
+    term = 2.0 / (entry + exit) + lost
+    lost = term - ((total + term) - total)
+    total += term
+    entry = exit
+  }
+
+  total
+}
+
+// The 1e-7 allows for the error in floating point.
+fn expect_accurate(speeds: [Speed], acceleration: Acceleration) {
+  time = run_time(run_of(speeds), 1, acceleration) else panic("nothing blocks the train")
+  excess = F64(time.units) / 10.0 - plain_time(speeds, acceleration)
+  expect -1e-7 <= excess < 0.102
+}
+
+test "a time is never below the exact sum, and little more than 0.1 s above it" (seed: u64) {
+  var rng = random.new(seed), speeds = List<Speed>()
+  fastest = [10, 1200, 10_000][rng.below(3)]
+  for _ in 0..=rng.below(20) {
+    speeds.grow_by(1 + rng.below(3) * rng.below(200), Kmh.units(1 + rng.below(fastest)))
+  }
+
+  expect_accurate(speeds, Acceleration.units([1, 500, 1 + rng.below(500)][rng.below(3)]))
+}
+
+// An error in a speed costs most where the train is slowest.
+test "that holds over 1,000 km, even for a train that's always creeping away from 0.1 km/h" {
+  period = each(2, 1000, 1_000_000)
+  speeds = List.filled_by(999_999, at => if at % period == 0 { Speed(0.1) } else { Speed(1000) })
+  expect_accurate(speeds, each(0.01, 5))
+}
