@@ -1,6 +1,10 @@
 # Notes
 
 ## Open questions for the owner
+- **Are the example run times in the ticket for stations a slip?** They disagree with its rule,
+  v² = u² + 2a, and each is what that gives at ten times `acceleration_ms2`. One has a train run 12 m
+  from rest to rest in 4.8 s at 1 m/s², which takes 4.9 s even with no braking. The program follows
+  the rule, so Mill to Quay takes 73.8 s and 85.6 s, where the ticket has 61.6 s and 74.6 s.
 - A run that ends up to 10 m short of its station has no time for those metres, and the next run
   still starts at the station. Should the table mark such a run? For now, it doesn't.
 

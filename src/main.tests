@@ -4,9 +4,12 @@ import random
 import server/scenarios { CommandResult, run_command }
 import ./legacy { Row }
 import ./samples { crowded_line, limit, line_of, random_line }
-import ./study { Kmh, Metres, Permitted, Restriction, Slope, Station, Study, Train }
+import ./study {
+  Acceleration, Kmh, Seconds, Metres, Permitted, Restriction, Slope, Station, Study, Train,
+}
 
 const riverside: Str = embed "../examples/riverside.json"
+const three_stations: Str = embed "../examples/stations.json"
 
 fn with_tool(scene: fn()) {
   scenarios.run(main, autostart: false, files: [("riverside.json", riverside)], scene)
@@ -624,4 +627,239 @@ test "a station that shares a name or is out of order is refused by name" with s
       stderr: "braking: \"Park\" must be beyond the station that's listed before it\n",
     }
   })
+}
+
+// The run times from here on were worked out separately, in floating point, from v² = u² + 2a. They
+// aren't the ones in the ticket for stations, which need ten times the acceleration (see NOTES.md).
+test "each run is timed by both profiles, and the printed times are added up" with scenarios {
+  expect_report(study.parse(three_stations), 100, """
+    Positions are of the train's front, in metres. Speeds are in km/h.
+    The new calculation allows more at 0 positions, less at 1,125 and the same at 576.
+
+    Speed profiles, every 100 m
+      At   Old   New  Change
+       0   0.0   0.0     0.0
+     100  80.0  74.3    -5.7
+     200  75.8  65.0   -10.8
+     300  61.5  52.7    -8.8
+     400  40.0  38.4    -1.6
+     500  40.0  40.0     0.0
+     600  79.9  79.7    -0.2
+     700  67.2  65.9    -1.3
+     800  49.3  46.5    -2.8
+     900   0.0   0.0     0.0
+    1000  80.0  80.0     0.0
+    1100  80.0  80.0     0.0
+    1200  80.0  80.0     0.0
+    1300  80.0  80.0     0.0
+    1400  80.0  79.7    -0.3
+    1500  70.6  65.9    -4.7
+    1600  51.6  46.5    -5.1
+    1700   0.0   0.0     0.0
+
+    Stretches
+    From    To           Old           New  Allows  By up to  Old set by          New set by
+       0     0   0.0 to  0.0   0.0 to  0.0  same         0.0  at Mill             at Mill
+       1    56  80.0 to 80.0  80.0 to 80.0  same         0.0  top speed           top speed
+      57   163  80.0 to 80.0  79.9 to 68.9  less       -11.1  top speed           before River curve
+     164   399  80.0 to 40.3  68.8 to 38.4  less       -11.2  before River curve  before River curve
+     400   489  40.0 to 40.0  38.4 to 39.9  less        -1.6  at River curve      at River curve
+     490   500  40.0 to 40.0  40.0 to 40.0  same         0.0  at River curve      at River curve
+     501   590  80.0 to 80.0  40.0 to 40.0  less       -40.0  top speed           clearing River curve
+     591   598  80.0 to 80.0  80.0 to 80.0  same         0.0  top speed           top speed
+     599   599  80.0 to 80.0  79.8 to 79.8  less        -0.2  top speed           before Quay
+     600   899  79.9 to  5.1  79.7 to  2.0  less        -4.3  before Quay         before Quay
+     900   900   0.0 to  0.0   0.0 to  0.0  same         0.0  at Quay             at Quay
+     901  1398  80.0 to 80.0  80.0 to 80.0  same         0.0  top speed           top speed
+    1399  1431  80.0 to 80.0  79.8 to 75.8  less        -4.2  top speed           before Park
+    1432  1699  80.0 to  5.3  75.7 to  2.0  less        -5.4  before Park         before Park
+    1700  1700   0.0 to  0.0   0.0 to  0.0  same         0.0  at Park             at Park
+
+    Run times at the permitted speeds, in seconds
+    From   To    Metres    Old    New  Change
+    Mill   Quay     900   73.8   85.6   +11.8
+    Quay   Park     800   57.9   65.0    +7.1
+    Total          1700  131.7  150.6   +18.9
+
+    For review: nothing, since the new speed never exceeds the old
+
+    """)
+}
+
+test "a stop between two stations blocks their run, and the total" with scenarios {
+  train = Train { length: 60, top_speed: 60, reaction: 1, acceleration: 0.85 }
+  gate = Restriction { name: "Floodgate", from: 700, to: 700, speed: 0 }
+  stations = mill_and_quay(0, 500) + [Station { name: "Park", at: 1000 }]
+  line = Study { ..line_of(train, [(1000, 0)], [gate]), rise_behind: 0, stations }
+  expect_report(line, 100, """
+    Positions are of the train's front, in metres. Speeds are in km/h.
+    The new calculation allows more at 0 positions, less at 531 and the same at 470.
+
+    Speed profiles, every 100 m
+      At   Old   New  Change
+       0   0.0   0.0     0.0
+     100  60.0  60.0     0.0
+     200  60.0  60.0     0.0
+     300  60.0  60.0     0.0
+     400  51.6  48.2    -3.4
+     500   0.0   0.0     0.0
+     600  51.6  48.2    -3.4
+     700   0.0   0.0     0.0
+     800  60.0  60.0     0.0
+     900  51.6  48.2    -3.4
+    1000   0.0   0.0     0.0
+
+    Stretches
+    From    To           Old           New  Allows  By up to  Old set by        New set by
+       0     0   0.0 to  0.0   0.0 to  0.0  same         0.0  at Mill           at Mill
+       1   342  60.0 to 60.0  60.0 to 60.0  same         0.0  top speed         top speed
+     343   359  60.0 to 60.0  59.9 to 56.9  less        -3.1  top speed         before Quay
+     360   499  59.9 to  5.3  56.7 to  2.6  less        -3.8  before Quay       before Quay
+     500   500   0.0 to  0.0   0.0 to  0.0  same         0.0  at Quay           at Quay
+     501   542  60.0 to 60.0  60.0 to 60.0  same         0.0  top speed         top speed
+     543   559  60.0 to 60.0  59.9 to 56.9  less        -3.1  top speed         before Floodgate
+     560   699  59.9 to  5.3  56.7 to  2.6  less        -3.8  before Floodgate  before Floodgate
+     700   700   0.0 to  0.0   0.0 to  0.0  same         0.0  at Floodgate      at Floodgate
+     701   760  60.0 to 60.0   0.0 to  0.0  less       -60.0  top speed         clearing Floodgate
+     761   842  60.0 to 60.0  60.0 to 60.0  same         0.0  top speed         top speed
+     843   859  60.0 to 60.0  59.9 to 56.9  less        -3.1  top speed         before Park
+     860   999  59.9 to  5.3  56.7 to  2.6  less        -3.8  before Park       before Park
+    1000  1000   0.0 to  0.0   0.0 to  0.0  same         0.0  at Park           at Park
+
+    Run times at the permitted speeds, in seconds
+    From   To    Metres      Old      New  Change
+    Mill   Quay     500     47.7     51.9    +4.2
+    Quay   Park     500  blocked  blocked       -
+    Total          1000  blocked  blocked       -
+
+    For review: nothing, since the new speed never exceeds the old
+
+    """)
+}
+
+fn descent_to_quay(reaction: Seconds, acceleration: Acceleration) -> Study {
+  line = line_of(Train { length: 60, top_speed: 60, reaction, acceleration }, [(500, -30)], [])
+  Study { ..line, sections: line.slopes, rise_behind: -30, stations: mill_and_quay(0, 500) }
+}
+
+test "a train that has to stop just short of a station downhill has arrived" with scenarios {
+  expect_report(descent_to_quay(4, 1.15), 99, """
+    Positions are of the train's front, in metres. Speeds are in km/h.
+    The new calculation allows more at 0 positions, less at 499 and the same at 2.
+
+    Speed profiles, every 99 m
+     At   Old   New  Change
+      0   0.0   0.0     0.0
+     99  60.0  55.7    -4.3
+    198  60.0  55.7    -4.3
+    297  60.0  48.2   -11.8
+    396  44.9  32.0   -12.9
+    495  10.2   1.1    -9.1
+    500   0.0   0.0     0.0
+
+    Stretches
+    From   To           Old           New  Allows  By up to  Old set by   New set by
+       0    0   0.0 to  0.0   0.0 to  0.0  same         0.0  at Mill      at Mill
+       1  235  60.0 to 60.0  55.7 to 55.7  less        -4.3  top speed    top speed
+     236  299  60.0 to 60.0  55.6 to 48.0  less       -12.0  top speed    before Quay
+     300  499  60.0 to  4.6  47.8 to  0.0  less       -13.1  before Quay  before Quay
+     500  500   0.0 to  0.0   0.0 to  0.0  same         0.0  at Quay      at Quay
+
+    Run times at the permitted speeds, in seconds
+    From   To    Metres   Old   New  Change
+    Mill   Quay     500  48.0  83.5   +35.5
+    Total           500  48.0  83.5   +35.5
+
+    For review: nothing, since the new speed never exceeds the old
+
+    """)
+}
+
+test "one that has to stop more than 10 m short is blocked" with scenarios {
+  expect_report(descent_to_quay(8, 1), 100, """
+    Positions are of the train's front, in metres. Speeds are in km/h.
+    The new calculation allows more at 0 positions, less at 499 and the same at 2.
+
+    Speed profiles, every 100 m
+     At   Old   New  Change
+      0   0.0   0.0     0.0
+    100  60.0  51.5    -8.5
+    200  60.0  48.9   -11.1
+    300  60.0  37.1   -22.9
+    400  44.1  21.4   -22.7
+    500   0.0   0.0     0.0
+
+    Stretches
+    From   To           Old           New  Allows  By up to  Old set by   New set by
+       0    0   0.0 to  0.0   0.0 to  0.0  same         0.0  at Mill      at Mill
+       1  175  60.0 to 60.0  51.5 to 51.5  less        -8.5  top speed    top speed
+     176  299  60.0 to 60.0  51.4 to 37.3  less       -22.7  top speed    before Quay
+     300  499  60.0 to  4.6  37.1 to  0.0  less       -23.4  before Quay  before Quay
+     500  500   0.0 to  0.0   0.0 to  0.0  same         0.0  at Quay      at Quay
+
+    Run times at the permitted speeds, in seconds
+    From   To    Metres   Old      New  Change
+    Mill   Quay     500  49.1  blocked       -
+    Total           500  49.1  blocked       -
+
+    For review: nothing, since the new speed never exceeds the old
+
+    """)
+}
+
+test "a new run time may be the shorter, and comes before the review list" with scenarios {
+  train = Train { length: 100, top_speed: 60, reaction: 0, acceleration: 1 }
+  line = Study {
+    ..line_of(train, [(12, 10)], []),
+    sections: [Slope { from: 0, to: 12, rise: -10 }],
+    rise_behind: 10,
+    stations: mill_and_quay(0, 12),
+  }
+
+  expect_report(line, 1, """
+    Positions are of the train's front, in metres. Speeds are in km/h.
+    The new calculation allows more at 11 positions, less at 0 and the same at 2.
+
+    Speed profiles, every 1 m
+    At   Old   New  Change
+     0   0.0   0.0     0.0
+     1  16.9  18.4    +1.5
+     2  16.1  17.6    +1.5
+     3  15.3  16.7    +1.4
+     4  14.4  15.7    +1.3
+     5  13.5  14.7    +1.2
+     6  12.5  13.6    +1.1
+     7  11.4  12.4    +1.0
+     8  10.2  11.1    +0.9
+     9   8.8   9.6    +0.8
+    10   7.2   7.8    +0.6
+    11   5.1   5.5    +0.4
+    12   0.0   0.0     0.0
+
+    Stretches
+    From  To           Old           New  Allows  By up to  Old set by   New set by
+       0   0   0.0 to  0.0   0.0 to  0.0  same         0.0  at Mill      at Mill
+       1  11  16.9 to  5.1  18.4 to  5.5  MORE        +1.5  before Quay  before Quay
+      12  12   0.0 to  0.0   0.0 to  0.0  same         0.0  at Quay      at Quay
+
+    Run times at the permitted speeds, in seconds
+    From   To    Metres  Old  New  Change
+    Mill   Quay      12  7.0  6.7    -0.3
+    Total            12  7.0  6.7    -0.3
+
+    For review: every position where the new speed exceeds the old
+    At   Old   New  Change  New set by
+     1  16.9  18.4    +1.5  before Quay
+     2  16.1  17.6    +1.5  before Quay
+     3  15.3  16.7    +1.4  before Quay
+     4  14.4  15.7    +1.3  before Quay
+     5  13.5  14.7    +1.2  before Quay
+     6  12.5  13.6    +1.1  before Quay
+     7  11.4  12.4    +1.0  before Quay
+     8  10.2  11.1    +0.9  before Quay
+     9   8.8   9.6    +0.8  before Quay
+    10   7.2   7.8    +0.6  before Quay
+    11   5.1   5.5    +0.4  before Quay
+
+    """)
 }

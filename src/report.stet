@@ -1,7 +1,8 @@
 // Prints a comparison as plain-text tables.
 import unicode
 import ./comparison { Change, Governor, Point, Stretch }
-import ./study { Kmh, Restriction, Speed, Study }
+import ./study { Acceleration, Restriction, Speed, Station, Study }
+import ./timing { Time }
 
 // The metres between rows of the speed profiles.
 pub type Step = Int where it >= 1
@@ -9,13 +10,17 @@ pub type Step = Int where it >= 1
 pub fn render(points: [Point], study: Study, step: Step) -> Text {
   restrictions = study.all_restrictions()
   stretches = comparison.stretches(points, restrictions)
-  parts = [
+  var parts: List<Text> = [
     summary(stretches) + warnings(points, study),
     profile_table(points, step),
     stretch_table(stretches, points, restrictions),
-    review_table(points, restrictions),
   ]
 
+  if study.train.acceleration is some(acceleration) and study.stations.size >= 2 {
+    parts.push(run_table(points, study.stations, acceleration))
+  }
+
+  parts.push(review_table(points, restrictions))
   parts.join("\n")
 }
 
@@ -47,8 +52,8 @@ fn warnings(points: [Point], study: Study) -> Text {
   lines
 }
 
-fn signed(difference: Kmh) -> Text {
-  if difference > 0 { "+{difference}" } else { "{difference}" }
+fn signed<D: Decimal>(difference: D) -> Text {
+  if difference.units > 0 { "+{difference}" } else { "{difference}" }
 }
 
 // Whether a row begins with a position, its old and new speeds, and the change between them.
@@ -109,6 +114,35 @@ fn stretch_table(stretches: [Stretch], points: [Point], restrictions: [Restricti
   }
 
   "Stretches\n" + unicode.format_table(rows, [:right, :right, :right, :right, :left, :right])
+}
+
+fn time_cell(time: Time?) -> Text { time.map(seconds => "{seconds}") else "blocked" }
+
+fn run_row(from: Str, to: Str, metres: Int, older: Time?, newer: Time?) -> List<Text> {
+  change = if (older, newer) is (some(before), some(after)) { signed(after - before) } else { "-" }
+  [from, to, "{metres}", time_cell(older), time_cell(newer), change]
+}
+
+fn add_times(total: Time?, time: Time?) -> Time? { (try total) + (try time) }
+
+fn run_table(points: [Point], stations: [Station], acceleration: Acceleration) -> Text {
+  var rows: List<List<Text>> = [["From", "To", "Metres", "Old", "New", "Change"]]
+  var older_total: Time? = 0, newer_total: Time? = 0
+  for index in 1..stations.size {
+    from = stations[index - 1]
+    to = stations[index]
+    run = points[from.at..to.at + 1]
+    older = timing.run_time(run.map(point => point.older), index, acceleration)
+    newer = timing.run_time(run.map(point => point.newer), index, acceleration)
+    rows.push(run_row(from.name, to.name, to.at - from.at, older, newer))
+    older_total = add_times(older_total, older)
+    newer_total = add_times(newer_total, newer)
+  }
+
+  metres = stations[stations.size - 1].at - stations[0].at
+  rows.push(run_row("Total", "", metres, older_total, newer_total))
+  "Run times at the permitted speeds, in seconds\n"
+    + unicode.format_table(rows, [:left, :left, :right, :right, :right, :right])
 }
 
 // The first row is the heading.

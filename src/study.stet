@@ -23,8 +23,12 @@ fn as_seen(name: Str) -> Text {
   unicode.nfc(unicode.words(visible).join(" "))
 }
 
-pub data Train { length: Metres, top_speed: Speed, reaction: Seconds }
-  where length > 0, "length_m must be above 0"
+pub data Train {
+  length: Metres,
+  top_speed: Speed,
+  reaction: Seconds,
+  acceleration: Acceleration? = none,  // Only the run times use this.
+} where length > 0, "length_m must be above 0"
 
 pub data Slope { from: Metres, to: Metres, rise: Permille }
   where from < to, "to_m must be beyond from_m"
@@ -62,6 +66,7 @@ Train is Json {
   length as "length_m"
   top_speed as "top_speed_kmh"
   reaction as "reaction_s"
+  acceleration as "acceleration_ms2"
 }
 
 Slope is Json {

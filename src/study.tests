@@ -205,3 +205,16 @@ test "a station's name follows the rules for a restriction's, and no two may sha
     == "a station can't share the name \"Caf\u{e9}\""
   expect complaint_about(with_stations([("Mill", "0"), ("mill", "5")])) == "accepted"
 }
+
+fn with_acceleration(typed: Str) -> Text {
+  riverside.replace(`"length_m"`, "\"acceleration_ms2\": {typed}, \"length_m\"")
+}
+
+test "acceleration is optional, and is from 0.01 to 5 with up to two decimal places" {
+  expect parse(riverside).train.acceleration is none
+  expect parse(with_acceleration("null")).train.acceleration is none
+  given: Acceleration = each(0.01, 0.85, 5)
+  expect parse(with_acceleration("{given}")).train.acceleration == given
+  expect complaint_about(with_acceleration(each("0", "-1", "5.01", "0.855")))
+    .contains("train.acceleration_ms2")
+}
