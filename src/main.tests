@@ -196,9 +196,87 @@ test "both profiles are printed, with each warning, stretch and position to revi
   })
 }
 
+// The exact time of the run that ends at station `index`, or none if it's blocked.
+fn plain_run(line: Study, speeds: [Permitted], index: Int) -> F64? {
+  target = line.stations[index]
+  acceleration = F64((try line.train.acceleration).units) / 100.0
+  var at = line.stations[index - 1].at, speed = 0.0, seconds = 0.0
+  loop {
+    at += 1
+    next = min(F64(speeds[at].speed.units) / 36.0, (speed * speed + 2.0 * acceleration).sqrt())
+    if speed + next == 0.0 { return none }
+    seconds += 2.0 / (speed + next)
+    speed = next
+    if speed == 0.0 { break }
+  }
+
+  named = plain_cause(line, speeds, at)
+  if at < target.at - 10 or not named.ends_with(" {target.name}") { return none }
+  seconds
+}
+
+// Returns the tenths of a second in a cell, which has to be the exact time rounded up.
+fn checked_time(cell: Str, exact: F64?) -> Int? {
+  expect (cell == "blocked") == (exact is none)
+  seconds = try exact
+  tenths = cell.replace(".", "").to_int() else panic("a time is a number")
+  expect -1e-7 <= F64(tenths) / 10.0 - seconds < 0.102
+  tenths
+}
+
+fn plain_times(older: Int?, newer: Int?) -> Text {
+  cells =
+    [older, newer].map(time => time.map(tenths => "{tenths / 10}.{tenths % 10}") else "blocked")
+  change = older.map(before => newer.map(after => plain_change(after - before)) else "-") else "-"
+  "{cells.join(" ")} {change}"
+}
+
+test "each run is printed with its times, and acceleration changes nothing else" (seed: u64)
+    with scenarios {
+  line = samples.timed_line(
+    if each(false, true) { samples.gentle_line(seed) } else { random_line(seed) },
+    seed,
+  )
+  older = Legacy.profile(line)
+  newer = profile.permitted_speeds(line, legacy.braking_rates())
+  untimed = Study { ..line, train: Train { ..line.train, acceleration: none } }
+  command = "- --step {1 + seed % 200}"
+  with_tool(() => {
+    printed = run_command(command, input: json.encode(line)).stdout
+    runs = printed.split_text("\n\n").list()[3]
+    expect printed.replace("{runs}\n\n", "")
+      == run_command(command, input: json.encode(untimed)).stdout
+
+    rows = runs.lines()[2..].map(row => row.words().map(word => Text(word)))
+    expect rows.size == line.stations.size
+    var metres = 0, old_total: Int? = 0, new_total: Int? = 0
+    for index in 1..line.stations.size {
+      (from, to) = (line.stations[index - 1], line.stations[index])
+      row = rows[index - 1]
+      before = checked_time(row[3], plain_run(line, older, index))
+      after = checked_time(row[4], plain_run(line, newer, index))
+      expect row.join(" ") == "{from.name} {to.name} {to.at - from.at} {plain_times(before, after)}"
+      metres += to.at - from.at
+      old_total = if (old_total, before) is (some(a), some(b)) { a + b } else { none }
+      new_total = if (new_total, after) is (some(a), some(b)) { a + b } else { none }
+    }
+
+    expect rows[rows.size - 1].join(" ") == "Total {metres} {plain_times(old_total, new_total)}"
+  })
+}
+
+test "there are no run times with fewer than two stations" with scenarios {
+  var line = study.parse(three_stations)
+  line.stations.truncate(each(0, 1))
+  with_tool(() => {
+    outcome = run_command("-", input: json.encode(line))
+    expect outcome.exit_code == 0 and not outcome.stdout.contains("Run times")
+  })
+}
+
 test "a study with a damaged byte gets a report or a complaint" (position: u16, byte: u8)
     with scenarios {
-  var damaged = copy riverside.bytes
+  var damaged = copy each(riverside, three_stations).bytes
   damaged[Int(position) % damaged.size] = byte
   with_tool(() => {
     scenarios.write_file("damaged.json", damaged)

@@ -1,7 +1,9 @@
 // Studies and braking rates that several modules' tests share.
 import random
 import ./legacy { Band, Bands }
-import ./study { Kmh, Metres, Permille, Restriction, Seconds, Slope, Speed, Station, Study, Train }
+import ./study {
+  Acceleration, Kmh, Metres, Permille, Restriction, Seconds, Slope, Speed, Station, Study, Train,
+}
 
 pub fn limit(from: Metres, to: Metres, speed: Speed) -> Restriction {
   Restriction { name: "{speed} at {from}", from, to, speed }
@@ -179,4 +181,15 @@ pub fn expect_stations_as_stops(line: Study, profile_of: fn(Study) -> List<study
 
     first = last + 1
   }
+}
+
+// A line with at least two stations, and a train that has an acceleration.
+pub fn timed_line(take drawn: Study, seed: u64) -> Study {
+  var line = with_stations(drawn, seed)
+  if line.stations.size < 2 {
+    line.stations = [station(0), station(study.line_end(line.slopes))]
+  }
+
+  line.train.acceleration = Acceleration.units(1 + Int(seed % 500))
+  line
 }

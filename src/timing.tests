@@ -1,5 +1,8 @@
 import random
-import ./study { Kmh }
+import ./samples { crowded_line, gentle_line, limit, random_line, rates_for, timed_line }
+import ./study { Kmh, Study }
+import ./legacy { Bands }
+import ./profile
 
 // A run that permits these speeds between its two stations. The second is named everywhere.
 fn run_of(speeds: [Speed]) -> List<Permitted> {
@@ -75,4 +78,44 @@ test "that holds over 1,000 km, even for a train that's always creeping away fro
   period = each(2, 1000, 1_000_000)
   speeds = List.filled_by(999_999, at => if at % period == 0 { Speed(0.1) } else { Speed(1000) })
   expect_accurate(speeds, each(0.01, 5))
+}
+
+fn new_times(line: Study, bands: Bands) -> List<Time?> {
+  speeds = profile.permitted_speeds(line, bands)
+  acceleration = line.train.acceleration else panic("the line is timed")
+  List.filled_by(line.stations.size - 1, index => {
+    run_time(
+      speeds[line.stations[index].at..line.stations[index + 1].at + 1],
+      index + 1,
+      acceleration,
+    )
+  })
+}
+
+// Each line gets a slow restriction near a station, where it may end a run early or be named in the
+// station's place. Then restrictions are lowered and lengthened, a little at a time.
+test "tightening a restriction never shortens a new run time, or unblocks one" (seed: u64) {
+  drawn = [random_line(seed), gentle_line(seed), crowded_line(seed)][each(0..3)]
+  var rng = random.new(~seed), line = timed_line(drawn, seed)
+  bands = if rng.below(2) == 0 { rates_for(line, seed) } else { legacy.braking_rates() }
+  var loose = new_times(line, bands)
+  for round in 0..6 {
+    if round == 0 {
+      near = max(line.stations[1].at - rng.below(15), 0)
+      line.restrictions.push(limit(near, near, Kmh.units(rng.below(100))))
+    } else {
+      last = line.restrictions.size - 1
+      edit given = line.restrictions[if rng.below(2) == 0 { last } else { rng.below(last + 1) }]
+      given.speed = Kmh.units(rng.below(given.speed.units + 1))
+      given.from = max(given.from - rng.below(3), 0)
+      given.to = min(given.to + rng.below(3), study.line_end(line.slopes))
+    }
+
+    tight = new_times(line, bands)
+    for index, time in tight {
+      if time is some(longer) { expect loose[index] is some(shorter) and shorter <= longer }
+    }
+
+    loose = tight
+  }
 }
