@@ -165,10 +165,12 @@ pub fn permitted_speeds(study: Study, bands: Bands) -> List<Permitted> {
 
   // The curve keeps to each restriction, so a speed that's under the curve does too.
   prove every front, here in course {
-    every restriction in study.restrictions {
-      if track.applies(restriction, study.train, front, front) {
-        here.curve.square <= braking.square_of(restriction.speed)
-      }
+    every index, restriction in study.restrictions {
+      listed = study.all_restrictions()[study.stations.size + index]
+      listed == restriction
+        and if track.applies(listed, study.train, front, front) {
+          here.curve.square <= braking.square_of(restriction.speed)
+        }
     }
   }
 
@@ -192,11 +194,15 @@ pub fn permitted_speeds(study: Study, bands: Bands) -> List<Permitted> {
   speeds
 }
 
-// Whether restrictions have only been lowered, lengthened or added, in any order.
+// Whether restrictions have only been lowered, lengthened or added, in any order. A station can't
+// take a restriction's place, since it doesn't hold the rear.
 spec fn is_tightened(before: [Restriction], after: [Restriction]) -> Bool {
   every loose in before {
     any tight in after {
-      tight.speed <= loose.speed and tight.from <= loose.from and tight.to >= loose.to
+      tight.speed <= loose.speed
+        and tight.from <= loose.from
+        and tight.to >= loose.to
+        and (loose.is_station or not tight.is_station)
     }
   }
 }
@@ -209,7 +215,7 @@ pub proof fn tightening_never_raises_a_speed(
 ) {
   require after.train == before.train, after.slopes == before.slopes
   require after.rise_behind == before.rise_behind
-  require is_tightened(before.restrictions, after.restrictions)
+  require is_tightened(before.all_restrictions(), after.all_restrictions())
   require rates_cover(before, bands), front <= line_end(before.slopes)
   claim if permitted_speeds(after, bands) returns lower {
     if permitted_speeds(before, bands) returns higher { lower[front].speed <= higher[front].speed }
@@ -244,16 +250,17 @@ spec fn is_surveyed_earlier(study: Study, longer: Study) -> Bool {
     and longer.rise_behind is none
     and longer.slopes.size == study.slopes.size + 1
     and study.rise_behind == longer.slopes[0].rise
-    and longer.restrictions.size == study.restrictions.size
+    and longer.all_restrictions().size == study.all_restrictions().size
     and every i, slope in study.slopes {
       moved = longer.slopes[i + 1]
       moved.from == slope.from + shift and moved.to == slope.to + shift and moved.rise == slope.rise
     }
-    and every i, given in study.restrictions {
-      moved = longer.restrictions[i]
+    and every i, given in study.all_restrictions() {
+      moved = longer.all_restrictions()[i]
       moved.from == given.from + shift
         and moved.to == given.to + shift
         and moved.speed == given.speed
+        and moved.is_station == given.is_station
     }
 }
 
@@ -280,15 +287,16 @@ pub proof fn the_slope_behind_counts_as_if_surveyed(
   }
 }
 
-// Whether `alone` is `study` with no restriction but `cause`.
+// Whether `alone` is `study` with no restriction or station but `cause`.
 spec fn has_only(cause: Size?, study: Study, alone: Study) -> Bool {
   alone.train == study.train
     and alone.slopes == study.slopes
     and alone.rise_behind == study.rise_behind
     and if cause is some(index) {
-      index < study.restrictions.size and alone.restrictions == [study.restrictions[index]]
+      index < study.all_restrictions().size
+        and alone.all_restrictions() == [study.all_restrictions()[index]]
     } else {
-      alone.restrictions.size == 0
+      alone.all_restrictions().size == 0
     }
 }
 

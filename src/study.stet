@@ -61,6 +61,9 @@ pub data Study {
   // The most downhill slope within a train's length behind 0 m, for the new calculation.
   rise_behind: Permille? = none,
 }
+  // No file can break these. They tell the prover that the two lists fit in one, and don't mix.
+  where stations.size + restrictions.size <= 1 << 48,
+    every restriction in restrictions { not restriction.is_station }
 
 Train is Json {
   length as "length_m"
@@ -101,6 +104,14 @@ fn Station.stop(self) -> Restriction {
 
 // The stations come first, so each has the same index here, and wins a tie with a restriction.
 pub fn Study.all_restrictions(self) -> List<Restriction> {
+  claim result.size == @stations.size + @restrictions.size
+  claim every index, station in @stations {
+    stop = result[index]
+    stop.is_station and stop.from == station.at and stop.name == station.name
+  }
+
+  claim every index, given in @restrictions { result[@stations.size + index] == given }
+
   @stations.map(station => station.stop()) + @restrictions
 }
 

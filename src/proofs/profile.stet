@@ -24,8 +24,8 @@ proof fn the_cause_keeps_its_obstacle(
   end = pulls.size - 1
   if met is :curve(ahead) {
     at = min(front + ahead, end)
-    limits = track.limits(study.restrictions, study.train, end)
-    own_limits = track.limits(alone.restrictions, alone.train, end)
+    limits = track.limits(study.all_restrictions(), study.train, end)
+    own_limits = track.limits(alone.all_restrictions(), alone.train, end)
     braking.a_curve_needs_only_its_cause(limits, own_limits, pulls, bands, at)
   }
 }
@@ -83,11 +83,12 @@ proof fn a_harder_line_allows_no_more(
   require rates_cover(hard, bands), rates_cover(easy, bands), easy.train == hard.train
   require line_end(easy.slopes) == end + shift, front <= end, front + shift >= 0
   require every at in front..end + 1 { strong[at] >= weak[at + shift] }
-  require every loose in easy.restrictions {
-    any tight in hard.restrictions {
+  require every loose in easy.all_restrictions() {
+    any tight in hard.all_restrictions() {
       tight.speed <= loose.speed
         and tight.from + shift <= loose.from
         and tight.to + shift >= loose.to
+        and (loose.is_station or not tight.is_station)
     }
   }
 
@@ -97,8 +98,8 @@ proof fn a_harder_line_allows_no_more(
     }
   }
 
-  low_limits = track.limits(hard.restrictions, hard.train, end)
-  high_limits = track.limits(easy.restrictions, easy.train, end + shift)
+  low_limits = track.limits(hard.all_restrictions(), hard.train, end)
+  high_limits = track.limits(easy.all_restrictions(), easy.train, end + shift)
   braking.a_harder_line_has_a_lower_curve(
     low_limits, high_limits, strong, weak, bands, front, shift,
   )
