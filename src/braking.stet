@@ -209,6 +209,30 @@ pub proof fn a_harder_line_has_a_lower_curve(
   }
 }
 
+// Whether two lines have the same limits up to `stop`, and 0 km/h there.
+pub spec fn agree_until(one: [Permitted], other: [Permitted], stop: Size) -> Bool {
+  stop < one.size
+    and other.size == one.size
+    and one[stop].speed == 0
+    and every at in 0..stop + 1 { one[at].speed == other[at].speed }
+}
+
+pub proof fn curves_agree_until_a_stop(
+  one: [Permitted],
+  other: [Permitted],
+  pulls: [Pull],
+  bands: Bands,
+  stop: Size,
+) {
+  require agree_until(one, other, stop), pulls.size == one.size
+  require every pull in pulls { holds(bands, pull) }
+  claim every front in 0..stop + 1 {
+    curve(one, pulls, bands)[front].square == curve(other, pulls, bands)[front].square
+  } by {
+    braking_ends_at_a_stop(one, other, pulls, bands, front, stop)
+  }
+}
+
 pub proof fn a_curve_needs_only_its_cause(
   all: [Permitted],
   kept: [Permitted],

@@ -4,7 +4,7 @@ part proofs/profile
 import ./braking
 import ./legacy { Bands }
 import ./reaction { Metre, Obstacle }
-import ./study { InvalidStudy, Permitted, Restriction, Speed, Study, line_end }
+import ./study { InvalidStudy, Metres, Permitted, Restriction, Speed, Station, Study, line_end }
 import ./track { Pull }
 
 // Whether there's a braking rate for the train's top speed, and the brakes hold on every slope.
@@ -139,6 +139,13 @@ pub fn permitted_speeds(study: Study, bands: Bands) -> List<Permitted> {
     }
   }
 
+  // A train has to stand at each station.
+  claim if succeeds {
+    every station in study.stations {
+      if station.at < result.size { result[station.at].speed == 0 }
+    }
+  }
+
   last_rated = bands[bands.size - 1].top
   if study.train.top_speed > last_rated {
     fail InvalidStudy { message: "there's no braking rate for speeds above {last_rated} km/h" }
@@ -172,6 +179,11 @@ pub fn permitted_speeds(study: Study, bands: Bands) -> List<Permitted> {
           here.curve.square <= braking.square_of(restriction.speed)
         }
     }
+  }
+
+  prove every index, station in study.stations {
+    track.applies(study.all_restrictions()[index], study.train, station.at, station.at)
+      and if station.at < course.size { course[station.at].curve.square == 0 }
   }
 
   restrictions = study.all_restrictions()
@@ -241,6 +253,62 @@ pub proof fn the_slope_behind_never_raises_a_speed(study: Study, bands: Bands, f
   if front >= study.train.length {
     a_harder_line_allows_no_more(without, study, bands, front, 0)
   }
+}
+
+// Whether `calling` has the train, slopes and stations of `study`, and a station `added` too.
+spec fn adds_station(study: Study, calling: Study, added: Station) -> Bool {
+  calling.train == study.train
+    and calling.slopes == study.slopes
+    and calling.rise_behind == study.rise_behind
+    and calling.stations.has(added)
+    and every station in study.stations { calling.stations.has(station) }
+    and every station in calling.stations { station == added or study.stations.has(station) }
+}
+
+pub proof fn a_station_lowers_speeds_only_up_to_itself(
+  study: Study,
+  calling: Study,
+  added: Station,
+  bands: Bands,
+  front: Size,
+) {
+  require adds_station(study, calling, added), calling.restrictions == study.restrictions
+  require rates_cover(study, bands), front <= line_end(study.slopes)
+  claim if permitted_speeds(calling, bands) returns lower {
+    if permitted_speeds(study, bands) returns higher {
+      lower[front].speed <= higher[front].speed
+        and (front <= added.at or lower[front].speed == higher[front].speed)
+    }
+  }
+
+  the_list_has_both_kinds(study)
+  the_list_has_both_kinds(calling)
+  a_harder_line_allows_no_more(calling, study, bands, front, 0)
+  if front > added.at {
+    a_harder_line_allows_no_more(study, calling, bands, front, 0)
+  }
+}
+
+// Up to a station, the speeds are those from which a train could stop for a 0 km/h restriction
+// there.
+pub proof fn a_station_ahead_is_a_stop(
+  study: Study,
+  calling: Study,
+  added: Station,
+  stop: Restriction,
+  bands: Bands,
+  front: Size,
+) {
+  require adds_station(study, calling, added), study.restrictions == [stop] + calling.restrictions
+  require stop.from == added.at, stop.to == added.at, stop.speed == 0
+  require rates_cover(study, bands), front <= added.at <= line_end(study.slopes)
+  claim if permitted_speeds(calling, bands) returns given {
+    if permitted_speeds(study, bands) returns stopped { given[front].speed == stopped[front].speed }
+  }
+
+  a_station_has_a_stops_limits(study, calling, added, stop, 0)
+  a_station_has_a_stops_limits(study, calling, added, stop, 1)
+  nothing_beyond_a_stop_matters(study, calling, bands, front, added.at)
 }
 
 // Whether `longer` is the same line, surveyed from a train's length earlier on the slope behind it.

@@ -345,6 +345,33 @@ pub proof fn a_higher_curve_is_safe_too(low: [Metre], high: [Metre], bands: Band
   }
 }
 
+// Whether two courses are alike up to `stop`, and no train may move on from there.
+pub spec fn agree_until(one: [Metre], other: [Metre], stop: Size) -> Bool {
+  stop < one.size
+    and other.size == one.size
+    and one[stop].curve.square == 0
+    and every at in 0..stop + 1 {
+      one[at].pull == other[at].pull
+        and one[at].curve.square == other[at].curve.square
+        and one[at].limit.square == other[at].limit.square
+    }
+}
+
+pub proof fn speeds_agree_until_a_stop(
+  one: [Metre],
+  other: [Metre],
+  bands: Bands,
+  delay: Seconds,
+  stop: Size,
+) {
+  require agree_until(one, other, stop)
+  claim every speed: Speed {
+    can_react(one, bands, delay, speed) == can_react(other, bands, delay, speed)
+  } by {
+    a_run_ends_at_a_stop(one, other, bands, delay, 0, micros(delay), square_of(speed), stop)
+  }
+}
+
 // Whether `kept` has the same slopes as `all`, and `met` is as low there.
 pub spec fn still_has(all: [Metre], kept: [Metre], met: Obstacle) -> Bool {
   kept.size == all.size

@@ -107,3 +107,26 @@ proof fn higher_limits_are_kept_too(
     higher_limits_are_kept_too(low, high, strong, weak, bands, front + 1, shift)
   }
 }
+
+proof fn braking_ends_at_a_stop(
+  one: [Permitted],
+  other: [Permitted],
+  pulls: [Pull],
+  bands: Bands,
+  front: Size,
+  stop: Size,
+) {
+  require agree_until(one, other, stop), pulls.size == one.size, front <= stop
+  require every pull in pulls { holds(bands, pull) }
+  decreases stop - front
+  claim every square: Square {
+    can_brake(one, pulls, bands, front, square) == can_brake(other, pulls, bands, front, square)
+  }
+
+  if front < stop {
+    braking_ends_at_a_stop(one, other, pulls, bands, front + 1, stop)
+  } else {
+    prove curve(one, pulls, bands)[stop].square == 0
+    prove curve(other, pulls, bands)[stop].square == 0
+  }
+}

@@ -84,7 +84,7 @@ proof fn a_harder_line_allows_no_more(
   require line_end(easy.slopes) == end + shift, front <= end, front + shift >= 0
   require every at in front..end + 1 { strong[at] >= weak[at + shift] }
   require every loose in easy.all_restrictions() {
-    any tight in hard.all_restrictions() {
+    (loose.is_station and loose.to < front + shift) or any tight in hard.all_restrictions() {
       tight.speed <= loose.speed
         and tight.from + shift <= loose.from
         and tight.to + shift >= loose.to
@@ -116,4 +116,79 @@ proof fn an_earlier_survey_has_the_same_pulls(study: Study, longer: Study) {
   claim every front, pull in pulls_of(study) {
     pull == pulls_of(longer)[front + study.train.length]
   }
+}
+
+proof fn the_list_has_both_kinds(study: Study) {
+  spec listed = study.all_restrictions()
+
+  claim every given in study.restrictions { listed.has(given) }
+  claim every station in study.stations {
+    any stop in listed { stop.is_station and stop.from == station.at }
+  }
+
+  claim every given in listed {
+    if given.is_station {
+      any station in study.stations { station.at == given.from }
+    } else {
+      study.restrictions.has(given)
+    }
+  }
+}
+
+// Whether two studies have the same limits up to `stop`, and 0 km/h there.
+spec fn agree_until(one: Study, other: Study, stop: Size, span: Metres) -> Bool {
+  end = line_end(one.slopes)
+  braking.agree_until(
+    track.limits(one.all_restrictions(), one.train, end, span),
+    track.limits(other.all_restrictions(), other.train, end, span),
+    stop,
+  )
+}
+
+proof fn a_station_has_a_stops_limits(
+  study: Study,
+  calling: Study,
+  added: Station,
+  stop: Restriction,
+  span: Metres,
+) {
+  require adds_station(study, calling, added), study.restrictions == [stop] + calling.restrictions
+  require stop.from == added.at, stop.to == added.at, stop.speed == 0
+  require added.at <= line_end(study.slopes), span <= 1
+  claim agree_until(study, calling, added.at, span)
+
+  the_list_has_both_kinds(study)
+  the_list_has_both_kinds(calling)
+}
+
+proof fn nothing_beyond_a_stop_matters(
+  one: Study,
+  other: Study,
+  bands: Bands,
+  front: Size,
+  stop: Size,
+) {
+  require other.train == one.train, other.slopes == one.slopes
+  require other.rise_behind == one.rise_behind, rates_cover(one, bands)
+  require agree_until(one, other, stop, 0), agree_until(one, other, stop, 1), front <= stop
+  claim if permitted_speeds(one, bands) returns first {
+    if permitted_speeds(other, bands) returns second { first[front].speed == second[front].speed }
+  }
+
+  end = line_end(one.slopes)
+  pulls = pulls_of(one)
+  braking.curves_agree_until_a_stop(
+    track.limits(one.all_restrictions(), one.train, end),
+    track.limits(other.all_restrictions(), other.train, end),
+    pulls,
+    bands,
+    stop,
+  )
+  reaction.speeds_agree_until_a_stop(
+    course_of(one, pulls, bands)[front..],
+    course_of(other, pulls, bands)[front..],
+    bands,
+    one.train.reaction,
+    stop - front,
+  )
 }

@@ -170,3 +170,26 @@ proof fn a_run_needs_only_its_obstacle(
     a_run_needs_only_its_obstacle(all, kept, bands, delay, ahead + 1, still_left, exit, met)
   }
 }
+
+proof fn a_run_ends_at_a_stop(
+  one: [Metre],
+  other: [Metre],
+  bands: Bands,
+  delay: Seconds,
+  ahead: Size,
+  left: Micros,
+  square: Square,
+  stop: Size,
+) {
+  require agree_until(one, other, stop), ahead <= stop
+  decreases stop - ahead
+  claim can_run_on(one, bands, delay, ahead, left, square)
+    == can_run_on(other, bands, delay, ahead, left, square)
+
+  if ahead == stop or is_over(delay, left, ahead, speed_at(square)) { return }
+  exit = square + gain(one[ahead].pull) * metre
+  if exit <= one[ahead].limit.square {
+    still_left = left_after(left, speed_at(square), speed_at(exit))
+    a_run_ends_at_a_stop(one, other, bands, delay, ahead + 1, still_left, exit, stop)
+  }
+}
