@@ -10,44 +10,102 @@ type Square = Int where 0 <= it <= 10_000_000_000
 
 // A speed in billionths of 0.01 km/h. Rounding to these and to nanoseconds adds under 2 ns to any
 // metre, and so under 0.002 s to the longest run.
-type FineSpeed = Int where 0 <= it <= 100_000_000_000_000
+type FineSpeed = Int where 0 <= it <= fastest
 const billion = 1_000_000_000
+const fastest = 100_000 * billion  // That's 1,000 km/h.
 
 // How many metres short of a station a train may stop, and still have arrived.
 const max_shortfall = 10
 
-// By v² = u² + 2a, where 1 m/s is 360 hundredths of a km/h.
+// `nanos_until` shares the next three functions with the code. So each one's claims give it
+// exactly, and use none of the code's constants.
 fn a_metre_on(square: Square, acceleration: Acceleration, permitted: Speed) -> Square {
+  // By v² = u² + 2a. An Acceleration's units are hundredths, and 1 m/s is 360 hundredths of a km/h.
+  spec reached = square * 100 + 2 * acceleration.units * 360 * 360
+  claim result * 100 == min(reached, (permitted.units * 10) * (permitted.units * 10) * 100)
+
   min(square + acceleration.units * 2592, permitted.units * permitted.units * 100)
 }
 
-// Rounds down. Floating point only gives the first guess.
+// Rounds down. Floating point only gives a first guess, and any guess would give the same answer.
 fn speed_at(square: Square) -> FineSpeed {
+  claim result * result <= square * 1_000_000_000 * 1_000_000_000 < (result + 1) * (result + 1)
+
   exact = i128(square) * billion * billion
-  var root = (F64(square).sqrt() * F64(billion)).to_int() else panic("a root is finite")
+  var root: FineSpeed = (F64(square).sqrt() * F64(billion)).to_int_clamped(0, fastest)
   while i128(root) * root > exact { root -= 1 }
-  while i128(root + 1) * (root + 1) <= exact { root += 1 }
+  while i128(root + 1) * (root + 1) <= exact {
+    decreases fastest - root
+
+    root += 1
+  }
+
   root
 }
 
 // The nanoseconds that a metre takes, by t = 2/(u + v). It rounds up.
 fn metre_time(entry: FineSpeed, exit: FineSpeed) -> Int {
   require entry + exit > 0
+  claim (result - 1) * (entry + exit)
+    < 2 * 360 * 1_000_000_000 * 1_000_000_000
+    <= result * (entry + exit)
 
   Int((i128(2 * 360 * billion) * billion - 1) / (entry + exit)) + 1
+}
+
+// Whether `stop` is the first metre after the start where the permitted speed is 0.
+spec fn is_first_stop(profile: [Permitted], stop: Int) -> Bool {
+  0 < stop < profile.size
+    and profile[stop].speed == 0
+    and every at in 1..stop { profile[at].speed > 0 }
+}
+
+// The speed of a train that has run `at` metres from rest.
+spec fn square_at(profile: [Permitted], acceleration: Acceleration, at: Int) -> Square {
+  decreases at
+
+  if not (0 < at < profile.size) { return 0 }
+  a_metre_on(square_at(profile, acceleration, at - 1), acceleration, profile[at].speed)
+}
+
+spec fn nanos_until(profile: [Permitted], acceleration: Acceleration, at: Int) -> Int {
+  decreases at
+
+  if at <= 0 { return 0 }
+  entry = speed_at(square_at(profile, acceleration, at - 1))
+  exit = speed_at(square_at(profile, acceleration, at))
+  nanos_until(profile, acceleration, at - 1)
+    + if entry + exit > 0 { metre_time(entry, exit) } else { 0 }
 }
 
 // `profile` runs from one station to the next, including both, and `station` is the second one's
 // index. Returns none if the train is blocked.
 pub fn run_time(profile: [Permitted], station: Size, acceleration: Acceleration) -> Time? {
+  claim any stop in 1..profile.size { is_first_stop(profile, stop) }
+  claim every stop in 1..profile.size {
+    if is_first_stop(profile, stop) {
+      has_arrived = stop > 1 and stop >= profile.size - 1 - 10 and profile[stop].cause == station
+      (result is not none) == has_arrived
+        and if result is some(time) {
+          (time.units - 1) * 100_000_000
+            < nanos_until(profile, acceleration, stop)
+            <= time.units * 100_000_000
+        }
+    }
+  }
+
   ahead = profile[1..].find_where(here => here.speed == 0) else panic("a station's speed is 0")
   stop = ahead + 1
+  prove is_first_stop(profile, stop)
   has_moved = stop > 1
   is_near = profile.size - 1 - stop <= max_shortfall
   if not (has_moved and is_near and profile[stop].cause == station) { return none }
 
   var square: Square = 0, entry: FineSpeed = 0, nanos = 0
   for at in 1..stop + 1 {
+    invariant square == square_at(profile, acceleration, at - 1) and entry == speed_at(square)
+    invariant nanos == nanos_until(profile, acceleration, at - 1)
+
     square = a_metre_on(square, acceleration, profile[at].speed)
     exit = speed_at(square)
     nanos += metre_time(entry, exit)
