@@ -268,6 +268,34 @@ pub proof fn a_curve_needs_only_its_cause(
   }
 }
 
+// Raising the other limits doesn't change a curve, or what's named for it.
+pub proof fn a_curve_keeps_its_cause(
+  low: [Permitted],
+  high: [Permitted],
+  pulls: [Pull],
+  bands: Bands,
+  front: Size,
+) {
+  require is_no_higher(low, high, pulls, pulls, 0, 0), front < pulls.size
+  require every pull in pulls { holds(bands, pull) }
+
+  spec ceiling = curve(low, pulls, bands)[front]
+
+  require every at, limit in low {
+    if limit.cause == ceiling.cause { high[at] == limit }
+  }
+
+  decreases pulls.size - front
+
+  claim curve(high, pulls, bands)[front] == ceiling
+
+  a_harder_line_has_a_lower_curve(low, high, pulls, pulls, bands, front, 0)
+  a_curve_needs_only_its_cause(low, high, pulls, bands, front)
+  if ceiling.square < square_of(low[front].speed) {
+    a_curve_keeps_its_cause(low, high, pulls, bands, front + 1)
+  }
+}
+
 pub proof fn a_slower_train_slows_too(
   bands: Bands,
   pull: Pull,

@@ -236,6 +236,48 @@ pub proof fn tightening_never_raises_a_speed(
   a_harder_line_allows_no_more(after, before, bands, front, 0)
 }
 
+// Whether `after` is `before` with tighter restrictions, and no other change that the new speeds
+// depend on.
+pub spec fn only_tightens(before: Study, after: Study, bands: Bands) -> Bool {
+  after.train == before.train
+    and after.slopes == before.slopes
+    and after.rise_behind == before.rise_behind
+    and after.stations == before.stations
+    and is_tightened(before.restrictions, after.restrictions)
+    and rates_cover(before, bands)
+}
+
+// If a station is named for a speed of 0, it was before the restrictions were tightened.
+pub proof fn tightening_never_blames_a_station(
+  before: Study,
+  after: Study,
+  bands: Bands,
+  front: Size,
+) {
+  require only_tightens(before, after, bands), front <= line_end(before.slopes)
+  claim if permitted_speeds(after, bands) returns lower {
+    if permitted_speeds(before, bands) returns higher {
+      lower[front].speed <= higher[front].speed
+        and if lower[front].speed == 0
+            and lower[front].cause is some(index)
+            and index < after.stations.size {
+              higher[front] == lower[front]
+            }
+    }
+  }
+
+  the_whole_list_is_tightened(before, after)
+  tightening_never_raises_a_speed(before, after, bands, front)
+  if permitted_speeds(after, bands) returns lower
+      and permitted_speeds(before, bands) returns higher {
+    if lower[front].speed == 0
+        and lower[front].cause is some(index)
+        and index < after.stations.size {
+      a_station_stays_named(before, after, bands, front, index, higher[front])
+    }
+  }
+}
+
 pub proof fn the_slope_behind_never_raises_a_speed(study: Study, bands: Bands, front: Size) {
   require rates_cover(study, bands), front <= line_end(study.slopes)
 

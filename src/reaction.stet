@@ -207,7 +207,8 @@ spec fn keeps_limits(
 }
 
 // Whether a train from `start` is too fast for `met`, and that's what to name. A limit that it's
-// already above comes first, then one that it breaks during its delay, and only then a curve.
+// already above comes first, then one that it breaks during its delay, and only then the first
+// curve that it crosses.
 spec fn is_obstacle(
   course: [Metre],
   bands: Bands,
@@ -216,6 +217,11 @@ spec fn is_obstacle(
   met: Obstacle,
 ) -> Bool {
   runs_into(course, bands, delay, 0, micros(delay), square_of(start), met)
+    and every at: Size {
+      if met is :curve(first) and at < first {
+        not runs_into(course, bands, delay, 0, micros(delay), square_of(start), :curve(at))
+      }
+    }
     and if course[0].is_on_limit and square_of(start) > course[0].curve.square {
       met == :curve(0)
     } else {
@@ -258,6 +264,14 @@ fn obstacle(course: [Metre], bands: Bands, delay: Seconds, start: Speed) -> Obst
     invariant every met: Obstacle {
       if crossed == met or runs_into(course, bands, delay, ahead, left, square, met) {
         runs_into(course, bands, delay, 0, micros(delay), square_of(start), met)
+      }
+    }
+
+    invariant crossed is none or (crossed is some(:curve(first)) and first <= ahead)
+    invariant every at: Size {
+      if runs_into(course, bands, delay, 0, micros(delay), square_of(start), :curve(at)) {
+        (crossed is some(:curve(first)) and first <= at)
+          or (at > ahead and runs_into(course, bands, delay, ahead, left, square, :curve(at)))
       }
     }
 
@@ -343,6 +357,38 @@ pub proof fn a_higher_curve_is_safe_too(low: [Metre], high: [Metre], bands: Band
   } by {
     a_slower_start_is_safe_too(low, high, bands, delay, speed, speed)
   }
+}
+
+// Whether a limit of 0 km/h applies at the start of this metre.
+pub spec fn is_in_a_stop(here: Metre) -> Bool {
+  here.is_on_limit and here.curve.square < square_of(0.1)
+}
+
+// For a speed of 0, raising the other limits and curves doesn't change what's named.
+pub proof fn an_obstacle_stays_first(
+  low: [Metre],
+  high: [Metre],
+  bands: Bands,
+  delay: Seconds,
+  met: Obstacle,
+  other: Obstacle,
+) {
+  require is_no_higher(low, high), still_has(low, high, met)
+  require is_held_by(low, bands, delay, 0, met), is_held_by(high, bands, delay, 0, other)
+  require is_in_a_stop(low[0]) == is_in_a_stop(high[0])
+  claim other == met
+
+  a_run_meets_no_more_under_higher_limits(
+    low,
+    high,
+    bands,
+    delay,
+    0,
+    micros(delay),
+    square_of(0.1),
+    met,
+    other,
+  )
 }
 
 // Whether two courses are alike up to `stop`, and no train may move on from there.

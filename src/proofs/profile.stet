@@ -192,3 +192,133 @@ proof fn nothing_beyond_a_stop_matters(
     stop - front,
   )
 }
+
+proof fn the_whole_list_is_tightened(before: Study, after: Study) {
+  require after.stations == before.stations, is_tightened(before.restrictions, after.restrictions)
+  claim is_tightened(before.all_restrictions(), after.all_restrictions())
+
+  the_list_has_both_kinds(before)
+  the_list_has_both_kinds(after)
+}
+
+// Of the limits at one place, a station that comes first did before they were tightened.
+proof fn a_station_stays_first(
+  before: Study,
+  after: Study,
+  index: Size,
+  cause: Size?,
+  front: Size,
+  first: Size,
+  last: Size,
+) {
+  require after.stations == before.stations, is_tightened(before.restrictions, after.restrictions)
+  require index < after.stations.size
+  require track.comes_first(index, after.all_restrictions(), before.train, front, first, last)
+  require track.comes_first(cause, before.all_restrictions(), before.train, front, first, last)
+  claim cause == index
+
+  the_list_has_both_kinds(after)
+  prove before.all_restrictions()[index].is_station
+  named = cause else return
+  if named >= before.stations.size {
+    prove before.all_restrictions()[named] == before.restrictions[named - before.stations.size]
+  } else {
+    prove after.all_restrictions()[named].is_station
+  }
+}
+
+proof fn a_station_keeps_its_obstacle(
+  before: Study,
+  after: Study,
+  bands: Bands,
+  front: Size,
+  index: Size,
+  met: Obstacle,
+) {
+  require only_tightens(before, after, bands), index < after.stations.size
+
+  spec pulls = pulls_of(before)
+  spec low = course_of(after, pulls, bands)
+  spec high = course_of(before, pulls, bands)
+
+  require is_cause(index, met, front, low, after)
+
+  claim reaction.is_no_higher(low[front..], high[front..])
+  claim reaction.still_has(low[front..], high[front..], met)
+  claim if reaction.is_in_a_stop(high[front]) { reaction.is_in_a_stop(low[front]) }
+  claim if reaction.is_in_a_stop(low[front]) and met == :curve(0) {
+    reaction.is_in_a_stop(high[front])
+  }
+
+  claim every cause: Size? {
+    if is_cause(cause, met, front, high, before) { cause == index }
+  }
+
+  end = pulls.size - 1
+  tight = track.limits(after.all_restrictions(), after.train, end)
+  loose = track.limits(before.all_restrictions(), before.train, end)
+  the_whole_list_is_tightened(before, after)
+  braking.a_harder_line_has_a_lower_curve(tight, loose, pulls, pulls, bands, front, 0)
+  prove before.all_restrictions()[index] == after.all_restrictions()[index]
+  match met {
+    :curve(ahead) => {
+      prove every at, limit in tight {
+        if limit.cause == index { loose[at] == limit }
+      } by {
+        if limit.cause == index {
+          a_station_stays_first(before, after, index, loose[at].cause, at, at, at)
+        }
+      }
+
+      braking.a_curve_keeps_its_cause(tight, loose, pulls, bands, min(front + ahead, end))
+    }
+    :limit(ahead) => {
+      first = min(front + ahead, end)
+      prove every cause: Size? {
+        if is_cause(cause, met, front, high, before) { cause == index }
+      } by {
+        a_station_stays_first(before, after, index, cause, front, first, min(first + 1, end))
+      }
+    }
+  }
+}
+
+proof fn a_station_stays_named(
+  before: Study,
+  after: Study,
+  bands: Bands,
+  front: Size,
+  index: Size,
+  permitted: Permitted,
+) {
+  require only_tightens(before, after, bands), index < after.stations.size
+
+  spec pulls = pulls_of(before)
+  spec low = course_of(after, pulls, bands)
+  spec high = course_of(before, pulls, bands)
+  spec delay = before.train.reaction
+
+  require is_explained(Permitted { speed: 0, cause: index }, front, low, after, bands)
+  require is_explained(permitted, front, high, before, bands)
+  require reaction.can_react(high[front..], bands, delay, 0.1) == (permitted.speed > 0)
+
+  spec is_named = permitted == Permitted { speed: 0, cause: index }
+  claim is_named
+
+  prove every met: Obstacle {
+    if is_cause(index, met, front, low, after)
+        and reaction.is_held_by(low[front..], bands, delay, 0, met) {
+      is_named
+    }
+  } by {
+    a_station_keeps_its_obstacle(before, after, bands, front, index, met)
+    reaction.a_speed_needs_only_its_obstacle(low[front..], high[front..], bands, delay, 0, met)
+    prove permitted.speed == 0
+    the_whole_list_is_tightened(before, after)
+    prove every other: Obstacle {
+      if reaction.is_held_by(high[front..], bands, delay, 0, other) { other == met }
+    } by {
+      reaction.an_obstacle_stays_first(low[front..], high[front..], bands, delay, met, other)
+    }
+  }
+}

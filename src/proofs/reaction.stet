@@ -193,3 +193,54 @@ proof fn a_run_ends_at_a_stop(
     a_run_ends_at_a_stop(one, other, bands, delay, ahead + 1, still_left, exit, stop)
   }
 }
+
+proof fn a_run_meets_no_more_under_higher_limits(
+  low: [Metre],
+  high: [Metre],
+  bands: Bands,
+  delay: Seconds,
+  ahead: Size,
+  left: Micros,
+  square: Square,
+  met: Obstacle,
+  other: Obstacle,
+) {
+  require is_no_higher(low, high), still_has(low, high, met)
+  decreases left
+
+  spec meets = runs_into(low, bands, delay, ahead, left, square, met)
+  spec meets_other = runs_into(high, bands, delay, ahead, left, square, other)
+
+  claim if meets { runs_into(high, bands, delay, ahead, left, square, met) }
+  claim if meets and met is :limit(_) {
+    not keeps_limits(high, delay, ahead, left, square)
+      and if meets_other and other is :limit(_) { other == met }
+  }
+
+  claim if meets_other and keeps_limits(low, delay, ahead, left, square) {
+    other is :curve(_) and runs_into(low, bands, delay, ahead, left, square, other)
+  }
+
+  if is_over(delay, left, ahead, speed_at(square)) { return }
+  here = metre_at(low, ahead)
+  prove metre_at(high, ahead).pull == here.pull
+  run = min(run_in(left, speed_at(square), here.pull), metre)
+  exit = square + gain(here.pull) * run
+  if exit > here.limit.square { return }
+  if run == metre {
+    still_left = left_after(left, speed_at(square), speed_at(exit))
+    a_run_meets_no_more_under_higher_limits(
+      low,
+      high,
+      bands,
+      delay,
+      ahead + 1,
+      still_left,
+      exit,
+      met,
+      other,
+    )
+  } else if high.get(ahead + 1) is some(next) {
+    braking.a_higher_exit_is_reached_too(bands, here.pull, metre - run, exit, next.curve.square)
+  }
+}
