@@ -1,5 +1,9 @@
 // How long a train takes from one station to the next. Rounding always has it go slower.
-import ./study { Acceleration, Permitted, Speed }
+part proofs/timing
+
+import ./legacy { Bands }
+import ./profile
+import ./study { Acceleration, Permitted, Speed, Study, line_end }
 
 // In seconds.
 pub type Time = Decimal(1)
@@ -54,63 +58,98 @@ fn metre_time(entry: FineSpeed, exit: FineSpeed) -> Int {
 }
 
 // Whether `stop` is the first metre after the start where the permitted speed is 0.
-spec fn is_first_stop(profile: [Permitted], stop: Int) -> Bool {
-  0 < stop < profile.size
-    and profile[stop].speed == 0
-    and every at in 1..stop { profile[at].speed > 0 }
+spec fn is_first_stop(speeds: [Permitted], stop: Int) -> Bool {
+  0 < stop < speeds.size
+    and speeds[stop].speed == 0
+    and every at in 1..stop { speeds[at].speed > 0 }
 }
 
 // The speed of a train that has run `at` metres from rest.
-spec fn square_at(profile: [Permitted], acceleration: Acceleration, at: Int) -> Square {
+spec fn square_at(speeds: [Permitted], acceleration: Acceleration, at: Int) -> Square {
   decreases at
 
-  if not (0 < at < profile.size) { return 0 }
-  a_metre_on(square_at(profile, acceleration, at - 1), acceleration, profile[at].speed)
+  if not (0 < at < speeds.size) { return 0 }
+  a_metre_on(square_at(speeds, acceleration, at - 1), acceleration, speeds[at].speed)
 }
 
-spec fn nanos_until(profile: [Permitted], acceleration: Acceleration, at: Int) -> Int {
+spec fn nanos_until(speeds: [Permitted], acceleration: Acceleration, at: Int) -> Int {
   decreases at
 
   if at <= 0 { return 0 }
-  entry = speed_at(square_at(profile, acceleration, at - 1))
-  exit = speed_at(square_at(profile, acceleration, at))
-  nanos_until(profile, acceleration, at - 1)
+  entry = speed_at(square_at(speeds, acceleration, at - 1))
+  exit = speed_at(square_at(speeds, acceleration, at))
+  nanos_until(speeds, acceleration, at - 1)
     + if entry + exit > 0 { metre_time(entry, exit) } else { 0 }
 }
 
-// `profile` runs from one station to the next, including both, and `station` is the second one's
+// `speeds` runs from one station to the next, including both, and `station` is the second one's
 // index. Returns none if the train is blocked.
-pub fn run_time(profile: [Permitted], station: Size, acceleration: Acceleration) -> Time? {
-  claim any stop in 1..profile.size { is_first_stop(profile, stop) }
-  claim every stop in 1..profile.size {
-    if is_first_stop(profile, stop) {
-      has_arrived = stop > 1 and stop >= profile.size - 1 - 10 and profile[stop].cause == station
+pub fn run_time(speeds: [Permitted], station: Size, acceleration: Acceleration) -> Time? {
+  claim any stop in 1..speeds.size { is_first_stop(speeds, stop) }
+  claim every stop in 1..speeds.size {
+    if is_first_stop(speeds, stop) {
+      has_arrived = stop > 1 and stop >= speeds.size - 1 - 10 and speeds[stop].cause == station
       (result is not none) == has_arrived
         and if result is some(time) {
           (time.units - 1) * 100_000_000
-            < nanos_until(profile, acceleration, stop)
+            < nanos_until(speeds, acceleration, stop)
             <= time.units * 100_000_000
         }
     }
   }
 
-  ahead = profile[1..].find_where(here => here.speed == 0) else panic("a station's speed is 0")
+  ahead = speeds[1..].find_where(here => here.speed == 0) else panic("a station's speed is 0")
   stop = ahead + 1
-  prove is_first_stop(profile, stop)
+  prove is_first_stop(speeds, stop)
   has_moved = stop > 1
-  is_near = profile.size - 1 - stop <= max_shortfall
-  if not (has_moved and is_near and profile[stop].cause == station) { return none }
+  is_near = speeds.size - 1 - stop <= max_shortfall
+  if not (has_moved and is_near and speeds[stop].cause == station) { return none }
 
   var square: Square = 0, entry: FineSpeed = 0, nanos = 0
   for at in 1..stop + 1 {
-    invariant square == square_at(profile, acceleration, at - 1) and entry == speed_at(square)
-    invariant nanos == nanos_until(profile, acceleration, at - 1)
+    invariant square == square_at(speeds, acceleration, at - 1) and entry == speed_at(square)
+    invariant nanos == nanos_until(speeds, acceleration, at - 1)
 
-    square = a_metre_on(square, acceleration, profile[at].speed)
+    square = a_metre_on(square, acceleration, speeds[at].speed)
     exit = speed_at(square)
     nanos += metre_time(entry, exit)
     entry = exit
   }
 
   Time.units(nanos.ceil_div(billion / 10))
+}
+
+// This is about the run that ends at the station with this `index`.
+pub proof fn tightening_never_shortens_or_unblocks_a_run(
+  before: Study,
+  after: Study,
+  bands: Bands,
+  index: Size,
+  acceleration: Acceleration,
+) {
+  require profile.only_tightens(before, after, bands), 0 < index < before.stations.size
+
+  spec from = before.stations[index - 1].at
+  spec to = before.stations[index].at
+
+  require from < to <= line_end(before.slopes)
+
+  claim if profile.permitted_speeds(after, bands) returns lower {
+    if profile.permitted_speeds(before, bands) returns higher {
+      if run_time(lower[from..to + 1], index, acceleration) returns some(longer) {
+        if run_time(higher[from..to + 1], index, acceleration) returns time {
+          time is some(shorter) and shorter <= longer
+        }
+      }
+    }
+  }
+
+  if profile.permitted_speeds(after, bands) returns lower
+      and profile.permitted_speeds(before, bands) returns higher {
+    prove every at in from..to + 1 { is_no_easier(lower[at], higher[at], index) } by {
+      profile.tightening_never_blames_a_station(before, after, bands, at)
+    }
+
+    a_harder_run_is_no_quicker(lower[from..to + 1], higher[from..to + 1], index, acceleration)
+  }
 }

@@ -1,8 +1,6 @@
 import random
 import ./samples { crowded_line, gentle_line, limit, random_line, rates_for, timed_line }
-import ./study { Kmh, Study }
-import ./legacy { Bands }
-import ./profile
+import ./study { Kmh }
 
 // A run that permits these speeds between its two stations. The second is named everywhere.
 fn run_of(speeds: [Speed]) -> List<Permitted> {
@@ -36,9 +34,9 @@ test "a train has arrived if it stops up to 10 m short, and those metres take no
 }
 
 test "a train that's stopped by anything but the station is blocked, however near it is" {
-  var profile = run_of([3.6, 3.6, 0])
-  profile[3].cause = each(none, some(0), some(2))
-  expect run_time(profile, 1, 1) is none
+  var speeds = run_of([3.6, 3.6, 0])
+  speeds[3].cause = each(none, some(0), some(2))
+  expect run_time(speeds, 1, 1) is none
 }
 
 // The sum in floating point, in metres and seconds. It calls nothing of the real one's.

@@ -1,0 +1,72 @@
+// Why a run under lower speeds takes no less time.
+part of timing
+
+// Whether `low` is no higher, and is a stop for `station` only if `high` is too.
+spec fn is_no_easier(low: Permitted, high: Permitted, station: Size) -> Bool {
+  low.speed <= high.speed and if low.speed == 0 and low.cause == station { high == low }
+}
+
+proof fn a_harder_run_is_no_quicker(
+  low: [Permitted],
+  high: [Permitted],
+  station: Size,
+  acceleration: Acceleration,
+) {
+  require low.size == high.size
+  require every at in 0..low.size { is_no_easier(low[at], high[at], station) }
+  claim if run_time(low, station, acceleration) returns some(longer) {
+    if run_time(high, station, acceleration) returns time {
+      time is some(shorter) and shorter <= longer
+    }
+  }
+
+  prove every stop in 2..low.size {
+    if is_first_stop(low, stop) and low[stop].cause == station {
+      is_first_stop(high, stop)
+        and nanos_until(high, acceleration, stop) <= nanos_until(low, acceleration, stop)
+    }
+  } by {
+    if is_first_stop(low, stop) {
+      a_slower_train_takes_longer(low, high, acceleration, stop, stop)
+    }
+  }
+}
+
+proof fn a_slower_train_takes_longer(
+  low: [Permitted],
+  high: [Permitted],
+  acceleration: Acceleration,
+  stop: Size,
+  at: Size,
+) {
+  require low.size == high.size, is_first_stop(low, stop), stop > 1, at <= stop
+  require every i in 0..low.size { low[i].speed <= high[i].speed }
+  decreases at
+  claim square_at(low, acceleration, at) <= square_at(high, acceleration, at)
+  claim if 0 < at < stop { square_at(low, acceleration, at) > 0 }
+  claim nanos_until(high, acceleration, at) <= nanos_until(low, acceleration, at)
+
+  if at == 0 { return }
+  a_slower_train_takes_longer(low, high, acceleration, stop, at - 1)
+  prove square_at(low, acceleration, at) <= square_at(high, acceleration, at)
+  a_slower_metre_takes_longer(
+    square_at(low, acceleration, at - 1),
+    square_at(low, acceleration, at),
+    square_at(high, acceleration, at - 1),
+    square_at(high, acceleration, at),
+  )
+}
+
+proof fn a_slower_metre_takes_longer(
+  slow_entry: Square,
+  slow_exit: Square,
+  fast_entry: Square,
+  fast_exit: Square,
+) {
+  require slow_entry <= fast_entry, slow_exit <= fast_exit, slow_entry + slow_exit > 0
+  claim 0 < speed_at(slow_entry) + speed_at(slow_exit) <= speed_at(fast_entry) + speed_at(fast_exit)
+  claim metre_time(speed_at(fast_entry), speed_at(fast_exit))
+    <= metre_time(speed_at(slow_entry), speed_at(slow_exit))
+
+  prove speed_at(slow_entry) <= speed_at(fast_entry) and speed_at(slow_exit) <= speed_at(fast_exit)
+}
