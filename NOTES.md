@@ -41,10 +41,12 @@
 - The train's top speed is a limit like any other. Downhill, the permitted speed is below a limit by
   what the train would gain before its delay ends or its rear clears that limit.
 - A permitted speed of 0 means that the train has to stand with its brakes on.
-- The end of the line isn't a stop unless a restriction says so. A train that runs past it during
-  the delay keeps the slope and the limit that it had there, and has nothing to brake for afterward.
-- A new speed of 0 at the last metre gets no warning, whatever its cause. That may be an earlier stop
-  that the rear hasn't cleared, or a limit so low that a train would break it by rolling downhill.
+- The end of the line isn't a stop unless a restriction or a station says so. A train that runs past
+  it during the delay keeps the slope and the limit that it had there, and has nothing to brake for
+  afterward.
+- A new speed of 0 at the last metre gets no warning, whatever its cause. That may be a 0 km/h
+  restriction that the rear hasn't cleared, or a limit so low that a train would break it by rolling
+  downhill.
 - A `permille_behind_start` or an `acceleration_ms2` of null is the same as leaving it out. `stations`
   may be empty, but not null.
 - A train hasn't moved if the permitted speed is 0 a metre after its start. So a run between stations
@@ -60,7 +62,7 @@
   train on one of its surveyed slopes or on the slope behind 0 m. The first such slope is named.
 - A study is also refused for a number with too many decimal places, a field that isn't known, two
   restrictions with one name, or a restriction that goes beyond the line. If it has both a misplaced
-  station and a shared name, the complaint is about the station.
+  station and a shared name, the complaint is about the misplaced one.
 - A complaint numbers a list's entries from 0. If both `slopes` and `sections` have one that starts in
   the wrong place, it's about the list that comes first in the file.
 - Two names are one if they differ only in spacing, in how an accent was typed, or in characters that

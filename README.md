@@ -1,8 +1,8 @@
 # Braking Curve Comparison
 
 An offline study for engineers who review a metro design. For each metre of a line, it finds the
-highest speed from which a train can still slow for each restriction ahead, and marks where that's
-more or less than an older C module allows.
+highest speed from which a train can still slow for each restriction and station ahead, and marks
+where that's more or less than an older C module allows. It can time the runs between stations too.
 
 |                | The older module, in legacy/ | The new calculation               |
 |----------------|------------------------------|-----------------------------------|
@@ -28,10 +28,11 @@ Build it with `stet build`, which needs a C compiler. Keep tmp/main.foreign besi
 
     tmp/main examples/riverside.json
     tmp/main examples/riverside.json --step 1
+    tmp/main examples/stations.json
 
-It prints both speed profiles (every 100 m, or every `--step`), then the stretches, and then every
-position where the new speed exceeds the old. These are some of the example's stretches, with the
-speeds at their two ends:
+It prints both speed profiles (every 100 m, or every `--step`), then the stretches, then any run
+times, and then every position where the new speed exceeds the old. These are some of Riverside's
+stretches, with the speeds at their two ends:
 
     From    To           Old           New  Allows  By up to  Old set by          New set by
      458   699  80.0 to 40.3  69.4 to 38.4  less       -10.6  before River curve  before River curve
@@ -48,6 +49,7 @@ A study is a JSON file like examples/riverside.json, or `-` for standard input. 
 metres in the direction of travel, up to 1,000 km.
 
 - `train` has `length_m`, `top_speed_kmh` and `reaction_s` (up to 60, with two decimal places).
+  For run times, it needs `acceleration_ms2` too (0.01 to 5, with two decimal places).
 - `slopes` are as surveyed. Each has `from_m`, `to_m` and `permille`, which is negative downhill.
   They run from 0 to the end of the line, with no gaps.
 - `sections` cover the line in the same way, with the one slope that the older module has for each.
@@ -55,28 +57,59 @@ metres in the direction of travel, up to 1,000 km.
   train's length behind 0 m. The new calculation counts it like a surveyed slope that ends at 0 m, and
   the older module doesn't use it.
 - `restrictions` each have a `name`, `from_m`, `to_m` and `speed_kmh`. They may overlap, and come in
-  any order. A stopping point has a speed of 0.
+  any order. One with a speed of 0 holds until the rear clears it, like any other.
+- `stations` are optional. Each has a `name` and `at_m`, where the train's front stops. Each must be
+  on the line, and beyond the one listed before it. No two stations or restrictions may share a name.
 
 Speeds and slopes may have one decimal place. A study is refused at the first entry of `slopes` or
 `sections` that starts in the wrong place:
 
     braking: slopes[2] starts at 710 m, but should start at 700 m
 
+## Stations and run times
+
+The train calls at each station, and then leaves. In both calculations, a station at or ahead of the
+front counts as a 0 km/h restriction that's listed before the others, and one behind it doesn't count.
+So the report says "before Quay" and "at Quay", but never "clearing Quay". A restriction still holds
+across a station, until the rear clears it.
+
+With `acceleration_ms2` and at least two stations, the report times each run by both profiles:
+
+    Run times at the permitted speeds, in seconds
+    From   To    Metres    Old    New  Change
+    Mill   Quay     900   73.8   85.6   +11.8
+    Quay   Park     800   57.9   65.0    +7.1
+    Total          1700  131.7  150.6   +18.9
+
+**The times take acceleration as constant on any slope, and leave out time at platforms.** The
+acceleration changes no permitted speed, and `--step` changes no time.
+
+- The train starts at rest. Its speed v at each next metre is the lower of the permitted speed and
+  what it can reach from its speed u a metre earlier, by v² = u² + 2a. That takes 2/(u + v) seconds.
+- The run ends at the first metre after its start where the permitted speed is 0. Downhill, that may
+  be short of the station. The train has arrived if it has moved, is at most 10 m short, and the
+  second station is what's named there. Otherwise the time reads `blocked`.
+- Times are rounded up to 0.1 s. Change and Total go by the printed figures, so a blocked run has no
+  change, and blocks its column's total.
+
 ## The line's two ends
 
 The calculation knows only what the study gives, which limits it at each end. The report warns of
-each limit that applies, in this order, under its line of counts. The exit code stays 0.
+these two limits where they apply, in this order, under its line of counts. The exit code stays 0.
 
 Without `permille_behind_start`, only the part of the train that's past 0 m is counted. So speeds may
 be too high for the first train's length:
 
     Warning: no slope is given behind 0 m, so new speeds before 120 m may be too high.
 
-The end of the line isn't a stop unless a restriction makes it one, since a study may cover part of a
-longer line. So a forgotten buffer stop permits the top speed there. Whenever the new speed at the
-last metre is above 0, the report says:
+The end of the line isn't a stop unless a restriction or a station makes it one, since a study may
+cover part of a longer line. So a forgotten buffer stop permits the top speed there. Whenever the new
+speed at the last metre is above 0, the report says:
 
     Warning: the line doesn't end in a stop, and nothing beyond 1200 m is allowed for.
+
+There's a third limit, which gets no warning. **A study can't give a restriction behind 0 m,** though
+the rear may still be in one for the first train's length. To count it, start the survey earlier.
 
 ## What's proved
 
@@ -89,16 +122,27 @@ These hold for the new calculation, for any study and any rates that don't grow 
 - Each step of that model follows the equations of motion. It's rounded toward the lower speed, and
   by no more than a fixed amount, such as a microsecond. What the steps cost together is only tested.
 - No speed is above the train's top speed, or above a restriction that any part of the train is in.
+- The speed at each station is 0. Up to a station, each speed is the one that a 0 km/h restriction
+  there would give, so a train can still stop at it.
 - Lowering, lengthening or adding restrictions never raises the speed anywhere.
+- Nor does adding a station, and it changes no speed beyond its own position.
 - Nor does giving the slope behind 0 m, and it changes no speed from a train's length onward.
 - With that slope given, each speed is the one that the same line would get if it were surveyed from a
   train's length earlier, on that slope.
-- The restriction that's named for a speed would give that speed with no others on the line. If the
-  top speed is named, a line with no restrictions would.
-- Of limits that are equally low at one place, the top speed comes first, and then the first listed.
-  If a train would break them during its delay, the nearest comes before the first listed.
+- The restriction or station that's named for a speed would give that speed with no others on the
+  line. If the top speed is named, a line with neither would.
+- Of limits that are equally low at one place, the top speed comes first, then a station, and then
+  the first listed. If a train would break them during its delay, the nearest comes straight after
+  the top speed.
 - If a train 0.1 km/h faster would break a limit before its brakes come on, the first such limit is
   named, and not a braking curve. A limit also comes before a curve that exactly ties with it.
+
+These hold for the time of one run. Picking out each run and adding up the table are only tested.
+
+- A run is blocked exactly when the rule above says so. Otherwise its time is the sum of its metres'
+  times, rounded up to 0.1 s. Each metre's speed is rounded down, by under 0.00000000001 km/h, and
+  its time up, by under a nanosecond.
+- Lowering, lengthening or adding restrictions never shortens a new run time, or unblocks one.
 
 These hold for the comparison. They stop before the tables are laid out and printed.
 
@@ -119,9 +163,14 @@ These hold for the comparison. They stop before the tables are laid out and prin
 - That the nearest of equal limits is named where they give the same speed is tested on random lines,
   with the placeholder rates and descents up to 30 per mille. On a descent that's stronger than the
   brakes, a farther one may be named.
+- That both speeds and what's named for them are as if the stations ahead were 0 km/h restrictions,
+  and those behind didn't exist, is tested on random lines. The simulated train has to stop at each.
+- That a run time is less than 0.11 s above the exact sum, and never below it, is tested against a sum
+  in floating point, on random runs and on runs of 1,000 km.
+- That 1,000 stations take at most twice as long as 1,000 restrictions is tested on one 1,000 km line.
 - Nothing is proved about the C module. Its speeds and the restrictions that it names are tested
   against a plain version that uses the rates it reports, on random lines with several sections.
 - Every number and name in the printed tables and counts is tested against a plain version on random
   lines, and so is which warnings are printed. The layout, and reading a study, are tested on fixed
-  examples, and the complaint about a gap or an overlap on random lists too.
+  examples, and the complaints about a gap, an overlap or a misplaced station on random lists too.
 - The C module's rates are checked on every run. Which tables are refused is tested on random ones.

@@ -33,7 +33,7 @@ pub data Train {
 pub data Slope { from: Metres, to: Metres, rise: Permille }
   where from < to, "to_m must be beyond from_m"
 
-// It includes both ends, so a stopping point has `from == to` and a speed of 0.
+// It includes both ends, so a stop at one place has `from == to` and a speed of 0.
 pub data Restriction {
   name: Name,
   from: Metres,

@@ -167,6 +167,10 @@ test "stations are optional, and may be at either end of the line" {
   ]
 }
 
+test "the list of stations can't be null" {
+  expect complaint(`"slopes"`, `"stations": null, "slopes"`).contains("stations")
+}
+
 test "a station that's off the line is named, however far off it is" {
   at = each("-1", "1801", "1000001", "99999999999999999999", "-1e30")
   expect complaint_about(with_stations([("Mill", "0"), ("Quay", at)]))
