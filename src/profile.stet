@@ -266,7 +266,6 @@ pub proof fn tightening_never_blames_a_station(
     }
   }
 
-  the_whole_list_is_tightened(before, after)
   tightening_never_raises_a_speed(before, after, bands, front)
   if permitted_speeds(after, bands) returns lower
       and permitted_speeds(before, bands) returns higher {
@@ -323,8 +322,6 @@ pub proof fn a_station_lowers_speeds_only_up_to_itself(
     }
   }
 
-  the_list_has_both_kinds(study)
-  the_list_has_both_kinds(calling)
   a_harder_line_allows_no_more(calling, study, bands, front, 0)
   if front > added.at {
     a_harder_line_allows_no_more(study, calling, bands, front, 0)

@@ -100,7 +100,6 @@ pub fn run_time(speeds: [Permitted], station: Size, acceleration: Acceleration) 
 
   ahead = speeds[1..].find_where(here => here.speed == 0) else panic("a station's speed is 0")
   stop = ahead + 1
-  prove is_first_stop(speeds, stop)
   has_moved = stop > 1
   is_near = speeds.size - 1 - stop <= max_shortfall
   if not (has_moved and is_near and speeds[stop].cause == station) { return none }

@@ -196,35 +196,6 @@ proof fn nothing_beyond_a_stop_matters(
 proof fn the_whole_list_is_tightened(before: Study, after: Study) {
   require after.stations == before.stations, is_tightened(before.restrictions, after.restrictions)
   claim is_tightened(before.all_restrictions(), after.all_restrictions())
-
-  the_list_has_both_kinds(before)
-  the_list_has_both_kinds(after)
-}
-
-// Of the limits at one place, a station that comes first did before they were tightened.
-proof fn a_station_stays_first(
-  before: Study,
-  after: Study,
-  index: Size,
-  cause: Size?,
-  front: Size,
-  first: Size,
-  last: Size,
-) {
-  require after.stations == before.stations, is_tightened(before.restrictions, after.restrictions)
-  require index < after.stations.size
-  require track.comes_first(index, after.all_restrictions(), before.train, front, first, last)
-  require track.comes_first(cause, before.all_restrictions(), before.train, front, first, last)
-  claim cause == index
-
-  the_list_has_both_kinds(after)
-  prove before.all_restrictions()[index].is_station
-  named = cause else return
-  if named >= before.stations.size {
-    prove before.all_restrictions()[named] == before.restrictions[named - before.stations.size]
-  } else {
-    prove after.all_restrictions()[named].is_station
-  }
 }
 
 proof fn a_station_keeps_its_obstacle(
@@ -260,26 +231,8 @@ proof fn a_station_keeps_its_obstacle(
   the_whole_list_is_tightened(before, after)
   braking.a_harder_line_has_a_lower_curve(tight, loose, pulls, pulls, bands, front, 0)
   prove before.all_restrictions()[index] == after.all_restrictions()[index]
-  match met {
-    :curve(ahead) => {
-      prove every at, limit in tight {
-        if limit.cause == index { loose[at] == limit }
-      } by {
-        if limit.cause == index {
-          a_station_stays_first(before, after, index, loose[at].cause, at, at, at)
-        }
-      }
-
-      braking.a_curve_keeps_its_cause(tight, loose, pulls, bands, min(front + ahead, end))
-    }
-    :limit(ahead) => {
-      first = min(front + ahead, end)
-      prove every cause: Size? {
-        if is_cause(cause, met, front, high, before) { cause == index }
-      } by {
-        a_station_stays_first(before, after, index, cause, front, first, min(first + 1, end))
-      }
-    }
+  if met is :curve(ahead) {
+    braking.a_curve_keeps_its_cause(tight, loose, pulls, bands, min(front + ahead, end))
   }
 }
 
@@ -314,7 +267,6 @@ proof fn a_station_stays_named(
     a_station_keeps_its_obstacle(before, after, bands, front, index, met)
     reaction.a_speed_needs_only_its_obstacle(low[front..], high[front..], bands, delay, 0, met)
     prove permitted.speed == 0
-    the_whole_list_is_tightened(before, after)
     prove every other: Obstacle {
       if reaction.is_held_by(high[front..], bands, delay, 0, other) { other == met }
     } by {

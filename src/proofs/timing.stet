@@ -48,7 +48,6 @@ proof fn a_slower_train_takes_longer(
 
   if at == 0 { return }
   a_slower_train_takes_longer(low, high, acceleration, stop, at - 1)
-  prove square_at(low, acceleration, at) <= square_at(high, acceleration, at)
   a_slower_metre_takes_longer(
     square_at(low, acceleration, at - 1),
     square_at(low, acceleration, at),
