@@ -1,12 +1,11 @@
 # Notes
 
 ## Open questions for the owner
-- **Are the example run times in the ticket for stations a slip?** They disagree with its rule,
-  v² = u² + 2a, and each is what that gives at ten times `acceleration_ms2`. One has a train run 12 m
-  from rest to rest in 4.8 s at 1 m/s², which takes 4.9 s even with no braking. The program follows
-  the rule, so Mill to Quay takes 73.8 s and 85.6 s, where the ticket has 61.6 s and 74.6 s.
-- A run that ends up to 10 m short of its station has no time for those metres, and the next run
-  still starts at the station. Should the table mark such a run? For now, it doesn't.
+- **Should the tolerance shorten the list for review too?** The ticket for `--tolerance` has a small
+  difference count as the same "throughout the report". But SPEC.md has every position where the new
+  speed exceeds the old listed for review (rule 5), and the ticket doesn't name that rule. So it
+  stands: an excess within the tolerance is marked and counted as the same, and is still listed. A
+  report may then say "more at 0 positions" and have positions to review.
 
 ## Rules that must always hold
 1. From the permitted speed, a train can still slow for each restriction ahead, and the permitted
@@ -14,8 +13,9 @@
 2. Rounding always goes toward the lower speed.
 3. A restriction applies until the rear of the train has cleared it.
 4. Tightening a restriction never raises a permitted speed.
-5. Every position where the new speed exceeds the old is listed for review.
-6. Every stretch is marked truly as allowing more, less or the same, and names what governs it.
+5. Every position where the new speed exceeds the old is listed for review, whatever the tolerance.
+6. Every stretch is marked truly as allowing more, less or the same, and names what governs it. A
+   position is marked and counted as the same exactly when its speeds differ by at most the tolerance.
 7. Both calculations use the same braking rates.
 8. No speed is withheld for a gain that the train can't make. On slopes up to 40 per mille, the new
    speed is at most 0.5 km/h below the lowest true highest speed within 2 m either side.
@@ -29,12 +29,14 @@
 14. A station changes no speed beyond its own position, and never raises a new one.
 15. Tightening a restriction never shortens a new run time, or unblocks one.
 16. A run time is never below the exact sum of its metres' times, and is less than 0.11 s above it.
+17. The tolerance changes no speed, nothing that's named for a speed, no warning and no run time.
+18. Change and "By up to" give the real differences. Of equally wide ones, the first is given.
 
 ## Other rules
 - The braking rates in legacy/speed_table.c are placeholders, and have to be replaced before a study
   means anything about a real train. Rates that grow with speed are refused.
-- Speeds are compared at each whole metre, to 0.1 km/h, with no tolerance. So where the profiles
-  cross, there may be a few very short stretches.
+- Speeds are compared at each whole metre, to 0.1 km/h. So where their difference is close to the
+  tolerance, which is 0 unless it's given, there may be a few very short stretches.
 - A restriction includes both its ends, so it still applies when the rear is exactly at `to_m`.
 - During the delay, a train gains speed only while a descent is under it, and holds its speed
   elsewhere. A limit counts only where it applies.
@@ -51,6 +53,8 @@
   may be empty, but not null.
 - A train hasn't moved if the permitted speed is 0 a metre after its start. So a run between stations
   that are 1 m apart is always blocked.
+- A run that ends up to 10 m short of its station has no time for those metres, and isn't marked. The
+  next run still starts at the station.
 - A run time whose exact sum is a whole number of tenths, or under 0.002 s short of one, may be
   printed as the next tenth.
 - If limits give the same speed, the one that's named is the first that a train 0.1 km/h faster would

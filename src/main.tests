@@ -707,8 +707,7 @@ test "a station that shares a name or is out of order is refused by name" with s
   })
 }
 
-// The run times from here on were worked out separately, in floating point, from v² = u² + 2a. They
-// aren't the ones in the ticket for stations, which need ten times the acceleration (see NOTES.md).
+// The run times from here on were worked out separately, in floating point, from v² = u² + 2a.
 test "each run is timed by both profiles, and the printed times are added up" with scenarios {
   expect_report(study.parse(three_stations), 100, """
     Positions are of the train's front, in metres. Speeds are in km/h.
