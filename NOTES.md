@@ -37,6 +37,7 @@
   means anything about a real train. Rates that grow with speed are refused.
 - Speeds are compared at each whole metre, to 0.1 km/h. So where their difference is close to the
   tolerance, which is 0 unless it's given, there may be a few very short stretches.
+- A tolerance goes by its value, as a study's numbers do, so 0.50 and .5 are both taken as 0.5.
 - A restriction includes both its ends, so it still applies when the rear is exactly at `to_m`.
 - During the delay, a train gains speed only while a descent is under it, and holds its speed
   elsewhere. A limit counts only where it applies.

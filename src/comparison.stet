@@ -24,14 +24,17 @@ pub fn widest_difference(points: [Point]) -> Kmh {
   widest.difference()
 }
 
+// The widest difference, in either direction, that still counts as the same.
+pub type Tolerance = Kmh where 0 <= it <= 5
+
 // What the new calculation allows, beside the older module.
 pub type Change = more | less | same
 
-fn Point.change(self) -> Change {
-  claim (result is :more) == (@newer.speed > @older.speed)
-  claim (result is :less) == (@newer.speed < @older.speed)
+fn Point.change(self, tolerance: Tolerance) -> Change {
+  claim (result is :more) == (@newer.speed > @older.speed + tolerance)
+  claim (result is :less) == (@newer.speed < @older.speed - tolerance)
 
-  if @difference() > 0 { :more } else if @difference() < 0 { :less } else { :same }
+  if @difference().abs() <= tolerance { :same } else if @difference() > 0 { :more } else { :less }
 }
 
 // What sets a speed. A restriction is given by its index, and by where it is from the train's
@@ -70,18 +73,24 @@ pub spec fn is_true_of(
   point: Point,
   restrictions: [Restriction],
   front: Int,
+  tolerance: Tolerance,
 ) -> Bool {
-  (marking.change is :more) == (point.newer.speed > point.older.speed)
-    and (marking.change is :less) == (point.newer.speed < point.older.speed)
+  (marking.change is :more) == (point.newer.speed > point.older.speed + tolerance)
+    and (marking.change is :less) == (point.newer.speed < point.older.speed - tolerance)
     and governs(marking.older, point.older, restrictions, front)
     and governs(marking.newer, point.newer, restrictions, front)
 }
 
-fn marking_at(point: Point, restrictions: [Restriction], front: Int) -> Marking {
-  claim is_true_of(result, point, restrictions, front)
+fn marking_at(
+  point: Point,
+  restrictions: [Restriction],
+  front: Int,
+  tolerance: Tolerance,
+) -> Marking {
+  claim is_true_of(result, point, restrictions, front, tolerance)
 
   Marking {
-    change: point.change(),
+    change: point.change(tolerance),
     older: governor(point.older, restrictions, front),
     newer: governor(point.newer, restrictions, front),
   }
@@ -90,7 +99,11 @@ fn marking_at(point: Point, restrictions: [Restriction], front: Int) -> Marking 
 // A run of positions that have the same marking, including both ends.
 pub data Stretch { from: Size, to: Size, marking: Marking }
 
-pub fn stretches(points: [Point], restrictions: [Restriction]) -> List<Stretch> {
+pub fn stretches(
+  points: [Point],
+  restrictions: [Restriction],
+  tolerance: Tolerance,
+) -> List<Stretch> {
   require points.size > 0
 
   // They cover the line with no gap or overlap, and each is as long as it can be.
@@ -102,13 +115,13 @@ pub fn stretches(points: [Point], restrictions: [Restriction]) -> List<Stretch> 
   // A stretch's marking is true of every position in it.
   claim every stretch in result {
     stretch.from <= stretch.to < points.size and every at in stretch.from..=stretch.to {
-      is_true_of(stretch.marking, points[at], restrictions, at)
+      is_true_of(stretch.marking, points[at], restrictions, at, tolerance)
     }
   }
 
   var found = List<Stretch>()
   for at, point in points {
-    marking = marking_at(point, restrictions, at)
+    marking = marking_at(point, restrictions, at, tolerance)
     if found.last()?.marking == marking {
       found[found.size - 1].to = at
     } else {
@@ -119,6 +132,7 @@ pub fn stretches(points: [Point], restrictions: [Restriction]) -> List<Stretch> 
   found
 }
 
+// This takes no tolerance, since even an excess that counts as the same has to be reviewed.
 pub fn positions_to_review(points: [Point]) -> List<Size> {
   claim every at, point in points { result.has(at) == (point.newer.speed > point.older.speed) }
   claim every at in result { at < points.size }
@@ -126,7 +140,7 @@ pub fn positions_to_review(points: [Point]) -> List<Size> {
 
   var positions = List<Size>()
   for at, point in points {
-    if point.change() is :more { positions.push(at) }
+    if point.difference() > 0 { positions.push(at) }
   }
 
   positions

@@ -1,4 +1,4 @@
-// braking STUDY [--step METRES]
+// braking STUDY [--step METRES] [--tolerance KMH]
 import cli
 import io
 import system
@@ -10,11 +10,14 @@ import ./study { InvalidStudy }
 
 // Compares a metro line's permitted speeds with those of the older module.
 data Options {
-  file: cli.FileOrDash,     // a JSON file, or - for standard input
-  step: report.Step = 100,  // the distance between rows of the speed profiles
+  file: cli.FileOrDash,                 // a JSON file, or - for standard input
+  step: report.Step = 100,              // the distance between rows of the speed profiles
+  tolerance: comparison.Tolerance = 0,  // the widest difference that counts as the same
 }
 
-Options is cli.Cli { file as "STUDY", step as "--step METRES" }
+Options is cli.Cli {
+  file as "STUDY", step as "--step METRES", tolerance as "--tolerance KMH"
+}
 
 fn run(options: Options) -> Text {
   // The new calculation gets the older module's rates, and both get the study that was read.
@@ -24,19 +27,22 @@ fn run(options: Options) -> Text {
 
   claim before Legacy.profile(given) { study.parse returned given }
 
-  // The two profiles aren't swapped, and the report is of them and of that study.
+  // The two profiles aren't swapped, and the report is of them, that study and the user's
+  // tolerance.
   claim before comparison.pair(first, second) {
     Legacy.profile returned first and profile.permitted_speeds returned second
   }
 
-  claim before report.render(points, given, _) {
-    comparison.pair returned points and study.parse returned given
+  claim before report.render(points, given, _, tolerance) {
+    comparison.pair returned points
+      and study.parse returned given
+      and tolerance == options.tolerance
   }
 
   line = study.parse(io.reader_or_stdin(options.file.path()).read_all())
   newer = profile.permitted_speeds(line, legacy.braking_rates())
   older = Legacy.profile(line)
-  report.render(comparison.pair(older, newer), line, options.step)
+  report.render(comparison.pair(older, newer), line, options.step, options.tolerance)
 }
 
 fn main() -> u8 {

@@ -940,3 +940,30 @@ test "a new run time may be the shorter, and comes before the review list" with 
 
     """)
 }
+
+test "every tolerance from 0.1 to 5 is printed with one decimal place" with scenarios {
+  tenths = each(1..=50)
+  printed = "{tenths / 10}.{tenths % 10}"
+  with_tool(() => {
+    outcome = run_command("- --tolerance {printed.trim_suffix(".0")}", input: short_climb("0"))
+    expect outcome.exit_code == 0
+    expect outcome.stdout.lines()[2] == "The tolerance is {printed} km/h."
+  })
+}
+
+test "a tolerance goes by its value, however it's written" with scenarios {
+  typed = each("0.50", ".5")
+  with_tool(() => {
+    expect run_command("riverside.json --tolerance {typed}")
+      == run_command("riverside.json --tolerance 0.5")
+  })
+}
+
+test "any other tolerance is a wrong option" with scenarios {
+  typed = each("5.1", "0.25", "-0.1", "0,5", "nan", "99999999999999999999", "")
+  with_tool(() => {
+    outcome = run_command("riverside.json --tolerance {typed}")
+    expect outcome.exit_code == 2 and outcome.stdout == ""
+    expect outcome.stderr.starts_with("braking: --tolerance ")
+  })
+}

@@ -1,17 +1,17 @@
 // Prints a comparison as plain-text tables.
 import unicode
-import ./comparison { Change, Governor, Point, Stretch }
+import ./comparison { Change, Governor, Point, Stretch, Tolerance }
 import ./study { Acceleration, Restriction, Speed, Station, Study }
 import ./timing { Time }
 
 // The metres between rows of the speed profiles.
 pub type Step = Int where it >= 1
 
-pub fn render(points: [Point], study: Study, step: Step) -> Text {
+pub fn render(points: [Point], study: Study, step: Step, tolerance: Tolerance) -> Text {
   restrictions = study.all_restrictions()
-  stretches = comparison.stretches(points, restrictions)
+  stretches = comparison.stretches(points, restrictions, tolerance)
   var parts: List<Text> = [
-    summary(stretches) + warnings(points, study),
+    summary(stretches) + tolerance_line(tolerance) + warnings(points, study),
     profile_table(points, step),
     stretch_table(stretches, points, restrictions),
   ]
@@ -34,6 +34,10 @@ fn summary(stretches: [Stretch]) -> Text {
   same = count_positions(stretches, :same).with_commas()
   "Positions are of the train's front, in metres. Speeds are in km/h.\n"
     + "The new calculation allows more at {more}, less at {less} and the same at {same}.\n"
+}
+
+fn tolerance_line(tolerance: Tolerance) -> Text {
+  if tolerance > 0 { "The tolerance is {tolerance} km/h.\n" } else { "" }
 }
 
 // What the study doesn't say about the track beyond the line's two ends.
