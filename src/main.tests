@@ -107,6 +107,10 @@ fn plain_change(tenths: Int) -> Text {
   "{sign}{tenths.abs() / 10}.{tenths.abs() % 10}"
 }
 
+fn plain_mark(tenths: Int, tolerance: Int) -> Text {
+  if tenths > tolerance { "MORE" } else if tenths < -tolerance { "less" } else { "same" }
+}
+
 fn plain_cause(line: Study, speeds: [Permitted], at: Int) -> Text {
   index = speeds[at].cause else return "top speed"
   if line.stations.get(index) is some(stop) {
@@ -124,8 +128,9 @@ fn plain_stretches(
   older: [Permitted],
   newer: [Permitted],
   changes: [Int],
+  tolerance: Int,
 ) -> List<Text> {
-  marks = changes.map(change => Text(["less", "same", "MORE"][change.sign() + 1]))
+  marks = changes.map(change => plain_mark(change, tolerance))
   causes = List.filled_by(
     changes.size,
     at => "{plain_cause(line, older, at)} {plain_cause(line, newer, at)}",
@@ -170,6 +175,7 @@ test "both profiles are printed, with each warning, stretch and position to revi
   drawn = if each(false, true) { crowded_line(seed) } else { random_line(seed) }
   line = if each(false, true) { samples.with_stations(drawn, seed) } else { drawn }
   step = each(1, 2 + Int(seed % 200))
+  tolerance = each(0, 1 + Int(seed % 50))  // In tenths, like the changes.
   older = Legacy.profile(line)
   newer = profile.permitted_speeds(line, legacy.braking_rates())
   changes = List.filled_by(newer.size, at => newer[at].speed.units - older[at].speed.units)
@@ -180,17 +186,21 @@ test "both profiles are printed, with each warning, stretch and position to revi
     if change > 0 { higher.push("{row} {plain_cause(line, newer, at)}") }
   }
 
-  less = changes.count(change => change < 0).with_commas()
-  same = changes.count(change => change == 0).with_commas()
+  more = changes.count(change => change > tolerance).with_commas()
+  less = changes.count(change => change < -tolerance).with_commas()
+  same = changes.count(change => change.abs() <= tolerance).with_commas()
+  typed = "{tolerance / 10}.{tolerance % 10}"
+  var under_counts = plain_warnings(line, newer)
+  if tolerance > 0 { under_counts.insert(0, "The tolerance is {typed} km/h.") }
   with_tool(() => {
-    printed = run_command("- --step {step}", input: json.encode(line)).stdout
+    printed = run_command("- --step {step} --tolerance {typed}", input: json.encode(line)).stdout
     [summary, profiles, stretches, review] =
       printed.split_text("\n\n").list() else panic("a report has four parts")
-    expect summary.contains("more at {higher.size.with_commas()} position")
+    expect summary.contains("more at {more} position")
     expect summary.lines()[1].ends_with("less at {less} and the same at {same}.")
-    expect summary.lines()[2..].join("\n") == plain_warnings(line, newer).join("\n")
+    expect summary.lines()[2..].join("\n") == under_counts.join("\n")
     expect rows_in(profiles) == sampled
-    expect rows_in(stretches) == plain_stretches(line, older, newer, changes)
+    expect rows_in(stretches) == plain_stretches(line, older, newer, changes, tolerance)
     expect rows_in(review) == higher
     expect review.starts_with("For review: nothing") == higher.is_empty()
   })
@@ -262,6 +272,20 @@ test "each run is printed with its times, and acceleration changes nothing else"
     }
 
     expect rows[rows.size - 1].join(" ") == "Total {metres} {plain_times(old_total, new_total)}"
+  })
+}
+
+test "a tolerance changes no warning, profile, run time or position to review" (seed: u64)
+    with scenarios {
+  input = json.encode(samples.timed_line(samples.gentle_line(seed), seed))
+  tolerance = Kmh.units(1 + Int(seed % 50))
+  with_tool(() => {
+    without = run_command("- --step 1", input: input).stdout
+    tolerant = run_command("- --step 1 --tolerance {tolerance}", input: input).stdout
+    (before, after) = (without.split_text("\n\n").list(), tolerant.split_text("\n\n").list())
+    expect after[0].lines()[3..] == before[0].lines()[2..]
+    expect after[1..].filter(printed => not printed.starts_with("Stretches"))
+      == before[1..].filter(printed => not printed.starts_with("Stretches"))
   })
 }
 
