@@ -20,6 +20,13 @@ pub fn widest_difference(points: [Point]) -> Kmh {
     (point.newer.speed - point.older.speed).abs() <= result.abs()
   }
 
+  // Of equally wide differences, it's the first.
+  claim any at, point in points {
+    result == point.newer.speed - point.older.speed and every earlier in points[..at] {
+      (earlier.newer.speed - earlier.older.speed).abs() < result.abs()
+    }
+  }
+
   widest = points.max_by(point => point.difference().abs()) else panic("a stretch isn't empty")
   widest.difference()
 }
