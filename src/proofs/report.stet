@@ -18,7 +18,6 @@ proof fn same_stretches_add_up(stretches: [Stretch], points: [Point], tolerance:
     same_stretches_add_up(stretches[..stretches.size - 1], points, tolerance)
   }
 
-  prove points[..last.to + 1] == points[..last.from] + points[last.from..last.to + 1]
   prove points[last.from..last.to + 1].count(point => is_within(point, tolerance))
     == if last.marking.change is :same { last.to - last.from + 1 } else { 0 }
 }
