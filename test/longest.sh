@@ -19,3 +19,8 @@ awk 'BEGIN {
 # new calculation leaves room for the speed that a train gains downhill.
 grep -qF 'allows more at 1,000,000 positions, less at 1 and the same at 0.' out
 [ "$(sed '1,/^For review/d' out | grep -c ' +')" = 1000000 ]
+
+# The widest tolerance covers just the last two metres, and takes nothing off the list for review.
+"$PROGRAM" study.json --step 1 --tolerance 5 > tolerant
+grep -qF 'allows more at 999,999 positions, less at 0 and the same at 2.' tolerant
+[ "$(sed '1,/^For review/d' tolerant | cksum)" = "$(sed '1,/^For review/d' out | cksum)" ]
