@@ -28,6 +28,7 @@ Build it with `stet build`, which needs a C compiler. Keep tmp/main.foreign besi
 
     tmp/main examples/riverside.json
     tmp/main examples/riverside.json --step 1
+    tmp/main examples/riverside.json --tolerance 0.5
     tmp/main examples/stations.json
 
 It prints both speed profiles (every 100 m, or every `--step`), then the stretches, then any run
@@ -42,6 +43,22 @@ stretches, with the speeds at their two ends:
 
 It exits with 0 after a report, 1 for a study that it refuses, 2 for a wrong option, a file that it
 can't read or braking rates that it can't use, and 3 if the report couldn't be written.
+
+## A tolerance for small differences
+
+With `--tolerance KMH`, a position is marked and counted as the same if its two printed speeds differ
+by no more than that, in either direction. It's from 0 to 5, with up to one decimal place, and is 0
+if it's left out. One above 0 is printed under the line of counts, above any warnings:
+
+    The new calculation allows more at 208 positions, less at 888 and the same at 705.
+    The tolerance is 0.5 km/h.
+
+Change and "By up to" still give the real differences, so a stretch may read "same" by up to -0.3. Of
+equally wide differences, the first is given. The tolerance changes no speed, nothing that's named
+for a speed, no warning and no run time.
+
+**Every position where the new speed exceeds the old is still listed for review,** even one that
+counts as the same. So that list may have more rows than the count of "more".
 
 ## A study
 
@@ -149,8 +166,11 @@ These hold for the comparison. They stop before the tables are laid out and prin
 - Both calculations get the same study, and the new one gets the rates that the C module reports.
   Their two profiles are compared the right way round.
 - The stretches cover the line with no gap or overlap. At every position in each, more, less or same
-  is true, and so are the restrictions that it gives for both speeds, and before, at or clearing.
-- The widest difference that's found for a run of positions is one of theirs, and none is wider.
+  is true at the given tolerance, so a wider difference is never marked as the same. At any tolerance,
+  the restrictions that it gives for both speeds are true, and so is before, at or clearing.
+- The count of "same" is the number of positions whose speeds differ by no more than the tolerance.
+- The widest difference that's found for a run of positions is one of theirs, and none is wider. Of
+  equally wide ones, it's the first.
 - The table for review has one row for each position where the new speed exceeds the old, in order
   and with both speeds, and has no others.
 
@@ -171,6 +191,9 @@ These hold for the comparison. They stop before the tables are laid out and prin
 - Nothing is proved about the C module. Its speeds and the restrictions that it names are tested
   against a plain version that uses the rates it reports, on random lines with several sections.
 - Every number and name in the printed tables and counts is tested against a plain version on random
-  lines, and so is which warnings are printed. The layout, and reading a study, are tested on fixed
-  examples, and the complaints about a gap, an overlap or a misplaced station on random lists too.
+  lines and tolerances, and so is which warnings are printed. The layout, and reading a study, are
+  tested on fixed examples, and the complaints about a gap, an overlap or a misplaced station on
+  random lists too.
+- That the tolerance changes no printed speed, name, warning, run time or row for review is tested on
+  random lines.
 - The C module's rates are checked on every run. Which tables are refused is tested on random ones.
