@@ -130,29 +130,32 @@ the rear may still be in one for the first train's length. To count it, start th
 
 ## What's proved
 
-These hold for the new calculation, for any study and any rates that don't grow with speed.
+The proofs begin once a study has been read, and end before the report is put together. Reading the
+study, and printing each answer in its right place with the right words, are only tested.
+
+These hold for the new calculation, for any study and any rates that it accepts.
 
 - Each speed is the highest, in steps of 0.1 km/h, from which a train can run for the reaction delay
-  and then brake to keep every limit ahead. That's in a cautious model, which runs through the delay
-  a metre at a time, ends it to the millimetre and brakes a millimetre at a time (`can_react` in
-  src/reaction.stet and `can_brake` in src/braking.stet).
-- Each step of that model follows the equations of motion. It's rounded toward the lower speed, and
-  by no more than a fixed amount, such as a microsecond. What the steps cost together is only tested.
+  and then brake to keep every limit ahead. That's in a cautious model, which moves the train in steps
+  of at most a metre (`can_react` in src/reaction.stet and `can_brake` in src/braking.stet).
+- Each step follows the equations of motion, except that a climb doesn't slow the train during the
+  delay. It's rounded toward the lower speed, by no more than a fixed amount, such as a microsecond.
+  How much speed the rounding costs in all is only tested.
 - No speed is above the train's top speed, or above a restriction that any part of the train is in.
 - The speed at each station is 0. Up to a station, each speed is the one that a 0 km/h restriction
   there would give, so a train can still stop at it.
 - Lowering, lengthening or adding restrictions never raises the speed anywhere.
-- Nor does adding a station, and it changes no speed beyond its own position.
-- Nor does giving the slope behind 0 m, and it changes no speed from a train's length onward.
+- Adding a station never raises a speed, and changes none beyond its own position.
+- Giving the slope behind 0 m never raises a speed, and changes none from a train's length onward.
 - With that slope given, each speed is the one that the same line would get if it were surveyed from a
   train's length earlier, on that slope.
 - The restriction or station that's named for a speed would give that speed with no others on the
   line. If the top speed is named, a line with neither would.
-- Of limits that are equally low at one place, the top speed comes first, then a station, and then
-  the first listed. If a train would break them during its delay, the nearest comes straight after
-  the top speed.
-- If a train 0.1 km/h faster would break a limit before its brakes come on, the first such limit is
-  named, and not a braking curve. A limit also comes before a curve that exactly ties with it.
+- If a train 0.1 km/h faster would break a limit during its delay, the first such limit is named,
+  rather than one that it would have to brake for later.
+- Of equally low limits at one place, the top speed is named first, then a station, and then the first
+  listed restriction. But of stations and restrictions that a train would break together during its
+  delay, the nearest is named. A limit also wins an exact tie with the braking curve for a later one.
 
 These hold for the time of one run. Picking out each run and adding up the table are only tested.
 
@@ -161,16 +164,19 @@ These hold for the time of one run. Picking out each run and adding up the table
   its time up, by under a nanosecond.
 - Lowering, lengthening or adding restrictions never shortens a new run time, or unblocks one.
 
-These hold for the comparison. They stop before the tables are laid out and printed.
+These hold for the comparison, at any tolerance. That the marks and counts use the tolerance that you
+gave is only tested.
 
 - Both calculations get the same study, and the new one gets the rates that the C module reports.
   Their two profiles are compared the right way round.
-- The stretches cover the line with no gap or overlap. At every position in each, more, less or same
-  is true at the given tolerance, so a wider difference is never marked as the same. At any tolerance,
-  the restrictions that it gives for both speeds are true, and so is before, at or clearing.
+- The stretches cover the line with no gap or overlap. Each one's mark of more, less or same is true
+  at every position in it, so a difference wider than the tolerance is never marked as the same.
+- A stretch names what each calculation named at every position in it, and rightly says whether the
+  train is before, at or clearing that.
 - The count of "same" is the number of positions whose speeds differ by no more than the tolerance.
-- The widest difference that's found for a run of positions is one of theirs, and none is wider. Of
-  equally wide ones, it's the first.
+  The counts of "more" and "less" are only tested.
+- "By up to" is the widest difference among the positions that are searched, and the first if several
+  are equally wide. That those are exactly the stretch's positions is only tested.
 - The table for review has one row for each position where the new speed exceeds the old, in order
   and with both speeds, and has no others.
 
@@ -188,8 +194,9 @@ These hold for the comparison. They stop before the tables are laid out and prin
 - That a run time is less than 0.11 s above the exact sum, and never below it, is tested against a sum
   in floating point, on random runs and on runs of 1,000 km.
 - That 1,000 stations take at most twice as long as 1,000 restrictions is tested on one 1,000 km line.
-- Nothing is proved about the C module. Its speeds and the restrictions that it names are tested
-  against a plain version that uses the rates it reports, on random lines with several sections.
+- Nothing is proved about the C module, or the C that passes it the study and reads its rates. Its
+  speeds and the restrictions that it names are tested against a plain version that uses the rates it
+  reports, on random lines with several sections.
 - Every number and name in the printed tables and counts is tested against a plain version on random
   lines and tolerances, and so is which warnings are printed. The layout, and reading a study, are
   tested on fixed examples, and the complaints about a gap, an overlap or a misplaced station on
