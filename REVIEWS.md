@@ -15,7 +15,7 @@
         "restrictions": [],
         "stations": [{"name": "Mill", "at_m": 0}, {"name": "Quay", "at_m": 1000}]}
 
-   The old time is 69.0 s, and the new is 159.5. With -18 for each -17, the new time is 88.5, so the
+   The old time is 68.9 s, and the new is 159.5. With -18 for each -17, the new time is 88.5, so the
    steeper line looks 71 s quicker. At -17, the new speed at 999 m is 0.1 km/h, and 2/(u + v) gives
    72 s for the last metre. At -18 it's 0, and that metre isn't timed. Both times are what the rule
    asks for. With a 2 s delay, the same jump is between -33.0 (158.4 s) and -33.1 (86.9 s).
