@@ -5,7 +5,8 @@ import server/scenarios { CommandResult, run_command }
 import ./legacy { Row }
 import ./samples { crowded_line, limit, line_of, random_line }
 import ./study {
-  Acceleration, Kmh, Seconds, Metres, Permitted, Restriction, Slope, Station, Study, Train,
+  Acceleration, Kmh, Seconds, Metres, Permille, Permitted, Restriction, Slope, Station, Study,
+  Train,
 }
 
 const riverside: Str = embed "../examples/riverside.json"
@@ -906,6 +907,122 @@ test "one that has to stop more than 10 m short is blocked" with scenarios {
     From   To    Metres   Old      New  Change
     Mill   Quay     500  49.1  blocked       -
     Total           500  49.1  blocked       -
+
+    For review: nothing, since the new speed never exceeds the old
+
+    """)
+}
+
+// A line on one slope, which both calculations are given, and which goes on behind 0 m.
+fn even_slope(train: Train, end: Metres, rise: Permille, restrictions: List<Restriction>) -> Study {
+  line = line_of(train, [(end, rise)], restrictions)
+  Study { ..line, sections: line.slopes, rise_behind: rise }
+}
+
+fn kilometre_to_quay(rise: Permille) -> Study {
+  train = Train { length: 90, top_speed: 80, reaction: 3, acceleration: 1 }
+  Study { ..even_slope(train, 1000, rise, []), stations: mill_and_quay(0, 1000) }
+}
+
+test "a last metre from 0.1 km/h takes no longer than a crawl" with scenarios {
+  expect_report(kilometre_to_quay(-17), 333, """
+    Positions are of the train's front, in metres. Speeds are in km/h.
+    The new calculation allows more at 0 positions, less at 999 and the same at 2.
+
+    Speed profiles, every 333 m
+      At   Old   New  Change
+       0   0.0   0.0     0.0
+     333  80.0  78.1    -1.9
+     666  80.0  72.2    -7.8
+     999   4.9   0.1    -4.8
+    1000   0.0   0.0     0.0
+
+    Stretches
+    From    To           Old           New  Allows  By up to  Old set by   New set by
+       0     0   0.0 to  0.0   0.0 to  0.0  same         0.0  at Mill      at Mill
+       1   606  80.0 to 80.0  78.1 to 78.1  less        -1.9  top speed    top speed
+     607   671  80.0 to 80.0  78.0 to 71.7  less        -8.3  top speed    before Quay
+     672   999  79.9 to  4.9  71.6 to  0.1  less       -10.0  before Quay  before Quay
+    1000  1000   0.0 to  0.0   0.0 to  0.0  same         0.0  at Quay      at Quay
+
+    Run times at the permitted speeds, in seconds
+    From   To    Metres   Old   New  Change
+    Mill   Quay    1000  68.9  88.1   +19.2
+    Total          1000  68.9  88.1   +19.2
+
+    For review: nothing, since the new speed never exceeds the old
+
+    """)
+}
+
+test "a steeper line, on which the train stops a metre short, takes longer" with scenarios {
+  expect_report(kilometre_to_quay(-18), 333, """
+    Positions are of the train's front, in metres. Speeds are in km/h.
+    The new calculation allows more at 0 positions, less at 999 and the same at 2.
+
+    Speed profiles, every 333 m
+      At   Old   New  Change
+       0   0.0   0.0     0.0
+     333  80.0  78.0    -2.0
+     666  80.0  71.7    -8.3
+     999   4.9   0.0    -4.9
+    1000   0.0   0.0     0.0
+
+    Stretches
+    From    To           Old           New  Allows  By up to  Old set by   New set by
+       0     0   0.0 to  0.0   0.0 to  0.0  same         0.0  at Mill      at Mill
+       1   601  80.0 to 80.0  78.0 to 78.0  less        -2.0  top speed    top speed
+     602   666  80.0 to 80.0  77.9 to 71.7  less        -8.3  top speed    before Quay
+     667   999  80.0 to  4.9  71.6 to  0.0  less       -10.0  before Quay  before Quay
+    1000  1000   0.0 to  0.0   0.0 to  0.0  same         0.0  at Quay      at Quay
+
+    Run times at the permitted speeds, in seconds
+    From   To    Metres   Old   New  Change
+    Mill   Quay    1000  69.1  88.5   +19.4
+    Total          1000  69.1  88.5   +19.4
+
+    For review: nothing, since the new speed never exceeds the old
+
+    """)
+}
+
+test "a restriction that's slower than a crawl counts in full until the last 20 m" with scenarios {
+  train = Train { length: 10, top_speed: 40, reaction: 1.5, acceleration: 1 }
+  washer = Restriction { name: "Washer", from: 165, to: 175, speed: 0.5 }
+  line = Study { ..even_slope(train, 200, 0, [washer]), stations: mill_and_quay(0, 200) }
+  expect_report(line, 20, """
+    Positions are of the train's front, in metres. Speeds are in km/h.
+    The new calculation allows more at 0 positions, less at 99 and the same at 102.
+
+    Speed profiles, every 20 m
+     At   Old   New  Change
+      0   0.0   0.0     0.0
+     20  40.0  40.0     0.0
+     40  40.0  40.0     0.0
+     60  40.0  40.0     0.0
+     80  40.0  40.0     0.0
+    100  40.0  36.9    -3.1
+    120  35.3  30.3    -5.0
+    140  26.7  21.4    -5.3
+    160  11.9   7.4    -4.5
+    180  23.9   0.5   -23.4
+    200   0.0   0.0     0.0
+
+    Stretches
+    From   To           Old           New  Allows  By up to  Old set by     New set by
+       0    0   0.0 to  0.0   0.0 to  0.0  same         0.0  at Mill        at Mill
+       1   89  40.0 to 40.0  40.0 to 40.0  same         0.0  top speed      top speed
+      90  106  40.0 to 40.0  39.9 to 35.1  less        -4.9  top speed      before Washer
+     107  164  39.8 to  5.4  34.7 to  2.0  less        -5.4  before Washer  before Washer
+     165  175   0.5 to  0.5   0.5 to  0.5  same         0.0  at Washer      at Washer
+     176  185  26.2 to 20.7   0.5 to  0.5  less       -25.7  before Quay    clearing Washer
+     186  199  20.0 to  5.3  14.9 to  2.0  less        -5.1  before Quay    before Quay
+     200  200   0.0 to  0.0   0.0 to  0.0  same         0.0  at Quay        at Quay
+
+    Run times at the permitted speeds, in seconds
+    From   To    Metres    Old    New  Change
+    Mill   Quay     200  107.0  168.7   +61.7
+    Total           200  107.0  168.7   +61.7
 
     For review: nothing, since the new speed never exceeds the old
 
