@@ -277,6 +277,43 @@ pub proof fn tightening_never_blames_a_station(
   }
 }
 
+// Whether `after` is `before` with slopes that are at least as far downhill at every metre, however
+// they're divided, and no other change that the new speeds depend on.
+pub spec fn only_steepens(before: Study, after: Study, bands: Bands) -> Bool {
+  after.train == before.train
+    and after.restrictions == before.restrictions
+    and after.stations == before.stations
+    and line_end(after.slopes) == line_end(before.slopes)
+    and rates_cover(before, bands)
+    and rates_cover(after, bands)
+    and every gentle in before.slopes {
+      every steep in after.slopes {
+        if steep.from < gentle.to and gentle.from < steep.to { steep.rise <= gentle.rise }
+      }
+    }
+    and if before.rise_behind is some(gentle) {
+      after.rise_behind is some(steep) and steep <= gentle
+    }
+}
+
+pub proof fn a_steeper_descent_never_raises_a_speed(
+  before: Study,
+  after: Study,
+  bands: Bands,
+  front: Size,
+) {
+  require only_steepens(before, after, bands), front <= line_end(before.slopes)
+  claim if permitted_speeds(after, bands) returns lower {
+    if permitted_speeds(before, bands) returns higher { lower[front].speed <= higher[front].speed }
+  }
+
+  prove every at, pull in pulls_of(before) { pulls_of(after)[at] >= pull } by {
+    a_steeper_descent_pulls_harder(before, after, bands, at)
+  }
+
+  a_harder_line_allows_no_more(after, before, bands, front, 0)
+}
+
 pub proof fn the_slope_behind_never_raises_a_speed(study: Study, bands: Bands, front: Size) {
   require rates_cover(study, bands), front <= line_end(study.slopes)
 

@@ -1,6 +1,6 @@
 import random
 import ./samples { crowded_line, gentle_line, limit, random_line, rates_for, timed_line }
-import ./study { Kmh }
+import ./study { Kmh, Permille }
 
 // A run that permits these speeds between its two stations. The second is named everywhere.
 fn run_of(speeds: [Speed]) -> List<Permitted> {
@@ -115,5 +115,30 @@ test "tightening a restriction never shortens a new run time, or unblocks one" (
     }
 
     loose = tight
+  }
+}
+
+// A steeper descent moves the place where a train has to stop for a station. So the descents are
+// steepened a little at a time, up to 110 per mille, which today's rates still hold a train on.
+test "a steeper descent never shortens a new run time" (seed: u64) {
+  drawn = [random_line(seed), gentle_line(seed), crowded_line(seed)][each(0..3)]
+  var rng = random.new(~seed), line = timed_line(drawn, seed), steps = List<Study>()
+  line.restrictions.truncate(rng.below(4))
+  for _ in 0..8 {
+    steps.push(line)
+    drop = Permille.units(1 + rng.below([10, 100][rng.below(2)]))
+    for edit slope in line.slopes {
+      if rng.below(4) > 0 { slope.rise = max(slope.rise - drop, -110) }
+    }
+
+    line.rise_behind = line.rise_behind.map(rise => max(rise - drop, -110))
+  }
+
+  bands = if rng.below(2) == 0 { rates_for(line, seed) } else { legacy.braking_rates() }
+  times = steps.map(step => new_times(step, bands))
+  for step in 1..times.size {
+    for index, time in times[step] {
+      if (times[step - 1][index], time) is (some(gentle), some(steep)) { expect gentle <= steep }
+    }
   }
 }

@@ -111,6 +111,19 @@ proof fn a_harder_line_allows_no_more(
   )
 }
 
+proof fn a_steeper_descent_pulls_harder(before: Study, after: Study, bands: Bands, front: Size) {
+  require only_steepens(before, after, bands), front <= line_end(before.slopes)
+  claim pulls_of(after)[front] >= pulls_of(before)[front]
+
+  // The first metre of a slope that's under the train is in one of the steeper slopes too.
+  prove every gentle in before.slopes {
+    if track.is_under(gentle, before.train, front) {
+      first = max(gentle.from, front - before.train.length)
+      any steep in after.slopes { steep.from <= first < steep.to }
+    }
+  }
+}
+
 proof fn an_earlier_survey_has_the_same_pulls(study: Study, longer: Study) {
   require is_surveyed_earlier(study, longer)
   claim every front, pull in pulls_of(study) {
