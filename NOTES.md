@@ -27,7 +27,8 @@
     were 0 km/h restrictions, listed before the others, and those behind it didn't exist.
 13. From any new permitted speed, a train can still stop at each station ahead.
 14. A station changes no speed beyond its own position, and never raises a new one.
-15. Tightening a restriction never shortens a new run time, or unblocks one.
+15. Neither a tighter restriction nor a steeper descent ever shortens a new run time, and tightening
+    never unblocks one.
 16. A run time is never below the exact sum of its metres' times, and is less than 0.11 s above it.
 17. The tolerance changes no speed, nothing that's named for a speed, no warning and no run time.
 18. Change and "By up to" give the real differences. Of equally wide ones, the first is given.
@@ -54,8 +55,10 @@
   may be empty, but not null.
 - A train hasn't moved if the permitted speed is 0 a metre after its start. So a run between stations
   that are 1 m apart is always blocked.
-- A run that ends up to 10 m short of its station has no time for those metres, and isn't marked. The
-  next run still starts at the station.
+- A run that ends up to 10 m short of its station isn't marked. The next run still starts at the
+  station.
+- The last 20 metres are counted back from the station, wherever the train stops. So no metre of a run
+  of 20 m or less takes over 3.6 s, and nor does one of them that's in a restriction below 1 km/h.
 - A run time whose exact sum is a whole number of tenths, or under 0.002 s short of one, may be
   printed as the next tenth.
 - If limits give the same speed, the one that's named is the first that a train 0.1 km/h faster would

@@ -106,6 +106,8 @@ acceleration changes no permitted speed, and `--step` changes no time.
 - The run ends at the first metre after its start where the permitted speed is 0. Downhill, that may
   be short of the station. The train has arrived if it has moved, is at most 10 m short, and the
   second station is what's named there. Otherwise the time reads `blocked`.
+- None of the last 20 metres before the second station takes more than 3.6 s, which is a crawl at
+  1 km/h. Each metre by which a train that has arrived is short of the station takes 3.6 s too.
 - Times are rounded up to 0.1 s. Change and Total go by the printed figures, so a blocked run has no
   change, and blocks its column's total.
 
@@ -145,6 +147,7 @@ These hold for the new calculation, for any study and any rates that it accepts.
 - The speed at each station is 0. Up to a station, each speed is the one that a 0 km/h restriction
   there would give, so a train can still stop at it.
 - Lowering, lengthening or adding restrictions never raises the speed anywhere.
+- Nor does making any slopes more downhill.
 - Adding a station never raises a speed, and changes none beyond its own position.
 - Giving the slope behind 0 m never raises a speed, and changes none from a train's length onward.
 - With that slope given, each speed is the one that the same line would get if it were surveyed from a
@@ -160,9 +163,11 @@ These hold for the new calculation, for any study and any rates that it accepts.
 These hold for the time of one run. Picking out each run and adding up the table are only tested.
 
 - A run is blocked exactly when the rule above says so. Otherwise its time is the sum of its metres'
-  times, rounded up to 0.1 s. Each metre's speed is rounded down, by under 0.00000000001 km/h, and
-  its time up, by under a nanosecond.
+  times, with the crawl at its end, rounded up to 0.1 s. Each metre's speed is rounded down, by under
+  0.00000000001 km/h, and its time up, by under a nanosecond.
 - Lowering, lengthening or adding restrictions never shortens a new run time, or unblocks one.
+- Making any slopes more downhill, or the one behind 0 m, never shortens a new run time. That compares
+  two times, so it says nothing about a run that's blocked on either line.
 
 These hold for the comparison, at any tolerance. That the marks and counts use the tolerance that you
 gave is only tested.

@@ -216,14 +216,15 @@ fn plain_run(line: Study, speeds: [Permitted], index: Int) -> F64? {
     at += 1
     next = min(F64(speeds[at].speed.units) / 36.0, (speed * speed + 2.0 * acceleration).sqrt())
     if speed + next == 0.0 { return none }
-    seconds += 2.0 / (speed + next)
+    taken = 2.0 / (speed + next)
+    seconds += if target.at - at < 20 { min(taken, 3.6) } else { taken }
     speed = next
     if speed == 0.0 { break }
   }
 
   named = plain_cause(line, speeds, at)
   if at < target.at - 10 or not named.ends_with(" {target.name}") { return none }
-  seconds
+  seconds + 3.6 * F64(target.at - at)
 }
 
 // Returns the tenths of a second in a cell, which has to be the exact time rounded up.
@@ -873,8 +874,8 @@ test "a train that has to stop just short of a station downhill has arrived" wit
 
     Run times at the permitted speeds, in seconds
     From   To    Metres   Old   New  Change
-    Mill   Quay     500  48.0  83.5   +35.5
-    Total           500  48.0  83.5   +35.5
+    Mill   Quay     500  48.0  82.6   +34.6
+    Total           500  48.0  82.6   +34.6
 
     For review: nothing, since the new speed never exceeds the old
 

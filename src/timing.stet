@@ -21,7 +21,12 @@ const fastest = 100_000 * billion  // That's 1,000 km/h.
 // How many metres short of a station a train may stop, and still have arrived.
 const max_shortfall = 10
 
-// `nanos_until` shares the next three functions with the code. So each one's claims give it
+// In this many metres before a station, a train is timed as no slower than a crawl at 1 km/h. They
+// include any by which it stops short, so stopping sooner never saves time.
+const approach_metres = 20
+const crawl_nanos = 3_600_000_000  // For one metre.
+
+// `nanos_of_metre` shares the next three functions with the code. So each one's claims give it
 // exactly, and use none of the code's constants.
 fn a_metre_on(square: Square, acceleration: Acceleration, permitted: Speed) -> Square {
   // By v² = u² + 2a. An Acceleration's units are hundredths, and 1 m/s is 360 hundredths of a km/h.
@@ -72,14 +77,24 @@ spec fn square_at(speeds: [Permitted], acceleration: Acceleration, at: Int) -> S
   a_metre_on(square_at(speeds, acceleration, at - 1), acceleration, speeds[at].speed)
 }
 
+// The time of the metre that ends `at` metres into a run.
+spec fn nanos_of_metre(speeds: [Permitted], acceleration: Acceleration, at: Int) -> Int {
+  entry = speed_at(square_at(speeds, acceleration, at - 1))
+  exit = speed_at(square_at(speeds, acceleration, at))
+  taken = if entry + exit > 0 { metre_time(entry, exit) } else { 0 }
+  if at > speeds.size - 1 - 20 { min(taken, 3_600_000_000) } else { taken }
+}
+
 spec fn nanos_until(speeds: [Permitted], acceleration: Acceleration, at: Int) -> Int {
   decreases at
 
   if at <= 0 { return 0 }
-  entry = speed_at(square_at(speeds, acceleration, at - 1))
-  exit = speed_at(square_at(speeds, acceleration, at))
-  nanos_until(speeds, acceleration, at - 1)
-    + if entry + exit > 0 { metre_time(entry, exit) } else { 0 }
+  nanos_until(speeds, acceleration, at - 1) + nanos_of_metre(speeds, acceleration, at)
+}
+
+// The time of a whole run, for a train that has arrived at `stop`.
+spec fn nanos_of_run(speeds: [Permitted], acceleration: Acceleration, stop: Int) -> Int {
+  nanos_until(speeds, acceleration, stop) + (speeds.size - 1 - stop) * 3_600_000_000
 }
 
 // `speeds` runs from one station to the next, including both, and `station` is the second one's
@@ -92,7 +107,7 @@ pub fn run_time(speeds: [Permitted], station: Size, acceleration: Acceleration) 
       (result is not none) == has_arrived
         and if result is some(time) {
           (time.units - 1) * 100_000_000
-            < nanos_until(speeds, acceleration, stop)
+            < nanos_of_run(speeds, acceleration, stop)
             <= time.units * 100_000_000
         }
     }
@@ -101,8 +116,10 @@ pub fn run_time(speeds: [Permitted], station: Size, acceleration: Acceleration) 
   ahead = speeds[1..].find_where(here => here.speed == 0) else panic("a station's speed is 0")
   stop = ahead + 1
   has_moved = stop > 1
-  is_near = speeds.size - 1 - stop <= max_shortfall
-  if not (has_moved and is_near and speeds[stop].cause == station) { return none }
+  shortfall = speeds.size - 1 - stop
+  if not (has_moved and shortfall <= max_shortfall and speeds[stop].cause == station) {
+    return none
+  }
 
   var square: Square = 0, entry: FineSpeed = 0, nanos = 0
   for at in 1..stop + 1 {
@@ -111,11 +128,12 @@ pub fn run_time(speeds: [Permitted], station: Size, acceleration: Acceleration) 
 
     square = a_metre_on(square, acceleration, speeds[at].speed)
     exit = speed_at(square)
-    nanos += metre_time(entry, exit)
+    taken = metre_time(entry, exit)
+    nanos += if at >= speeds.size - approach_metres { min(taken, crawl_nanos) } else { taken }
     entry = exit
   }
 
-  Time.units(nanos.ceil_div(billion / 10))
+  Time.units((nanos + shortfall * crawl_nanos).ceil_div(billion / 10))
 }
 
 // This is about the run that ends at the station with this `index`.
@@ -183,5 +201,7 @@ pub proof fn a_steeper_descent_never_shortens_a_run(
     prove every at in from..to + 1 { lower[at].speed <= higher[at].speed } by {
       profile.a_steeper_descent_never_raises_a_speed(before, after, bands, at)
     }
+
+    a_slower_run_is_no_quicker(lower[from..to + 1], higher[from..to + 1], index, acceleration)
   }
 }

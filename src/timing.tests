@@ -18,19 +18,27 @@ test "a train accelerates from rest, keeps to the permitted speed and has its ti
 }
 
 test "a time that's exactly a tenth isn't rounded if no metre's is" {
-  expect run_time(run_of(List.filled(99, Speed(0.1))), 1, 5) == 3672  // 72 + 98 × 36 + 72
+  expect run_time(run_of(List.filled(99, Speed(0.1))), 1, 5) == 2988  // 72 + 79 × 36 + 20 × 3.6
 }
 
 test "a train that can't move is blocked" {
   expect run_time(run_of([]), 1, 1) is none
   expect run_time(run_of([0, 10]), 1, 1) is none
-  expect run_time(run_of([3.6, 0]), 1, 1) == 4
+  expect run_time(run_of([3.6, 0]), 1, 1) == 7.6
 }
 
-test "a train has arrived if it stops up to 10 m short, and those metres take no time" {
+test "a train has arrived if it stops up to 10 m short, and each of those metres takes 3.6 s" {
   moving = List.filled(5, Speed(3.6))
-  expect run_time(run_of(moving + List.filled(each(0, 1, 10), Speed(0))), 1, 1) == 8
+  (short, time) = each((0, Time(8)), (1, Time(11.6)), (10, Time(44)))
+  expect run_time(run_of(moving + List.filled(short, Speed(0))), 1, 1) == time
   expect run_time(run_of(moving + List.filled(11, Speed(0))), 1, 1) is none
+}
+
+test "the last 20 m are counted from the station, even on a run that's no longer or ends short" {
+  creeping = List.filled(19, Speed(0.1))
+  expect run_time(run_of(creeping), 1, 1) == 72
+  expect run_time(run_of(creeping + [0.1]), 1, 1) == 144   // The first metre takes 72 s.
+  expect run_time(run_of(creeping + [0, 0]), 1, 1) == 180  // And the second takes 36 s.
 }
 
 test "a train that's stopped by anything but the station is blocked, however near it is" {
@@ -45,7 +53,8 @@ fn plain_time(speeds: [Speed], acceleration: Acceleration) -> F64 {
   for at in 0..=speeds.size {
     permitted = F64(speeds.get(at)?.units else 0) / 36.0
     exit = min(permitted, (entry * entry + 2.0 * F64(acceleration.units) / 100.0).sqrt())
-    term = 2.0 / (entry + exit) + lost
+    longest = if speeds.size - at < 20 { 3.6 } else { F64.infinity() }
+    term = min(2.0 / (entry + exit), longest) + lost
     lost = term - ((total + term) - total)
     total += term
     entry = exit

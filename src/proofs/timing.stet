@@ -21,14 +21,50 @@ proof fn a_harder_run_is_no_quicker(
   }
 
   prove every stop in 2..low.size {
-    if is_first_stop(low, stop) and low[stop].cause == station {
-      is_first_stop(high, stop)
-        and nanos_until(high, acceleration, stop) <= nanos_until(low, acceleration, stop)
+    if is_first_stop(low, stop) and low[stop].cause == station { is_first_stop(high, stop) }
+  }
+
+  a_slower_run_is_no_quicker(low, high, station, acceleration)
+}
+
+proof fn a_slower_run_is_no_quicker(
+  low: [Permitted],
+  high: [Permitted],
+  station: Size,
+  acceleration: Acceleration,
+) {
+  require low.size == high.size
+  require every at in 0..low.size { low[at].speed <= high[at].speed }
+  claim if run_time(low, station, acceleration) returns some(longer) {
+    if run_time(high, station, acceleration) returns some(shorter) { shorter <= longer }
+  }
+
+  prove every early in 2..low.size {
+    every late in early..low.size {
+      if is_first_stop(low, early) and early >= low.size - 1 - 10 {
+        nanos_of_run(high, acceleration, late) <= nanos_of_run(low, acceleration, early)
+      }
     }
   } by {
-    if is_first_stop(low, stop) {
-      a_slower_train_takes_longer(low, high, acceleration, stop, stop)
+    if is_first_stop(low, early) and early >= low.size - 1 - 10 {
+      a_slower_train_takes_longer(low, high, acceleration, early, early)
+      stopping_sooner_saves_no_time(high, acceleration, early, late)
     }
+  }
+}
+
+proof fn stopping_sooner_saves_no_time(
+  speeds: [Permitted],
+  acceleration: Acceleration,
+  early: Size,
+  late: Size,
+) {
+  require speeds.size - 1 - 10 <= early <= late
+  decreases late
+  claim nanos_of_run(speeds, acceleration, late) <= nanos_of_run(speeds, acceleration, early)
+
+  if late > early {
+    stopping_sooner_saves_no_time(speeds, acceleration, early, late - 1)
   }
 }
 
@@ -54,6 +90,9 @@ proof fn a_slower_train_takes_longer(
     square_at(high, acceleration, at - 1),
     square_at(high, acceleration, at),
   )
+
+  // Without this step, the last claim needs a long search.
+  prove nanos_of_metre(high, acceleration, at) <= nanos_of_metre(low, acceleration, at)
 }
 
 proof fn a_slower_metre_takes_longer(
