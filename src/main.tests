@@ -643,6 +643,30 @@ test "the end's warning goes by the new speed at the very last metre" with scena
   })
 }
 
+test "a line with no stop gets a warning even if its last new speed is 0" with scenarios {
+  train = Train { length: 90, top_speed: 80, reaction: 4 }
+  curve = Restriction { name: "Curve", from: 0, to: 100, speed: 5 }
+  expect_report(even_slope(train, 190, -40, [curve]), 100, """
+    Positions are of the train's front, in metres. Speeds are in km/h.
+    The new calculation allows more at 0 positions, less at 191 and the same at 0.
+    Warning: the line doesn't end in a stop, and nothing beyond 190 m is allowed for.
+
+    Speed profiles, every 100 m
+     At   Old  New  Change
+      0   5.0  0.0    -5.0
+    100   5.0  0.0    -5.0
+    190  80.0  0.0   -80.0
+
+    Stretches
+    From   To           Old          New  Allows  By up to  Old set by  New set by
+       0  100   5.0 to  5.0  0.0 to  0.0  less        -5.0  at Curve    at Curve
+     101  190  80.0 to 80.0  0.0 to  0.0  less       -80.0  top speed   clearing Curve
+
+    For review: nothing, since the new speed never exceeds the old
+
+    """)
+}
+
 test "a gap or an overlap is refused with where it is" with scenarios {
   train = Train { length: 60, top_speed: 80, reaction: 1.5 }
   sound = json.encode(Study {
