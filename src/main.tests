@@ -152,7 +152,7 @@ fn plain_stretches(
   rows
 }
 
-fn plain_warnings(line: Study, newer: [Permitted]) -> List<Text> {
+fn plain_warnings(line: Study) -> List<Text> {
   var expected = List<Text>()
   length = line.train.length
   end = study.line_end(line.sections)
@@ -162,7 +162,12 @@ fn plain_warnings(line: Study, newer: [Permitted]) -> List<Text> {
     )
   }
 
-  if newer[end].speed != 0 {
+  var stops = line.stations.map(stop => stop.at)
+  for given in line.restrictions.filter(each => each.speed == 0) {
+    for front in given.from..=given.to + length { stops.push(front) }
+  }
+
+  if not stops.has(end) {
     expected.push(
       "Warning: the line doesn't end in a stop, and nothing beyond {end} m is allowed for."
     )
@@ -191,7 +196,7 @@ test "both profiles are printed, with each warning, stretch and position to revi
   less = changes.count(change => change < -tolerance).with_commas()
   same = changes.count(change => change.abs() <= tolerance).with_commas()
   typed = "{tolerance / 10}.{tolerance % 10}"
-  var under_counts = plain_warnings(line, newer)
+  var under_counts = plain_warnings(line)
   if tolerance > 0 { under_counts.insert(0, "The tolerance is {typed} km/h.") }
   with_tool(() => {
     printed = run_command("- --step {step} --tolerance {typed}", input: json.encode(line)).stdout
@@ -204,6 +209,23 @@ test "both profiles are printed, with each warning, stretch and position to revi
     expect rows_in(stretches) == plain_stretches(line, older, newer, changes, tolerance)
     expect rows_in(review) == higher
     expect review.starts_with("For review: nothing") == higher.is_empty()
+  })
+}
+
+// Most of these lines end slowly, downhill, or within a metre of where a stop would count.
+test "only a station or a 0 km/h restriction at the last metre silences its warning" (seed: u64)
+    with scenarios {
+  var rng = random.new(~seed), line = samples.gentle_line(seed)
+  end = study.line_end(line.slopes)
+  to = (end - [0, line.train.length][rng.below(2)] + rng.below(3) - 1).clamp(0, end)
+  speed = Kmh.units([0, 1, rng.below(100)][rng.below(3)])
+  line.restrictions.push(limit(max(to - rng.below(3), 0), to, speed))
+  if rng.below(3) == 0 { line.stations = [samples.station(end - rng.below(2))] }
+  if rng.below(4) == 0 { line.train.top_speed = Kmh.units(rng.below(2)) }
+  with_tool(() => {
+    printed = run_command("-", input: json.encode(line)).stdout
+    expect printed.lines().filter(row => row.starts_with("Warning")).join("\n")
+      == plain_warnings(line).join("\n")
   })
 }
 

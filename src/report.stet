@@ -3,8 +3,9 @@ part proofs/report
 
 import unicode
 import ./comparison { Change, Governor, Point, Stretch, Tolerance }
-import ./study { Acceleration, Restriction, Speed, Station, Study }
+import ./study { Acceleration, Restriction, Speed, Station, Study, line_end }
 import ./timing { Time }
+import ./track
 
 // The metres between rows of the speed profiles.
 pub type Step = Int where it >= 1
@@ -67,6 +68,12 @@ fn tolerance_line(tolerance: Tolerance) -> Text {
 
 // What the study doesn't say about the track beyond the line's two ends.
 fn warnings(points: [Point], study: Study) -> Text {
+  // A line that doesn't end in a stop always gets its warning, and no other line does.
+  spec last = line_end(study.slopes)
+  claim result.ends_with(" m is allowed for.\n") == not any given in study.all_restrictions() {
+    given.speed == 0 and track.applies(given, study.train, last, last)
+  }
+
   var lines = ""
   if study.rise_behind is none {
     lines += "Warning: no slope is given behind 0 m, "
