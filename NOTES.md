@@ -22,7 +22,8 @@
 9. With the slope behind 0 m given, each new speed is the one that the same line would get if it were
    surveyed from a train's length earlier, on that slope.
 10. Giving the slope behind 0 m never raises a speed.
-11. Each warning is printed exactly when its condition holds.
+11. Each warning is printed exactly when its condition holds. A line that doesn't end at a station or
+    in a 0 km/h restriction always gets its warning.
 12. At each position, both speeds and what's named for them are as if the stations at or ahead of it
     were 0 km/h restrictions, listed before the others, and those behind it didn't exist.
 13. From any new permitted speed, a train can still stop at each station ahead.
@@ -48,9 +49,7 @@
 - The end of the line isn't a stop unless a restriction or a station says so. A train that runs past
   it during the delay keeps the slope and the limit that it had there, and has nothing to brake for
   afterward.
-- A new speed of 0 at the last metre gets no warning, whatever its cause. That may be a 0 km/h
-  restriction that the rear hasn't cleared, or a limit so low that a train would break it by rolling
-  downhill.
+- A top speed of 0 isn't a stop, so it doesn't silence the warning about the line's end.
 - A `permille_behind_start` or an `acceleration_ms2` of null is the same as leaving it out. `stations`
   may be empty, but not null.
 - A train hasn't moved if the permitted speed is 0 a metre after its start. So a run between stations

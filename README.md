@@ -122,8 +122,9 @@ be too high for the first train's length:
     Warning: no slope is given behind 0 m, so new speeds before 120 m may be too high.
 
 The end of the line isn't a stop unless a restriction or a station makes it one, since a study may
-cover part of a longer line. So a forgotten buffer stop permits the top speed there. Whenever the new
-speed at the last metre is above 0, the report says:
+cover part of a longer line. So a forgotten buffer stop permits the top speed there. Unless a station
+is at the last metre, or a 0 km/h restriction applies there, the report warns of that, whatever the
+last speed is. A restriction that the rear hasn't cleared still applies.
 
     Warning: the line doesn't end in a stop, and nothing beyond 1200 m is allowed for.
 
@@ -184,6 +185,11 @@ gave is only tested.
   are equally wide. That those are exactly the stretch's positions is only tested.
 - The table for review has one row for each position where the new speed exceeds the old, in order
   and with both speeds, and has no others.
+
+This holds for the warnings. That they reach the report is only tested.
+
+- The warning about the line's end is given exactly when no station is at the last metre and no
+  0 km/h restriction applies there.
 
 ## What's only tested or checked
 

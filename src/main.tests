@@ -650,13 +650,13 @@ test "a stop that the rear hasn't cleared at the last metre needs no warning" wi
     """)
 }
 
-test "the end's warning goes by the new speed at the very last metre" with scenarios {
+test "the end's warning goes by what applies at the very last metre" with scenarios {
   train = Train { length: 90, top_speed: 80, reaction: 1.5 }
   (line, is_warned) = each(
     (line_of(train, [(200, 0)], [buffers(110)]), false),
     (line_of(train, [(200, 0)], [buffers(109)]), true),  // The rear has just cleared it.
     (line_of(train, [(200, 0)], [limit(200, 200, 0.1)]), true),
-    (line_of(train, [(200, -30)], [limit(200, 200, 0.1)]), false),  // It would gain too much.
+    (line_of(train, [(200, -30)], [limit(200, 200, 0.1)]), true),  // Its new speed is 0.
   )
   with_tool(() => {
     outcome = run_command("-", input: json.encode(line))

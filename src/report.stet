@@ -14,7 +14,7 @@ pub fn render(points: [Point], study: Study, step: Step, tolerance: Tolerance) -
   restrictions = study.all_restrictions()
   stretches = comparison.stretches(points, restrictions, tolerance)
   var parts: List<Text> = [
-    summary(stretches) + tolerance_line(tolerance) + warnings(points, study),
+    summary(stretches) + tolerance_line(tolerance) + warnings(study),
     profile_table(points, step),
     stretch_table(stretches, points, restrictions),
   ]
@@ -67,7 +67,7 @@ fn tolerance_line(tolerance: Tolerance) -> Text {
 }
 
 // What the study doesn't say about the track beyond the line's two ends.
-fn warnings(points: [Point], study: Study) -> Text {
+fn warnings(study: Study) -> Text {
   // A line that doesn't end in a stop always gets its warning, and no other line does.
   spec last = line_end(study.slopes)
   claim result.ends_with(" m is allowed for.\n") == not any given in study.all_restrictions() {
@@ -80,8 +80,13 @@ fn warnings(points: [Point], study: Study) -> Text {
       + "so new speeds before {study.train.length} m may be too high.\n"
   }
 
-  end = points.size - 1
-  if points[end].newer.speed > 0 {
+  end = line_end(study.slopes)
+  ends_in_a_stop = study.stations.any(station => station.at == end)
+    or study.restrictions.any(given => {
+      given.speed == 0 and given.from <= end <= given.to + study.train.length
+    })
+
+  if not ends_in_a_stop {
     lines += "Warning: the line doesn't end in a stop, and nothing beyond {end} m is allowed for.\n"
   }
 

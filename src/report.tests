@@ -64,7 +64,7 @@ test "an excess within the tolerance counts as the same, and is still listed for
     The new calculation allows more at 0 positions, less at 0 and the same at 3.
     The tolerance is 0.3 km/h.
     Warning: no slope is given behind 0 m, so new speeds before 2 m may be too high.
-    Warning: the line doesn't end in a stop, and nothing beyond 2 m is allowed for.
+    Warning: the line doesn't end in a stop, and nothing beyond 4 m is allowed for.
 
     Speed profiles, every 2 m
     At   Old   New  Change
