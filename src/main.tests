@@ -1351,3 +1351,71 @@ test "an excess beyond the tolerance is marked and listed" with scenarios {
       """,
   )
 }
+
+test "a train that can't move reads less, whatever the tolerance" with scenarios {
+  train = Train { length: 90, top_speed: 80, reaction: 4 }
+  washer = Restriction { name: "Washer", from: 0, to: 60, speed: 5 }
+  expect_report_with(
+    even_slope(train, 60, -40, [washer, buffers(60)]),
+    "--step 30 --tolerance 5",
+    """
+      Positions are of the train's front, in metres. Speeds are in km/h.
+      The new calculation allows more at 0 positions, less at 60 and the same at 1.
+      The tolerance is 5.0 km/h.
+
+      Speed profiles, every 30 m
+      At  Old  New  Change
+       0  5.0  0.0    -5.0
+      30  5.0  0.0    -5.0
+      60  0.0  0.0     0.0
+
+      Stretches
+      From  To          Old          New  Allows  By up to  Old set by      New set by
+         0  57  5.0 to  5.0  0.0 to  0.0  less        -5.0  at Washer       at Washer
+        58  58  5.0 to  5.0  0.0 to  0.0  less        -5.0  at Washer       before Buffers
+        59  59  4.3 to  4.3  0.0 to  0.0  less        -4.3  before Buffers  before Buffers
+        60  60  0.0 to  0.0  0.0 to  0.0  same         0.0  at Buffers      at Buffers
+
+      For review: nothing, since the new speed never exceeds the old
+
+      """,
+  )
+}
+
+test "one that only the new calculation lets move reads more" with scenarios {
+  line = Study {
+    ..even_slope(Train { length: 90, top_speed: 80, reaction: 1.5 }, 4, 0, [buffers(4)]),
+    sections: [Slope { from: 0, to: 4, rise: -112.1 }],
+  }
+
+  expect_report_with(
+    line,
+    "--step 1 --tolerance 5",
+    """
+      Positions are of the train's front, in metres. Speeds are in km/h.
+      The new calculation allows more at 4 positions, less at 0 and the same at 1.
+      The tolerance is 5.0 km/h.
+
+      Speed profiles, every 1 m
+      At  Old  New  Change
+       0  0.0  6.2    +6.2
+       1  0.0  5.0    +5.0
+       2  0.0  3.6    +3.6
+       3  0.0  2.0    +2.0
+       4  0.0  0.0     0.0
+
+      Stretches
+      From  To          Old          New  Allows  By up to  Old set by      New set by
+         0   3  0.0 to  0.0  6.2 to  2.0  MORE        +6.2  before Buffers  before Buffers
+         4   4  0.0 to  0.0  0.0 to  0.0  same         0.0  at Buffers      at Buffers
+
+      For review: every position where the new speed exceeds the old
+      At  Old  New  Change  New set by
+       0  0.0  6.2    +6.2  before Buffers
+       1  0.0  5.0    +5.0  before Buffers
+       2  0.0  3.6    +3.6  before Buffers
+       3  0.0  2.0    +2.0  before Buffers
+
+      """,
+  )
+}
