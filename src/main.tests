@@ -108,7 +108,10 @@ fn plain_change(tenths: Int) -> Text {
   "{sign}{tenths.abs() / 10}.{tenths.abs() % 10}"
 }
 
-fn plain_mark(tenths: Int, tolerance: Int) -> Text {
+fn plain_mark(older: Int, newer: Int, tolerance: Int) -> Text {
+  if older == 0 and newer != 0 { return "MORE" }
+  if older != 0 and newer == 0 { return "less" }
+  tenths = newer - older
   if tenths > tolerance { "MORE" } else if tenths < -tolerance { "less" } else { "same" }
 }
 
@@ -129,9 +132,8 @@ fn plain_stretches(
   older: [Permitted],
   newer: [Permitted],
   changes: [Int],
-  tolerance: Int,
+  marks: [Text],
 ) -> List<Text> {
-  marks = changes.map(change => plain_mark(change, tolerance))
   causes = List.filled_by(
     changes.size,
     at => "{plain_cause(line, older, at)} {plain_cause(line, newer, at)}",
@@ -178,13 +180,17 @@ fn plain_warnings(line: Study) -> List<Text> {
 
 test "both profiles are printed, with each warning, stretch and position to review" (seed: u64)
     with scenarios {
-  drawn = if each(false, true) { crowded_line(seed) } else { random_line(seed) }
+  drawn = [random_line(seed), samples.gentle_line(seed), crowded_line(seed)][each(0..3)]
   line = if each(false, true) { samples.with_stations(drawn, seed) } else { drawn }
   step = each(1, 2 + Int(seed % 200))
   tolerance = each(0, 1 + Int(seed % 50))  // In tenths, like the changes.
   older = Legacy.profile(line)
   newer = profile.permitted_speeds(line, legacy.braking_rates())
   changes = List.filled_by(newer.size, at => newer[at].speed.units - older[at].speed.units)
+  marks = List.filled_by(
+    newer.size,
+    at => plain_mark(older[at].speed.units, newer[at].speed.units, tolerance),
+  )
   var sampled = List<Text>(), higher = List<Text>()
   for at, change in changes {
     row = "{at} {older[at].speed} {newer[at].speed} {plain_change(change)}"
@@ -192,9 +198,9 @@ test "both profiles are printed, with each warning, stretch and position to revi
     if change > 0 { higher.push("{row} {plain_cause(line, newer, at)}") }
   }
 
-  more = changes.count(change => change > tolerance).with_commas()
-  less = changes.count(change => change < -tolerance).with_commas()
-  same = changes.count(change => change.abs() <= tolerance).with_commas()
+  more = marks.count(mark => mark == "MORE").with_commas()
+  less = marks.count(mark => mark == "less").with_commas()
+  same = marks.count(mark => mark == "same").with_commas()
   typed = "{tolerance / 10}.{tolerance % 10}"
   var under_counts = plain_warnings(line)
   if tolerance > 0 { under_counts.insert(0, "The tolerance is {typed} km/h.") }
@@ -206,7 +212,7 @@ test "both profiles are printed, with each warning, stretch and position to revi
     expect summary.lines()[1].ends_with("less at {less} and the same at {same}.")
     expect summary.lines()[2..].join("\n") == under_counts.join("\n")
     expect rows_in(profiles) == sampled
-    expect rows_in(stretches) == plain_stretches(line, older, newer, changes, tolerance)
+    expect rows_in(stretches) == plain_stretches(line, older, newer, changes, marks)
     expect rows_in(review) == higher
     expect review.starts_with("For review: nothing") == higher.is_empty()
   })
