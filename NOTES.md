@@ -15,7 +15,8 @@
 4. Tightening a restriction never raises a permitted speed.
 5. Every position where the new speed exceeds the old is listed for review, whatever the tolerance.
 6. Every stretch is marked truly as allowing more, less or the same, and names what governs it. A
-   position is marked and counted as the same exactly when its speeds differ by at most the tolerance.
+   position is marked and counted as the same exactly when its speeds differ by at most the tolerance,
+   and both or neither are 0.
 7. Both calculations use the same braking rates.
 8. No speed is withheld for a gain that the train can't make. On slopes up to 40 per mille, the new
    speed is at most 0.5 km/h below the lowest true highest speed within 2 m either side.

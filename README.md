@@ -53,6 +53,8 @@ if it's left out. One above 0 is printed under the line of counts, above any war
     The new calculation allows more at 208 positions, less at 888 and the same at 705.
     The tolerance is 0.5 km/h.
 
+**Where just one of the two speeds is 0, the position is more or less, whatever the tolerance.**
+
 Change and "By up to" still give the real differences, so a stretch may read "same" by up to -0.3. Of
 equally wide differences, the first is given. The tolerance changes no speed, nothing that's named
 for a speed, no warning and no run time.
@@ -176,11 +178,12 @@ gave is only tested.
 - Both calculations get the same study, and the new one gets the rates that the C module reports.
   Their two profiles are compared the right way round.
 - The stretches cover the line with no gap or overlap. Each one's mark of more, less or same is true
-  at every position in it, so a difference wider than the tolerance is never marked as the same.
+  at every position in it, so a difference wider than the tolerance is never marked as the same. Nor
+  is a position where just one speed is 0.
 - A stretch names what each calculation named at every position in it, and rightly says whether the
   train is before, at or clearing that.
-- The count of "same" is the number of positions whose speeds differ by no more than the tolerance.
-  The counts of "more" and "less" are only tested.
+- The count of "same" is the number of positions whose speeds differ by no more than the tolerance,
+  leaving out those where just one is 0. The counts of "more" and "less" are only tested.
 - "By up to" is the widest difference among the positions that are searched, and the first if several
   are equally wide. That those are exactly the stretch's positions is only tested.
 - The table for review has one row for each position where the new speed exceeds the old, in order

@@ -1,5 +1,5 @@
 // Sets the two speed profiles side by side.
-import ./study { Kmh, Permitted, Restriction }
+import ./study { Kmh, Permitted, Restriction, Speed }
 
 // What each calculation permits at one position. A list of these has one for each metre from 0.
 pub data Point { older: Permitted, newer: Permitted }
@@ -37,11 +37,17 @@ pub type Tolerance = Kmh where 0 <= it <= 5
 // What the new calculation allows, beside the older module.
 pub type Change = more | less | same
 
-fn Point.change(self, tolerance: Tolerance) -> Change {
-  claim (result is :more) == (@newer.speed > @older.speed + tolerance)
-  claim (result is :less) == (@newer.speed < @older.speed - tolerance)
+// No tolerance covers the difference between standing and moving.
+spec fn exceeds(speed: Speed, other: Speed, tolerance: Tolerance) -> Bool {
+  speed > other + tolerance or (speed > 0 and other == 0)
+}
 
-  if @difference().abs() <= tolerance { :same } else if @difference() > 0 { :more } else { :less }
+fn Point.change(self, tolerance: Tolerance) -> Change {
+  claim (result is :more) == exceeds(@newer.speed, @older.speed, tolerance)
+  claim (result is :less) == exceeds(@older.speed, @newer.speed, tolerance)
+
+  widest = if @older.speed == 0 or @newer.speed == 0 { 0 } else { tolerance }
+  if @difference().abs() <= widest { :same } else if @difference() > 0 { :more } else { :less }
 }
 
 // What sets a speed. A restriction is given by its index, and by where it is from the train's
@@ -82,8 +88,8 @@ pub spec fn is_true_of(
   front: Int,
   tolerance: Tolerance,
 ) -> Bool {
-  (marking.change is :more) == (point.newer.speed > point.older.speed + tolerance)
-    and (marking.change is :less) == (point.newer.speed < point.older.speed - tolerance)
+  (marking.change is :more) == exceeds(point.newer.speed, point.older.speed, tolerance)
+    and (marking.change is :less) == exceeds(point.older.speed, point.newer.speed, tolerance)
     and governs(marking.older, point.older, restrictions, front)
     and governs(marking.newer, point.newer, restrictions, front)
 }

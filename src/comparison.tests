@@ -1,5 +1,4 @@
 import ./samples { limit }
-import ./study { Speed }
 
 fn point(older: Speed, newer: Speed, cause: Size? = none) -> Point {
   Point { older: Permitted { speed: older, cause: none }, newer: Permitted { speed: newer, cause } }
@@ -23,4 +22,10 @@ test "a difference of exactly the tolerance is the same in either direction, and
   points = [point(40, 39.4), point(40, 39.5), point(40, 40), point(40, 40.5), point(40, 40.6)]
   expect stretches(points, [], 0.5).map(each => (each.from, each.to, each.marking.change))
     == [(0, 0, :less), (1, 3, :same), (4, 4, :more)]
+}
+
+test "no tolerance covers a speed of 0 beside one above it, but two of 0 are the same" {
+  points = [point(0.1, 0), point(0, 0), point(0.1, 0.2), point(0, 0.1)]
+  expect stretches(points, [], 5).map(each => (each.from, each.to, each.marking.change))
+    == [(0, 0, :less), (1, 2, :same), (3, 3, :more)]
 }

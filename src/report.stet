@@ -33,6 +33,7 @@ fn count_positions(stretches: [Stretch], change: Change) -> Int {
 
 spec fn is_within(point: Point, tolerance: Tolerance) -> Bool {
   (point.newer.speed.units - point.older.speed.units).abs() <= tolerance.units
+    and (point.newer.speed == 0) == (point.older.speed == 0)
 }
 
 // No wider difference can hide in the count of positions that are the same.
