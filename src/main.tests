@@ -558,6 +558,40 @@ test "a slope behind 0 m on which the brakes can't hold is refused by name" with
   })
 }
 
+test "the first section that's too steep is refused, after any other refusal" with scenarios {
+  train = Train { length: 90, top_speed: 80, reaction: 1.5 }
+  mistyped = Study {
+    ..even_slope(train, 1000, -15, []),
+    sections: [
+      Slope { from: 0, to: 400, rise: -15 },
+      Slope { from: 400, to: 700, rise: -112.2 },
+      Slope { from: 700, to: 1000, rise: -150 },
+    ],
+  }
+
+  cant_hold = "the brakes can't hold a standing train on the"
+  (line, message) = each(
+    (mistyped, "{cant_hold} section at 400 m"),
+    (Study { ..mistyped, rise_behind: -150 }, "{cant_hold} slope behind 0 m"),
+    (
+      Study { ..mistyped, slopes: line_of(train, [(900, -15), (1000, -150)], []).slopes },
+      "{cant_hold} slope at 900 m",
+    ),
+    (
+      Study { ..mistyped, train: Train { ..train, top_speed: 130 } },
+      "there's no braking rate for speeds above 120.0 km/h",
+    ),
+    (
+      Study { ..mistyped, restrictions: [buffers(1001)] },
+      "\"Buffers\" goes beyond the end of the line, at 1000 m",
+    ),
+  )
+  with_tool(() => {
+    expect run_command("-", input: json.encode(line))
+      == CommandResult { exit_code: 1, stderr: "braking: {message}\n" }
+  })
+}
+
 fn buffers(at: Metres) -> Restriction {
   Restriction { name: "Buffers", from: at, to: at, speed: 0 }
 }
