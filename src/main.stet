@@ -27,6 +27,13 @@ fn run(options: Options) -> Text {
 
   claim before Legacy.profile(given) { study.parse returned given }
 
+  // Neither gives speeds for a slope on which the brakes can't hold a standing train.
+  claim before report.render(_, given, _, _) {
+    any legacy.braking_rates returned bands {
+      profile.all_hold(given.slopes, bands) and profile.all_hold(given.sections, bands)
+    }
+  }
+
   // The two profiles aren't swapped, and the report is of them, that study and the user's
   // tolerance.
   claim before comparison.pair(first, second) {

@@ -592,6 +592,42 @@ test "the first section that's too steep is refused, after any other refusal" wi
   })
 }
 
+// One slope, in either list, is put at or just beyond the steepest that the drawn rates hold on.
+test "a study is refused exactly when the brakes can't hold on a slope or a section" (seed: u64)
+    with scenarios {
+  var rng = random.new(seed +% 2), line = samples.gentle_line(seed)
+  bands = samples.rates_for(line, seed)
+  steepest = -(bands[0].rate * 1_000_000 / 980_665)  // In tenths of a per mille.
+  if rng.below(4) > 0 {
+    for edit section in line.sections {
+      section.rise = Permille.units(max(section.rise.units, steepest))
+    }
+  }
+
+  edit slopes = if rng.below(4) == 0 { line.slopes } else { line.sections }
+  slopes[rng.below(slopes.size)].rise = Permille.units(max(steepest - rng.below(2), -10_000))
+
+  var faults = List<Text>()
+  for (kind, list) in [("slope", line.slopes), ("section", line.sections)] {
+    for slope in list {
+      if slope.rise.units < steepest { faults.push("{kind} at {slope.from} m") }
+    }
+  }
+
+  Legacy.rate_table.answer_next(bands.map(band => Row { top: band.top, rate: band.rate }))
+  with_tool(() => {
+    outcome = run_command("-", input: json.encode(line))
+    if faults.first() is some(place) {
+      expect outcome == CommandResult {
+        exit_code: 1,
+        stderr: "braking: the brakes can't hold a standing train on the {place}\n",
+      }
+    } else {
+      expect outcome.exit_code == 0 and outcome.stderr == ""
+    }
+  })
+}
+
 fn buffers(at: Metres) -> Restriction {
   Restriction { name: "Buffers", from: at, to: at, speed: 0 }
 }

@@ -4,13 +4,18 @@ part proofs/profile
 import ./braking
 import ./legacy { Bands }
 import ./reaction { Metre, Obstacle }
-import ./study { InvalidStudy, Metres, Permitted, Restriction, Speed, Station, Study, line_end }
+import ./study { InvalidStudy, Metres, Permitted, Restriction, Slope, Speed, Station, Study, line_end }
 import ./track { Pull }
+
+// Whether the brakes can hold a standing train on each of these.
+pub spec fn all_hold(slopes: [Slope], bands: Bands) -> Bool {
+  every slope in slopes { track.rounded_up(track.pull_of(slope.rise)) <= bands[0].rate }
+}
 
 // Whether there's a braking rate for the train's top speed, and the brakes hold on every slope.
 spec fn rates_cover(study: Study, bands: Bands) -> Bool {
   study.train.top_speed <= bands[bands.size - 1].top
-    and every slope in study.slopes { track.rounded_up(track.pull_of(slope.rise)) <= bands[0].rate }
+    and all_hold(study.slopes, bands)
     and if study.rise_behind is some(rise) {
       track.rounded_up(track.pull_of(rise)) <= bands[0].rate
     }
