@@ -68,6 +68,8 @@
   first. So of two that tie only once the speed is rounded, the farther may be named.
 - A study is refused if the train is faster than the rates go, or if the brakes can't hold a standing
   train on one of its surveyed slopes or on the slope behind 0 m. The first such slope is named.
+- A study that passes every other test is refused if the brakes can't hold a standing train on one of
+  its sections. That goes by the new calculation's gravity and rounding, and not the older module's.
 - A study is also refused for a number with too many decimal places, a field that isn't known, two
   restrictions with one name, or a restriction that goes beyond the line. If it has both a misplaced
   station and a shared name, the complaint is about the misplaced one.

@@ -85,6 +85,12 @@ Speeds and slopes may have one decimal place. A study is refused at the first en
 
     braking: slopes[2] starts at 710 m, but should start at 700 m
 
+It's also refused if the brakes can't hold a standing train on a slope or a section. With the
+placeholder rates, -112.1 per mille passes and -112.2 doesn't. Every other refusal comes before a
+section's, which gives the start of the first such section:
+
+    braking: the brakes can't hold a standing train on the section at 400 m
+
 ## Stations and run times
 
 The train calls at each station, and then leaves. In both calculations, a station at or ahead of the
@@ -177,6 +183,8 @@ gave is only tested.
 
 - Both calculations get the same study, and the new one gets the rates that the C module reports.
   Their two profiles are compared the right way round.
+- No report is made of a study with a surveyed slope or a section on which the brakes can't hold a
+  standing train. Which one the complaint names, and the order of refusals, are only tested.
 - The stretches cover the line with no gap or overlap. Each one's mark of more, less or same is true
   at every position in it, so a difference wider than the tolerance is never marked as the same. Nor
   is a position where just one speed is 0.

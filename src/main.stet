@@ -47,7 +47,9 @@ fn run(options: Options) -> Text {
   }
 
   line = study.parse(io.reader_or_stdin(options.file.path()).read_all())
-  newer = profile.permitted_speeds(line, legacy.braking_rates())
+  rates = legacy.braking_rates()
+  newer = profile.permitted_speeds(line, rates)
+  profile.check_sections(line.sections, rates)  // Every other refusal comes first.
   older = Legacy.profile(line)
   report.render(comparison.pair(older, newer), line, options.step, options.tolerance)
 }

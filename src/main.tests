@@ -3,7 +3,7 @@ import json
 import random
 import server/scenarios { CommandResult, run_command }
 import ./legacy { Row }
-import ./samples { crowded_line, limit, line_of, random_line }
+import ./samples { crowded_line, gentle_line, limit, line_of, random_line, with_accepted_sections }
 import ./study {
   Acceleration, Kmh, Seconds, Metres, Permille, Permitted, Restriction, Slope, Station, Study,
   Train,
@@ -180,7 +180,8 @@ fn plain_warnings(line: Study) -> List<Text> {
 
 test "both profiles are printed, with each warning, stretch and position to review" (seed: u64)
     with scenarios {
-  drawn = [random_line(seed), samples.gentle_line(seed), crowded_line(seed)][each(0..3)]
+  drawn =
+    with_accepted_sections([random_line(seed), gentle_line(seed), crowded_line(seed)][each(0..3)])
   line = if each(false, true) { samples.with_stations(drawn, seed) } else { drawn }
   step = each(1, 2 + Int(seed % 200))
   tolerance = each(0, 1 + Int(seed % 50))  // In tenths, like the changes.
@@ -221,7 +222,7 @@ test "both profiles are printed, with each warning, stretch and position to revi
 // Most of these lines end slowly, downhill, or within a metre of where a stop would count.
 test "only a station or a 0 km/h restriction at the last metre silences its warning" (seed: u64)
     with scenarios {
-  var rng = random.new(~seed), line = samples.gentle_line(seed)
+  var rng = random.new(~seed), line = with_accepted_sections(gentle_line(seed))
   end = study.line_end(line.slopes)
   to = (end - [0, line.train.length][rng.below(2)] + rng.below(3) - 1).clamp(0, end)
   speed = Kmh.units([0, 1, rng.below(100)][rng.below(3)])
@@ -274,7 +275,7 @@ fn plain_times(older: Int?, newer: Int?) -> Text {
 test "each run is printed with its times, and acceleration changes nothing else" (seed: u64)
     with scenarios {
   line = samples.timed_line(
-    if each(false, true) { samples.gentle_line(seed) } else { random_line(seed) },
+    with_accepted_sections(if each(false, true) { gentle_line(seed) } else { random_line(seed) }),
     seed,
   )
   older = Legacy.profile(line)
@@ -307,7 +308,7 @@ test "each run is printed with its times, and acceleration changes nothing else"
 
 test "a tolerance changes no warning, profile, run time or position to review" (seed: u64)
     with scenarios {
-  input = json.encode(samples.timed_line(samples.gentle_line(seed), seed))
+  input = json.encode(samples.timed_line(with_accepted_sections(gentle_line(seed)), seed))
   tolerance = Kmh.units(1 + Int(seed % 50))
   with_tool(() => {
     without = run_command("- --step 1", input: input).stdout
@@ -595,7 +596,7 @@ test "the first section that's too steep is refused, after any other refusal" wi
 // One slope, in either list, is put at or just beyond the steepest that the drawn rates hold on.
 test "a study is refused exactly when the brakes can't hold on a slope or a section" (seed: u64)
     with scenarios {
-  var rng = random.new(seed +% 2), line = samples.gentle_line(seed)
+  var rng = random.new(seed +% 2), line = gentle_line(seed)
   bands = samples.rates_for(line, seed)
   steepest = -(bands[0].rate * 1_000_000 / 980_665)  // In tenths of a per mille.
   if rng.below(4) > 0 {

@@ -4,7 +4,9 @@ part proofs/profile
 import ./braking
 import ./legacy { Bands }
 import ./reaction { Metre, Obstacle }
-import ./study { InvalidStudy, Metres, Permitted, Restriction, Slope, Speed, Station, Study, line_end }
+import ./study {
+  InvalidStudy, Metres, Permitted, Restriction, Slope, Speed, Station, Study, line_end,
+}
 import ./track { Pull }
 
 // Whether the brakes can hold a standing train on each of these.
@@ -209,6 +211,19 @@ pub fn permitted_speeds(study: Study, bands: Bands) -> List<Permitted> {
   }
 
   speeds
+}
+
+// Only the older module uses the sections, but they have to pass the same test as the slopes.
+pub fn check_sections(sections: [Slope], bands: Bands) {
+  claim succeeds == all_hold(sections, bands)
+
+  for section in sections {
+    if not braking.holds(bands, track.pull_of(section.rise)) {
+      fail InvalidStudy {
+        message: "the brakes can't hold a standing train on the section at {section.from} m",
+      }
+    }
+  }
 }
 
 // Whether restrictions have only been lowered, lengthened or added, in any order. A station can't

@@ -193,3 +193,9 @@ pub fn timed_line(take drawn: Study, seed: u64) -> Study {
   line.train.acceleration = Acceleration.units(1 + Int(seed % 500))
   line
 }
+
+// Eases each section that the command would refuse to the steepest that today's rates allow.
+pub fn with_accepted_sections(take line: Study) -> Study {
+  for edit section in line.sections { section.rise = max(section.rise, -112.1) }
+  line
+}
