@@ -19,7 +19,9 @@
    and both or neither are 0.
 7. Both calculations use the same braking rates.
 8. No speed is withheld for a gain that the train can't make. On slopes up to 40 per mille, the new
-   speed is at most 0.5 km/h below the lowest true highest speed within 2 m either side.
+   speed is at most 0.5 km/h below the lowest true highest speed within 2 m either side. That's of a
+   train that keeps the last metre's slope and limit past the end, and that no climb slows during its
+   delay.
 9. With the slope behind 0 m given, each new speed is the one that the same line would get if it were
    surveyed from a train's length earlier, on that slope.
 10. Giving the slope behind 0 m never raises a speed.

@@ -16,7 +16,14 @@ During the delay, a train gains speed only while a descent is under it, and a li
 where it applies. Nothing is allowed for motors that go on accelerating, or for rotating mass.
 
 Rounding and whole metres cost a little. **On slopes up to 40 per mille, the new speed is at most
-0.5 km/h below the lowest true highest speed within 2 m either side.**
+0.5 km/h below the lowest true highest speed within 2 m either side.** That's measured against a
+cautious train, which differs from a real one in two ways. **Either can withhold several km/h.**
+
+- Once it's past the end of the line, it keeps the last metre's slope and limit. On -30 per mille with
+  a 1.5 s delay and a 40 km/h curve up to 100 m, a 90 m train gets 38.4 at 185 m if the line ends at
+  190 m, and 39.5 if it ends at 191 m. Surveying further cures this.
+- No climb slows it during its delay. On +40 with a 3 s delay, it gets 21.5 at 30 m before a station,
+  where a train that the climb slowed could stop from 24.8.
 
 **The braking rates are invented.** NOTES.md lists that and the other assumptions. Put the real
 ones in `st_bands` in legacy/speed_table.c, and build again. Each band has a top speed in 0.1 km/h,
@@ -207,7 +214,8 @@ This holds for the warnings. That they reach the report is only tested.
 - That the whole model matches the physics is tested, against exact curves and a train that's
   simulated in floating point. On random lines, with the placeholder rates and with random ones, that
   train has to keep every limit from the permitted speed.
-- The limit of 0.5 km/h is tested with the same train, and with both kinds of rates.
+- The limit of 0.5 km/h is tested with the same train, and with both kinds of rates. It's the cautious
+  train that's described beside that limit.
 - That the nearest of equal limits is named where they give the same speed is tested on random lines,
   with the placeholder rates and descents up to 30 per mille. On a descent that's stronger than the
   brakes, a farther one may be named.

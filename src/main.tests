@@ -766,6 +766,33 @@ test "a line with no stop gets a warning even if its last new speed is 0" with s
     """)
 }
 
+test "a train keeps the last metre's limit past the end, until more is surveyed" with scenarios {
+  train = Train { length: 90, top_speed: 80, reaction: 1.5 }
+  curve = Restriction { name: "Curve", from: 0, to: 100, speed: 40 }
+  expect_report(even_slope(train, 190, -30, [curve]), 185, """
+    Positions are of the train's front, in metres. Speeds are in km/h.
+    The new calculation allows more at 0 positions, less at 191 and the same at 0.
+    Warning: the line doesn't end in a stop, and nothing beyond 190 m is allowed for.
+
+    Speed profiles, every 185 m
+     At   Old   New  Change
+      0  40.0  38.4    -1.6
+    185  80.0  38.4   -41.6
+    190  80.0  38.4   -41.6
+
+    Stretches
+    From   To           Old           New  Allows  By up to  Old set by  New set by
+       0  100  40.0 to 40.0  38.4 to 38.4  less        -1.6  at Curve    at Curve
+     101  190  80.0 to 80.0  38.4 to 38.4  less       -41.6  top speed   clearing Curve
+
+    For review: nothing, since the new speed never exceeds the old
+
+    """)
+
+  longer = even_slope(train, 191, -30, [curve])
+  expect profile.permitted_speeds(longer, legacy.braking_rates())[185].speed == 39.5
+}
+
 test "a gap or an overlap is refused with where it is" with scenarios {
   train = Train { length: 60, top_speed: 80, reaction: 1.5 }
   sound = json.encode(Study {
