@@ -1,18 +1,14 @@
 # Notes
 
 ## Open questions for the owner
-- **Should the tolerance shorten the list for review too?** The ticket for `--tolerance` has a small
-  difference count as the same "throughout the report". But SPEC.md has every position where the new
-  speed exceeds the old listed for review (rule 5), and the ticket doesn't name that rule. So it
-  stands: an excess within the tolerance is marked and counted as the same, and is still listed. A
-  report may then say "more at 0 positions" and have positions to review.
+None.
 
 ## Rules that must always hold
 1. From the permitted speed, a train can still slow for each restriction ahead, and the permitted
    speed is the highest of which that's true, within the limit in rule 8.
 2. Rounding always goes toward the lower speed.
 3. A restriction applies until the rear of the train has cleared it.
-4. Tightening a restriction never raises a permitted speed.
+4. Tightening a restriction never raises a new speed.
 5. Every position where the new speed exceeds the old is listed for review, whatever the tolerance.
 6. Every stretch is marked truly as allowing more, less or the same, and names what governs it. A
    position is marked and counted as the same exactly when its speeds differ by at most the tolerance,

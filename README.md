@@ -25,6 +25,10 @@ cautious train, which differs from a real one in two ways. **Either can withhold
 - No climb slows it during its delay. On +40 with a 3 s delay, it gets 21.5 at 30 m before a station,
   where a train that the climb slowed could stop from 24.8.
 
+Tightening a restriction never raises a new speed. **It can raise an old one,** since the older module
+keeps its rounding. On the level, lowering a restriction from 7.0 to 6.9 km/h raises the old speed
+34 m before it from 31.7 to 31.8.
+
 **The braking rates are invented.** NOTES.md lists that and the other assumptions. Put the real
 ones in `st_bands` in legacy/speed_table.c, and build again. Each band has a top speed in 0.1 km/h,
 up to 10000, and a rate in mm/s², from 1 to 10000. The speeds must rise, and the rates must not.

@@ -1,5 +1,7 @@
 # Reviews
 
+The owner has since settled every case below. README.md and NOTES.md say what holds today.
+
 ## 2027-01-08, at 42a1d5b
 
 **No bug found.** Five cases follow the written rules, but could mislead a user.

@@ -17,6 +17,11 @@ test "it rounds to the nearest speed" {
   expect profile[0] == Permitted { speed: 80, cause: none }
 }
 
+test "its rounding can raise a speed when a restriction is tightened" {
+  expect Legacy.profile(even_line(0, [limit(500, 600, 7)]))[466].speed == 31.7
+  expect Legacy.profile(even_line(0, [limit(500, 600, 6.9)]))[466].speed == 31.8
+}
+
 test "it lifts a restriction as soon as the front has passed" {
   profile = Legacy.profile(even_line(0, [limit(100, 200, 60), limit(500, 600, 40)]))
   expect profile[600] == Permitted { speed: 40, cause: 1 }
