@@ -210,6 +210,15 @@ pub fn permitted_speeds(study: Study, bands: Bands) -> List<Permitted> {
     speeds.push(Permitted { speed, cause: cause_of(met, front, course, study, restrictions) })
   }
 
+  // Without this step, the claim about restrictions needs a long search.
+  prove every front, permitted in speeds {
+    every restriction in study.restrictions {
+      if braking.square_of(restriction.speed) >= course[front].curve.square {
+        permitted.speed <= restriction.speed
+      }
+    }
+  }
+
   speeds
 }
 
