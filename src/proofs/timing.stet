@@ -20,10 +20,6 @@ proof fn a_harder_run_is_no_quicker(
     }
   }
 
-  prove every stop in 2..low.size {
-    if is_first_stop(low, stop) and low[stop].cause == station { is_first_stop(high, stop) }
-  }
-
   a_slower_run_is_no_quicker(low, high, station, acceleration)
 }
 
@@ -48,6 +44,8 @@ proof fn a_slower_run_is_no_quicker(
   } by {
     if is_first_stop(low, early) and early >= low.size - 1 - 10 {
       a_slower_train_takes_longer(low, high, acceleration, early, early)
+
+      // The faster train takes no more than a crawl over each metre that the slower falls short.
       stopping_sooner_saves_no_time(high, acceleration, early, late)
     }
   }
