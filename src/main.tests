@@ -3,7 +3,10 @@ import json
 import random
 import server/scenarios { CommandResult, run_command }
 import ./legacy { Row }
-import ./samples { crowded_line, gentle_line, limit, line_of, random_line, with_accepted_sections }
+import ./samples {
+  buffers, crowded_line, even_line, gentle_line, limit, line_of, mill_and_quay, random_line,
+  run_to_quay, short_climb, with_accepted_sections,
+}
 import ./study {
   Acceleration, Kmh, Seconds, Metres, Permille, Permitted, Restriction, Slope, Station, Study,
   Train,
@@ -348,20 +351,22 @@ test "a report that can't be written is an error" with scenarios {
   })
 }
 
-fn expect_report(line: Study, step: Int, expected: Str) {
-  expect_report_with(line, "--step {step}", expected)
-}
-
-fn expect_report_with(line: Study, options: Str, expected: Str) {
+// Returns what the command prints for a study that it accepts.
+fn report_of(line: Study, options: Str = "") -> Text {
+  var printed = ""
   with_tool(() => {
-    expect run_command("- {options}", input: json.encode(line))
-      == CommandResult { exit_code: 0, stdout: expected }
+    outcome = run_command("- {options}", input: json.encode(line))
+    expect outcome.exit_code == 0 and outcome.stderr == ""
+    printed = outcome.stdout
   })
+
+  printed
 }
 
 test "a descent ahead costs only what a train gains once it's on it" with scenarios {
   train = Train { length: 90, top_speed: 80, reaction: 1.5 }
-  expect_report(line_of(train, [(300, 0), (500, -30)], []), 135, """
+  line = line_of(train, [(300, 0), (500, -30)], [])
+  expect report_of(line, "--step 135") == """
     Positions are of the train's front, in metres. Speeds are in km/h.
     The new calculation allows more at 0 positions, less at 234 and the same at 267.
     Warning: no slope is given behind 0 m, so new speeds before 90 m may be too high.
@@ -382,12 +387,13 @@ test "a descent ahead costs only what a train gains once it's on it" with scenar
 
     For review: nothing, since the new speed never exceeds the old
 
-    """)
+    """
 }
 
 test "a descent costs only what a train gains until its rear has left it" with scenarios {
   train = Train { length: 90, top_speed: 80, reaction: 1.5 }
-  expect_report(line_of(train, [(100, -30), (300, 0)], []), 93, """
+  line = line_of(train, [(100, -30), (300, 0)], [])
+  expect report_of(line, "--step 93") == """
     Positions are of the train's front, in metres. Speeds are in km/h.
     The new calculation allows more at 0 positions, less at 190 and the same at 111.
     Warning: no slope is given behind 0 m, so new speeds before 90 m may be too high.
@@ -408,12 +414,13 @@ test "a descent costs only what a train gains until its rear has left it" with s
 
     For review: nothing, since the new speed never exceeds the old
 
-    """)
+    """
 }
 
 test "a long delay costs no more once the rear has left a descent" with scenarios {
   train = Train { length: 61, top_speed: 120, reaction: 4.5 }
-  expect_report(line_of(train, [(100, -37), (400, 8)], []), 156, """
+  line = line_of(train, [(100, -37), (400, 8)], [])
+  expect report_of(line, "--step 156") == """
     Positions are of the train's front, in metres. Speeds are in km/h.
     The new calculation allows more at 0 positions, less at 161 and the same at 240.
     Warning: no slope is given behind 0 m, so new speeds before 61 m may be too high.
@@ -433,13 +440,14 @@ test "a long delay costs no more once the rear has left a descent" with scenario
 
     For review: nothing, since the new speed never exceeds the old
 
-    """)
+    """
 }
 
 test "a descent that ends inside a restriction costs only what a train gains on it" with scenarios {
   train = Train { length: 90, top_speed: 80, reaction: 1.5 }
   viaduct = Restriction { name: "Viaduct", from: 0, to: 300, speed: 40 }
-  expect_report(line_of(train, [(100, -30), (300, 0)], [viaduct]), 188, """
+  line = line_of(train, [(100, -30), (300, 0)], [viaduct])
+  expect report_of(line, "--step 188") == """
     Positions are of the train's front, in metres. Speeds are in km/h.
     The new calculation allows more at 0 positions, less at 190 and the same at 111.
     Warning: no slope is given behind 0 m, so new speeds before 90 m may be too high.
@@ -458,12 +466,13 @@ test "a descent that ends inside a restriction costs only what a train gains on 
 
     For review: nothing, since the new speed never exceeds the old
 
-    """)
+    """
 }
 
 test "a short descent costs only what a train gains while it's under the train" with scenarios {
   train = Train { length: 20, top_speed: 72, reaction: 4 }
-  expect_report(line_of(train, [(200, 0), (205, -40), (400, 0)], []), 200, """
+  line = line_of(train, [(200, 0), (205, -40), (400, 0)], [])
+  expect report_of(line, "--step 200") == """
     Positions are of the train's front, in metres. Speeds are in km/h.
     The new calculation allows more at 0 positions, less at 104 and the same at 297.
     Warning: no slope is given behind 0 m, so new speeds before 20 m may be too high.
@@ -483,12 +492,13 @@ test "a short descent costs only what a train gains while it's under the train" 
 
     For review: nothing, since the new speed never exceeds the old
 
-    """)
+    """
 }
 
 test "an even descent costs what a train gains in the whole delay" with scenarios {
   train = Train { length: 90, top_speed: 80, reaction: 1.5 }
-  expect_report(line_of(train, [(300, -30)], []), 100, """
+  line = line_of(train, [(300, -30)], [])
+  expect report_of(line, "--step 100") == """
     Positions are of the train's front, in metres. Speeds are in km/h.
     The new calculation allows more at 0 positions, less at 301 and the same at 0.
     Warning: no slope is given behind 0 m, so new speeds before 90 m may be too high.
@@ -507,25 +517,11 @@ test "an even descent costs what a train gains in the whole delay" with scenario
 
     For review: nothing, since the new speed never exceeds the old
 
-    """)
-}
-
-// A climb to a stop, with this for the slope behind it.
-fn short_climb(behind: Str) -> Text {
-  climb = `[{"from_m": 0, "to_m": 120, "permille": 30}]`
-  """
-    \{
-      "train": \{"length_m": 120, "top_speed_kmh": 80, "reaction_s": 1.5},
-      "permille_behind_start": {behind},
-      "slopes": {climb},
-      "sections": {climb},
-      "restrictions": [\{"name": "Buffers", "from_m": 120, "to_m": 120, "speed_kmh": 0}]
-    }
     """
 }
 
 test "a descent behind 0 m lowers the new speeds, and not the old" with scenarios {
-  expected = """
+  expect report_of(short_climb(-30), "--step 40") == """
     Positions are of the train's front, in metres. Speeds are in km/h.
     The new calculation allows more at 0 positions, less at 120 and the same at 1.
 
@@ -544,15 +540,11 @@ test "a descent behind 0 m lowers the new speeds, and not the old" with scenario
     For review: nothing, since the new speed never exceeds the old
 
     """
-  with_tool(() => {
-    expect run_command("- --step 40", input: short_climb("-30"))
-      == CommandResult { exit_code: 0, stdout: expected }
-  })
 }
 
 test "a slope behind 0 m on which the brakes can't hold is refused by name" with scenarios {
   with_tool(() => {
-    expect run_command("-", input: short_climb("-150")) == CommandResult {
+    expect run_command("-", input: json.encode(short_climb(-150))) == CommandResult {
       exit_code: 1,
       stderr: "braking: the brakes can't hold a standing train on the slope behind 0 m\n",
     }
@@ -562,7 +554,7 @@ test "a slope behind 0 m on which the brakes can't hold is refused by name" with
 test "the first section that's too steep is refused, after any other refusal" with scenarios {
   train = Train { length: 90, top_speed: 80, reaction: 1.5 }
   mistyped = Study {
-    ..even_slope(train, 1000, -15, []),
+    ..even_line(-15, [], train, 1000, behind: -15),
     sections: [
       Slope { from: 0, to: 400, rise: -15 },
       Slope { from: 400, to: 700, rise: -112.2 },
@@ -629,14 +621,8 @@ test "a study is refused exactly when the brakes can't hold on a slope or a sect
   })
 }
 
-fn buffers(at: Metres) -> Restriction {
-  Restriction { name: "Buffers", from: at, to: at, speed: 0 }
-}
-
 test "a study with no slope behind 0 m gets a warning" with scenarios {
-  train = Train { length: 120, top_speed: 80, reaction: 1.5 }
-  line = line_of(train, [(120, 30)], [buffers(120)])
-  expect_report(Study { ..line, sections: line.slopes }, 40, """
+  expect report_of(short_climb(none), "--step 40") == """
     Positions are of the train's front, in metres. Speeds are in km/h.
     The new calculation allows more at 0 positions, less at 120 and the same at 1.
     Warning: no slope is given behind 0 m, so new speeds before 120 m may be too high.
@@ -655,13 +641,14 @@ test "a study with no slope behind 0 m gets a warning" with scenarios {
 
     For review: nothing, since the new speed never exceeds the old
 
-    """)
+    """
 }
 
 test "a line that doesn't end in a stop gets a warning" with scenarios {
   train = Train { length: 60, top_speed: 80, reaction: 1.5 }
   points = Restriction { name: "Points", from: 150, to: 180, speed: 40 }
-  expect_report(Study { ..line_of(train, [(1200, 0)], [points]), rise_behind: -35.5 }, 60, """
+  line = Study { ..line_of(train, [(1200, 0)], [points]), rise_behind: -35.5 }
+  expect report_of(line, "--step 60") == """
     Positions are of the train's front, in metres. Speeds are in km/h.
     The new calculation allows more at 0 positions, less at 210 and the same at 991.
     Warning: the line doesn't end in a stop, and nothing beyond 1200 m is allowed for.
@@ -699,12 +686,13 @@ test "a line that doesn't end in a stop gets a warning" with scenarios {
 
     For review: nothing, since the new speed never exceeds the old
 
-    """)
+    """
 }
 
 test "a stop that the rear hasn't cleared at the last metre needs no warning" with scenarios {
   train = Train { length: 90, top_speed: 80, reaction: 1.5 }
-  expect_report(Study { ..line_of(train, [(200, 0)], [buffers(190)]), rise_behind: 25 }, 50, """
+  line = Study { ..line_of(train, [(200, 0)], [buffers(190)]), rise_behind: 25 }
+  expect report_of(line, "--step 50") == """
     Positions are of the train's front, in metres. Speeds are in km/h.
     The new calculation allows more at 0 positions, less at 200 and the same at 1.
 
@@ -724,7 +712,7 @@ test "a stop that the rear hasn't cleared at the last metre needs no warning" wi
 
     For review: nothing, since the new speed never exceeds the old
 
-    """)
+    """
 }
 
 test "the end's warning goes by what applies at the very last metre" with scenarios {
@@ -745,7 +733,8 @@ test "the end's warning goes by what applies at the very last metre" with scenar
 test "a line with no stop gets a warning even if its last new speed is 0" with scenarios {
   train = Train { length: 90, top_speed: 80, reaction: 4 }
   curve = Restriction { name: "Curve", from: 0, to: 100, speed: 5 }
-  expect_report(even_slope(train, 190, -40, [curve]), 100, """
+  line = even_line(-40, [curve], train, 190, behind: -40)
+  expect report_of(line, "--step 100") == """
     Positions are of the train's front, in metres. Speeds are in km/h.
     The new calculation allows more at 0 positions, less at 191 and the same at 0.
     Warning: the line doesn't end in a stop, and nothing beyond 190 m is allowed for.
@@ -763,13 +752,14 @@ test "a line with no stop gets a warning even if its last new speed is 0" with s
 
     For review: nothing, since the new speed never exceeds the old
 
-    """)
+    """
 }
 
 test "a train keeps the last metre's limit past the end, until more is surveyed" with scenarios {
   train = Train { length: 90, top_speed: 80, reaction: 1.5 }
   curve = Restriction { name: "Curve", from: 0, to: 100, speed: 40 }
-  expect_report(even_slope(train, 190, -30, [curve]), 185, """
+  line = even_line(-30, [curve], train, 190, behind: -30)
+  expect report_of(line, "--step 185") == """
     Positions are of the train's front, in metres. Speeds are in km/h.
     The new calculation allows more at 0 positions, less at 191 and the same at 0.
     Warning: the line doesn't end in a stop, and nothing beyond 190 m is allowed for.
@@ -787,9 +777,9 @@ test "a train keeps the last metre's limit past the end, until more is surveyed"
 
     For review: nothing, since the new speed never exceeds the old
 
-    """)
+    """
 
-  longer = even_slope(train, 191, -30, [curve])
+  longer = even_line(-30, [curve], train, 191, behind: -30)
   expect profile.permitted_speeds(longer, legacy.braking_rates())[185].speed == 39.5
 }
 
@@ -816,10 +806,6 @@ test "a gap or an overlap is refused with where it is" with scenarios {
   })
 }
 
-fn mill_and_quay(mill: Metres, quay: Metres) -> List<Station> {
-  [Station { name: "Mill", at: mill }, Station { name: "Quay", at: quay }]
-}
-
 fn points_before_mill() -> Study {
   train = Train { length: 120, top_speed: 80, reaction: 1.5 }
   points = Restriction { name: "Points", from: 300, to: 380, speed: 30 }
@@ -831,7 +817,7 @@ fn points_before_mill() -> Study {
 }
 
 test "a train leaves a station at once, but not a restriction that its rear is in" with scenarios {
-  expect_report(points_before_mill(), 100, """
+  expect report_of(points_before_mill(), "--step 100") == """
     Positions are of the train's front, in metres. Speeds are in km/h.
     The new calculation allows more at 0 positions, less at 715 and the same at 186.
     Warning: the line doesn't end in a stop, and nothing beyond 900 m is allowed for.
@@ -867,7 +853,7 @@ test "a train leaves a station at once, but not a restriction that its rear is i
 
     For review: nothing, since the new speed never exceeds the old
 
-    """)
+    """
 }
 
 test "a station that shares a name or is out of order is refused by name" with scenarios {
@@ -889,7 +875,7 @@ test "a station that shares a name or is out of order is refused by name" with s
 
 // The run times from here on were worked out separately, in floating point, from v² = u² + 2a.
 test "each run is timed by both profiles, and the printed times are added up" with scenarios {
-  expect_report(study.parse(three_stations), 100, """
+  expect report_of(study.parse(three_stations), "--step 100") == """
     Positions are of the train's front, in metres. Speeds are in km/h.
     The new calculation allows more at 0 positions, less at 1,125 and the same at 576.
 
@@ -940,7 +926,7 @@ test "each run is timed by both profiles, and the printed times are added up" wi
 
     For review: nothing, since the new speed never exceeds the old
 
-    """)
+    """
 }
 
 test "a stop between two stations blocks their run, and the total" with scenarios {
@@ -948,7 +934,7 @@ test "a stop between two stations blocks their run, and the total" with scenario
   gate = Restriction { name: "Floodgate", from: 700, to: 700, speed: 0 }
   stations = mill_and_quay(0, 500) + [Station { name: "Park", at: 1000 }]
   line = Study { ..line_of(train, [(1000, 0)], [gate]), rise_behind: 0, stations }
-  expect_report(line, 100, """
+  expect report_of(line, "--step 100") == """
     Positions are of the train's front, in metres. Speeds are in km/h.
     The new calculation allows more at 0 positions, less at 531 and the same at 470.
 
@@ -991,16 +977,12 @@ test "a stop between two stations blocks their run, and the total" with scenario
 
     For review: nothing, since the new speed never exceeds the old
 
-    """)
-}
-
-fn descent_to_quay(reaction: Seconds, acceleration: Acceleration) -> Study {
-  line = line_of(Train { length: 60, top_speed: 60, reaction, acceleration }, [(500, -30)], [])
-  Study { ..line, sections: line.slopes, rise_behind: -30, stations: mill_and_quay(0, 500) }
+    """
 }
 
 test "a train that has to stop just short of a station downhill has arrived" with scenarios {
-  expect_report(descent_to_quay(4, 1.15), 99, """
+  train = Train { length: 60, top_speed: 60, reaction: 4, acceleration: 1.15 }
+  expect report_of(run_to_quay(-30, train, 500), "--step 99") == """
     Positions are of the train's front, in metres. Speeds are in km/h.
     The new calculation allows more at 0 positions, less at 499 and the same at 2.
 
@@ -1029,11 +1011,12 @@ test "a train that has to stop just short of a station downhill has arrived" wit
 
     For review: nothing, since the new speed never exceeds the old
 
-    """)
+    """
 }
 
 test "one that has to stop more than 10 m short is blocked" with scenarios {
-  expect_report(descent_to_quay(8, 1), 100, """
+  train = Train { length: 60, top_speed: 60, reaction: 8, acceleration: 1 }
+  expect report_of(run_to_quay(-30, train, 500), "--step 100") == """
     Positions are of the train's front, in metres. Speeds are in km/h.
     The new calculation allows more at 0 positions, less at 499 and the same at 2.
 
@@ -1061,22 +1044,12 @@ test "one that has to stop more than 10 m short is blocked" with scenarios {
 
     For review: nothing, since the new speed never exceeds the old
 
-    """)
-}
-
-// A line on one slope, which both calculations are given, and which goes on behind 0 m.
-fn even_slope(train: Train, end: Metres, rise: Permille, restrictions: List<Restriction>) -> Study {
-  line = line_of(train, [(end, rise)], restrictions)
-  Study { ..line, sections: line.slopes, rise_behind: rise }
-}
-
-fn kilometre_to_quay(rise: Permille) -> Study {
-  train = Train { length: 90, top_speed: 80, reaction: 3, acceleration: 1 }
-  Study { ..even_slope(train, 1000, rise, []), stations: mill_and_quay(0, 1000) }
+    """
 }
 
 test "a last metre from 0.1 km/h takes no longer than a crawl" with scenarios {
-  expect_report(kilometre_to_quay(-17), 333, """
+  train = Train { length: 90, top_speed: 80, reaction: 3, acceleration: 1 }
+  expect report_of(run_to_quay(-17, train, 1000), "--step 333") == """
     Positions are of the train's front, in metres. Speeds are in km/h.
     The new calculation allows more at 0 positions, less at 999 and the same at 2.
 
@@ -1103,11 +1076,12 @@ test "a last metre from 0.1 km/h takes no longer than a crawl" with scenarios {
 
     For review: nothing, since the new speed never exceeds the old
 
-    """)
+    """
 }
 
 test "a steeper line, on which the train stops a metre short, takes longer" with scenarios {
-  expect_report(kilometre_to_quay(-18), 333, """
+  train = Train { length: 90, top_speed: 80, reaction: 3, acceleration: 1 }
+  expect report_of(run_to_quay(-18, train, 1000), "--step 333") == """
     Positions are of the train's front, in metres. Speeds are in km/h.
     The new calculation allows more at 0 positions, less at 999 and the same at 2.
 
@@ -1134,14 +1108,14 @@ test "a steeper line, on which the train stops a metre short, takes longer" with
 
     For review: nothing, since the new speed never exceeds the old
 
-    """)
+    """
 }
 
 test "a restriction that's slower than a crawl counts in full until the last 20 m" with scenarios {
   train = Train { length: 10, top_speed: 40, reaction: 1.5, acceleration: 1 }
   washer = Restriction { name: "Washer", from: 165, to: 175, speed: 0.5 }
-  line = Study { ..even_slope(train, 200, 0, [washer]), stations: mill_and_quay(0, 200) }
-  expect_report(line, 20, """
+  line = Study { ..run_to_quay(0, train, 200), restrictions: [washer] }
+  expect report_of(line, "--step 20") == """
     Positions are of the train's front, in metres. Speeds are in km/h.
     The new calculation allows more at 0 positions, less at 99 and the same at 102.
 
@@ -1177,19 +1151,13 @@ test "a restriction that's slower than a crawl counts in full until the last 20 
 
     For review: nothing, since the new speed never exceeds the old
 
-    """)
+    """
 }
 
 test "a new run time may be the shorter, and comes before the review list" with scenarios {
   train = Train { length: 100, top_speed: 60, reaction: 0, acceleration: 1 }
-  line = Study {
-    ..line_of(train, [(12, 10)], []),
-    sections: [Slope { from: 0, to: 12, rise: -10 }],
-    rise_behind: 10,
-    stations: mill_and_quay(0, 12),
-  }
-
-  expect_report(line, 1, """
+  line = Study { ..run_to_quay(10, train, 12), sections: [Slope { from: 0, to: 12, rise: -10 }] }
+  expect report_of(line, "--step 1") == """
     Positions are of the train's front, in metres. Speeds are in km/h.
     The new calculation allows more at 11 positions, less at 0 and the same at 2.
 
@@ -1234,14 +1202,15 @@ test "a new run time may be the shorter, and comes before the review list" with 
     10   7.2   7.8    +0.6  before Quay
     11   5.1   5.5    +0.4  before Quay
 
-    """)
+    """
 }
 
 test "every tolerance from 0.1 to 5 is printed with one decimal place" with scenarios {
   tenths = each(1..=50)
   printed = "{tenths / 10}.{tenths % 10}"
+  input = json.encode(short_climb(0))
   with_tool(() => {
-    outcome = run_command("- --tolerance {printed.trim_suffix(".0")}", input: short_climb("0"))
+    outcome = run_command("- --tolerance {printed.trim_suffix(".0")}", input: input)
     expect outcome.exit_code == 0
     expect outcome.stdout.lines()[2] == "The tolerance is {printed} km/h."
   })
@@ -1273,85 +1242,73 @@ test "a stretch ends where the difference passes the tolerance" with scenarios {
     stations: mill_and_quay(0, 1000),
   }
 
-  expect_report_with(
-    line,
-    "--step 200 --tolerance 1",
+  expect report_of(line, "--step 200 --tolerance 1") == """
+    Positions are of the train's front, in metres. Speeds are in km/h.
+    The new calculation allows more at 0 positions, less at 647 and the same at 354.
+    The tolerance is 1.0 km/h.
+
+    Speed profiles, every 200 m
+      At   Old   New  Change
+       0   0.0   0.0     0.0
+     200  78.7  71.5    -7.2
+     400  40.0  39.4    -0.6
+     600  80.0  79.4    -0.6
+     800  70.6  65.9    -4.7
+    1000   0.0   0.0     0.0
+
+    Stretches
+    From    To           Old           New  Allows  By up to  Old set by          New set by
+       0     0   0.0 to  0.0   0.0 to  0.0  same         0.0  at Mill             at Mill
+       1   131  80.0 to 80.0  80.0 to 79.4  same        -0.6  top speed           top speed
+     132   134  80.0 to 80.0  79.2 to 79.0  same        -1.0  top speed           before River curve
+     135   190  80.0 to 80.0  78.9 to 72.7  less        -7.3  top speed           before River curve
+     191   398  79.9 to 40.6  72.6 to 39.4  less        -7.4  before River curve  before River curve
+     399   399  40.3 to 40.3  39.4 to 39.4  same        -0.9  before River curve  before River curve
+     400   500  40.0 to 40.0  39.4 to 39.4  same        -0.6  at River curve      at River curve
+     501   590  80.0 to 80.0  39.4 to 40.0  less       -40.6  top speed           clearing River curve
+     591   698  80.0 to 80.0  79.4 to 80.0  same        -0.6  top speed           top speed
+     699   706  80.0 to 80.0  79.8 to 79.0  same        -1.0  top speed           before Quay
+     707   731  80.0 to 80.0  78.9 to 75.8  less        -4.2  top speed           before Quay
+     732   999  80.0 to  5.3  75.7 to  2.0  less        -5.4  before Quay         before Quay
+    1000  1000   0.0 to  0.0   0.0 to  0.0  same         0.0  at Quay             at Quay
+
+    Run times at the permitted speeds, in seconds
+    From   To    Metres   Old   New  Change
+    Mill   Quay    1000  77.0  89.7   +12.7
+    Total          1000  77.0  89.7   +12.7
+
+    For review: nothing, since the new speed never exceeds the old
+
     """
-      Positions are of the train's front, in metres. Speeds are in km/h.
-      The new calculation allows more at 0 positions, less at 647 and the same at 354.
-      The tolerance is 1.0 km/h.
-
-      Speed profiles, every 200 m
-        At   Old   New  Change
-         0   0.0   0.0     0.0
-       200  78.7  71.5    -7.2
-       400  40.0  39.4    -0.6
-       600  80.0  79.4    -0.6
-       800  70.6  65.9    -4.7
-      1000   0.0   0.0     0.0
-
-      Stretches
-      From    To           Old           New  Allows  By up to  Old set by          New set by
-         0     0   0.0 to  0.0   0.0 to  0.0  same         0.0  at Mill             at Mill
-         1   131  80.0 to 80.0  80.0 to 79.4  same        -0.6  top speed           top speed
-       132   134  80.0 to 80.0  79.2 to 79.0  same        -1.0  top speed           before River curve
-       135   190  80.0 to 80.0  78.9 to 72.7  less        -7.3  top speed           before River curve
-       191   398  79.9 to 40.6  72.6 to 39.4  less        -7.4  before River curve  before River curve
-       399   399  40.3 to 40.3  39.4 to 39.4  same        -0.9  before River curve  before River curve
-       400   500  40.0 to 40.0  39.4 to 39.4  same        -0.6  at River curve      at River curve
-       501   590  80.0 to 80.0  39.4 to 40.0  less       -40.6  top speed           clearing River curve
-       591   698  80.0 to 80.0  79.4 to 80.0  same        -0.6  top speed           top speed
-       699   706  80.0 to 80.0  79.8 to 79.0  same        -1.0  top speed           before Quay
-       707   731  80.0 to 80.0  78.9 to 75.8  less        -4.2  top speed           before Quay
-       732   999  80.0 to  5.3  75.7 to  2.0  less        -5.4  before Quay         before Quay
-      1000  1000   0.0 to  0.0   0.0 to  0.0  same         0.0  at Quay             at Quay
-
-      Run times at the permitted speeds, in seconds
-      From   To    Metres   Old   New  Change
-      Mill   Quay    1000  77.0  89.7   +12.7
-      Total          1000  77.0  89.7   +12.7
-
-      For review: nothing, since the new speed never exceeds the old
-
-      """,
-  )
-}
-
-// The new speed is 0.3 km/h below the old all the way.
-fn slight_descent() -> Study {
-  line = line_of(Train { length: 60, top_speed: 80, reaction: 1.5 }, [(300, -5)], [])
-  Study { ..line, sections: line.slopes }
 }
 
 test "a stretch within the tolerance reads the same, by its real difference" with scenarios {
-  expect_report_with(
-    slight_descent(),
-    "--step 100 --tolerance 0.3",
+  line = even_line(-5, [], Train { length: 60, top_speed: 80, reaction: 1.5 }, 300)
+  expect report_of(line, "--step 100 --tolerance 0.3") == """
+    Positions are of the train's front, in metres. Speeds are in km/h.
+    The new calculation allows more at 0 positions, less at 0 and the same at 301.
+    The tolerance is 0.3 km/h.
+    Warning: no slope is given behind 0 m, so new speeds before 60 m may be too high.
+    Warning: the line doesn't end in a stop, and nothing beyond 300 m is allowed for.
+
+    Speed profiles, every 100 m
+     At   Old   New  Change
+      0  80.0  79.7    -0.3
+    100  80.0  79.7    -0.3
+    200  80.0  79.7    -0.3
+    300  80.0  79.7    -0.3
+
+    Stretches
+    From   To           Old           New  Allows  By up to  Old set by  New set by
+       0  300  80.0 to 80.0  79.7 to 79.7  same        -0.3  top speed   top speed
+
+    For review: nothing, since the new speed never exceeds the old
+
     """
-      Positions are of the train's front, in metres. Speeds are in km/h.
-      The new calculation allows more at 0 positions, less at 0 and the same at 301.
-      The tolerance is 0.3 km/h.
-      Warning: no slope is given behind 0 m, so new speeds before 60 m may be too high.
-      Warning: the line doesn't end in a stop, and nothing beyond 300 m is allowed for.
-
-      Speed profiles, every 100 m
-       At   Old   New  Change
-        0  80.0  79.7    -0.3
-      100  80.0  79.7    -0.3
-      200  80.0  79.7    -0.3
-      300  80.0  79.7    -0.3
-
-      Stretches
-      From   To           Old           New  Allows  By up to  Old set by  New set by
-         0  300  80.0 to 80.0  79.7 to 79.7  same        -0.3  top speed   top speed
-
-      For review: nothing, since the new speed never exceeds the old
-
-      """,
-  )
 }
 
 test "one just beyond the tolerance reads less, and a tolerance of 0 isn't printed" with scenarios {
+  line = even_line(-5, [], Train { length: 60, top_speed: 80, reaction: 1.5 }, 300)
   expected = """
     Positions are of the train's front, in metres. Speeds are in km/h.
     The new calculation allows more at 0 positions, less at 301 and the same at 0.
@@ -1373,10 +1330,10 @@ test "one just beyond the tolerance reads less, and a tolerance of 0 isn't print
     For review: nothing, since the new speed never exceeds the old
 
     """
-  expect_report_with(slight_descent(), "--step 100 --tolerance 0.2", expected)
+  expect report_of(line, "--step 100 --tolerance 0.2") == expected
 
   without = expected.replace("The tolerance is 0.2 km/h.\n", "")
-  expect_report_with(slight_descent(), "--step 100 --tolerance 0", without)
+  expect report_of(line, "--step 100 --tolerance 0") == without
 }
 
 test "stretches within the tolerance still end where what's named changes" with scenarios {
@@ -1384,35 +1341,31 @@ test "stretches within the tolerance still end where what's named changes" with 
   points = Restriction { name: "Points", from: 0, to: 10, speed: 54.9 }
   bridge = Restriction { name: "Bridge", from: 0, to: 50, speed: 55 }
   line = Study { ..line_of(train, [(100, 0)], [points, bridge]), rise_behind: 0 }
-  expect_report_with(
-    line,
-    "--step 25 --tolerance 5",
+  expect report_of(line, "--step 25 --tolerance 5") == """
+    Positions are of the train's front, in metres. Speeds are in km/h.
+    The new calculation allows more at 0 positions, less at 0 and the same at 101.
+    The tolerance is 5.0 km/h.
+    Warning: the line doesn't end in a stop, and nothing beyond 100 m is allowed for.
+
+    Speed profiles, every 25 m
+     At   Old   New  Change
+      0  54.9  54.9     0.0
+     25  55.0  54.9    -0.1
+     50  55.0  55.0     0.0
+     75  60.0  60.0     0.0
+    100  60.0  60.0     0.0
+
+    Stretches
+    From   To           Old           New  Allows  By up to  Old set by  New set by
+       0   10  54.9 to 54.9  54.9 to 54.9  same         0.0  at Points   at Points
+      11   30  55.0 to 55.0  54.9 to 54.9  same        -0.1  at Bridge   clearing Points
+      31   50  55.0 to 55.0  55.0 to 55.0  same         0.0  at Bridge   at Bridge
+      51   70  60.0 to 60.0  55.0 to 55.0  same        -5.0  top speed   clearing Bridge
+      71  100  60.0 to 60.0  60.0 to 60.0  same         0.0  top speed   top speed
+
+    For review: nothing, since the new speed never exceeds the old
+
     """
-      Positions are of the train's front, in metres. Speeds are in km/h.
-      The new calculation allows more at 0 positions, less at 0 and the same at 101.
-      The tolerance is 5.0 km/h.
-      Warning: the line doesn't end in a stop, and nothing beyond 100 m is allowed for.
-
-      Speed profiles, every 25 m
-       At   Old   New  Change
-        0  54.9  54.9     0.0
-       25  55.0  54.9    -0.1
-       50  55.0  55.0     0.0
-       75  60.0  60.0     0.0
-      100  60.0  60.0     0.0
-
-      Stretches
-      From   To           Old           New  Allows  By up to  Old set by  New set by
-         0   10  54.9 to 54.9  54.9 to 54.9  same         0.0  at Points   at Points
-        11   30  55.0 to 55.0  54.9 to 54.9  same        -0.1  at Bridge   clearing Points
-        31   50  55.0 to 55.0  55.0 to 55.0  same         0.0  at Bridge   at Bridge
-        51   70  60.0 to 60.0  55.0 to 55.0  same        -5.0  top speed   clearing Bridge
-        71  100  60.0 to 60.0  60.0 to 60.0  same         0.0  top speed   top speed
-
-      For review: nothing, since the new speed never exceeds the old
-
-      """,
-  )
 }
 
 test "an excess beyond the tolerance is marked and listed" with scenarios {
@@ -1422,104 +1375,94 @@ test "an excess beyond the tolerance is marked and listed" with scenarios {
     rise_behind: 30,
   }
 
-  expect_report_with(
-    line,
-    "--step 1 --tolerance 0.5",
+  expect report_of(line, "--step 1 --tolerance 0.5") == """
+    Positions are of the train's front, in metres. Speeds are in km/h.
+    The new calculation allows more at 5 positions, less at 0 and the same at 1.
+    The tolerance is 0.5 km/h.
+
+    Speed profiles, every 1 m
+    At   Old   New  Change
+     0  10.2  13.4    +3.2
+     1   9.1  12.0    +2.9
+     2   7.9  10.4    +2.5
+     3   6.5   8.5    +2.0
+     4   4.6   6.0    +1.4
+     5   0.0   0.0     0.0
+
+    Stretches
+    From  To           Old           New  Allows  By up to  Old set by      New set by
+       0   4  10.2 to  4.6  13.4 to  6.0  MORE        +3.2  before Buffers  before Buffers
+       5   5   0.0 to  0.0   0.0 to  0.0  same         0.0  at Buffers      at Buffers
+
+    For review: every position where the new speed exceeds the old
+    At   Old   New  Change  New set by
+     0  10.2  13.4    +3.2  before Buffers
+     1   9.1  12.0    +2.9  before Buffers
+     2   7.9  10.4    +2.5  before Buffers
+     3   6.5   8.5    +2.0  before Buffers
+     4   4.6   6.0    +1.4  before Buffers
+
     """
-      Positions are of the train's front, in metres. Speeds are in km/h.
-      The new calculation allows more at 5 positions, less at 0 and the same at 1.
-      The tolerance is 0.5 km/h.
-
-      Speed profiles, every 1 m
-      At   Old   New  Change
-       0  10.2  13.4    +3.2
-       1   9.1  12.0    +2.9
-       2   7.9  10.4    +2.5
-       3   6.5   8.5    +2.0
-       4   4.6   6.0    +1.4
-       5   0.0   0.0     0.0
-
-      Stretches
-      From  To           Old           New  Allows  By up to  Old set by      New set by
-         0   4  10.2 to  4.6  13.4 to  6.0  MORE        +3.2  before Buffers  before Buffers
-         5   5   0.0 to  0.0   0.0 to  0.0  same         0.0  at Buffers      at Buffers
-
-      For review: every position where the new speed exceeds the old
-      At   Old   New  Change  New set by
-       0  10.2  13.4    +3.2  before Buffers
-       1   9.1  12.0    +2.9  before Buffers
-       2   7.9  10.4    +2.5  before Buffers
-       3   6.5   8.5    +2.0  before Buffers
-       4   4.6   6.0    +1.4  before Buffers
-
-      """,
-  )
 }
 
 test "a train that can't move reads less, whatever the tolerance" with scenarios {
   train = Train { length: 90, top_speed: 80, reaction: 4 }
   washer = Restriction { name: "Washer", from: 0, to: 60, speed: 5 }
-  expect_report_with(
-    even_slope(train, 60, -40, [washer, buffers(60)]),
-    "--step 30 --tolerance 5",
+  line = even_line(-40, [washer, buffers(60)], train, 60, behind: -40)
+  expect report_of(line, "--step 30 --tolerance 5") == """
+    Positions are of the train's front, in metres. Speeds are in km/h.
+    The new calculation allows more at 0 positions, less at 60 and the same at 1.
+    The tolerance is 5.0 km/h.
+
+    Speed profiles, every 30 m
+    At  Old  New  Change
+     0  5.0  0.0    -5.0
+    30  5.0  0.0    -5.0
+    60  0.0  0.0     0.0
+
+    Stretches
+    From  To          Old          New  Allows  By up to  Old set by      New set by
+       0  57  5.0 to  5.0  0.0 to  0.0  less        -5.0  at Washer       at Washer
+      58  58  5.0 to  5.0  0.0 to  0.0  less        -5.0  at Washer       before Buffers
+      59  59  4.3 to  4.3  0.0 to  0.0  less        -4.3  before Buffers  before Buffers
+      60  60  0.0 to  0.0  0.0 to  0.0  same         0.0  at Buffers      at Buffers
+
+    For review: nothing, since the new speed never exceeds the old
+
     """
-      Positions are of the train's front, in metres. Speeds are in km/h.
-      The new calculation allows more at 0 positions, less at 60 and the same at 1.
-      The tolerance is 5.0 km/h.
-
-      Speed profiles, every 30 m
-      At  Old  New  Change
-       0  5.0  0.0    -5.0
-      30  5.0  0.0    -5.0
-      60  0.0  0.0     0.0
-
-      Stretches
-      From  To          Old          New  Allows  By up to  Old set by      New set by
-         0  57  5.0 to  5.0  0.0 to  0.0  less        -5.0  at Washer       at Washer
-        58  58  5.0 to  5.0  0.0 to  0.0  less        -5.0  at Washer       before Buffers
-        59  59  4.3 to  4.3  0.0 to  0.0  less        -4.3  before Buffers  before Buffers
-        60  60  0.0 to  0.0  0.0 to  0.0  same         0.0  at Buffers      at Buffers
-
-      For review: nothing, since the new speed never exceeds the old
-
-      """,
-  )
 }
 
 test "one that only the new calculation lets move reads more" with scenarios {
+  train = Train { length: 90, top_speed: 80, reaction: 1.5 }
   line = Study {
-    ..even_slope(Train { length: 90, top_speed: 80, reaction: 1.5 }, 4, 0, [buffers(4)]),
+    ..even_line(0, [buffers(4)], train, 4, behind: 0),
     sections: [Slope { from: 0, to: 4, rise: -112.1 }],
   }
 
-  expect_report_with(
-    line,
-    "--step 1 --tolerance 5",
+  expect report_of(line, "--step 1 --tolerance 5") == """
+    Positions are of the train's front, in metres. Speeds are in km/h.
+    The new calculation allows more at 4 positions, less at 0 and the same at 1.
+    The tolerance is 5.0 km/h.
+
+    Speed profiles, every 1 m
+    At  Old  New  Change
+     0  0.0  6.2    +6.2
+     1  0.0  5.0    +5.0
+     2  0.0  3.6    +3.6
+     3  0.0  2.0    +2.0
+     4  0.0  0.0     0.0
+
+    Stretches
+    From  To          Old          New  Allows  By up to  Old set by      New set by
+       0   3  0.0 to  0.0  6.2 to  2.0  MORE        +6.2  before Buffers  before Buffers
+       4   4  0.0 to  0.0  0.0 to  0.0  same         0.0  at Buffers      at Buffers
+
+    For review: every position where the new speed exceeds the old
+    At  Old  New  Change  New set by
+     0  0.0  6.2    +6.2  before Buffers
+     1  0.0  5.0    +5.0  before Buffers
+     2  0.0  3.6    +3.6  before Buffers
+     3  0.0  2.0    +2.0  before Buffers
+
     """
-      Positions are of the train's front, in metres. Speeds are in km/h.
-      The new calculation allows more at 4 positions, less at 0 and the same at 1.
-      The tolerance is 5.0 km/h.
-
-      Speed profiles, every 1 m
-      At  Old  New  Change
-       0  0.0  6.2    +6.2
-       1  0.0  5.0    +5.0
-       2  0.0  3.6    +3.6
-       3  0.0  2.0    +2.0
-       4  0.0  0.0     0.0
-
-      Stretches
-      From  To          Old          New  Allows  By up to  Old set by      New set by
-         0   3  0.0 to  0.0  6.2 to  2.0  MORE        +6.2  before Buffers  before Buffers
-         4   4  0.0 to  0.0  0.0 to  0.0  same         0.0  at Buffers      at Buffers
-
-      For review: every position where the new speed exceeds the old
-      At  Old  New  Change  New set by
-       0  0.0  6.2    +6.2  before Buffers
-       1  0.0  5.0    +5.0  before Buffers
-       2  0.0  3.6    +3.6  before Buffers
-       3  0.0  2.0    +2.0  before Buffers
-
-      """,
-  )
 }

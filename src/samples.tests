@@ -11,11 +11,12 @@ pub fn limit(from: Metres, to: Metres, speed: Speed) -> Restriction {
 
 pub fn station(at: Metres) -> Station { Station { name: "S{at}", at } }
 
-// A line of 1,000 m on one slope, and a train of 100 m that reacts at once.
-pub fn even_line(rise: Permille, take restrictions: List<Restriction>) -> Study {
-  slope = Slope { from: 0, to: 1000, rise }
-  train = Train { length: 100, top_speed: 80, reaction: 0 }
-  Study { train, slopes: [slope], sections: [slope], restrictions }
+pub fn buffers(at: Metres) -> Restriction {
+  Restriction { name: "Buffers", from: at, to: at, speed: 0 }
+}
+
+pub fn mill_and_quay(mill: Metres, quay: Metres) -> List<Station> {
+  [Station { name: "Mill", at: mill }, Station { name: "Quay", at: quay }]
 }
 
 // Each slope is given by where it ends. The older module takes the whole line to be level.
@@ -31,6 +32,28 @@ pub fn line_of(
   }
 
   Study { train, slopes, sections: [Slope { from: 0, to: end, rise: 0 }], restrictions }
+}
+
+// A line on one slope, which both calculations are given. `behind` is the slope behind 0 m.
+pub fn even_line(
+  rise: Permille,
+  take restrictions: List<Restriction>,
+  train: Train = Train { length: 100, top_speed: 80, reaction: 0 },
+  end: Metres = 1000,
+  behind: Permille? = none,
+) -> Study {
+  slope = Slope { from: 0, to: end, rise }
+  Study { train, slopes: [slope], sections: [slope], restrictions, rise_behind: behind }
+}
+
+// A climb to a stop, which is just as long as its train.
+pub fn short_climb(behind: Permille?) -> Study {
+  even_line(30, [buffers(120)], Train { length: 120, top_speed: 80, reaction: 1.5 }, 120, behind)
+}
+
+// An even line from Mill to Quay, whose slope goes on behind 0 m.
+pub fn run_to_quay(rise: Permille, train: Train, end: Metres) -> Study {
+  Study { ..even_line(rise, [], train, end, behind: rise), stations: mill_and_quay(0, end) }
 }
 
 // These have nothing to do with the survey, so either calculation may allow more. Some are a metre
