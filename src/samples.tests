@@ -51,6 +51,17 @@ pub fn short_climb(behind: Permille?) -> Study {
   even_line(30, [buffers(120)], Train { length: 120, top_speed: 80, reaction: 1.5 }, 120, behind)
 }
 
+// A level line, on which the rear is still in Points when the train stands at Mill.
+pub fn points_before_mill() -> Study {
+  train = Train { length: 120, top_speed: 80, reaction: 1.5 }
+  points = Restriction { name: "Points", from: 300, to: 380, speed: 30 }
+  Study {
+    ..line_of(train, [(900, 0)], [points]),
+    rise_behind: 0,
+    stations: mill_and_quay(400, 850),
+  }
+}
+
 // An even line from Mill to Quay, whose slope goes on behind 0 m.
 pub fn run_to_quay(rise: Permille, train: Train, end: Metres) -> Study {
   Study { ..even_line(rise, [], train, end, behind: rise), stations: mill_and_quay(0, end) }
