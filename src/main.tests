@@ -40,22 +40,64 @@ test "a study is read from a file or from standard input" with scenarios {
   })
 }
 
-test "a study that's wrong or missing prints no report" with scenarios {
+test "a study in a folder may have nulls, no stations, and equal restrictions that overlap"
+    with scenarios {
+  east = """
+    \{
+      "train": \{"length_m": 60, "top_speed_kmh": 60, "reaction_s": 1.5, "acceleration_ms2": null},
+      "slopes": [\{"from_m": 0, "to_m": 300, "permille": 0}],
+      "sections": [\{"from_m": 0, "to_m": 300, "permille": 0}],
+      "restrictions": [
+        \{"name": "Bridge", "from_m": 120, "to_m": 200, "speed_kmh": 40},
+        \{"name": "Points", "from_m": 100, "to_m": 150, "speed_kmh": 40}
+      ],
+      "permille_behind_start": null,
+      "stations": []
+    }
+    """
+  expected = """
+    Positions are of the train's front, in metres. Speeds are in km/h.
+    The new calculation allows more at 0 positions, less at 160 and the same at 141.
+    Warning: no slope is given behind 0 m, so new speeds before 60 m may be too high.
+    Warning: the line doesn't end in a stop, and nothing beyond 300 m is allowed for.
+
+    Speed profiles, every 100 m
+     At   Old   New  Change
+      0  60.0  58.7    -1.3
+    100  40.0  40.0     0.0
+    200  40.0  40.0     0.0
+    300  60.0  60.0     0.0
+
+    Stretches
+    From   To           Old           New  Allows  By up to  Old set by     New set by
+       0   18  60.0 to 60.0  58.7 to 55.3  less        -4.7  top speed      before Points
+      19   99  59.8 to 40.3  55.1 to 40.0  less        -5.2  before Points  before Points
+     100  119  40.0 to 40.0  40.0 to 40.0  same         0.0  at Points      at Points
+     120  200  40.0 to 40.0  40.0 to 40.0  same         0.0  at Bridge      at Bridge
+     201  260  60.0 to 60.0  40.0 to 40.0  less       -20.0  top speed      clearing Bridge
+     261  300  60.0 to 60.0  60.0 to 60.0  same         0.0  top speed      top speed
+
+    For review: nothing, since the new speed never exceeds the old
+
+    """
   with_tool(() => {
-    expect run_command("-", input: riverside.replace("River curve", "Hill stop")) == CommandResult {
-      exit_code: 1,
-      stderr: "braking: two restrictions are named \"Hill stop\"\n",
-    }
+    scenarios.write_file("studies/east.json", east)
+    expect run_command("studies/east.json") == CommandResult { exit_code: 0, stdout: expected }
+  })
+}
 
-    expect run_command("-", input: riverside.replace("-30", "-200")) == CommandResult {
-      exit_code: 1,
-      stderr: "braking: the brakes can't hold a standing train on the slope at 300 m\n",
-    }
-
-    expect run_command("riverside.json --step 0")
+test "a step of 0 is a wrong option" with scenarios {
+  with_tool(() => {
+    expect run_command(each("riverside.json --step 0", "- --step 0"), input: riverside)
       == CommandResult { exit_code: 2, stderr: "braking: --step must be at least 1 (see --help)\n" }
-    expect run_command("x")
-      == CommandResult { exit_code: 2, stderr: "braking: \"x\": no such file or folder\n" }
+  })
+}
+
+test "a file that's missing is named, and gets no report" with scenarios {
+  name = each("x", "missing.json")
+  with_tool(() => {
+    expect run_command(name)
+      == CommandResult { exit_code: 2, stderr: "braking: \"{name}\": no such file or folder\n" }
   })
 }
 

@@ -4,11 +4,30 @@ import json
 import random
 import server/scenarios { CommandResult, run_command }
 import ../legacy { Legacy, Row }
-import ../main { with_tool }
+import ../main { riverside, with_tool }
 import ../samples {
   buffers, even_line, gentle_line, limit, line_of, points_before_mill, short_climb,
 }
-import ../study { Kmh, Permille, Slope, Station, Study, Train }
+import ../study { Kmh, Permille, Restriction, Slope, Station, Study, Train }
+
+fn expect_refusal(input: Str, message: Str) {
+  with_tool(() => {
+    expect run_command("-", input: input)
+      == CommandResult { exit_code: 1, stderr: "braking: {message}\n" }
+  })
+}
+
+test "two restrictions whose names print alike are refused" with scenarios {
+  input = riverside.replace("River curve", "Hill stop")
+  expect_refusal(input, `two restrictions are named "Hill stop"`)
+
+  stops = [
+    Restriction { name: "Hill stop", from: 100, to: 100, speed: 0 },
+    Restriction { name: "Hill\u{a0} stop", from: 600, to: 600, speed: 0 },
+  ]
+  line = even_line(0, stops, Train { length: 90, top_speed: 80, reaction: 1.5 }, 600, behind: 0)
+  expect_refusal(json.encode(line), `two restrictions are named "Hill stop"`)
+}
 
 test "a gap or an overlap is refused with where it is" with scenarios {
   train = Train { length: 60, top_speed: 80, reaction: 1.5 }
@@ -20,43 +39,48 @@ test "a gap or an overlap is refused with where it is" with scenarios {
 
   gap = sound.replace(`"from_m":700`, `"from_m":710`)
   overlap = sound.replace(`"from_m":650`, `"from_m":640`)
-  with_tool(() => {
-    expect run_command("-", input: gap) == CommandResult {
-      exit_code: 1,
-      stderr: "braking: slopes[2] starts at 710 m, but should start at 700 m\n",
-    }
-
-    expect run_command("-", input: overlap) == CommandResult {
-      exit_code: 1,
-      stderr: "braking: sections[1] starts at 640 m, but should start at 650 m\n",
-    }
-  })
+  expect_refusal(gap, "slopes[2] starts at 710 m, but should start at 700 m")
+  expect_refusal(overlap, "sections[1] starts at 640 m, but should start at 650 m")
 }
 
 test "a station that shares a name or is out of order is refused by name" with scenarios {
   var same_name = points_before_mill(), same_place = points_before_mill()
   same_name.stations[1].name = "Points"
   same_place.stations.push(Station { name: "Park", at: 850 })
-  with_tool(() => {
-    expect run_command("-", input: json.encode(same_name)) == CommandResult {
-      exit_code: 1,
-      stderr: "braking: a station can't share the name \"Points\"\n",
-    }
-
-    expect run_command("-", input: json.encode(same_place)) == CommandResult {
-      exit_code: 1,
-      stderr: "braking: \"Park\" must be beyond the station that's listed before it\n",
-    }
-  })
+  expect_refusal(json.encode(same_name), `a station can't share the name "Points"`)
+  expect_refusal(
+    json.encode(same_place),
+    `"Park" must be beyond the station that's listed before it`,
+  )
 }
 
 test "a slope behind 0 m on which the brakes can't hold is refused by name" with scenarios {
-  with_tool(() => {
-    expect run_command("-", input: json.encode(short_climb(-150))) == CommandResult {
-      exit_code: 1,
-      stderr: "braking: the brakes can't hold a standing train on the slope behind 0 m\n",
-    }
-  })
+  expect_refusal(
+    json.encode(short_climb(-150)),
+    "the brakes can't hold a standing train on the slope behind 0 m",
+  )
+}
+
+test "a surveyed slope on which the brakes can't hold is refused with where it starts"
+    with scenarios {
+  expect_refusal(
+    riverside.replace("-30", "-200"),
+    "the brakes can't hold a standing train on the slope at 300 m",
+  )
+}
+
+test "a slope that's too steep is refused after the top speed, and before a section"
+    with scenarios {
+  train = Train { length: 90, top_speed: 80, reaction: 1.5 }
+  var line = Study {
+    ..line_of(train, [(350, 0), (600, -112.2)], [buffers(600)]),
+    sections: [Slope { from: 0, to: 600, rise: -150 }],
+    rise_behind: 0,
+  }
+
+  expect_refusal(json.encode(line), "the brakes can't hold a standing train on the slope at 350 m")
+  line.train.top_speed = 120.1
+  expect_refusal(json.encode(line), "there's no braking rate for speeds above 120.0 km/h")
 }
 
 test "the first section that's too steep is refused, after any other refusal" with scenarios {
@@ -87,10 +111,7 @@ test "the first section that's too steep is refused, after any other refusal" wi
       "\"Buffers\" goes beyond the end of the line, at 1000 m",
     ),
   )
-  with_tool(() => {
-    expect run_command("-", input: json.encode(line))
-      == CommandResult { exit_code: 1, stderr: "braking: {message}\n" }
-  })
+  expect_refusal(json.encode(line), message)
 }
 
 // One slope, in either list, is put at or just beyond the steepest that the drawn rates hold on.

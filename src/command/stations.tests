@@ -212,6 +212,42 @@ test "a stop between two stations blocks their run, and the total" with scenario
     """
 }
 
+test "a run between stations that are 1 m apart is blocked, and the next is timed" with scenarios {
+  train = Train { length: 60, top_speed: 30, reaction: 1.4, acceleration: 1 }
+  var line = run_to_quay(0, train, 151)
+  line.stations.insert(1, Station { name: "Mill East", at: 1 })
+  expect report_of(line, "--step 50") == """
+    Positions are of the train's front, in metres. Speeds are in km/h.
+    The new calculation allows more at 0 positions, less at 43 and the same at 109.
+
+    Speed profiles, every 50 m
+     At   Old   New  Change
+      0   0.0   0.0     0.0
+     50  30.0  30.0     0.0
+    100  30.0  30.0     0.0
+    150   5.3   2.1    -3.2
+    151   0.0   0.0     0.0
+
+    Stretches
+    From   To           Old           New  Allows  By up to  Old set by    New set by
+       0    0   0.0 to  0.0   0.0 to  0.0  same         0.0  at Mill       at Mill
+       1    1   0.0 to  0.0   0.0 to  0.0  same         0.0  at Mill East  at Mill East
+       2  107  30.0 to 30.0  30.0 to 30.0  same         0.0  top speed     top speed
+     108  119  30.0 to 30.0  29.9 to 25.1  less        -4.9  top speed     before Quay
+     120  150  29.7 to  5.3  24.6 to  2.1  less        -5.1  before Quay   before Quay
+     151  151   0.0 to  0.0   0.0 to  0.0  same         0.0  at Quay       at Quay
+
+    Run times at the permitted speeds, in seconds
+    From       To         Metres      Old      New  Change
+    Mill       Mill East       1  blocked  blocked       -
+    Mill East  Quay          150     26.0     31.2    +5.2
+    Total                    151  blocked  blocked       -
+
+    For review: nothing, since the new speed never exceeds the old
+
+    """
+}
+
 test "a train that has to stop just short of a station downhill has arrived" with scenarios {
   train = Train { length: 60, top_speed: 60, reaction: 4, acceleration: 1.15 }
   expect report_of(run_to_quay(-30, train, 500), "--step 99") == """

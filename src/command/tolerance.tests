@@ -207,6 +207,43 @@ test "an excess beyond the tolerance is marked and listed" with scenarios {
     """
 }
 
+test "an excess is listed for review whether or not it's within the tolerance" with scenarios {
+  train = Train { length: 20, top_speed: 60, reaction: 0 }
+  line = Study {
+    ..even_line(0, [buffers(6)], train, 6, behind: 0),
+    sections: [Slope { from: 0, to: 6, rise: -10 }],
+  }
+
+  expect report_of(line, "--step 2 --tolerance 0.4") == """
+    Positions are of the train's front, in metres. Speeds are in km/h.
+    The new calculation allows more at 2 positions, less at 0 and the same at 5.
+    The tolerance is 0.4 km/h.
+
+    Speed profiles, every 2 m
+    At   Old   New  Change
+     0  12.5  13.0    +0.5
+     2  10.2  10.6    +0.4
+     4   7.2   7.5    +0.3
+     6   0.0   0.0     0.0
+
+    Stretches
+    From  To           Old           New  Allows  By up to  Old set by      New set by
+       0   1  12.5 to 11.4  13.0 to 11.9  MORE        +0.5  before Buffers  before Buffers
+       2   5  10.2 to  5.1  10.6 to  5.3  same        +0.4  before Buffers  before Buffers
+       6   6   0.0 to  0.0   0.0 to  0.0  same         0.0  at Buffers      at Buffers
+
+    For review: every position where the new speed exceeds the old
+    At   Old   New  Change  New set by
+     0  12.5  13.0    +0.5  before Buffers
+     1  11.4  11.9    +0.5  before Buffers
+     2  10.2  10.6    +0.4  before Buffers
+     3   8.8   9.2    +0.4  before Buffers
+     4   7.2   7.5    +0.3  before Buffers
+     5   5.1   5.3    +0.2  before Buffers
+
+    """
+}
+
 test "a train that can't move reads less, whatever the tolerance" with scenarios {
   train = Train { length: 90, top_speed: 80, reaction: 4 }
   washer = Restriction { name: "Washer", from: 0, to: 60, speed: 5 }
