@@ -1,8 +1,4 @@
-import ./samples { limit }
-
-fn point(older: Speed, newer: Speed, cause: Size? = none) -> Point {
-  Point { older: Permitted { speed: older, cause: none }, newer: Permitted { speed: newer, cause } }
-}
+import ./samples { limit, point }
 
 test "the smallest excess at a single position is marked and listed, even at an end" {
   points = [point(40, 40.1), point(40, 40), point(30, 30), point(40, 39.9), point(0, 0.1)]

@@ -1,5 +1,5 @@
 // These tests call the real C code. Fixed speeds were worked out by hand, from v² = u² + 2as.
-import ./samples { crowded_line, even_line, gentle_line, limit, random_line }
+import ./samples { each_line, even_line, limit }
 import ./study { Kmh, Permitted, Slope }
 
 test "the braking rates weaken with speed" {
@@ -77,18 +77,13 @@ fn plain_profile(line: Study, bands: Bands) -> List<Permitted> {
 }
 
 test "its speeds and causes are a plain version's, with the rates that it reports" (seed: u64) {
-  for line in [random_line(seed), gentle_line(seed), crowded_line(seed)] {
-    expect Legacy.profile(line) == plain_profile(line, braking_rates())
-  }
+  line = each_line(seed)
+  expect Legacy.profile(line) == plain_profile(line, braking_rates())
 }
 
 test "a station is a stop until the front has passed it, and then nothing" (seed: u64) {
-  for line in [random_line(seed), gentle_line(seed), crowded_line(seed)] {
-    samples.expect_stations_as_stops(
-      samples.with_stations(line, seed),
-      given => Legacy.profile(given),
-    )
-  }
+  line = samples.with_stations(each_line(seed), seed)
+  samples.expect_stations_as_stops(line, given => Legacy.profile(given))
 }
 
 test "a restriction that ties exactly with the curve to a later one is named" {

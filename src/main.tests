@@ -2,10 +2,8 @@
 // codes. Those of each other subject are in command/, and share the helpers below.
 import json
 import server/scenarios { CommandResult, run_command }
+import ./samples { riverside, three_stations }
 import ./study { Study }
-
-pub const riverside: Str = embed "../examples/riverside.json"
-pub const three_stations: Str = embed "../examples/stations.json"
 
 pub fn with_tool(scene: fn()) {
   scenarios.run(main, autostart: false, files: [("riverside.json", riverside)], scene)

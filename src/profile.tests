@@ -1,6 +1,8 @@
 import ./legacy { Band, Legacy }
-import ./samples { crowded_line, even_line, gentle_line, limit, line_of, random_line, rates_for }
-import ./samples { station, with_stations }
+import ./samples {
+  crowded_line, each_line, each_rates, even_line, gentle_line, limit, line_of, random_line,
+  rates_for, station, with_stations,
+}
 import ./study { Kmh, Metres, Permille, Train }
 
 fn speeds(line: Study) -> List<Permitted> { permitted_speeds(line, legacy.braking_rates()) }
@@ -80,11 +82,6 @@ fn braking_from(bands: Bands, pull: F64, square: F64) -> (F64, F64)? {
   none
 }
 
-// Has the test run with the older module's rates, and again with drawn ones.
-fn each_rates(line: Study, seed: u64) -> Bands {
-  if each(false, true) { rates_for(line, seed) } else { legacy.braking_rates() }
-}
-
 test "a simulated train at the permitted speed keeps to every restriction" (seed: u64) {
   line = random_line(seed)
   bands = each_rates(line, seed)
@@ -102,7 +99,7 @@ test "a delay may end exactly at a descent, at the highest speed that the brakes
 }
 
 // Expects a speed to be safe, and at most 0.5 km/h below the lowest true highest speed within 2 m.
-fn expect_accurate(line: Study, bands: Bands, start: Int, speed: Kmh) {
+fn expect_accurate_speed(line: Study, bands: Bands, start: Int, speed: Kmh) {
   expect stops_safely(line, bands, start, speed)
   expect [0, -1, 1, -2, 2].any(offset => {
     0 <= start + offset <= line_end(line.slopes)
@@ -116,7 +113,7 @@ test "on slopes up to 40 per mille, no more than 0.5 km/h is withheld" (seed: u6
   permitted = permitted_speeds(line, bands)
   stride = 1 + permitted.size / 50
   for start in Int(seed % u64(stride))..permitted.size by stride {
-    expect_accurate(line, bands, start, permitted[start].speed)
+    expect_accurate_speed(line, bands, start, permitted[start].speed)
   }
 }
 
@@ -127,12 +124,14 @@ test "nor is it from a train that creeps onto a descent" {
   line = line_of(train, ends, [limit(0, each(22, 300), each(3, 11.5)), limit(300, 300, 0)])
   bands = legacy.braking_rates()
   permitted = speeds(line)
-  for start in 0..30 { expect_accurate(line, bands, start, permitted[start].speed) }
+  for start in 0..30 {
+    expect_accurate_speed(line, bands, start, permitted[start].speed)
+  }
 }
 
 fn expect_accurate_everywhere(line: Study, bands: Bands) {
   for start, permitted in permitted_speeds(line, bands) {
-    expect_accurate(line, bands, start, permitted.speed)
+    expect_accurate_speed(line, bands, start, permitted.speed)
   }
 }
 
@@ -168,7 +167,7 @@ test "on an even slope, a simulated train that's 0.6 km/h faster doesn't" {
 }
 
 test "the cause that's named would give the same speed by itself" (seed: u64) {
-  line = if each(false, true) { gentle_line(seed) } else { random_line(seed) }
+  line = each_line(seed)
   unrestricted = speeds(Study { ..line, restrictions: [] })
   alone = line.restrictions.map(only => speeds(Study { ..line, restrictions: [only] }))
   for front, permitted in speeds(line) {
@@ -235,7 +234,7 @@ test "a restriction downhill counts only until the rear has cleared it" {
 }
 
 test "a station is a stop until the front has passed it, and then nothing" (seed: u64) {
-  line = with_stations([random_line(seed), gentle_line(seed), crowded_line(seed)][each(0..3)], seed)
+  line = with_stations(each_line(seed), seed)
   bands = each_rates(line, seed)
   samples.expect_stations_as_stops(line, given => permitted_speeds(given, bands))
 }
@@ -247,7 +246,9 @@ test "a simulated train stops at each station, and no more than 0.5 km/h is with
   for stop in line.stations {
     for offset in [-200, -50, -10, -2, -1, 0, 1, 2] {
       start = stop.at + offset
-      if permitted.get(start) is some(here) { expect_accurate(line, bands, start, here.speed) }
+      if permitted.get(start) is some(here) {
+        expect_accurate_speed(line, bands, start, here.speed)
+      }
     }
   }
 }

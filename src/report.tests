@@ -1,12 +1,5 @@
-import ./samples { line_of }
-import ./study { Permitted, Train }
-
-fn point(older: Speed, newer: Speed) -> Point {
-  Point {
-    older: Permitted { speed: older, cause: none },
-    newer: Permitted { speed: newer, cause: 0 },
-  }
-}
+import ./samples { line_of, point }
+import ./study { Train }
 
 // A line of 4 m, whose one restriction has this name.
 fn named(name: Str) -> Study {
@@ -15,7 +8,7 @@ fn named(name: Str) -> Study {
 }
 
 test "a whole report" {
-  points = [point(10, 10.1), point(10, 12), point(10, 11), point(9, 9), point(10, 9)]
+  points = [point(10, 10.1, 0), point(10, 12, 0), point(10, 11, 0), point(9, 9, 0), point(10, 9, 0)]
   expect render(points, named("Depot"), 3, 0) == """
     Positions are of the train's front, in metres. Speeds are in km/h.
     The new calculation allows more at 3 positions, less at 1 and the same at 1.
@@ -44,21 +37,21 @@ test "a whole report" {
 }
 
 test "it says so if there's nothing to review" {
-  expect render([point(10, 9)], named("Depot"), 1, 0)
+  expect render([point(10, 9, 0)], named("Depot"), 1, 0)
     .ends_with("For review: nothing, since the new speed never exceeds the old\n")
 }
 
 test "one position is enough to review" {
-  expect render([point(9, 9.1)], named("Depot"), 1, 0)
+  expect render([point(9, 9.1, 0)], named("Depot"), 1, 0)
     .ends_with(" 0  9.0  9.1    +0.1  before Depot\n")
 }
 
 test "a name can't add a row to a table" {
-  expect not render([point(9, 10)], named("a\nb"), 1, 0).contains("\nb")
+  expect not render([point(9, 10, 0)], named("a\nb"), 1, 0).contains("\nb")
 }
 
 test "an excess within the tolerance counts as the same, and is still listed for review" {
-  points = [point(10, 10.1), point(10, 9.8), point(10, 10.3)]
+  points = [point(10, 10.1, 0), point(10, 9.8, 0), point(10, 10.3, 0)]
   expect render(points, named("Depot"), 2, 0.3) == """
     Positions are of the train's front, in metres. Speeds are in km/h.
     The new calculation allows more at 0 positions, less at 0 and the same at 3.
@@ -84,7 +77,7 @@ test "an excess within the tolerance counts as the same, and is still listed for
 }
 
 test "of equally wide differences in a stretch, the first is given" {
-  points = [point(10, 9.7), point(10, 10.1), point(10, 10.3)]
+  points = [point(10, 9.7, 0), point(10, 10.1, 0), point(10, 10.3, 0)]
   expect render(points, named("Depot"), 1, 0.5).contains("same        -0.3")
   expect render(points.reversed(), named("Depot"), 1, 0.5).contains("same        +0.3")
 }

@@ -1,9 +1,14 @@
 // Studies and braking rates that several modules' tests share.
 import random
+import ./comparison { Point }
 import ./legacy { Band, Bands }
 import ./study {
-  Acceleration, Kmh, Metres, Permille, Restriction, Seconds, Slope, Speed, Station, Study, Train,
+  Acceleration, Kmh, Metres, Permille, Permitted, Restriction, Seconds, Slope, Speed, Station,
+  Study, Train,
 }
+
+pub const riverside: Str = embed "../examples/riverside.json"
+pub const three_stations: Str = embed "../examples/stations.json"
 
 pub fn limit(from: Metres, to: Metres, speed: Speed) -> Restriction {
   Restriction { name: "{speed} at {from}", from, to, speed }
@@ -17,6 +22,11 @@ pub fn buffers(at: Metres) -> Restriction {
 
 pub fn mill_and_quay(mill: Metres, quay: Metres) -> List<Station> {
   [Station { name: "Mill", at: mill }, Station { name: "Quay", at: quay }]
+}
+
+// Two speeds at one position. The top speed is named for the old one, and `cause` for the new.
+pub fn point(older: Speed, newer: Speed, cause: Size? = none) -> Point {
+  Point { older: Permitted { speed: older, cause: none }, newer: Permitted { speed: newer, cause } }
 }
 
 // Each slope is given by where it ends. The older module takes the whole line to be level.
@@ -146,6 +156,25 @@ pub fn gentle_line(seed: u64) -> Study {
   }
 }
 
+// A short study with few places and speeds to draw from, so that limits often overlap and tie.
+pub fn crowded_line(seed: u64) -> Study {
+  var rng = random.new(seed), restrictions = List<Restriction>()
+  for index in 0..2 + rng.below(24) {
+    from = 5 * rng.below(28)
+    speed = Kmh.units([190, 200, 200, 200, 400][rng.below(5)])
+    restrictions.push(Restriction { name: "R{index}", from, to: from + 5 * rng.below(5), speed })
+  }
+
+  ends: List<(Metres, Permille)> = [(30, Permille.units(-300 * rng.below(2))), (160, -30)]
+  train = Train { length: 5, top_speed: 40, reaction: Seconds.units(200 * rng.below(3)) }
+  Study { ..line_of(train, ends, restrictions), sections: random_sections(edit rng, 160) }
+}
+
+// Has the test run three times, with a random, a gentle and a crowded line.
+pub fn each_line(seed: u64) -> Study {
+  [random_line(seed), gentle_line(seed), crowded_line(seed)][each(0..3)]
+}
+
 // Rates with which `line` isn't refused. They range from barely holding a train on its steepest
 // descent to the strongest there can be, and from all alike to falling sharply at a walking pace.
 pub fn rates_for(line: Study, seed: u64) -> Bands {
@@ -164,18 +193,9 @@ pub fn rates_for(line: Study, seed: u64) -> Bands {
   bands + [Band { top: max(Kmh.units(top + 1), line.train.top_speed), rate }]
 }
 
-// A short study with few places and speeds to draw from, so that limits often overlap and tie.
-pub fn crowded_line(seed: u64) -> Study {
-  var rng = random.new(seed), restrictions = List<Restriction>()
-  for index in 0..2 + rng.below(24) {
-    from = 5 * rng.below(28)
-    speed = Kmh.units([190, 200, 200, 200, 400][rng.below(5)])
-    restrictions.push(Restriction { name: "R{index}", from, to: from + 5 * rng.below(5), speed })
-  }
-
-  ends: List<(Metres, Permille)> = [(30, Permille.units(-300 * rng.below(2))), (160, -30)]
-  train = Train { length: 5, top_speed: 40, reaction: Seconds.units(200 * rng.below(3)) }
-  Study { ..line_of(train, ends, restrictions), sections: random_sections(edit rng, 160) }
+// Has the test run with the older module's rates, and again with drawn ones.
+pub fn each_rates(line: Study, seed: u64) -> Bands {
+  if each(false, true) { rates_for(line, seed) } else { legacy.braking_rates() }
 }
 
 // Adds up to five stations. Many are at an end of the line, or at or near a restriction or another
@@ -201,7 +221,7 @@ pub fn with_stations(take line: Study, seed: u64) -> Study {
 
 // Expects each speed and cause to be what it would be if the stations at or ahead of its position
 // were 0 km/h restrictions, listed before the others, and those behind it didn't exist.
-pub fn expect_stations_as_stops(line: Study, profile_of: fn(Study) -> List<study.Permitted>) {
+pub fn expect_stations_as_stops(line: Study, profile_of: fn(Study) -> List<Permitted>) {
   actual = profile_of(line)
   var first = 0
   for passed in 0..=line.stations.size {

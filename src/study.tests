@@ -1,6 +1,5 @@
 import random
-
-const riverside: Str = embed "../examples/riverside.json"
+import ./samples { riverside }
 
 fn complaint_about(text: Str) -> Text {
   _ = parse(text) catch e { return e.message }
@@ -153,14 +152,14 @@ test "two names are accepted exactly when a reader can see both and tell them ap
 }
 
 // Each station is a name and a position, as they're typed.
-fn with_stations(stations: [(Str, Str)]) -> Text {
+fn with_typed_stations(stations: [(Str, Str)]) -> Text {
   typed = stations.map(((name, at)) => "\{\"name\": {json.encode(Text(name))}, \"at_m\": {at}}")
   riverside.replace(`"slopes"`, "\"stations\": [{typed.join(", ")}], \"slopes\"")
 }
 
 test "stations are optional, and may be at either end of the line" {
-  expect parse(riverside).stations == [] and parse(with_stations([])).stations == []
-  expect parse(with_stations([("Mill", "0"), ("Quay", "1"), ("Park", "1800")])).stations == [
+  expect parse(riverside).stations == [] and parse(with_typed_stations([])).stations == []
+  expect parse(with_typed_stations([("Mill", "0"), ("Quay", "1"), ("Park", "1800")])).stations == [
     Station { name: "Mill", at: 0 },
     Station { name: "Quay", at: 1 },
     Station { name: "Park", at: 1800 },
@@ -173,12 +172,12 @@ test "the list of stations can't be null" {
 
 test "a station that's off the line is named, however far off it is" {
   at = each("-1", "1801", "1000001", "99999999999999999999", "-1e30")
-  expect complaint_about(with_stations([("Mill", "0"), ("Quay", at)]))
+  expect complaint_about(with_typed_stations([("Mill", "0"), ("Quay", at)]))
     == `"Quay" isn't on the line, which runs from 0 to 1800 m`
 }
 
 test "a station's position is a whole number" {
-  expect complaint_about(with_stations([("Mill", each("0.5", "null", `"5"`))]))
+  expect complaint_about(with_typed_stations([("Mill", each("0.5", "null", `"5"`))]))
     .contains("stations[0].at_m")
 }
 
@@ -193,7 +192,7 @@ test "of any stations that are off the line or out of order, the first is named"
   }
 
   typed = List.filled_by(places.size, index => ("S{index}", "{places[index]}"))
-  answer = complaint_about(with_stations(typed.map(pair => (pair.0[..], pair.1[..]))))
+  answer = complaint_about(with_typed_stations(typed.map(pair => (pair.0[..], pair.1[..]))))
   if misplaced.first() is some(index) {
     expect answer.starts_with("\"S{index}\" ")
   } else {
@@ -202,12 +201,16 @@ test "of any stations that are off the line or out of order, the first is named"
 }
 
 test "a station's name follows the rules for a restriction's, and no two may share one" {
-  expect complaint_about(with_stations([(each(" ", "\u{200e}"), "0")])).contains("can't be blank")
-  expect complaint_about(with_stations([(each("Hill stop", " Hill\u{a0}stop"), "0")]))
+  expect complaint_about(with_typed_stations([(each(" ", "\u{200e}"), "0")]))
+    .contains("can't be blank")
+  expect complaint_about(with_typed_stations([(each("Hill stop", " Hill\u{a0}stop"), "0")]))
     == `a station can't share the name "Hill stop"`
-  expect complaint_about(with_stations([("Caf\u{e9}", "0"), ("Quay", "5"), ("Cafe\u{301}", "9")]))
-    == "a station can't share the name \"Caf\u{e9}\""
-  expect complaint_about(with_stations([("Mill", "0"), ("mill", "5")])) == "accepted"
+  expect complaint_about(with_typed_stations([
+    ("Caf\u{e9}", "0"),
+    ("Quay", "5"),
+    ("Cafe\u{301}", "9"),
+  ])) == "a station can't share the name \"Caf\u{e9}\""
+  expect complaint_about(with_typed_stations([("Mill", "0"), ("mill", "5")])) == "accepted"
 }
 
 fn with_acceleration(typed: Str) -> Text {

@@ -1,5 +1,5 @@
 import random
-import ./samples { crowded_line, gentle_line, limit, random_line, rates_for, timed_line }
+import ./samples { each_line, each_rates, limit, timed_line }
 import ./study { Kmh, Permille }
 
 // A run that permits these speeds between its two stations. The second is named everywhere.
@@ -64,7 +64,7 @@ fn plain_time(speeds: [Speed], acceleration: Acceleration) -> F64 {
 }
 
 // The 1e-7 allows for the error in floating point.
-fn expect_accurate(speeds: [Speed], acceleration: Acceleration) {
+fn expect_accurate_time(speeds: [Speed], acceleration: Acceleration) {
   time = run_time(run_of(speeds), 1, acceleration) else panic("nothing blocks the train")
   excess = F64(time.units) / 10.0 - plain_time(speeds, acceleration)
   expect -1e-7 <= excess < 0.102
@@ -77,14 +77,14 @@ test "a time is never below the exact sum, and little more than 0.1 s above it" 
     speeds.grow_by(1 + rng.below(3) * rng.below(200), Kmh.units(1 + rng.below(fastest)))
   }
 
-  expect_accurate(speeds, Acceleration.units([1, 500, 1 + rng.below(500)][rng.below(3)]))
+  expect_accurate_time(speeds, Acceleration.units([1, 500, 1 + rng.below(500)][rng.below(3)]))
 }
 
 // An error in a speed costs most where the train is slowest.
 test "that holds over 1,000 km, even for a train that's always creeping away from 0.1 km/h" {
   period = each(2, 1000, 1_000_000)
   speeds = List.filled_by(999_999, at => if at % period == 0 { Speed(0.1) } else { Speed(1000) })
-  expect_accurate(speeds, each(0.01, 5))
+  expect_accurate_time(speeds, each(0.01, 5))
 }
 
 fn new_times(line: Study, bands: Bands) -> List<Time?> {
@@ -102,9 +102,8 @@ fn new_times(line: Study, bands: Bands) -> List<Time?> {
 // Each line gets a slow restriction near a station, where it may end a run early or be named in the
 // station's place. Then restrictions are lowered and lengthened, a little at a time.
 test "tightening a restriction never shortens a new run time, or unblocks one" (seed: u64) {
-  drawn = [random_line(seed), gentle_line(seed), crowded_line(seed)][each(0..3)]
-  var rng = random.new(~seed), line = timed_line(drawn, seed)
-  bands = if rng.below(2) == 0 { rates_for(line, seed) } else { legacy.braking_rates() }
+  var rng = random.new(~seed), line = timed_line(each_line(seed), seed)
+  bands = each_rates(line, seed)
   var loose = new_times(line, bands)
   for round in 0..6 {
     if round == 0 {
@@ -130,8 +129,7 @@ test "tightening a restriction never shortens a new run time, or unblocks one" (
 // A steeper descent moves the place where a train has to stop for a station. So the descents are
 // steepened a little at a time, up to 110 per mille, which today's rates still hold a train on.
 test "a steeper descent never shortens a new run time" (seed: u64) {
-  drawn = [random_line(seed), gentle_line(seed), crowded_line(seed)][each(0..3)]
-  var rng = random.new(~seed), line = timed_line(drawn, seed), steps = List<Study>()
+  var rng = random.new(~seed), line = timed_line(each_line(seed), seed), steps = List<Study>()
   line.restrictions.truncate(rng.below(4))
   for _ in 0..8 {
     steps.push(line)
@@ -143,7 +141,7 @@ test "a steeper descent never shortens a new run time" (seed: u64) {
     line.rise_behind = line.rise_behind.map(rise => max(rise - drop, -110))
   }
 
-  bands = if rng.below(2) == 0 { rates_for(line, seed) } else { legacy.braking_rates() }
+  bands = each_rates(line, seed)
   times = steps.map(step => new_times(step, bands))
   for step in 1..times.size {
     for index, time in times[step] {

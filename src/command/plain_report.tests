@@ -5,7 +5,7 @@ import server/scenarios { run_command }
 import ../legacy { Legacy }
 import ../main { rows_in, with_tool }
 import ../profile
-import ../samples { crowded_line, gentle_line, random_line, with_accepted_sections }
+import ../samples { each_line, with_accepted_sections }
 import ../study { Permitted, Study, Train }
 
 fn plain_change(tenths: Int) -> Text {
@@ -85,8 +85,7 @@ pub fn plain_warnings(line: Study) -> List<Text> {
 
 test "both profiles are printed, with each warning, stretch and position to review" (seed: u64)
     with scenarios {
-  drawn =
-    with_accepted_sections([random_line(seed), gentle_line(seed), crowded_line(seed)][each(0..3)])
+  drawn = with_accepted_sections(each_line(seed))
   line = if each(false, true) { samples.with_stations(drawn, seed) } else { drawn }
   step = each(1, 2 + Int(seed % 200))
   tolerance = each(0, 1 + Int(seed % 50))  // In tenths, like the changes.
@@ -162,10 +161,7 @@ fn plain_times(older: Int?, newer: Int?) -> Text {
 
 test "each run is printed with its times, and acceleration changes nothing else" (seed: u64)
     with scenarios {
-  line = samples.timed_line(
-    with_accepted_sections(if each(false, true) { gentle_line(seed) } else { random_line(seed) }),
-    seed,
-  )
+  line = samples.timed_line(with_accepted_sections(each_line(seed)), seed)
   older = Legacy.profile(line)
   newer = profile.permitted_speeds(line, legacy.braking_rates())
   untimed = Study { ..line, train: Train { ..line.train, acceleration: none } }

@@ -4,9 +4,9 @@ import json
 import random
 import server/scenarios { CommandResult, run_command }
 import ../legacy { Legacy, Row }
-import ../main { riverside, with_tool }
+import ../main { with_tool }
 import ../samples {
-  buffers, even_line, gentle_line, limit, line_of, points_before_mill, short_climb,
+  buffers, even_line, gentle_line, limit, line_of, points_before_mill, riverside, short_climb,
 }
 import ../study { Kmh, Permille, Restriction, Slope, Station, Study, Train }
 

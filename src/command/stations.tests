@@ -2,8 +2,8 @@
 // floating point, from v² = u² + 2a.
 import json
 import server/scenarios { run_command }
-import ../main { report_of, three_stations, with_tool }
-import ../samples { line_of, mill_and_quay, points_before_mill, run_to_quay }
+import ../main { report_of, with_tool }
+import ../samples { line_of, mill_and_quay, points_before_mill, run_to_quay, three_stations }
 import ../study { Restriction, Slope, Station, Study, Train }
 
 test "a train leaves a station at once, but not a restriction that its rear is in" with scenarios {
