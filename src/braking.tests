@@ -16,7 +16,7 @@ test "each band has its own rate, and exact speeds stay exact" {
   expect speeds[50] == Permitted { speed: 72, cause: none }
 }
 
-test "other speeds are rounded down" {
+test "a speed on the curve that isn't exact is rounded down" {
   speeds = toward(0, List.filled(401, Pull(0)))
   expect speeds[399].speed == 5   // 5.091
   expect speeds[390].speed == 16  // 16.0997
@@ -34,7 +34,7 @@ test "a train that would gain speed while braking has to enter below the limit" 
   expect speeds[0].speed == 36      // The brakes hold this speed, and none above it.
 }
 
-test "part of a metre takes off its share" {
+test "braking for part of a metre takes off that part's share" {
   expect highest_entry(bands, 500, 250, 0) == square_of(1.8)  // 0.5 m/s stops in 25 cm.
   expect highest_entry(bands, 500, 0, square_of(18)) == square_of(18)
 }

@@ -8,7 +8,7 @@ test "the braking rates weaken with speed" {
   expect bands.last() == Band { top: 120, rate: 700 }
 }
 
-test "it rounds to the nearest speed" {
+test "the older module rounds to the nearest speed" {
   profile = Legacy.profile(even_line(0, [limit(1000, 1000, 0)]))
   expect profile.size == 1001
   expect profile[1000] == Permitted { speed: 0, cause: 0 }
@@ -17,18 +17,18 @@ test "it rounds to the nearest speed" {
   expect profile[0] == Permitted { speed: 80, cause: none }
 }
 
-test "its rounding can raise a speed when a restriction is tightened" {
+test "the older module's rounding can raise a speed when a restriction is tightened" {
   expect Legacy.profile(even_line(0, [limit(500, 600, 7)]))[466].speed == 31.7
   expect Legacy.profile(even_line(0, [limit(500, 600, 6.9)]))[466].speed == 31.8
 }
 
-test "it lifts a restriction as soon as the front has passed" {
+test "the older module lifts a restriction as soon as the front has passed" {
   profile = Legacy.profile(even_line(0, [limit(100, 200, 60), limit(500, 600, 40)]))
   expect profile[600] == Permitted { speed: 40, cause: 1 }
   expect profile[601] == Permitted { speed: 80, cause: none }
 }
 
-test "it uses each section's slope, and not the survey's" {
+test "the older module uses each section's slope, and not the survey's" {
   var line = even_line(50, [limit(500, 500, 0), limit(1000, 1000, 0)])
   line.sections = [Slope { from: 0, to: 500, rise: -40 }, Slope { from: 500, to: 1000, rise: 20 }]
   profile = Legacy.profile(line)
@@ -36,7 +36,7 @@ test "it uses each section's slope, and not the survey's" {
   expect profile[990].speed == 18.3  // 18.330
 }
 
-test "a curve that crosses into another section changes slope at its first metre" {
+test "an old curve that crosses into another section changes slope at its first metre" {
   var line = even_line(0, [limit(505, 505, 0)])
   line.sections = [Slope { from: 0, to: 500, rise: -40 }, Slope { from: 500, to: 1000, rise: 20 }]
   profile = Legacy.profile(line)
@@ -76,17 +76,17 @@ fn plain_profile(line: Study, bands: Bands) -> List<Permitted> {
   profile
 }
 
-test "its speeds and causes are a plain version's, with the rates that it reports" (seed: u64) {
+test "old speeds and causes are a plain version's, with the module's own rates" (seed: u64) {
   line = each_line(seed)
   expect Legacy.profile(line) == plain_profile(line, braking_rates())
 }
 
-test "a station is a stop until the front has passed it, and then nothing" (seed: u64) {
+test "the older module stops at a station, and ignores it once it's passed" (seed: u64) {
   line = samples.with_stations(each_line(seed), seed)
   samples.expect_stations_as_stops(line, given => Legacy.profile(given))
 }
 
-test "a restriction that ties exactly with the curve to a later one is named" {
+test "the older module names a restriction that ties exactly with the curve to a later one" {
   // As the module rounds, a train on this slope stops from 12 km/h in exactly 6 m.
   line = even_line(-17.7, [limit(506, 506, 0), limit(500, 500, 12)])
   expect Legacy.profile(line)[500] == Permitted { speed: 12, cause: 1 }

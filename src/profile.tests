@@ -118,7 +118,7 @@ test "on slopes up to 40 per mille, no more than 0.5 km/h is withheld" (seed: u6
 }
 
 // A small error in the pull or in where the delay ends is a large one in a speed this low.
-test "nor is it from a train that creeps onto a descent" {
+test "at most 0.5 km/h is withheld from a train that creeps onto a descent" {
   train = Train { length: 1, top_speed: 80, reaction: each(0.5, 4, 60) }
   ends: List<(Metres, Permille)> = [(20, 0), (each(21, 119), -5), (300, 0)]
   line = line_of(train, ends, [limit(0, each(22, 300), each(3, 11.5)), limit(300, 300, 0)])
@@ -135,27 +135,27 @@ fn expect_accurate_everywhere(line: Study, bands: Bands) {
   }
 }
 
-test "nor from one whose brakes are barely stronger than the slope" {
+test "at most 0.5 km/h is withheld from a train whose brakes are barely stronger than the slope" {
   line = even_line(-40, [limit(1000, 1000, 0)])
   bands: Bands = [Band { top: 80, rate: 393 }]
   expect permitted_speeds(line, bands)[0].speed == 4.3  // 4.362, from the 0.734 mm/s² that's left.
   expect_accurate_everywhere(line, bands)
 }
 
-test "nor from one whose delay ends past the end of the line, with nothing left to brake for" {
+test "at most 0.5 km/h is withheld from a train whose delay ends past the end of the line" {
   line = line_of(Train { length: 2, top_speed: 5.4, reaction: 2.25 }, [(10, -40)], [])
   bands: Bands = [Band { top: 1.1, rate: 394 }, Band { top: 6, rate: 167 }]
   expect permitted_speeds(line, bands)[10].speed == 2.2  // It gains 3.177.
   expect_accurate_everywhere(line, bands)
 }
 
-test "nor from one that slows into a much stronger band partway through a metre" {
+test "at most 0.5 km/h is withheld from a train that slows into a much stronger band within a metre" {
   train = Train { length: 17, top_speed: 20, reaction: each(0, 5.64) }
   line = line_of(train, [(59, -40), (90, 0)], [limit(84, 89, 0)])
   expect_accurate_everywhere(line, [Band { top: 3.9, rate: 7868 }, Band { top: 20, rate: 412 }])
 }
 
-test "on an even slope, a simulated train that's 0.6 km/h faster doesn't" {
+test "on an even slope, a simulated train that's 0.6 km/h above the permitted speed breaks a limit" {
   var line = even_line(each(-40, 0, 25), [limit(900, 950, 30)])
   line.train.reaction = each(0, 1.5)
   bands = legacy.braking_rates()
@@ -189,7 +189,7 @@ test "of two restrictions that give the same speed downhill, the nearer is named
   expect permitted[200] == Permitted { speed: 38.4, cause: 0 }  // It's in both.
 }
 
-test "that's so even if a third that's as low hides the nearer one until the other begins" {
+test "the nearer of two equal restrictions is named, even if a third hides it until the other begins" {
   train = Train { length: 5, top_speed: 40, reaction: 2 }
   line = line_of(train, [(80, -30)], [limit(45, 45, 20), limit(50, 60, 20), limit(40, 55, 20)])
   expect speeds(line)[45] == Permitted { speed: 17.8, cause: 2 }

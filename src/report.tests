@@ -7,7 +7,7 @@ fn named(name: Str) -> Study {
   line_of(train, [(4, 0)], [Restriction { name, from: 3, to: 3, speed: 9 }])
 }
 
-test "a whole report" {
+test "a report has its counts, warnings, profiles, stretches and review list in that order" {
   points = [point(10, 10.1, 0), point(10, 12, 0), point(10, 11, 0), point(9, 9, 0), point(10, 9, 0)]
   expect render(points, named("Depot"), 3, 0) == """
     Positions are of the train's front, in metres. Speeds are in km/h.
@@ -36,12 +36,12 @@ test "a whole report" {
     """
 }
 
-test "it says so if there's nothing to review" {
+test "a report says so if there's nothing to review" {
   expect render([point(10, 9, 0)], named("Depot"), 1, 0)
     .ends_with("For review: nothing, since the new speed never exceeds the old\n")
 }
 
-test "one position is enough to review" {
+test "a single position with a higher new speed is listed for review" {
   expect render([point(9, 9.1, 0)], named("Depot"), 1, 0)
     .ends_with(" 0  9.0  9.1    +0.1  before Depot\n")
 }

@@ -75,7 +75,7 @@ test "of any entries that start in the wrong place, the first is named" (seed: u
   expect complaint_about(text) == (complaints.first() else "accepted")
 }
 
-test "another mistake that's found first isn't taken for a gap" {
+test "a mistake that's found before a gap isn't reported as the gap" {
   expect complaint(`"to_m": 700`, `"to_m": 70`) == `"slopes[1]": to_m must be beyond from_m`
   gapped = riverside.replace(`"to_m": 300`, `"to_m": 299`)
   expect complaint_about(gapped.replace(`"length_m": 90`, `"length_m": 0`)).contains("length_m")

@@ -81,7 +81,7 @@ test "a time is never below the exact sum, and little more than 0.1 s above it" 
 }
 
 // An error in a speed costs most where the train is slowest.
-test "that holds over 1,000 km, even for a train that's always creeping away from 0.1 km/h" {
+test "a time is accurate over 1,000 km, even for a train that's always creeping away from 0.1 km/h" {
   period = each(2, 1000, 1_000_000)
   speeds = List.filled_by(999_999, at => if at % period == 0 { Speed(0.1) } else { Speed(1000) })
   expect_accurate_time(speeds, each(0.01, 5))

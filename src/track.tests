@@ -48,6 +48,6 @@ test "the slope behind counts until the rear reaches 0 m, if it's the most downh
   expect pulls(level, 30, train) == pulls(level, none, train)
 }
 
-test "it counts to the end of a line that's shorter than the train" {
+test "the slope behind counts to the end of a line that's shorter than the train" {
   expect pulls([Slope { from: 0, to: 1, rise: 0 }], -30, train) == [294.1995, 294.1995]
 }

@@ -282,7 +282,7 @@ test "a train that has to stop just short of a station downhill has arrived" wit
     """
 }
 
-test "one that has to stop more than 10 m short is blocked" with scenarios {
+test "a train that has to stop more than 10 m short of a station is blocked" with scenarios {
   train = Train { length: 60, top_speed: 60, reaction: 8, acceleration: 1 }
   expect report_of(run_to_quay(-30, train, 500), "--step 100") == """
     Positions are of the train's front, in metres. Speeds are in km/h.
@@ -347,7 +347,8 @@ test "a last metre from 0.1 km/h takes no longer than a crawl" with scenarios {
     """
 }
 
-test "a steeper line, on which the train stops a metre short, takes longer" with scenarios {
+test "a run takes longer on -18 per mille than on -17, though it ends a metre short"
+    with scenarios {
   train = Train { length: 90, top_speed: 80, reaction: 3, acceleration: 1 }
   expect report_of(run_to_quay(-18, train, 1000), "--step 333") == """
     Positions are of the train's front, in metres. Speeds are in km/h.

@@ -26,7 +26,7 @@ test "a tolerance goes by its value, however it's written" with scenarios {
   })
 }
 
-test "any other tolerance is a wrong option" with scenarios {
+test "a tolerance that's out of range, too fine or not a number is a wrong option" with scenarios {
   typed = each("5.1", "0.25", "-0.1", "0,5", "nan", "99999999999999999999", "")
   with_tool(() => {
     outcome = run_command("riverside.json --tolerance {typed}")
@@ -60,7 +60,8 @@ test "a stretch within the tolerance reads the same, by its real difference" wit
     """
 }
 
-test "one just beyond the tolerance reads less, and a tolerance of 0 isn't printed" with scenarios {
+test "a stretch just beyond the tolerance reads less, and a tolerance of 0 isn't printed"
+    with scenarios {
   line = even_line(-5, [], Train { length: 60, top_speed: 80, reaction: 1.5 }, 300)
   expected = """
     Positions are of the train's front, in metres. Speeds are in km/h.
@@ -271,7 +272,8 @@ test "a train that can't move reads less, whatever the tolerance" with scenarios
     """
 }
 
-test "one that only the new calculation lets move reads more" with scenarios {
+test "a train that only the new calculation lets move reads more, whatever the tolerance"
+    with scenarios {
   train = Train { length: 90, top_speed: 80, reaction: 1.5 }
   line = Study {
     ..even_line(0, [buffers(4)], train, 4, behind: 0),
