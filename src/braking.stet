@@ -171,193 +171,3 @@ pub fn curve(limits: [Permitted], pulls: [Pull], bands: Bands) -> List<Ceiling> 
 
   ceilings
 }
-
-// Whether, from `first` to its end, one line has limits as low and pulls as strong as another has
-// `shift` metres further on.
-pub spec fn is_no_higher(
-  low: [Permitted],
-  high: [Permitted],
-  strong: [Pull],
-  weak: [Pull],
-  first: Size,
-  shift: Int,
-) -> Bool {
-  strong.size == low.size
-    and weak.size == high.size
-    and high.size == low.size + shift
-    and first + shift >= 0
-    and every at in first..low.size {
-      low[at].speed <= high[at + shift].speed and strong[at] >= weak[at + shift]
-    }
-}
-
-pub proof fn a_harder_line_has_a_lower_curve(
-  low: [Permitted],
-  high: [Permitted],
-  strong: [Pull],
-  weak: [Pull],
-  bands: Bands,
-  first: Size,
-  shift: Int,
-) {
-  require is_no_higher(low, high, strong, weak, first, shift), first < low.size
-  require every pull in strong { holds(bands, pull) }, every pull in weak { holds(bands, pull) }
-  claim every front in first..low.size {
-    curve(low, strong, bands)[front].square <= curve(high, weak, bands)[front + shift].square
-  } by {
-    higher_limits_are_kept_too(low, high, strong, weak, bands, front, shift)
-  }
-}
-
-// Whether two lines have the same limits up to `stop`, and 0 km/h there.
-pub spec fn agree_until(one: [Permitted], other: [Permitted], stop: Size) -> Bool {
-  stop < one.size
-    and other.size == one.size
-    and one[stop].speed == 0
-    and every at in 0..stop + 1 { one[at].speed == other[at].speed }
-}
-
-pub proof fn curves_agree_until_a_stop(
-  one: [Permitted],
-  other: [Permitted],
-  pulls: [Pull],
-  bands: Bands,
-  stop: Size,
-) {
-  require agree_until(one, other, stop), pulls.size == one.size
-  require every pull in pulls { holds(bands, pull) }
-  claim every front in 0..stop + 1 {
-    curve(one, pulls, bands)[front].square == curve(other, pulls, bands)[front].square
-  } by {
-    braking_ends_at_a_stop(one, other, pulls, bands, front, stop)
-  }
-}
-
-pub proof fn a_curve_needs_only_its_cause(
-  all: [Permitted],
-  kept: [Permitted],
-  pulls: [Pull],
-  bands: Bands,
-  front: Size,
-) {
-  require all.size == pulls.size, kept.size == pulls.size, front < pulls.size
-  require every pull in pulls { holds(bands, pull) }
-
-  spec ceiling = curve(all, pulls, bands)[front]
-
-  require every at, limit in all {
-    if limit.cause == ceiling.cause { kept[at].speed <= limit.speed }
-  }
-
-  decreases pulls.size - front
-
-  claim curve(kept, pulls, bands)[front].square <= ceiling.square
-
-  if ceiling.square < square_of(all[front].speed) {
-    a_curve_needs_only_its_cause(all, kept, pulls, bands, front + 1)
-    entry = curve(kept, pulls, bands)[front].square
-    exit = curve(all, pulls, bands)[front + 1].square
-
-    a_higher_exit_is_reached_too(bands, pulls[front], metre, entry, exit)
-    highest = highest_entry(bands, pulls[front], metre, exit)
-    allowed = min(highest, square_of(all[front].speed))
-
-    // A train at that speed reaches the curve a metre on, and so keeps every limit.
-    prove slows(bands, pulls[front], metre, allowed, exit)
-    prove can_brake(all, pulls, bands, front, allowed)
-  }
-}
-
-// Raising the other limits doesn't change a curve, or what's named for it.
-pub proof fn a_curve_keeps_its_cause(
-  low: [Permitted],
-  high: [Permitted],
-  pulls: [Pull],
-  bands: Bands,
-  front: Size,
-) {
-  require is_no_higher(low, high, pulls, pulls, 0, 0), front < pulls.size
-  require every pull in pulls { holds(bands, pull) }
-
-  spec ceiling = curve(low, pulls, bands)[front]
-
-  require every at, limit in low {
-    if limit.cause == ceiling.cause { high[at] == limit }
-  }
-
-  decreases pulls.size - front
-
-  claim curve(high, pulls, bands)[front] == ceiling
-
-  a_harder_line_has_a_lower_curve(low, high, pulls, pulls, bands, front, 0)
-  a_curve_needs_only_its_cause(low, high, pulls, bands, front)
-  if ceiling.square < square_of(low[front].speed) {
-    a_curve_keeps_its_cause(low, high, pulls, bands, front + 1)
-  }
-}
-
-pub proof fn a_slower_train_slows_too(
-  bands: Bands,
-  pull: Pull,
-  short: Part,
-  long: Part,
-  slow: Square,
-  fast: Int,
-  exit: Square,
-  gain: Int,
-) {
-  require short <= long, exit <= square_of(bands[bands.size - 1].top)
-
-  // With no brakes, and so gaining this much in each millimetre, it wouldn't catch up.
-  require gain >= 0, gain * 1_000_000 >= 2 * pull.units * 3600 * 3600
-  require slow + gain * (long - short) <= fast
-  decreases long
-  claim if slows(bands, pull, short, fast, exit) { slows(bands, pull, long, slow, exit) }
-
-  if not slows(bands, pull, short, fast, exit) { return }
-  if short > 0 {
-    prove every square: Square {
-      if slows(bands, pull, short - 1, fast, square)
-          and slows_in_a_millimetre(bands, pull, square, exit) {
-        slows(bands, pull, long - 1, slow, square)
-      }
-    } by {
-      a_slower_train_slows_too(bands, pull, short - 1, long - 1, slow, fast, square, gain)
-    }
-  } else if long > 0 {
-    a_slower_train_slows_too(bands, pull, 0, long - 1, slow, exit - gain, exit - gain, gain)
-  }
-}
-
-pub proof fn a_higher_exit_is_reached_too(
-  bands: Bands,
-  pull: Pull,
-  distance: Part,
-  entry: Int,
-  high: Square,
-) {
-  claim every low: Square {
-    if low <= high and slows(bands, pull, distance, entry, low) {
-      slows(bands, pull, distance, entry, high)
-    }
-  }
-}
-
-pub proof fn it_slows_on_a_gentler_slope_too(
-  bands: Bands,
-  strong: Pull,
-  weak: Pull,
-  distance: Part,
-) {
-  require weak <= strong
-  decreases distance
-  claim every entry: Int {
-    every exit: Square {
-      if slows(bands, strong, distance, entry, exit) { slows(bands, weak, distance, entry, exit) }
-    }
-  }
-
-  if distance > 0 {
-    it_slows_on_a_gentler_slope_too(bands, strong, weak, distance - 1)
-  }
-}

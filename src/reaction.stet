@@ -340,113 +340,3 @@ pub fn permitted(course: [Metre], bands: Bands, delay: Seconds, guess: Speed) ->
 
   (speed, cause)
 }
-
-// Whether `low` has curves and limits as low as `high` has, and is as far downhill.
-pub spec fn is_no_higher(low: [Metre], high: [Metre]) -> Bool {
-  low.size == high.size and every at in 0..low.size {
-    low[at].pull >= high[at].pull
-      and low[at].curve.square <= high[at].curve.square
-      and low[at].limit.square <= high[at].limit.square
-  }
-}
-
-pub proof fn a_higher_curve_is_safe_too(low: [Metre], high: [Metre], bands: Bands, delay: Seconds) {
-  require is_no_higher(low, high), is_rated(low, bands)
-  claim every speed: Speed {
-    if can_react(low, bands, delay, speed) { can_react(high, bands, delay, speed) }
-  } by {
-    a_slower_start_is_safe_too(low, high, bands, delay, speed, speed)
-  }
-}
-
-// Whether a limit of 0 km/h applies at the start of this metre.
-pub spec fn is_in_a_stop(here: Metre) -> Bool {
-  here.is_on_limit and here.curve.square < square_of(0.1)
-}
-
-// For a speed of 0, raising the other limits and curves doesn't change what's named.
-pub proof fn an_obstacle_stays_first(
-  low: [Metre],
-  high: [Metre],
-  bands: Bands,
-  delay: Seconds,
-  met: Obstacle,
-  other: Obstacle,
-) {
-  require is_no_higher(low, high), still_has(low, high, met)
-  require is_held_by(low, bands, delay, 0, met), is_held_by(high, bands, delay, 0, other)
-  require is_in_a_stop(low[0]) == is_in_a_stop(high[0])
-  claim other == met
-
-  a_run_meets_no_more_under_higher_limits(
-    low,
-    high,
-    bands,
-    delay,
-    0,
-    micros(delay),
-    square_of(0.1),
-    met,
-    other,
-  )
-}
-
-// Whether two courses are alike up to `stop`, and no train may move on from there.
-pub spec fn agree_until(one: [Metre], other: [Metre], stop: Size) -> Bool {
-  stop < one.size
-    and other.size == one.size
-    and one[stop].curve.square == 0
-    and every at in 0..stop + 1 {
-      one[at].pull == other[at].pull
-        and one[at].curve.square == other[at].curve.square
-        and one[at].limit.square == other[at].limit.square
-    }
-}
-
-pub proof fn speeds_agree_until_a_stop(
-  one: [Metre],
-  other: [Metre],
-  bands: Bands,
-  delay: Seconds,
-  stop: Size,
-) {
-  require agree_until(one, other, stop)
-  claim every speed: Speed {
-    can_react(one, bands, delay, speed) == can_react(other, bands, delay, speed)
-  } by {
-    a_run_ends_at_a_stop(one, other, bands, delay, 0, micros(delay), square_of(speed), stop)
-  }
-}
-
-// Whether `kept` has the same slopes as `all`, and `met` is as low there.
-pub spec fn still_has(all: [Metre], kept: [Metre], met: Obstacle) -> Bool {
-  kept.size == all.size
-    and all.size > 0
-    and ceiling_at(kept, met).square <= ceiling_at(all, met).square
-    and every at in 0..all.size { kept[at].pull == all[at].pull }
-}
-
-pub proof fn a_speed_needs_only_its_obstacle(
-  all: [Metre],
-  kept: [Metre],
-  bands: Bands,
-  delay: Seconds,
-  speed: Speed,
-  met: Obstacle,
-) {
-  require is_held_by(all, bands, delay, speed, met), still_has(all, kept, met)
-  claim speed == 1000 or not can_react(kept, bands, delay, speed + 0.1)
-
-  if speed < 1000 {
-    a_run_needs_only_its_obstacle(
-      all,
-      kept,
-      bands,
-      delay,
-      0,
-      micros(delay),
-      square_of(speed + 0.1),
-      met,
-    )
-  }
-}

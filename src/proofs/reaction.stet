@@ -1,6 +1,18 @@
-// Why a train that can react in time also can from a lower speed, under higher limits or on gentler
-// slopes.
+// Lemmas about the reaction delay. In order, they show that:
+// - a train that can react in time also can from a lower speed, under higher limits or on gentler
+//   slopes
+// - nothing beyond a stop changes a speed before it
+// - a speed depends only on its obstacle, which for a speed of 0 stays first if other limits rise
 part of reaction
+
+// Whether `low` has curves and limits as low as `high` has, and is as far downhill.
+pub spec fn is_no_higher(low: [Metre], high: [Metre]) -> Bool {
+  low.size == high.size and every at in 0..low.size {
+    low[at].pull >= high[at].pull
+      and low[at].curve.square <= high[at].curve.square
+      and low[at].limit.square <= high[at].limit.square
+  }
+}
 
 proof fn slower_runs_less(
   short: Micros,
@@ -147,27 +159,39 @@ proof fn a_slower_start_is_safe_too(
   }
 }
 
-proof fn a_run_needs_only_its_obstacle(
-  all: [Metre],
-  kept: [Metre],
+pub proof fn a_higher_curve_is_safe_too(low: [Metre], high: [Metre], bands: Bands, delay: Seconds) {
+  require is_no_higher(low, high), is_rated(low, bands)
+  claim every speed: Speed {
+    if can_react(low, bands, delay, speed) { can_react(high, bands, delay, speed) }
+  } by {
+    a_slower_start_is_safe_too(low, high, bands, delay, speed, speed)
+  }
+}
+
+// Whether two courses are alike up to `stop`, and no train may move on from there.
+pub spec fn agree_until(one: [Metre], other: [Metre], stop: Size) -> Bool {
+  stop < one.size
+    and other.size == one.size
+    and one[stop].curve.square == 0
+    and every at in 0..stop + 1 {
+      one[at].pull == other[at].pull
+        and one[at].curve.square == other[at].curve.square
+        and one[at].limit.square == other[at].limit.square
+    }
+}
+
+pub proof fn speeds_agree_until_a_stop(
+  one: [Metre],
+  other: [Metre],
   bands: Bands,
   delay: Seconds,
-  ahead: Int,
-  left: Micros,
-  square: Square,
-  met: Obstacle,
+  stop: Size,
 ) {
-  require runs_into(all, bands, delay, ahead, left, square, met), still_has(all, kept, met)
-  decreases left
-  claim not can_run_on(kept, bands, delay, ahead, left, square)
-
-  if met is :curve(at) and at == ahead { return }
-  here = metre_at(all, ahead)
-  prove metre_at(kept, ahead).pull == here.pull
-  exit = square + gain(here.pull) * metre
-  if run_in(left, speed_at(square), here.pull) >= metre and exit <= here.limit.square {
-    still_left = left_after(left, speed_at(square), speed_at(exit))
-    a_run_needs_only_its_obstacle(all, kept, bands, delay, ahead + 1, still_left, exit, met)
+  require agree_until(one, other, stop)
+  claim every speed: Speed {
+    can_react(one, bands, delay, speed) == can_react(other, bands, delay, speed)
+  } by {
+    a_run_ends_at_a_stop(one, other, bands, delay, 0, micros(delay), square_of(speed), stop)
   }
 }
 
@@ -192,6 +216,95 @@ proof fn a_run_ends_at_a_stop(
     still_left = left_after(left, speed_at(square), speed_at(exit))
     a_run_ends_at_a_stop(one, other, bands, delay, ahead + 1, still_left, exit, stop)
   }
+}
+
+// Whether `kept` has the same slopes as `all`, and `met` is as low there.
+pub spec fn still_has(all: [Metre], kept: [Metre], met: Obstacle) -> Bool {
+  kept.size == all.size
+    and all.size > 0
+    and ceiling_at(kept, met).square <= ceiling_at(all, met).square
+    and every at in 0..all.size { kept[at].pull == all[at].pull }
+}
+
+pub proof fn a_speed_needs_only_its_obstacle(
+  all: [Metre],
+  kept: [Metre],
+  bands: Bands,
+  delay: Seconds,
+  speed: Speed,
+  met: Obstacle,
+) {
+  require is_held_by(all, bands, delay, speed, met), still_has(all, kept, met)
+  claim speed == 1000 or not can_react(kept, bands, delay, speed + 0.1)
+
+  if speed < 1000 {
+    a_run_needs_only_its_obstacle(
+      all,
+      kept,
+      bands,
+      delay,
+      0,
+      micros(delay),
+      square_of(speed + 0.1),
+      met,
+    )
+  }
+}
+
+proof fn a_run_needs_only_its_obstacle(
+  all: [Metre],
+  kept: [Metre],
+  bands: Bands,
+  delay: Seconds,
+  ahead: Int,
+  left: Micros,
+  square: Square,
+  met: Obstacle,
+) {
+  require runs_into(all, bands, delay, ahead, left, square, met), still_has(all, kept, met)
+  decreases left
+  claim not can_run_on(kept, bands, delay, ahead, left, square)
+
+  if met is :curve(at) and at == ahead { return }
+  here = metre_at(all, ahead)
+  prove metre_at(kept, ahead).pull == here.pull
+  exit = square + gain(here.pull) * metre
+  if run_in(left, speed_at(square), here.pull) >= metre and exit <= here.limit.square {
+    still_left = left_after(left, speed_at(square), speed_at(exit))
+    a_run_needs_only_its_obstacle(all, kept, bands, delay, ahead + 1, still_left, exit, met)
+  }
+}
+
+// Whether a limit of 0 km/h applies at the start of this metre.
+pub spec fn is_in_a_stop(here: Metre) -> Bool {
+  here.is_on_limit and here.curve.square < square_of(0.1)
+}
+
+// For a speed of 0, raising the other limits and curves doesn't change what's named.
+pub proof fn an_obstacle_stays_first(
+  low: [Metre],
+  high: [Metre],
+  bands: Bands,
+  delay: Seconds,
+  met: Obstacle,
+  other: Obstacle,
+) {
+  require is_no_higher(low, high), still_has(low, high, met)
+  require is_held_by(low, bands, delay, 0, met), is_held_by(high, bands, delay, 0, other)
+  require is_in_a_stop(low[0]) == is_in_a_stop(high[0])
+  claim other == met
+
+  a_run_meets_no_more_under_higher_limits(
+    low,
+    high,
+    bands,
+    delay,
+    0,
+    micros(delay),
+    square_of(0.1),
+    met,
+    other,
+  )
 }
 
 proof fn a_run_meets_no_more_under_higher_limits(
