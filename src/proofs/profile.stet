@@ -1,72 +1,10 @@
-// Why the restriction that's named for a speed would hold a train to it with no others, and why
-// tighter restrictions and steeper descents never raise a speed.
+// Lemmas for the rules in rules/profile.stet and rules/timing.stet. In order, they show that:
+// - a line with tighter restrictions or steeper descents allows no more
+// - the slope behind 0 m pulls as it would in an earlier survey
+// - up to a station, the speeds are those that a 0 km/h restriction would give
+// - what's named for a speed would hold a train to it with no others
+// - tightening a restriction never makes a station the cause of a stop
 part of profile
-
-proof fn the_cause_keeps_its_obstacle(
-  study: Study,
-  alone: Study,
-  pulls: [Pull],
-  bands: Bands,
-  front: Size,
-  cause: Size?,
-  met: Obstacle,
-) {
-  require has_only(cause, study, alone), pulls.size == line_end(study.slopes) + 1
-  require every pull in pulls { braking.holds(bands, pull) }
-
-  spec all = course_of(study, pulls, bands)
-  spec kept = course_of(alone, pulls, bands)
-
-  require is_cause(cause, met, front, all, study)
-
-  claim reaction.still_has(all[front..], kept[front..], met)
-
-  end = pulls.size - 1
-  if met is :curve(ahead) {
-    at = min(front + ahead, end)
-    limits = track.limits(study.all_restrictions(), study.train, end)
-    own_limits = track.limits(alone.all_restrictions(), alone.train, end)
-    braking.a_curve_needs_only_its_cause(limits, own_limits, pulls, bands, at)
-  }
-}
-
-proof fn the_cause_allows_no_more(
-  study: Study,
-  alone: Study,
-  bands: Bands,
-  front: Size,
-  permitted: Permitted,
-) {
-  require rates_cover(study, bands), has_only(permitted.cause, study, alone)
-
-  spec pulls = pulls_of(study)
-  spec all = course_of(study, pulls, bands)
-  spec kept = course_of(alone, pulls, bands)
-  spec delay = study.train.reaction
-
-  require is_explained(permitted, front, all, study, bands)
-
-  spec is_highest = permitted.speed == 1000
-    or not reaction.can_react(kept[front..], bands, delay, permitted.speed + 0.1)
-  claim is_highest
-
-  prove every met: Obstacle {
-    if is_cause(permitted.cause, met, front, all, study)
-        and reaction.is_held_by(all[front..], bands, delay, permitted.speed, met) {
-      is_highest
-    }
-  } by {
-    the_cause_keeps_its_obstacle(study, alone, pulls, bands, front, permitted.cause, met)
-    reaction.a_speed_needs_only_its_obstacle(
-      all[front..],
-      kept[front..],
-      bands,
-      delay,
-      permitted.speed,
-      met,
-    )
-  }
-}
 
 // It compares each position of `hard` with the one that's `shift` metres further along `easy`.
 proof fn a_harder_line_allows_no_more(
@@ -204,6 +142,102 @@ proof fn nothing_beyond_a_stop_matters(
     one.train.reaction,
     stop - front,
   )
+}
+
+proof fn the_cause_keeps_its_obstacle(
+  study: Study,
+  alone: Study,
+  pulls: [Pull],
+  bands: Bands,
+  front: Size,
+  cause: Size?,
+  met: Obstacle,
+) {
+  require has_only(cause, study, alone), pulls.size == line_end(study.slopes) + 1
+  require every pull in pulls { braking.holds(bands, pull) }
+
+  spec all = course_of(study, pulls, bands)
+  spec kept = course_of(alone, pulls, bands)
+
+  require is_cause(cause, met, front, all, study)
+
+  claim reaction.still_has(all[front..], kept[front..], met)
+
+  end = pulls.size - 1
+  if met is :curve(ahead) {
+    at = min(front + ahead, end)
+    limits = track.limits(study.all_restrictions(), study.train, end)
+    own_limits = track.limits(alone.all_restrictions(), alone.train, end)
+    braking.a_curve_needs_only_its_cause(limits, own_limits, pulls, bands, at)
+  }
+}
+
+proof fn the_cause_allows_no_more(
+  study: Study,
+  alone: Study,
+  bands: Bands,
+  front: Size,
+  permitted: Permitted,
+) {
+  require rates_cover(study, bands), has_only(permitted.cause, study, alone)
+
+  spec pulls = pulls_of(study)
+  spec all = course_of(study, pulls, bands)
+  spec kept = course_of(alone, pulls, bands)
+  spec delay = study.train.reaction
+
+  require is_explained(permitted, front, all, study, bands)
+
+  spec is_highest = permitted.speed == 1000
+    or not reaction.can_react(kept[front..], bands, delay, permitted.speed + 0.1)
+  claim is_highest
+
+  prove every met: Obstacle {
+    if is_cause(permitted.cause, met, front, all, study)
+        and reaction.is_held_by(all[front..], bands, delay, permitted.speed, met) {
+      is_highest
+    }
+  } by {
+    the_cause_keeps_its_obstacle(study, alone, pulls, bands, front, permitted.cause, met)
+    reaction.a_speed_needs_only_its_obstacle(
+      all[front..],
+      kept[front..],
+      bands,
+      delay,
+      permitted.speed,
+      met,
+    )
+  }
+}
+
+// If a station is named for a speed of 0, it was before the restrictions were tightened.
+pub proof fn tightening_never_blames_a_station(
+  before: Study,
+  after: Study,
+  bands: Bands,
+  front: Size,
+) {
+  require only_tightens(before, after, bands), front <= line_end(before.slopes)
+  claim if permitted_speeds(after, bands) returns lower {
+    if permitted_speeds(before, bands) returns higher {
+      lower[front].speed <= higher[front].speed
+        and if lower[front].speed == 0
+            and lower[front].cause is some(index)
+            and index < after.stations.size {
+              higher[front] == lower[front]
+            }
+    }
+  }
+
+  tightening_never_raises_a_speed(before, after, bands, front)
+  if permitted_speeds(after, bands) returns lower
+      and permitted_speeds(before, bands) returns higher {
+    if lower[front].speed == 0
+        and lower[front].cause is some(index)
+        and index < after.stations.size {
+      a_station_stays_named(before, after, bands, front, index, higher[front])
+    }
+  }
 }
 
 proof fn the_whole_list_is_tightened(before: Study, after: Study) {
