@@ -1,5 +1,5 @@
 // Prints a comparison as plain-text tables.
-part proofs/report
+part rules/report, proofs/report
 
 import unicode
 import ./comparison { Change, Governor, Point, Stretch, Tolerance }
@@ -29,30 +29,6 @@ pub fn render(points: [Point], study: Study, step: Step, tolerance: Tolerance) -
 
 fn count_positions(stretches: [Stretch], change: Change) -> Int {
   stretches.filter(each => each.marking.change == change).sum(each => each.to - each.from + 1)
-}
-
-spec fn is_within(point: Point, tolerance: Tolerance) -> Bool {
-  (point.newer.speed.units - point.older.speed.units).abs() <= tolerance.units
-    and (point.newer.speed == 0) == (point.older.speed == 0)
-}
-
-// No wider difference can hide in the count of positions that are the same.
-pub proof fn only_small_differences_count_as_the_same(
-  points: [Point],
-  restrictions: [Restriction],
-  tolerance: Tolerance,
-) {
-  require points.size > 0
-
-  claim if comparison.stretches(points, restrictions, tolerance) returns stretches {
-    if count_positions(stretches, :same) returns same {
-      same == points.count(point => is_within(point, tolerance))
-    }
-  }
-
-  if comparison.stretches(points, restrictions, tolerance) returns stretches {
-    same_stretches_add_up(stretches, points, tolerance)
-  }
 }
 
 fn summary(stretches: [Stretch]) -> Text {

@@ -1,4 +1,5 @@
-// Why the stretches that are marked the same add up to the positions within the tolerance.
+// The lemma for the rule in rules/report.stet. It shows that the stretches that are marked the same
+// add up to the positions within the tolerance.
 part of report
 
 proof fn same_stretches_add_up(stretches: [Stretch], points: [Point], tolerance: Tolerance) {

@@ -1,4 +1,5 @@
-// Why a run under lower speeds takes no less time.
+// Lemmas for the rules in rules/timing.stet. They show that a run under lower speeds takes no less
+// time.
 part of timing
 
 // Whether `low` is no higher, and is a stop for `station` only if `high` is too.
