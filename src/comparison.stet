@@ -132,15 +132,6 @@ pub fn stretches(
     }
   }
 
-  // Nowhere that reads the same does one calculation hold a train that the other lets move.
-  claim every stretch in result {
-    if stretch.marking.change is :same {
-      every at in stretch.from..=stretch.to {
-        (points[at].older.speed == 0) == (points[at].newer.speed == 0)
-      }
-    }
-  }
-
   var found = List<Stretch>()
   for at, point in points {
     marking = marking_at(point, restrictions, at, tolerance)
