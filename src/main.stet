@@ -5,6 +5,7 @@ import system
 import ./comparison
 import ./legacy { InvalidRates, Legacy }
 import ./profile
+import ./refusals
 import ./report
 import ./study { InvalidStudy }
 
@@ -30,7 +31,7 @@ fn run(options: Options) -> Text {
   // Neither gives speeds for a slope on which the brakes can't hold a standing train.
   claim before report.render(_, given, _, _) {
     any legacy.braking_rates returned bands {
-      profile.all_hold(given.slopes, bands) and profile.all_hold(given.sections, bands)
+      refusals.all_hold(given.slopes, bands) and refusals.all_hold(given.sections, bands)
     }
   }
 
@@ -48,8 +49,8 @@ fn run(options: Options) -> Text {
 
   line = study.parse(io.reader_or_stdin(options.file.path()).read_all())
   rates = legacy.braking_rates()
+  refusals.check(line, rates)
   newer = profile.permitted_speeds(line, rates)
-  profile.check_sections(line.sections, rates)  // Every other refusal comes first.
   older = Legacy.profile(line)
   report.render(comparison.pair(older, newer), line, options.step, options.tolerance)
 }

@@ -4,24 +4,9 @@ part rules/profile, proofs/profile
 import ./braking
 import ./legacy { Bands }
 import ./reaction { Metre, Obstacle }
-import ./study {
-  InvalidStudy, Metres, Permitted, Restriction, Slope, Speed, Station, Study, line_end,
-}
+import ./refusals { rates_cover }
+import ./study { Metres, Permitted, Restriction, Speed, Station, Study, line_end }
 import ./track { Pull }
-
-// Whether the brakes can hold a standing train on each of these.
-pub spec fn all_hold(slopes: [Slope], bands: Bands) -> Bool {
-  every slope in slopes { track.rounded_up(track.pull_of(slope.rise)) <= bands[0].rate }
-}
-
-// Whether there's a braking rate for the train's top speed, and the brakes hold on every slope.
-spec fn rates_cover(study: Study, bands: Bands) -> Bool {
-  study.train.top_speed <= bands[bands.size - 1].top
-    and all_hold(study.slopes, bands)
-    and if study.rise_behind is some(rise) {
-      track.rounded_up(track.pull_of(rise)) <= bands[0].rate
-    }
-}
 
 fn pulls_of(study: Study) -> List<Pull> {
   track.pulls(study.slopes, study.rise_behind, study.train)
@@ -113,124 +98,54 @@ spec fn is_explained(
   }
 }
 
-// Returns an item for each whole metre, including both ends of the line.
+// Returns an item for each whole metre, including both ends of the line. `refusals.check` has to
+// have accepted the study.
 pub fn permitted_speeds(study: Study, bands: Bands) -> List<Permitted> {
-  claim succeeds == rates_cover(study, bands)
-  claim if succeeds { result.size == line_end(study.slopes) + 1 }
+  proved require rates_cover(study, bands)
+
+  spec whole_course = course_of(study, pulls_of(study), bands)
+  claim result.size == line_end(study.slopes) + 1
 
   // Each speed is the highest from which a train can react, and then brake for all that's ahead.
-  claim if succeeds {
-    course = course_of(study, pulls_of(study), bands)
-    every front, permitted in result {
-      every speed: Speed {
-        (speed <= permitted.speed)
-          == reaction.can_react(course[front..], bands, study.train.reaction, speed)
-      }
+  claim every front, permitted in result {
+    every speed: Speed {
+      (speed <= permitted.speed)
+        == reaction.can_react(whole_course[front..], bands, study.train.reaction, speed)
     }
   }
 
   // What's named for a speed is what a train that's 0.1 km/h faster would run into.
-  claim if succeeds {
-    course = course_of(study, pulls_of(study), bands)
-    every front, permitted in result { is_explained(permitted, front, course, study, bands) }
+  claim every front, permitted in result {
+    is_explained(permitted, front, whole_course, study, bands)
   }
 
   // No part of a train is ever permitted to go faster than a restriction that it's in.
-  claim if succeeds {
-    every front, permitted in result {
-      permitted.speed <= study.train.top_speed and every restriction in study.restrictions {
-        if restriction.from <= front <= restriction.to + study.train.length {
-          permitted.speed <= restriction.speed
-        }
+  claim every front, permitted in result {
+    permitted.speed <= study.train.top_speed and every restriction in study.restrictions {
+      if restriction.from <= front <= restriction.to + study.train.length {
+        permitted.speed <= restriction.speed
       }
     }
   }
 
   // A train has to stand at each station.
-  claim if succeeds {
-    every station in study.stations {
-      if station.at < result.size { result[station.at].speed == 0 }
-    }
+  claim every station in study.stations {
+    if station.at < result.size { result[station.at].speed == 0 }
   }
 
-  last_rated = bands[bands.size - 1].top
-  if study.train.top_speed > last_rated {
-    fail InvalidStudy { message: "there's no braking rate for speeds above {last_rated} km/h" }
-  }
-
-  if study.rise_behind is some(rise) and not braking.holds(bands, track.pull_of(rise)) {
-    fail InvalidStudy { message: "the brakes can't hold a standing train on the slope behind 0 m" }
-  }
-
-  pulls = pulls_of(study)
-  prove every slope in study.slopes { pulls[slope.from] >= track.pull_of(slope.rise) }
-  if pulls.find_where(pull => not braking.holds(bands, pull)) is some(front) {
-    fail InvalidStudy {
-      message: "the brakes can't hold a standing train on the slope at {front} m",
-    }
-  }
-
-  course = course_of(study, pulls, bands)
-
-  // This shows that there's a braking rate for every speed on the curve.
-  prove every here in course {
-    here.curve.square <= braking.square_of(study.train.top_speed)
-  }
-
-  // The curve keeps to each restriction, so a speed that's under the curve does too.
-  prove every front, here in course {
-    every index, restriction in study.restrictions {
-      listed = study.all_restrictions()[study.stations.size + index]
-      listed == restriction
-        and if track.applies(listed, study.train, front, front) {
-          here.curve.square <= braking.square_of(restriction.speed)
-        }
-    }
-  }
-
-  prove every index, station in study.stations {
-    track.applies(study.all_restrictions()[index], study.train, station.at, station.at)
-      and if station.at < course.size { course[station.at].curve.square == 0 }
-  }
+  course = course_of(study, pulls_of(study), bands)
+  proof the_curve_keeps_to_each_limit(study, bands)
 
   restrictions = study.all_restrictions()
   var speeds = List<Permitted>()
   for front in 0..course.size {
     invariant speeds.size == front
-    invariant every at, permitted in speeds { is_explained(permitted, at, course, study, bands) }
-    invariant every at, permitted in speeds {
-      braking.square_of(permitted.speed) <= course[at].curve.square and every speed: Speed {
-        (speed <= permitted.speed)
-          == reaction.can_react(course[at..], bands, study.train.reaction, speed)
-      }
-    }
+    invariant every at, permitted in speeds { is_settled(permitted, at, course, study, bands) }
 
     guess = speeds.last()?.speed else study.train.top_speed
     (speed, met) = reaction.permitted(course[front..], bands, study.train.reaction, guess)
     speeds.push(Permitted { speed, cause: cause_of(met, front, course, study, restrictions) })
   }
 
-  // Without this step, the claim about restrictions needs a long search.
-  prove every front, permitted in speeds {
-    every restriction in study.restrictions {
-      if braking.square_of(restriction.speed) >= course[front].curve.square {
-        permitted.speed <= restriction.speed
-      }
-    }
-  }
-
   speeds
-}
-
-// Only the older module uses the sections, but they have to pass the same test as the slopes.
-pub fn check_sections(sections: [Slope], bands: Bands) {
-  claim succeeds == all_hold(sections, bands)
-
-  for section in sections {
-    if not braking.holds(bands, track.pull_of(section.rise)) {
-      fail InvalidStudy {
-        message: "the brakes can't hold a standing train on the section at {section.from} m",
-      }
-    }
-  }
 }

@@ -267,21 +267,11 @@ test "a restriction of 0 km/h holds across a station until the rear has cleared 
   expect permitted[591] == Permitted { speed: 80, cause: none }
 }
 
-test "a train that's faster than the braking rates go is refused" {
-  var line = even_line(0, [])
-  line.train.top_speed = 120
-  expect speeds(line).all(permitted => permitted.speed == 120)
-  line.train.top_speed = 120.1
-  expect speeds(line) fails InvalidStudy {
-    message: "there's no braking rate for speeds above 120.0 km/h",
-  }
-}
-
-test "a slope on which no speed is safe is refused" {
+test "the fastest train and the steepest slopes that the rates cover get their speeds" {
+  fastest = Train { length: 100, top_speed: 120, reaction: 0 }
+  expect speeds(even_line(0, [], fastest)).all(permitted => permitted.speed == 120)
   expect speeds(even_line(-112.1, [limit(1000, 1000, 20)]))[0].speed == 20.4  // 20.432
-  expect speeds(even_line(-112.2, [])) fails InvalidStudy {
-    message: "the brakes can't hold a standing train on the slope at 0 m",
-  }
+  expect speeds(even_line(0, [], behind: -112.1)).size == 1001
 }
 
 // The same line, renumbered so that its survey begins a train's length earlier, on this slope.
@@ -307,17 +297,6 @@ test "the slope behind gives an earlier survey's speeds and causes, and raises n
       expect given[front].speed <= without.speed
       if front >= line.train.length { expect given[front] == without }
     }
-  }
-}
-
-test "of the slope behind and the first surveyed one, the first that's too steep is named" {
-  expect speeds(Study { ..even_line(0, []), rise_behind: -112.1 }).size == 1001
-  expect speeds(Study { ..even_line(each(0, -200), []), rise_behind: -112.2 }) fails InvalidStudy {
-    message: "the brakes can't hold a standing train on the slope behind 0 m",
-  }
-
-  expect speeds(Study { ..even_line(-112.2, []), rise_behind: -112.1 }) fails InvalidStudy {
-    message: "the brakes can't hold a standing train on the slope at 0 m",
   }
 }
 

@@ -1,10 +1,53 @@
-// Lemmas for the rules in rules/profile.stet and rules/timing.stet. In order, they show that:
+// Lemmas for `permitted_speeds`, and for the rules in rules/profile.stet and rules/timing.stet. In
+// order, they show that:
+// - the braking curve keeps to the top speed, each restriction and each station
 // - a line with tighter restrictions or steeper descents allows no more
 // - the slope behind 0 m pulls as it would in an earlier survey
 // - up to a station, the speeds are those that a 0 km/h restriction would give
 // - what's named for a speed would hold a train to it with no others
 // - tightening a restriction never makes a station the cause of a stop
 part of profile
+
+// What the loop in `permitted_speeds` knows about each speed that it has found.
+spec fn is_settled(
+  permitted: Permitted,
+  front: Size,
+  course: [Metre],
+  study: Study,
+  bands: Bands,
+) -> Bool {
+  front < course.size
+    and is_explained(permitted, front, course, study, bands)
+    and braking.square_of(permitted.speed) <= course[front].curve.square
+    and every speed: Speed {
+      (speed <= permitted.speed)
+        == reaction.can_react(course[front..], bands, study.train.reaction, speed)
+    }
+}
+
+proof fn the_curve_keeps_to_each_limit(study: Study, bands: Bands) {
+  require rates_cover(study, bands)
+
+  spec course = course_of(study, pulls_of(study), bands)
+
+  claim every here in course {
+    here.curve.square <= braking.square_of(study.train.top_speed)
+  }
+
+  claim every front, here in course {
+    every restriction in study.restrictions {
+      if restriction.from <= front <= restriction.to + study.train.length {
+        here.curve.square <= braking.square_of(restriction.speed)
+      }
+    }
+  }
+
+  claim every station in study.stations {
+    if station.at < course.size { course[station.at].curve.square == 0 }
+  }
+
+  the_list_has_both_kinds(study)
+}
 
 // It compares each position of `hard` with the one that's `shift` metres further along `easy`.
 proof fn a_harder_line_allows_no_more(

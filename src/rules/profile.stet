@@ -182,7 +182,7 @@ pub proof fn the_slope_behind_counts_as_if_surveyed(
 ) {
   require is_surveyed_earlier(study, longer), front <= line_end(study.slopes)
   claim rates_cover(study, bands) == rates_cover(longer, bands)
-  claim if permitted_speeds(study, bands) returns given {
+  claim if rates_cover(study, bands) and permitted_speeds(study, bands) returns given {
     if permitted_speeds(longer, bands) returns surveyed {
       given[front].speed == surveyed[front + study.train.length].speed
     }
