@@ -36,7 +36,7 @@ fn micros(delay: Seconds) -> Micros {
   delay.units * 10_000
 }
 
-fn speed_at(square: Square) -> MmPerHour {
+fn speed_rounded_up(square: Square) -> MmPerHour {
   claim result * result >= square and (result == 0 or (result - 1) * (result - 1) < square)
 
   if square == 0 { 0 } else { (square - 1).isqrt() + 1 }
@@ -105,9 +105,9 @@ spec fn can_run_on(
   if course.size == 0 or ahead < 0 { return false }
   here = metre_at(course, ahead)
   if square > here.curve.square { return false }
-  if is_over(delay, left, ahead, speed_at(square)) { return true }
+  if is_over(delay, left, ahead, speed_rounded_up(square)) { return true }
 
-  run = min(run_in(left, speed_at(square), here.pull), metre)
+  run = min(run_in(left, speed_rounded_up(square), here.pull), metre)
   exit = square + gain(here.pull) * run
   exit <= here.limit.square
     and if run < metre {
@@ -119,7 +119,7 @@ spec fn can_run_on(
         bands,
         delay,
         ahead + 1,
-        left_after(left, speed_at(square), speed_at(exit)),
+        left_after(left, speed_rounded_up(square), speed_rounded_up(exit)),
         exit,
       )
     }
@@ -162,9 +162,9 @@ spec fn runs_into(
   if course.size == 0 or ahead < 0 { return false }
   here = metre_at(course, ahead)
   if met is :curve(at) and at == ahead { return square > here.curve.square }
-  if is_over(delay, left, ahead, speed_at(square)) { return false }
+  if is_over(delay, left, ahead, speed_rounded_up(square)) { return false }
 
-  run = min(run_in(left, speed_at(square), here.pull), metre)
+  run = min(run_in(left, speed_rounded_up(square), here.pull), metre)
   exit = square + gain(here.pull) * run
   if exit > here.limit.square { return met is :limit(at) and at == ahead }
   if run < metre {
@@ -173,7 +173,7 @@ spec fn runs_into(
       and at < course.size
       and not braking.slows(bands, here.pull, metre - run, exit, course[at].curve.square)
   } else {
-    still_left = left_after(left, speed_at(square), speed_at(exit))
+    still_left = left_after(left, speed_rounded_up(square), speed_rounded_up(exit))
     runs_into(course, bands, delay, ahead + 1, still_left, exit, met)
   }
 }
@@ -190,10 +190,10 @@ spec fn keeps_limits(
   decreases left
 
   if course.size == 0 or ahead < 0 { return false }
-  if is_over(delay, left, ahead, speed_at(square)) { return true }
+  if is_over(delay, left, ahead, speed_rounded_up(square)) { return true }
 
   here = metre_at(course, ahead)
-  run = min(run_in(left, speed_at(square), here.pull), metre)
+  run = min(run_in(left, speed_rounded_up(square), here.pull), metre)
   exit = square + gain(here.pull) * run
   if exit > here.limit.square { return false }
   run < metre
@@ -201,7 +201,7 @@ spec fn keeps_limits(
       course,
       delay,
       ahead + 1,
-      left_after(left, speed_at(square), speed_at(exit)),
+      left_after(left, speed_rounded_up(square), speed_rounded_up(exit)),
       exit,
     )
 }
@@ -247,7 +247,7 @@ fn obstacle(course: [Metre], bands: Bands, delay: Seconds, start: Speed) -> Obst
   claim (result is none) == can_react(course, bands, delay, start)
   claim if result is some(met) { is_obstacle(course, bands, delay, start, met) }
 
-  var square = square_of(start), speed = speed_at(square), ahead = 0, left = micros(delay)
+  var square = square_of(start), speed = speed_rounded_up(square), ahead = 0, left = micros(delay)
   var crossed: Obstacle? = none
   if square > course[0].curve.square {
     if course[0].is_on_limit { return :curve(0) }
@@ -255,7 +255,7 @@ fn obstacle(course: [Metre], bands: Bands, delay: Seconds, start: Speed) -> Obst
   }
 
   while not is_over(delay, left, ahead, speed) {
-    invariant ahead >= 0 and speed == speed_at(square)
+    invariant ahead >= 0 and speed == speed_rounded_up(square)
     invariant if crossed is none { square <= metre_at(course, ahead).curve.square }
     invariant can_react(course, bands, delay, start)
       == (crossed is none and can_run_on(course, bands, delay, ahead, left, square))
@@ -288,7 +288,7 @@ fn obstacle(course: [Metre], bands: Bands, delay: Seconds, start: Speed) -> Obst
     }
 
     if crossed is none and exit > next.square { crossed = :curve(ahead + 1) }
-    exit_speed = speed_at(exit)
+    exit_speed = speed_rounded_up(exit)
     left = left_after(left, speed, exit_speed)
     square = exit
     speed = exit_speed

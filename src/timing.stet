@@ -10,7 +10,7 @@ pub type Time = Decimal(1)
 
 // A speed squared, in (0.01 km/h)². Each permitted speed and each metre of acceleration is a whole
 // number of these, so no rounding builds up in the speeds.
-type Square = Int where 0 <= it <= 10_000_000_000
+type CoarseSquare = Int where 0 <= it <= 10_000_000_000
 
 // A speed in billionths of 0.01 km/h. Rounding to these and to nanoseconds adds under 2 ns to any
 // metre, and so under 0.002 s to the longest run.
@@ -28,7 +28,7 @@ const crawl_nanos = 3_600_000_000  // For one metre.
 
 // `nanos_of_metre` shares the next three functions with the code. So each one's claims give it
 // exactly, and use none of the code's constants.
-fn a_metre_on(square: Square, acceleration: Acceleration, permitted: Speed) -> Square {
+fn a_metre_on(square: CoarseSquare, acceleration: Acceleration, permitted: Speed) -> CoarseSquare {
   // By v² = u² + 2a. An Acceleration's units are hundredths, and 1 m/s is 360 hundredths of a km/h.
   spec reached = square * 100 + 2 * acceleration.units * 360 * 360
   claim result * 100 == min(reached, (permitted.units * 10) * (permitted.units * 10) * 100)
@@ -36,8 +36,8 @@ fn a_metre_on(square: Square, acceleration: Acceleration, permitted: Speed) -> S
   min(square + acceleration.units * 2592, permitted.units * permitted.units * 100)
 }
 
-// Rounds down. Floating point only gives a first guess, and any guess would give the same answer.
-fn speed_at(square: Square) -> FineSpeed {
+// Floating point only gives a first guess, and any guess would give the same answer.
+fn speed_rounded_down(square: CoarseSquare) -> FineSpeed {
   claim result * result <= square * 1_000_000_000 * 1_000_000_000 < (result + 1) * (result + 1)
 
   exact = i128(square) * billion * billion
@@ -70,7 +70,7 @@ spec fn is_first_stop(speeds: [Permitted], stop: Int) -> Bool {
 }
 
 // The speed of a train that has run `at` metres from rest.
-spec fn square_at(speeds: [Permitted], acceleration: Acceleration, at: Int) -> Square {
+spec fn square_at(speeds: [Permitted], acceleration: Acceleration, at: Int) -> CoarseSquare {
   decreases at
 
   if not (0 < at < speeds.size) { return 0 }
@@ -79,8 +79,8 @@ spec fn square_at(speeds: [Permitted], acceleration: Acceleration, at: Int) -> S
 
 // The time of the metre that ends `at` metres into a run.
 spec fn nanos_of_metre(speeds: [Permitted], acceleration: Acceleration, at: Int) -> Int {
-  entry = speed_at(square_at(speeds, acceleration, at - 1))
-  exit = speed_at(square_at(speeds, acceleration, at))
+  entry = speed_rounded_down(square_at(speeds, acceleration, at - 1))
+  exit = speed_rounded_down(square_at(speeds, acceleration, at))
   taken = if entry + exit > 0 { metre_time(entry, exit) } else { 0 }
   if at > speeds.size - 1 - 20 { min(taken, 3_600_000_000) } else { taken }
 }
@@ -121,13 +121,14 @@ pub fn run_time(speeds: [Permitted], station: Size, acceleration: Acceleration) 
     return none
   }
 
-  var square: Square = 0, entry: FineSpeed = 0, nanos = 0
+  var square: CoarseSquare = 0, entry: FineSpeed = 0, nanos = 0
   for at in 1..stop + 1 {
-    invariant square == square_at(speeds, acceleration, at - 1) and entry == speed_at(square)
+    invariant square == square_at(speeds, acceleration, at - 1)
+      and entry == speed_rounded_down(square)
     invariant nanos == nanos_until(speeds, acceleration, at - 1)
 
     square = a_metre_on(square, acceleration, speeds[at].speed)
-    exit = speed_at(square)
+    exit = speed_rounded_down(square)
     taken = metre_time(entry, exit)
     nanos += if at >= speeds.size - approach_metres { min(taken, crawl_nanos) } else { taken }
     entry = exit

@@ -93,14 +93,14 @@ proof fn a_slower_run_is_safe_too(
   decreases long
   claim can_run_on(high, bands, delay, ahead, short, slow)
 
-  if is_over(delay, short, ahead, speed_at(slow)) { return }
+  if is_over(delay, short, ahead, speed_rounded_up(slow)) { return }
 
-  prove not is_over(delay, long, ahead, speed_at(fast))
+  prove not is_over(delay, long, ahead, speed_rounded_up(fast))
   weak = metre_at(high, ahead).pull
   strong = metre_at(low, ahead).pull
-  slower_runs_less(short, long, speed_at(slow), speed_at(fast), weak, strong)
-  sooner = min(run_in(short, speed_at(slow), weak), metre)
-  later = min(run_in(long, speed_at(fast), strong), metre)
+  slower_runs_less(short, long, speed_rounded_up(slow), speed_rounded_up(fast), weak, strong)
+  sooner = min(run_in(short, speed_rounded_up(slow), weak), metre)
+  later = min(run_in(long, speed_rounded_up(fast), strong), metre)
   prove gain(weak) * sooner <= gain(strong) * later
   if low.get(ahead + 1) is some(next) {
     braking_sooner_is_safe_too(bands, weak, strong, slow, fast, sooner, later, next.curve.square)
@@ -112,10 +112,10 @@ proof fn a_slower_run_is_safe_too(
     slower_takes_longer(
       short,
       long,
-      speed_at(slow),
-      speed_at(slow_exit),
-      speed_at(fast),
-      speed_at(fast_exit),
+      speed_rounded_up(slow),
+      speed_rounded_up(slow_exit),
+      speed_rounded_up(fast),
+      speed_rounded_up(fast_exit),
     )
     a_slower_run_is_safe_too(
       low,
@@ -123,8 +123,8 @@ proof fn a_slower_run_is_safe_too(
       bands,
       delay,
       ahead + 1,
-      left_after(short, speed_at(slow), speed_at(slow_exit)),
-      left_after(long, speed_at(fast), speed_at(fast_exit)),
+      left_after(short, speed_rounded_up(slow), speed_rounded_up(slow_exit)),
+      left_after(long, speed_rounded_up(fast), speed_rounded_up(fast_exit)),
       slow_exit,
       fast_exit,
     )
@@ -210,10 +210,10 @@ proof fn a_run_ends_at_a_stop(
   claim can_run_on(one, bands, delay, ahead, left, square)
     == can_run_on(other, bands, delay, ahead, left, square)
 
-  if ahead == stop or is_over(delay, left, ahead, speed_at(square)) { return }
+  if ahead == stop or is_over(delay, left, ahead, speed_rounded_up(square)) { return }
   exit = square + gain(one[ahead].pull) * metre
   if exit <= one[ahead].limit.square {
-    still_left = left_after(left, speed_at(square), speed_at(exit))
+    still_left = left_after(left, speed_rounded_up(square), speed_rounded_up(exit))
     a_run_ends_at_a_stop(one, other, bands, delay, ahead + 1, still_left, exit, stop)
   }
 }
@@ -269,8 +269,8 @@ proof fn a_run_needs_only_its_obstacle(
   here = metre_at(all, ahead)
   prove metre_at(kept, ahead).pull == here.pull
   exit = square + gain(here.pull) * metre
-  if run_in(left, speed_at(square), here.pull) >= metre and exit <= here.limit.square {
-    still_left = left_after(left, speed_at(square), speed_at(exit))
+  if run_in(left, speed_rounded_up(square), here.pull) >= metre and exit <= here.limit.square {
+    still_left = left_after(left, speed_rounded_up(square), speed_rounded_up(exit))
     a_run_needs_only_its_obstacle(all, kept, bands, delay, ahead + 1, still_left, exit, met)
   }
 }
@@ -334,14 +334,14 @@ proof fn a_run_meets_no_more_under_higher_limits(
     other is :curve(_) and runs_into(low, bands, delay, ahead, left, square, other)
   }
 
-  if is_over(delay, left, ahead, speed_at(square)) { return }
+  if is_over(delay, left, ahead, speed_rounded_up(square)) { return }
   here = metre_at(low, ahead)
   prove metre_at(high, ahead).pull == here.pull
-  run = min(run_in(left, speed_at(square), here.pull), metre)
+  run = min(run_in(left, speed_rounded_up(square), here.pull), metre)
   exit = square + gain(here.pull) * run
   if exit > here.limit.square { return }
   if run == metre {
-    still_left = left_after(left, speed_at(square), speed_at(exit))
+    still_left = left_after(left, speed_rounded_up(square), speed_rounded_up(exit))
     a_run_meets_no_more_under_higher_limits(
       low,
       high,

@@ -95,15 +95,18 @@ proof fn a_slower_train_takes_longer(
 }
 
 proof fn a_slower_metre_takes_longer(
-  slow_entry: Square,
-  slow_exit: Square,
-  fast_entry: Square,
-  fast_exit: Square,
+  slow_entry: CoarseSquare,
+  slow_exit: CoarseSquare,
+  fast_entry: CoarseSquare,
+  fast_exit: CoarseSquare,
 ) {
   require slow_entry <= fast_entry, slow_exit <= fast_exit, slow_entry + slow_exit > 0
-  claim 0 < speed_at(slow_entry) + speed_at(slow_exit) <= speed_at(fast_entry) + speed_at(fast_exit)
-  claim metre_time(speed_at(fast_entry), speed_at(fast_exit))
-    <= metre_time(speed_at(slow_entry), speed_at(slow_exit))
+  claim 0
+    < speed_rounded_down(slow_entry) + speed_rounded_down(slow_exit)
+    <= speed_rounded_down(fast_entry) + speed_rounded_down(fast_exit)
+  claim metre_time(speed_rounded_down(fast_entry), speed_rounded_down(fast_exit))
+    <= metre_time(speed_rounded_down(slow_entry), speed_rounded_down(slow_exit))
 
-  prove speed_at(slow_entry) <= speed_at(fast_entry) and speed_at(slow_exit) <= speed_at(fast_exit)
+  prove speed_rounded_down(slow_entry) <= speed_rounded_down(fast_entry)
+    and speed_rounded_down(slow_exit) <= speed_rounded_down(fast_exit)
 }
