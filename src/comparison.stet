@@ -35,14 +35,14 @@ pub fn widest_difference(points: [Point]) -> Kmh {
 pub type Tolerance = Kmh where 0 <= it <= 5
 
 // What the new calculation allows, beside the older module.
-pub type Change = more | less | same
+pub type Mark = more | less | same
 
 // No tolerance covers the difference between standing and moving.
 spec fn exceeds(speed: Speed, other: Speed, tolerance: Tolerance) -> Bool {
   speed > other + tolerance or (speed > 0 and other == 0)
 }
 
-fn Point.change(self, tolerance: Tolerance) -> Change {
+fn Point.mark(self, tolerance: Tolerance) -> Mark {
   claim (result is :more) == exceeds(@newer.speed, @older.speed, tolerance)
   claim (result is :less) == exceeds(@older.speed, @newer.speed, tolerance)
 
@@ -79,7 +79,7 @@ pub fn governor(permitted: Permitted, restrictions: [Restriction], front: Int) -
   if front <= restrictions[index].to { :here(index) } else { :behind(index) }
 }
 
-pub data Marking { change: Change, older: Governor, newer: Governor }
+pub data Marking { mark: Mark, older: Governor, newer: Governor }
 
 pub spec fn is_true_of(
   marking: Marking,
@@ -88,8 +88,8 @@ pub spec fn is_true_of(
   front: Int,
   tolerance: Tolerance,
 ) -> Bool {
-  (marking.change is :more) == exceeds(point.newer.speed, point.older.speed, tolerance)
-    and (marking.change is :less) == exceeds(point.older.speed, point.newer.speed, tolerance)
+  (marking.mark is :more) == exceeds(point.newer.speed, point.older.speed, tolerance)
+    and (marking.mark is :less) == exceeds(point.older.speed, point.newer.speed, tolerance)
     and governs(marking.older, point.older, restrictions, front)
     and governs(marking.newer, point.newer, restrictions, front)
 }
@@ -103,7 +103,7 @@ fn marking_at(
   claim is_true_of(result, point, restrictions, front, tolerance)
 
   Marking {
-    change: point.change(tolerance),
+    mark: point.mark(tolerance),
     older: governor(point.older, restrictions, front),
     newer: governor(point.newer, restrictions, front),
   }

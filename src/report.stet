@@ -2,7 +2,7 @@
 part rules/report, proofs/report
 
 import unicode
-import ./comparison { Change, Governor, Point, Stretch, Tolerance }
+import ./comparison { Mark, Governor, Point, Stretch, Tolerance }
 import ./study { Acceleration, Restriction, Speed, Station, Study, line_end }
 import ./timing { Time }
 import ./track
@@ -27,8 +27,8 @@ pub fn render(points: [Point], study: Study, step: Step, tolerance: Tolerance) -
   parts.join("\n")
 }
 
-fn count_positions(stretches: [Stretch], change: Change) -> Int {
-  stretches.filter(each => each.marking.change == change).sum(each => each.to - each.from + 1)
+fn count_positions(stretches: [Stretch], mark: Mark) -> Int {
+  stretches.filter(each => each.marking.mark == mark).sum(each => each.to - each.from + 1)
 }
 
 fn summary(stretches: [Stretch]) -> Text {
@@ -97,7 +97,7 @@ fn profile_table(points: [Point], step: Step) -> Text {
   "Speed profiles, every {step} m\n" + unicode.format_table(rows, [:right; 4])
 }
 
-table mark(change: Change) -> Str {
+table mark_text(mark: Mark) -> Str {
   :more => "MORE"
   :less => "less"
   :same => "same"
@@ -124,7 +124,7 @@ fn stretch_table(stretches: [Stretch], points: [Point], restrictions: [Restricti
       "{to}",
       first_to_last(points[from].older.speed, points[to].older.speed),
       first_to_last(points[from].newer.speed, points[to].newer.speed),
-      mark(marking.change),
+      mark_text(marking.mark),
       signed(comparison.widest_difference(points[from..to + 1])),
       describe(marking.older, restrictions),
       describe(marking.newer, restrictions),

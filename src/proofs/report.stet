@@ -7,12 +7,12 @@ proof fn same_stretches_add_up(stretches: [Stretch], points: [Point], tolerance:
   require every i in 1..stretches.size { stretches[i].from == stretches[i - 1].to + 1 }
   require every stretch in stretches {
     stretch.from <= stretch.to < points.size and every at in stretch.from..=stretch.to {
-      (stretch.marking.change is :same) == is_within(points[at], tolerance)
+      (stretch.marking.mark is :same) == is_within(points[at], tolerance)
     }
   }
 
   spec last = stretches[stretches.size - 1]
-  claim stretches.filter(each => each.marking.change == :same).sum(each => each.to - each.from + 1)
+  claim stretches.filter(each => each.marking.mark == :same).sum(each => each.to - each.from + 1)
     == points[..last.to + 1].count(point => is_within(point, tolerance))
 
   if stretches.size > 1 {
@@ -20,5 +20,5 @@ proof fn same_stretches_add_up(stretches: [Stretch], points: [Point], tolerance:
   }
 
   prove points[last.from..last.to + 1].count(point => is_within(point, tolerance))
-    == if last.marking.change is :same { last.to - last.from + 1 } else { 0 }
+    == if last.marking.mark is :same { last.to - last.from + 1 } else { 0 }
 }
