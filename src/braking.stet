@@ -10,8 +10,8 @@ import ./track { Pull, rounded_up }
 pub type Square = Int where 0 <= it <= 1_000_000_000_000_000_000
 
 // A distance within one metre, in millimetres.
-pub type Part = Int where 0 <= it <= metre
-pub const metre = 1000
+pub type Part = Int where 0 <= it <= mm_per_metre
+pub const mm_per_metre = 1000
 
 // The most that a braking train may be doing at one position, and the restriction that governs it.
 pub data Ceiling { square: Square, cause: Size? }
@@ -128,7 +128,8 @@ pub spec fn can_brake(
   pull = pulls.get(front) else return false
   if square > square_of(limit.speed) { return false }
   front == limits.size - 1 or any exit: Square {
-    slows(bands, pull, metre, square, exit) and can_brake(limits, pulls, bands, front + 1, exit)
+    slows(bands, pull, mm_per_metre, square, exit)
+      and can_brake(limits, pulls, bands, front + 1, exit)
   }
 }
 
@@ -163,7 +164,7 @@ pub fn curve(limits: [Permitted], pulls: [Pull], bands: Bands) -> List<Ceiling> 
     }
 
     next = ceilings[front + 1]
-    entry = highest_entry(bands, pulls[front], metre, next.square)
+    entry = highest_entry(bands, pulls[front], mm_per_metre, next.square)
     if entry < ceilings[front].square {
       ceilings[front] = Ceiling { square: entry, cause: next.cause }
     }

@@ -42,5 +42,5 @@ test "braking for part of a metre takes off that part's share" {
 test "a train that passes into another band has each one's rate for its part of the metre" {
   // From 100.75 (m/s)², 750 mm take off 0.75 at the weaker rate, and the other 250 take off 0.5.
   per_second = square_of(3.6)
-  expect highest_entry(bands, 0, metre, per_second * 995 / 10) == per_second * 10_075 / 100
+  expect highest_entry(bands, 0, mm_per_metre, per_second * 995 / 10) == per_second * 10_075 / 100
 }

@@ -3,16 +3,16 @@ part rules/profile, proofs/profile
 
 import ./braking
 import ./legacy { Bands }
-import ./reaction { Metre, Obstacle }
+import ./reaction { Segment, Obstacle }
 import ./refusals { rates_cover }
-import ./study { Metres, Permitted, Restriction, Speed, Station, Study, line_end }
+import ./study { Position, Permitted, Restriction, Speed, Station, Study, line_end }
 import ./track { Pull }
 
 fn pulls_of(study: Study) -> List<Pull> {
   track.pulls(study.slopes, study.rise_behind, study.train)
 }
 
-fn course_of(study: Study, pulls: [Pull], bands: Bands) -> List<Metre> {
+fn course_of(study: Study, pulls: [Pull], bands: Bands) -> List<Segment> {
   require pulls.size == line_end(study.slopes) + 1
   require every pull in pulls { braking.holds(bands, pull) }
   claim result.size == pulls.size
@@ -35,7 +35,7 @@ fn course_of(study: Study, pulls: [Pull], bands: Bands) -> List<Metre> {
   curve = braking.curve(limits, pulls, bands)
   between = track.limits(restrictions, study.train, end, span: 1)
   List.filled_by(end + 1, front => {
-    Metre {
+    Segment {
       curve: curve[front],
       is_on_limit: curve[front].square == braking.square_of(limits[front].speed),
       limit: braking.ceiling_of(between[front]),
@@ -45,7 +45,13 @@ fn course_of(study: Study, pulls: [Pull], bands: Bands) -> List<Metre> {
 }
 
 // Whether `cause` is what puts `met` in the way of a train at `front`.
-spec fn is_cause(cause: Size?, met: Obstacle, front: Size, course: [Metre], study: Study) -> Bool {
+spec fn is_cause(
+  cause: Size?,
+  met: Obstacle,
+  front: Size,
+  course: [Segment],
+  study: Study,
+) -> Bool {
   end = course.size - 1
   front <= end and match met {
     :curve(ahead) => cause == course[min(front + ahead, end)].curve.cause
@@ -67,7 +73,7 @@ spec fn is_cause(cause: Size?, met: Obstacle, front: Size, course: [Metre], stud
 fn cause_of(
   met: Obstacle,
   front: Size,
-  course: [Metre],
+  course: [Segment],
   study: Study,
   restrictions: [Restriction],
 ) -> Size? {
@@ -88,7 +94,7 @@ fn cause_of(
 spec fn is_explained(
   permitted: Permitted,
   front: Size,
-  course: [Metre],
+  course: [Segment],
   study: Study,
   bands: Bands,
 ) -> Bool {

@@ -3,7 +3,7 @@ import ./samples {
   crowded_line, each_line, each_rates, even_line, gentle_line, limit, line_of, random_line,
   rates_for, station, with_stations,
 }
-import ./study { Kmh, Metres, Permille, Train }
+import ./study { Kmh, Position, Permille, Train }
 
 fn speeds(line: Study) -> List<Permitted> { permitted_speeds(line, legacy.braking_rates()) }
 
@@ -120,7 +120,7 @@ test "on slopes up to 40 per mille, no more than 0.5 km/h is withheld" (seed: u6
 // A small error in the pull or in where the delay ends is a large one in a speed this low.
 test "at most 0.5 km/h is withheld from a train that creeps onto a descent" {
   train = Train { length: 1, top_speed: 80, reaction: each(0.5, 4, 60) }
-  ends: List<(Metres, Permille)> = [(20, 0), (each(21, 119), -5), (300, 0)]
+  ends: List<(Position, Permille)> = [(20, 0), (each(21, 119), -5), (300, 0)]
   line = line_of(train, ends, [limit(0, each(22, 300), each(3, 11.5)), limit(300, 300, 0)])
   bands = legacy.braking_rates()
   permitted = speeds(line)
@@ -277,7 +277,7 @@ test "the fastest train and the steepest slopes that the rates cover get their s
 // The same line, renumbered so that its survey begins a train's length earlier, on this slope.
 fn surveyed_earlier(line: Study, rise: Permille) -> Study {
   shift = line.train.length
-  var ends: List<(Metres, Permille)> = [(shift, rise)]
+  var ends: List<(Position, Permille)> = [(shift, rise)]
   for slope in line.slopes { ends.push((slope.to + shift, slope.rise)) }
   restrictions = line.restrictions.map(given => {
     Restriction { ..given, from: given.from + shift, to: given.to + shift }

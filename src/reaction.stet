@@ -2,13 +2,13 @@
 // at a time, and for part of the last metre. Rounding always has it go faster and further.
 part proofs/reaction
 
-import ./braking { Ceiling, Part, Square, metre, square_of }
+import ./braking { Ceiling, Part, Square, mm_per_metre, square_of }
 import ./legacy { Bands }
 import ./study { Seconds, Speed }
 import ./track { Pull }
 
-// What a train meets from one position to the next.
-pub data Metre {
+// What a train meets in the metre from one position to the next.
+pub data Segment {
   curve: Ceiling,     // The braking curve, at the start of this metre.
   is_on_limit: Bool,  // Whether the curve is a limit that applies there.
   limit: Ceiling,     // The lowest limit that applies all through it.
@@ -16,7 +16,7 @@ pub data Metre {
 }
 
 // Past its end, the line goes on as it was there.
-fn metre_at(course: [Metre], ahead: Int) -> Metre {
+fn segment_at(course: [Segment], ahead: Int) -> Segment {
   require course.size > 0, ahead >= 0
   claim result == (course.get(ahead) else course[course.size - 1])
 
@@ -78,7 +78,7 @@ fn left_after(time: Micros, entry: MmPerHour, exit: MmPerHour) -> Micros {
   claim (time - result) * (entry + exit) <= 2 * 1000 * 3600 * 1_000_000
   claim result == 0 or (time - result + 1) * (entry + exit) > 2 * 1000 * 3600 * 1_000_000
 
-  max(time - 2 * metre * micros_per_hour / (entry + exit), 0)
+  max(time - 2 * mm_per_metre * micros_per_hour / (entry + exit), 0)
 }
 
 // A train is never faster than it is now, so the second test is safe too. It's exact on the level,
@@ -87,13 +87,13 @@ fn is_over(delay: Seconds, left: Micros, ahead: Int, speed: MmPerHour) -> Bool {
   // At this speed, the whole delay would take it no further than `ahead` metres.
   claim result == (left == 0 or speed * delay.units <= ahead * 1000 * 3600 * 100)
 
-  left == 0 or run_in(micros(delay), speed, 0).ceil_div(metre) <= ahead
+  left == 0 or run_in(micros(delay), speed, 0).ceil_div(mm_per_metre) <= ahead
 }
 
 // Whether a train that's run `ahead` metres, and has `left` of its delay to go, keeps to each limit
 // as it passes it, and is then under the braking curve, unless it's past the end of the line.
 spec fn can_run_on(
-  course: [Metre],
+  course: [Segment],
   bands: Bands,
   delay: Seconds,
   ahead: Int,
@@ -103,16 +103,16 @@ spec fn can_run_on(
   decreases left
 
   if course.size == 0 or ahead < 0 { return false }
-  here = metre_at(course, ahead)
+  here = segment_at(course, ahead)
   if square > here.curve.square { return false }
   if is_over(delay, left, ahead, speed_rounded_up(square)) { return true }
 
-  run = min(run_in(left, speed_rounded_up(square), here.pull), metre)
+  run = min(run_in(left, speed_rounded_up(square), here.pull), mm_per_metre)
   exit = square + gain(here.pull) * run
   exit <= here.limit.square
-    and if run < metre {
+    and if run < mm_per_metre {
       ahead + 1 >= course.size
-        or braking.slows(bands, here.pull, metre - run, exit, course[ahead + 1].curve.square)
+        or braking.slows(bands, here.pull, mm_per_metre - run, exit, course[ahead + 1].curve.square)
     } else {
       can_run_on(
         course,
@@ -125,30 +125,30 @@ spec fn can_run_on(
     }
 }
 
-pub spec fn can_react(course: [Metre], bands: Bands, delay: Seconds, speed: Speed) -> Bool {
+pub spec fn can_react(course: [Segment], bands: Bands, delay: Seconds, speed: Speed) -> Bool {
   can_run_on(course, bands, delay, 0, micros(delay), square_of(speed))
 }
 
 // Whether there's a braking rate for each speed on the curve.
-pub spec fn is_rated(course: [Metre], bands: Bands) -> Bool {
+pub spec fn is_rated(course: [Segment], bands: Bands) -> Bool {
   every here in course { here.curve.square <= square_of(bands[bands.size - 1].top) }
 }
 
 // What a train is too fast for: the limit in the metre this far ahead, or the curve at its start.
 pub type Obstacle = limit(Size) | curve(Size)
 
-pub fn ceiling_at(course: [Metre], met: Obstacle) -> Ceiling {
+pub fn ceiling_at(course: [Segment], met: Obstacle) -> Ceiling {
   require course.size > 0
 
   match met {
-    :limit(ahead) => metre_at(course, ahead).limit
-    :curve(ahead) => metre_at(course, ahead).curve
+    :limit(ahead) => segment_at(course, ahead).limit
+    :curve(ahead) => segment_at(course, ahead).curve
   }
 }
 
 // Whether the train of `can_run_on` is too fast for `met`, and breaks no limit on the way there.
 spec fn runs_into(
-  course: [Metre],
+  course: [Segment],
   bands: Bands,
   delay: Seconds,
   ahead: Int,
@@ -160,18 +160,18 @@ spec fn runs_into(
   claim if result and met is :curve(at) { at >= ahead }
 
   if course.size == 0 or ahead < 0 { return false }
-  here = metre_at(course, ahead)
+  here = segment_at(course, ahead)
   if met is :curve(at) and at == ahead { return square > here.curve.square }
   if is_over(delay, left, ahead, speed_rounded_up(square)) { return false }
 
-  run = min(run_in(left, speed_rounded_up(square), here.pull), metre)
+  run = min(run_in(left, speed_rounded_up(square), here.pull), mm_per_metre)
   exit = square + gain(here.pull) * run
   if exit > here.limit.square { return met is :limit(at) and at == ahead }
-  if run < metre {
+  if run < mm_per_metre {
     met is :curve(at)
       and at == ahead + 1
       and at < course.size
-      and not braking.slows(bands, here.pull, metre - run, exit, course[at].curve.square)
+      and not braking.slows(bands, here.pull, mm_per_metre - run, exit, course[at].curve.square)
   } else {
     still_left = left_after(left, speed_rounded_up(square), speed_rounded_up(exit))
     runs_into(course, bands, delay, ahead + 1, still_left, exit, met)
@@ -181,7 +181,7 @@ spec fn runs_into(
 // Whether the train of `can_run_on` keeps to each limit for the rest of its delay, whatever curves
 // it crosses.
 spec fn keeps_limits(
-  course: [Metre],
+  course: [Segment],
   delay: Seconds,
   ahead: Int,
   left: Micros,
@@ -192,11 +192,11 @@ spec fn keeps_limits(
   if course.size == 0 or ahead < 0 { return false }
   if is_over(delay, left, ahead, speed_rounded_up(square)) { return true }
 
-  here = metre_at(course, ahead)
-  run = min(run_in(left, speed_rounded_up(square), here.pull), metre)
+  here = segment_at(course, ahead)
+  run = min(run_in(left, speed_rounded_up(square), here.pull), mm_per_metre)
   exit = square + gain(here.pull) * run
   if exit > here.limit.square { return false }
-  run < metre
+  run < mm_per_metre
     or keeps_limits(
       course,
       delay,
@@ -210,7 +210,7 @@ spec fn keeps_limits(
 // already above comes first, then one that it breaks during its delay, and only then the first
 // curve that it crosses.
 spec fn is_obstacle(
-  course: [Metre],
+  course: [Segment],
   bands: Bands,
   delay: Seconds,
   start: Speed,
@@ -231,7 +231,7 @@ spec fn is_obstacle(
 
 // Whether `met` is the obstacle for a train that's 0.1 km/h above `speed`.
 pub spec fn is_held_by(
-  course: [Metre],
+  course: [Segment],
   bands: Bands,
   delay: Seconds,
   speed: Speed,
@@ -242,7 +242,7 @@ pub spec fn is_held_by(
 
 // Returns the first limit that a train would break during its delay, or else the first braking
 // curve that it would cross.
-fn obstacle(course: [Metre], bands: Bands, delay: Seconds, start: Speed) -> Obstacle? {
+fn obstacle(course: [Segment], bands: Bands, delay: Seconds, start: Speed) -> Obstacle? {
   require course.size > 0
   claim (result is none) == can_react(course, bands, delay, start)
   claim if result is some(met) { is_obstacle(course, bands, delay, start, met) }
@@ -256,7 +256,7 @@ fn obstacle(course: [Metre], bands: Bands, delay: Seconds, start: Speed) -> Obst
 
   while not is_over(delay, left, ahead, speed) {
     invariant ahead >= 0 and speed == speed_rounded_up(square)
-    invariant if crossed is none { square <= metre_at(course, ahead).curve.square }
+    invariant if crossed is none { square <= segment_at(course, ahead).curve.square }
     invariant can_react(course, bands, delay, start)
       == (crossed is none and can_run_on(course, bands, delay, ahead, left, square))
     invariant keeps_limits(course, delay, 0, micros(delay), square_of(start))
@@ -275,15 +275,15 @@ fn obstacle(course: [Metre], bands: Bands, delay: Seconds, start: Speed) -> Obst
       }
     }
 
-    here = metre_at(course, ahead)
-    run = min(run_in(left, speed, here.pull), metre)
+    here = segment_at(course, ahead)
+    run = min(run_in(left, speed, here.pull), mm_per_metre)
     exit = square + gain(here.pull) * run
     if exit > here.limit.square { return :limit(ahead) }
 
-    next = metre_at(course, ahead + 1).curve
-    if run < metre {
+    next = segment_at(course, ahead + 1).curve
+    if run < mm_per_metre {
       if ahead + 1 >= course.size { return crossed }
-      highest = braking.highest_entry(bands, here.pull, metre - run, next.square)
+      highest = braking.highest_entry(bands, here.pull, mm_per_metre - run, next.square)
       return if crossed is none and exit > highest { :curve(ahead + 1) } else { crossed }
     }
 
@@ -300,7 +300,12 @@ fn obstacle(course: [Metre], bands: Bands, delay: Seconds, start: Speed) -> Obst
 
 // Returns the permitted speed for a train whose front is where `course` begins, and what one that's
 // 0.1 km/h faster would meet. A close `guess` only makes it quicker.
-pub fn permitted(course: [Metre], bands: Bands, delay: Seconds, guess: Speed) -> (Speed, Obstacle) {
+pub fn permitted(
+  course: [Segment],
+  bands: Bands,
+  delay: Seconds,
+  guess: Speed,
+) -> (Speed, Obstacle) {
   require course.size > 0
   proved require is_rated(course, bands)
   claim every speed: Speed {

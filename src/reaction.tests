@@ -14,7 +14,7 @@ fn dip_at(distance: Size) -> List<Permitted> {
 fn permitted_on(curve: [Permitted], pulls: [Pull], delay: Seconds) -> Permitted {
   course = List.filled_by(max(curve.size, pulls.size), at => {
     limit = ceiling_of(curve[min(at, curve.size - 1)])
-    Metre { curve: limit, is_on_limit: true, limit, pull: pulls[min(at, pulls.size - 1)] }
+    Segment { curve: limit, is_on_limit: true, limit, pull: pulls[min(at, pulls.size - 1)] }
   })
 
   (speed, met) = permitted(course, bands, delay, 0)

@@ -3,24 +3,24 @@ import random
 import ./comparison { Point }
 import ./legacy { Band, Bands }
 import ./study {
-  Acceleration, Kmh, Metres, Permille, Permitted, Restriction, Seconds, Slope, Speed, Station,
+  Acceleration, Kmh, Position, Permille, Permitted, Restriction, Seconds, Slope, Speed, Station,
   Study, Train,
 }
 
 pub const riverside: Str = embed "../examples/riverside.json"
 pub const three_stations: Str = embed "../examples/stations.json"
 
-pub fn limit(from: Metres, to: Metres, speed: Speed) -> Restriction {
+pub fn limit(from: Position, to: Position, speed: Speed) -> Restriction {
   Restriction { name: "{speed} at {from}", from, to, speed }
 }
 
-pub fn station(at: Metres) -> Station { Station { name: "S{at}", at } }
+pub fn station(at: Position) -> Station { Station { name: "S{at}", at } }
 
-pub fn buffers(at: Metres) -> Restriction {
+pub fn buffers(at: Position) -> Restriction {
   Restriction { name: "Buffers", from: at, to: at, speed: 0 }
 }
 
-pub fn mill_and_quay(mill: Metres, quay: Metres) -> List<Station> {
+pub fn mill_and_quay(mill: Position, quay: Position) -> List<Station> {
   [Station { name: "Mill", at: mill }, Station { name: "Quay", at: quay }]
 }
 
@@ -32,7 +32,7 @@ pub fn point(older: Speed, newer: Speed, cause: Size? = none) -> Point {
 // Each slope is given by where it ends. The older module takes the whole line to be level.
 pub fn line_of(
   train: Train,
-  ends: [(Metres, Permille)],
+  ends: [(Position, Permille)],
   take restrictions: List<Restriction>,
 ) -> Study {
   var slopes = List<Slope>(), end = 0
@@ -49,7 +49,7 @@ pub fn even_line(
   rise: Permille,
   take restrictions: List<Restriction>,
   train: Train = Train { length: 100, top_speed: 80, reaction: 0 },
-  end: Metres = 1000,
+  end: Position = 1000,
   behind: Permille? = none,
 ) -> Study {
   slope = Slope { from: 0, to: end, rise }
@@ -73,13 +73,13 @@ pub fn points_before_mill() -> Study {
 }
 
 // An even line from Mill to Quay, whose slope goes on behind 0 m.
-pub fn run_to_quay(rise: Permille, train: Train, end: Metres) -> Study {
+pub fn run_to_quay(rise: Permille, train: Train, end: Position) -> Study {
   Study { ..even_line(rise, [], train, end, behind: rise), stations: mill_and_quay(0, end) }
 }
 
 // These have nothing to do with the survey, so either calculation may allow more. Some are a metre
 // long, and some are too steep for any braking rate.
-fn random_sections(edit rng: random.Rng, end: Metres) -> List<Slope> {
+fn random_sections(edit rng: random.Rng, end: Position) -> List<Slope> {
   var sections = List<Slope>(), from = 0
   while from < end {
     to = min(from + 1 + rng.below(4) * rng.below(1 + end / 4), end)
@@ -127,7 +127,7 @@ pub fn random_line(seed: u64) -> Study {
 // A study whose slopes are at most 40 per mille. Its distances, speeds and delay are each drawn at
 // several scales, since whole metres and rounding cost most where things are short or slow.
 pub fn gentle_line(seed: u64) -> Study {
-  var rng = random.new(seed), ends = List<(Metres, Permille)>(), end = 0
+  var rng = random.new(seed), ends = List<(Position, Permille)>(), end = 0
   longest = [4, 30, 300][rng.below(3)]
   for _ in 0..=rng.below(8) {
     end += 1 + rng.below(longest)
@@ -165,7 +165,7 @@ pub fn crowded_line(seed: u64) -> Study {
     restrictions.push(Restriction { name: "R{index}", from, to: from + 5 * rng.below(5), speed })
   }
 
-  ends: List<(Metres, Permille)> = [(30, Permille.units(-300 * rng.below(2))), (160, -30)]
+  ends: List<(Position, Permille)> = [(30, Permille.units(-300 * rng.below(2))), (160, -30)]
   train = Train { length: 5, top_speed: 40, reaction: Seconds.units(200 * rng.below(3)) }
   Study { ..line_of(train, ends, restrictions), sections: random_sections(edit rng, 160) }
 }

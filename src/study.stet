@@ -1,9 +1,10 @@
-// What a study file holds. Positions are whole metres along the track, in the direction of travel.
+// What a study file holds.
 import json { Json }
 import unicode
 
 // These ranges keep the older module's 32-bit arithmetic from overflowing.
-pub type Metres = Int where 0 <= it <= 1_000_000
+pub type Position = Int where 0 <= it <= 1_000_000  // In metres, in the direction of travel.
+pub type Length = Int where 0 <= it <= 1_000_000    // In metres.
 pub type Kmh = Decimal(1)
 pub type Speed = Kmh where 0 <= it <= 1000
 
@@ -24,20 +25,20 @@ fn as_seen(name: Str) -> Text {
 }
 
 pub data Train {
-  length: Metres,
+  length: Length,
   top_speed: Speed,
   reaction: Seconds,
   acceleration: Acceleration? = none,  // Only the run times use this.
 } where length > 0, "length_m must be above 0"
 
-pub data Slope { from: Metres, to: Metres, rise: Permille }
+pub data Slope { from: Position, to: Position, rise: Permille }
   where from < to, "to_m must be beyond from_m"
 
 // It includes both ends, so a stop at one place has `from == to` and a speed of 0.
 pub data Restriction {
   name: Name,
-  from: Metres,
-  to: Metres,
+  from: Position,
+  to: Position,
   speed: Speed,
 
   // A station's stop holds only the train's front. A file can't set this.
@@ -45,7 +46,7 @@ pub data Restriction {
 } where from <= to, "to_m can't be before from_m", not is_station or (from == to and speed == 0)
 
 // `at` is where the train's front stops.
-pub data Station { name: Name, at: Metres }
+pub data Station { name: Name, at: Position }
 
 pub type Slopes = List<Slope>
   where it.size > 0 and it[0].from == 0 and every i in 1..it.size { it[i - 1].to == it[i].from },
@@ -91,7 +92,7 @@ Study is Json { rise_behind as "permille_behind_start" }
 
 pub data InvalidStudy { message: Text }
 
-pub fn line_end(slopes: Slopes) -> Metres {
+pub fn line_end(slopes: Slopes) -> Position {
   claim every slope in slopes { slope.to <= result }
   claim any slope in slopes { slope.to == result }
 

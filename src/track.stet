@@ -1,5 +1,5 @@
 // What holds under the whole train, for each whole metre that its front can be at.
-import ./study { Metres, Permille, Permitted, Restriction, Slope, Slopes, Speed, Train, line_end }
+import ./study { Position, Permille, Permitted, Restriction, Slope, Slopes, Speed, Train, line_end }
 
 // How hard gravity pulls a train forward, in mm/s². It's negative uphill.
 pub type Pull = Decimal(6) where -9807 <= it <= 9807
@@ -59,8 +59,8 @@ pub spec fn comes_first(
 pub fn limits(
   restrictions: [Restriction],
   train: Train,
-  end: Metres,
-  span: Metres = 0,
+  end: Position,
+  span: Position = 0,
 ) -> List<Permitted> {
   claim result.size == end + 1
   claim every front, limit in result {
@@ -110,7 +110,7 @@ pub fn nearest_like(
   front: Int,
   last: Int,
 ) -> Size {
-  claim every first: Metres {
+  claim every first: Position {
     if front <= first and comes_first(first_listed, restrictions, train, first, first, last) {
       comes_first(result, restrictions, train, front, first, last)
     }

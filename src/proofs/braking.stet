@@ -211,7 +211,7 @@ proof fn higher_limits_are_kept_too(
   }
 
   if front < low.size - 1 {
-    it_slows_on_a_gentler_slope_too(bands, strong[front], weak[front + shift], metre)
+    it_slows_on_a_gentler_slope_too(bands, strong[front], weak[front + shift], mm_per_metre)
     higher_limits_are_kept_too(low, high, strong, weak, bands, front + 1, shift)
   }
 }
@@ -288,12 +288,12 @@ pub proof fn a_curve_needs_only_its_cause(
     entry = curve(kept, pulls, bands)[front].square
     exit = curve(all, pulls, bands)[front + 1].square
 
-    a_higher_exit_is_reached_too(bands, pulls[front], metre, entry, exit)
-    highest = highest_entry(bands, pulls[front], metre, exit)
+    a_higher_exit_is_reached_too(bands, pulls[front], mm_per_metre, entry, exit)
+    highest = highest_entry(bands, pulls[front], mm_per_metre, exit)
     allowed = min(highest, square_of(all[front].speed))
 
     // A train at that speed reaches the curve a metre on, and so keeps every limit.
-    prove slows(bands, pulls[front], metre, allowed, exit)
+    prove slows(bands, pulls[front], mm_per_metre, allowed, exit)
     prove can_brake(all, pulls, bands, front, allowed)
   }
 }

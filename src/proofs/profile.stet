@@ -12,7 +12,7 @@ part of profile
 spec fn is_settled(
   permitted: Permitted,
   front: Size,
-  course: [Metre],
+  course: [Segment],
   study: Study,
   bands: Bands,
 ) -> Bool {
@@ -130,7 +130,7 @@ proof fn the_list_has_both_kinds(study: Study) {
 }
 
 // Whether two studies have the same limits up to `stop`, and 0 km/h there.
-spec fn agree_until(one: Study, other: Study, stop: Size, span: Metres) -> Bool {
+spec fn agree_until(one: Study, other: Study, stop: Size, span: Position) -> Bool {
   end = line_end(one.slopes)
   braking.agree_until(
     track.limits(one.all_restrictions(), one.train, end, span),
@@ -144,7 +144,7 @@ proof fn a_station_has_a_stops_limits(
   calling: Study,
   added: Station,
   stop: Restriction,
-  span: Metres,
+  span: Position,
 ) {
   require adds_station(study, calling, added), study.restrictions == [stop] + calling.restrictions
   require stop.from == added.at, stop.to == added.at, stop.speed == 0

@@ -6,7 +6,7 @@
 part of reaction
 
 // Whether `low` has curves and limits as low as `high` has, and is as far downhill.
-pub spec fn is_no_higher(low: [Metre], high: [Metre]) -> Bool {
+pub spec fn is_no_higher(low: [Segment], high: [Segment]) -> Bool {
   low.size == high.size and every at in 0..low.size {
     low[at].pull >= high[at].pull
       and low[at].curve.square <= high[at].curve.square
@@ -56,30 +56,30 @@ proof fn braking_sooner_is_safe_too(
   require weak <= strong, slow <= fast, sooner <= later
   require exit <= square_of(bands[bands.size - 1].top)
   require fast + gain(strong) * later <= square_of(1000)
-  require if later < metre {
-    braking.slows(bands, strong, metre - later, fast + gain(strong) * later, exit)
+  require if later < mm_per_metre {
+    braking.slows(bands, strong, mm_per_metre - later, fast + gain(strong) * later, exit)
   } else {
     fast + gain(strong) * later <= exit
   }
 
-  claim braking.slows(bands, weak, metre - sooner, slow + gain(weak) * sooner, exit)
+  claim braking.slows(bands, weak, mm_per_metre - sooner, slow + gain(weak) * sooner, exit)
 
   braking.a_slower_train_slows_too(
     bands,
     strong,
-    metre - later,
-    metre - sooner,
+    mm_per_metre - later,
+    mm_per_metre - sooner,
     slow + gain(weak) * sooner,
     fast + gain(strong) * later,
     exit,
     gain(strong),
   )
-  braking.it_slows_on_a_gentler_slope_too(bands, strong, weak, metre - sooner)
+  braking.it_slows_on_a_gentler_slope_too(bands, strong, weak, mm_per_metre - sooner)
 }
 
 proof fn a_slower_run_is_safe_too(
-  low: [Metre],
-  high: [Metre],
+  low: [Segment],
+  high: [Segment],
   bands: Bands,
   delay: Seconds,
   ahead: Int,
@@ -96,19 +96,19 @@ proof fn a_slower_run_is_safe_too(
   if is_over(delay, short, ahead, speed_rounded_up(slow)) { return }
 
   prove not is_over(delay, long, ahead, speed_rounded_up(fast))
-  weak = metre_at(high, ahead).pull
-  strong = metre_at(low, ahead).pull
+  weak = segment_at(high, ahead).pull
+  strong = segment_at(low, ahead).pull
   slower_runs_less(short, long, speed_rounded_up(slow), speed_rounded_up(fast), weak, strong)
-  sooner = min(run_in(short, speed_rounded_up(slow), weak), metre)
-  later = min(run_in(long, speed_rounded_up(fast), strong), metre)
+  sooner = min(run_in(short, speed_rounded_up(slow), weak), mm_per_metre)
+  later = min(run_in(long, speed_rounded_up(fast), strong), mm_per_metre)
   prove gain(weak) * sooner <= gain(strong) * later
   if low.get(ahead + 1) is some(next) {
     braking_sooner_is_safe_too(bands, weak, strong, slow, fast, sooner, later, next.curve.square)
   }
 
-  if sooner == metre {
-    slow_exit = slow + gain(weak) * metre
-    fast_exit = fast + gain(strong) * metre
+  if sooner == mm_per_metre {
+    slow_exit = slow + gain(weak) * mm_per_metre
+    fast_exit = fast + gain(strong) * mm_per_metre
     slower_takes_longer(
       short,
       long,
@@ -132,8 +132,8 @@ proof fn a_slower_run_is_safe_too(
 }
 
 proof fn a_slower_start_is_safe_too(
-  low: [Metre],
-  high: [Metre],
+  low: [Segment],
+  high: [Segment],
   bands: Bands,
   delay: Seconds,
   slow: Speed,
@@ -159,7 +159,12 @@ proof fn a_slower_start_is_safe_too(
   }
 }
 
-pub proof fn a_higher_curve_is_safe_too(low: [Metre], high: [Metre], bands: Bands, delay: Seconds) {
+pub proof fn a_higher_curve_is_safe_too(
+  low: [Segment],
+  high: [Segment],
+  bands: Bands,
+  delay: Seconds,
+) {
   require is_no_higher(low, high), is_rated(low, bands)
   claim every speed: Speed {
     if can_react(low, bands, delay, speed) { can_react(high, bands, delay, speed) }
@@ -169,7 +174,7 @@ pub proof fn a_higher_curve_is_safe_too(low: [Metre], high: [Metre], bands: Band
 }
 
 // Whether two courses are alike up to `stop`, and no train may move on from there.
-pub spec fn agree_until(one: [Metre], other: [Metre], stop: Size) -> Bool {
+pub spec fn agree_until(one: [Segment], other: [Segment], stop: Size) -> Bool {
   stop < one.size
     and other.size == one.size
     and one[stop].curve.square == 0
@@ -181,8 +186,8 @@ pub spec fn agree_until(one: [Metre], other: [Metre], stop: Size) -> Bool {
 }
 
 pub proof fn speeds_agree_until_a_stop(
-  one: [Metre],
-  other: [Metre],
+  one: [Segment],
+  other: [Segment],
   bands: Bands,
   delay: Seconds,
   stop: Size,
@@ -196,8 +201,8 @@ pub proof fn speeds_agree_until_a_stop(
 }
 
 proof fn a_run_ends_at_a_stop(
-  one: [Metre],
-  other: [Metre],
+  one: [Segment],
+  other: [Segment],
   bands: Bands,
   delay: Seconds,
   ahead: Size,
@@ -211,7 +216,7 @@ proof fn a_run_ends_at_a_stop(
     == can_run_on(other, bands, delay, ahead, left, square)
 
   if ahead == stop or is_over(delay, left, ahead, speed_rounded_up(square)) { return }
-  exit = square + gain(one[ahead].pull) * metre
+  exit = square + gain(one[ahead].pull) * mm_per_metre
   if exit <= one[ahead].limit.square {
     still_left = left_after(left, speed_rounded_up(square), speed_rounded_up(exit))
     a_run_ends_at_a_stop(one, other, bands, delay, ahead + 1, still_left, exit, stop)
@@ -219,7 +224,7 @@ proof fn a_run_ends_at_a_stop(
 }
 
 // Whether `kept` has the same slopes as `all`, and `met` is as low there.
-pub spec fn still_has(all: [Metre], kept: [Metre], met: Obstacle) -> Bool {
+pub spec fn still_has(all: [Segment], kept: [Segment], met: Obstacle) -> Bool {
   kept.size == all.size
     and all.size > 0
     and ceiling_at(kept, met).square <= ceiling_at(all, met).square
@@ -227,8 +232,8 @@ pub spec fn still_has(all: [Metre], kept: [Metre], met: Obstacle) -> Bool {
 }
 
 pub proof fn a_speed_needs_only_its_obstacle(
-  all: [Metre],
-  kept: [Metre],
+  all: [Segment],
+  kept: [Segment],
   bands: Bands,
   delay: Seconds,
   speed: Speed,
@@ -252,8 +257,8 @@ pub proof fn a_speed_needs_only_its_obstacle(
 }
 
 proof fn a_run_needs_only_its_obstacle(
-  all: [Metre],
-  kept: [Metre],
+  all: [Segment],
+  kept: [Segment],
   bands: Bands,
   delay: Seconds,
   ahead: Int,
@@ -266,24 +271,25 @@ proof fn a_run_needs_only_its_obstacle(
   claim not can_run_on(kept, bands, delay, ahead, left, square)
 
   if met is :curve(at) and at == ahead { return }
-  here = metre_at(all, ahead)
-  prove metre_at(kept, ahead).pull == here.pull
-  exit = square + gain(here.pull) * metre
-  if run_in(left, speed_rounded_up(square), here.pull) >= metre and exit <= here.limit.square {
+  here = segment_at(all, ahead)
+  prove segment_at(kept, ahead).pull == here.pull
+  exit = square + gain(here.pull) * mm_per_metre
+  if run_in(left, speed_rounded_up(square), here.pull) >= mm_per_metre
+      and exit <= here.limit.square {
     still_left = left_after(left, speed_rounded_up(square), speed_rounded_up(exit))
     a_run_needs_only_its_obstacle(all, kept, bands, delay, ahead + 1, still_left, exit, met)
   }
 }
 
 // Whether a limit of 0 km/h applies at the start of this metre.
-pub spec fn is_in_a_stop(here: Metre) -> Bool {
+pub spec fn is_in_a_stop(here: Segment) -> Bool {
   here.is_on_limit and here.curve.square < square_of(0.1)
 }
 
 // For a speed of 0, raising the other limits and curves doesn't change what's named.
 pub proof fn an_obstacle_stays_first(
-  low: [Metre],
-  high: [Metre],
+  low: [Segment],
+  high: [Segment],
   bands: Bands,
   delay: Seconds,
   met: Obstacle,
@@ -308,8 +314,8 @@ pub proof fn an_obstacle_stays_first(
 }
 
 proof fn a_run_meets_no_more_under_higher_limits(
-  low: [Metre],
-  high: [Metre],
+  low: [Segment],
+  high: [Segment],
   bands: Bands,
   delay: Seconds,
   ahead: Size,
@@ -335,12 +341,12 @@ proof fn a_run_meets_no_more_under_higher_limits(
   }
 
   if is_over(delay, left, ahead, speed_rounded_up(square)) { return }
-  here = metre_at(low, ahead)
-  prove metre_at(high, ahead).pull == here.pull
-  run = min(run_in(left, speed_rounded_up(square), here.pull), metre)
+  here = segment_at(low, ahead)
+  prove segment_at(high, ahead).pull == here.pull
+  run = min(run_in(left, speed_rounded_up(square), here.pull), mm_per_metre)
   exit = square + gain(here.pull) * run
   if exit > here.limit.square { return }
-  if run == metre {
+  if run == mm_per_metre {
     still_left = left_after(left, speed_rounded_up(square), speed_rounded_up(exit))
     a_run_meets_no_more_under_higher_limits(
       low,
@@ -354,6 +360,12 @@ proof fn a_run_meets_no_more_under_higher_limits(
       other,
     )
   } else if high.get(ahead + 1) is some(next) {
-    braking.a_higher_exit_is_reached_too(bands, here.pull, metre - run, exit, next.curve.square)
+    braking.a_higher_exit_is_reached_too(
+      bands,
+      here.pull,
+      mm_per_metre - run,
+      exit,
+      next.curve.square,
+    )
   }
 }
