@@ -17,8 +17,8 @@ fn course_of(study: Study, pulls: [Pull], bands: Bands) -> List<Segment> {
   require every pull in pulls { braking.holds(bands, pull) }
   claim result.size == pulls.size
   claim every front, here in result {
-    limits = track.limits(study.all_restrictions(), study.train, pulls.size - 1)
-    between = track.limits(study.all_restrictions(), study.train, pulls.size - 1, span: 1)
+    limits = track.limits(study.all_restrictions(), study.train, pulls.size - 1, :at_position)
+    between = track.limits(study.all_restrictions(), study.train, pulls.size - 1, :until_next)
     here.pull == pulls[front]
       and here.curve == braking.curve(limits, pulls, bands)[front]
       and here.is_on_limit == (here.curve.square == braking.square_of(limits[front].speed))
@@ -31,9 +31,9 @@ fn course_of(study: Study, pulls: [Pull], bands: Bands) -> List<Segment> {
 
   end = line_end(study.slopes)
   restrictions = study.all_restrictions()
-  limits = track.limits(restrictions, study.train, end)
+  limits = track.limits(restrictions, study.train, end, :at_position)
   curve = braking.curve(limits, pulls, bands)
-  between = track.limits(restrictions, study.train, end, span: 1)
+  between = track.limits(restrictions, study.train, end, :until_next)
   List.filled_by(end + 1, front => {
     Segment {
       curve: curve[front],

@@ -54,30 +54,40 @@ pub spec fn comes_first(
     }
 }
 
-// Returns the lowest limit on any part of the train, of those that still apply `span` metres on. So
-// with a span of 1, it's the limit between each position and the next.
+// Whether a limit has to apply just with the front at a position, or all the way to the next one.
+pub type Span = at_position | until_next
+
+// Where the front is when a span that begins at `first` ends.
+pub spec fn last_of(span: Span, first: Int, end: Position) -> Int {
+  match span {
+    :at_position => first
+    :until_next => min(first + 1, end)
+  }
+}
+
+// Returns the lowest limit on any part of the train, over the span that begins at each position.
 pub fn limits(
   restrictions: [Restriction],
   train: Train,
   end: Position,
-  span: Position = 0,
+  span: Span,
 ) -> List<Permitted> {
   claim result.size == end + 1
   claim every front, limit in result {
     limit.speed <= train.top_speed
-      and is_due(limit, restrictions, train, front, min(front + span, end))
+      and is_due(limit, restrictions, train, front, last_of(span, front, end))
   }
 
   claim every front, limit in result {
     every restriction in restrictions {
-      if applies(restriction, train, front, min(front + span, end)) {
+      if applies(restriction, train, front, last_of(span, front, end)) {
         limit.speed <= restriction.speed
       }
     }
   }
 
   claim every front, limit in result {
-    comes_first(limit.cause, restrictions, train, front, front, min(front + span, end))
+    comes_first(limit.cause, restrictions, train, front, front, last_of(span, front, end))
   }
 
   var lowest = List.filled(end + 1, Permitted { speed: train.top_speed, cause: none })
@@ -86,7 +96,7 @@ pub fn limits(
     last = if restriction.is_station {
       min(restriction.to, end)
     } else if cleared < end {
-      cleared - span
+      if span is :until_next { cleared - 1 } else { cleared }
     } else {
       end
     }

@@ -79,8 +79,8 @@ proof fn a_harder_line_allows_no_more(
     }
   }
 
-  low_limits = track.limits(hard.all_restrictions(), hard.train, end)
-  high_limits = track.limits(easy.all_restrictions(), easy.train, end + shift)
+  low_limits = track.limits(hard.all_restrictions(), hard.train, end, :at_position)
+  high_limits = track.limits(easy.all_restrictions(), easy.train, end + shift, :at_position)
   braking.a_harder_line_has_a_lower_curve(
     low_limits, high_limits, strong, weak, bands, front, shift,
   )
@@ -130,7 +130,7 @@ proof fn the_list_has_both_kinds(study: Study) {
 }
 
 // Whether two studies have the same limits up to `stop`, and 0 km/h there.
-spec fn agree_until(one: Study, other: Study, stop: Size, span: Position) -> Bool {
+spec fn agree_until(one: Study, other: Study, stop: Size, span: track.Span) -> Bool {
   end = line_end(one.slopes)
   braking.agree_until(
     track.limits(one.all_restrictions(), one.train, end, span),
@@ -144,11 +144,11 @@ proof fn a_station_has_a_stops_limits(
   calling: Study,
   added: Station,
   stop: Restriction,
-  span: Position,
+  span: track.Span,
 ) {
   require adds_station(study, calling, added), study.restrictions == [stop] + calling.restrictions
   require stop.from == added.at, stop.to == added.at, stop.speed == 0
-  require added.at <= line_end(study.slopes), span <= 1
+  require added.at <= line_end(study.slopes)
   claim agree_until(study, calling, added.at, span)
 
   the_list_has_both_kinds(study)
@@ -164,7 +164,8 @@ proof fn nothing_beyond_a_stop_matters(
 ) {
   require other.train == one.train, other.slopes == one.slopes
   require other.rise_behind == one.rise_behind, rates_cover(one, bands)
-  require agree_until(one, other, stop, 0), agree_until(one, other, stop, 1), front <= stop
+  require agree_until(one, other, stop, :at_position), agree_until(one, other, stop, :until_next)
+  require front <= stop
   claim if permitted_speeds(one, bands) returns first {
     if permitted_speeds(other, bands) returns second { first[front].speed == second[front].speed }
   }
@@ -172,8 +173,8 @@ proof fn nothing_beyond_a_stop_matters(
   end = line_end(one.slopes)
   pulls = pulls_of(one)
   braking.curves_agree_until_a_stop(
-    track.limits(one.all_restrictions(), one.train, end),
-    track.limits(other.all_restrictions(), other.train, end),
+    track.limits(one.all_restrictions(), one.train, end, :at_position),
+    track.limits(other.all_restrictions(), other.train, end, :at_position),
     pulls,
     bands,
     stop,
@@ -209,8 +210,8 @@ proof fn the_cause_keeps_its_obstacle(
   end = pulls.size - 1
   if met is :curve(ahead) {
     at = min(front + ahead, end)
-    limits = track.limits(study.all_restrictions(), study.train, end)
-    own_limits = track.limits(alone.all_restrictions(), alone.train, end)
+    limits = track.limits(study.all_restrictions(), study.train, end, :at_position)
+    own_limits = track.limits(alone.all_restrictions(), alone.train, end, :at_position)
     braking.a_curve_needs_only_its_cause(limits, own_limits, pulls, bands, at)
   }
 }
@@ -316,8 +317,8 @@ proof fn a_station_keeps_its_obstacle(
   }
 
   end = pulls.size - 1
-  tight = track.limits(after.all_restrictions(), after.train, end)
-  loose = track.limits(before.all_restrictions(), before.train, end)
+  tight = track.limits(after.all_restrictions(), after.train, end, :at_position)
+  loose = track.limits(before.all_restrictions(), before.train, end, :at_position)
   the_whole_list_is_tightened(before, after)
   braking.a_harder_line_has_a_lower_curve(tight, loose, pulls, pulls, bands, front, 0)
   prove before.all_restrictions()[index] == after.all_restrictions()[index]

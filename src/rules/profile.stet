@@ -129,8 +129,8 @@ pub proof fn a_station_ahead_is_a_stop(
     if permitted_speeds(study, bands) returns stopped { given[front].speed == stopped[front].speed }
   }
 
-  a_station_has_a_stops_limits(study, calling, added, stop, 0)
-  a_station_has_a_stops_limits(study, calling, added, stop, 1)
+  a_station_has_a_stops_limits(study, calling, added, stop, :at_position)
+  a_station_has_a_stops_limits(study, calling, added, stop, :until_next)
   nothing_beyond_a_stop_matters(study, calling, bands, front, added.at)
 }
 
