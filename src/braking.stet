@@ -1,8 +1,9 @@
 // The braking curve: how fast a train may be going at each metre if its brakes are already on.
 part proofs/braking
 
+import ./cause { Permitted }
 import ./legacy { Band, Bands }
-import ./study { Kmh, Permitted, Speed }
+import ./study { Kmh, Speed }
 import ./track { Pull, rounded_up }
 
 // A speed squared, in (mm/h)². Each limit and each millimetre of braking is a whole number of

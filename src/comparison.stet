@@ -1,5 +1,6 @@
 // Sets the two speed profiles side by side.
-import ./study { Kmh, Permitted, Restriction, Speed }
+import ./cause { Permitted }
+import ./study { Kmh, Restriction, Speed }
 
 // What each calculation permits at one position. A list of these has one for each metre from 0.
 pub data Point { older: Permitted, newer: Permitted }

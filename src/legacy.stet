@@ -1,4 +1,5 @@
 // The older C module, which is in legacy/. legacy.c answers the port by calling it.
+import ./cause { Permitted }
 import ./study { Kmh, Speed, Study }
 
 // A deceleration on level track, in mm/s².
@@ -19,7 +20,7 @@ pub port Legacy {
   rate_table() readonly -> List<Row>
 
   // Returns an item for each whole metre, including both ends of the line.
-  profile(study: Study) readonly -> List<study.Permitted>
+  profile(study: Study) readonly -> List<Permitted>
 }
 
 pub data InvalidRates { message: Text }

@@ -1,6 +1,6 @@
 // These tests call the real C code. Fixed speeds were worked out by hand, from v² = u² + 2as.
 import ./samples { each_line, even_line, limit }
-import ./study { Kmh, Permitted, Slope }
+import ./study { Kmh, Slope }
 
 test "the braking rates weaken with speed" {
   bands = braking_rates()

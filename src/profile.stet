@@ -2,10 +2,11 @@
 part rules/profile, proofs/profile
 
 import ./braking
+import ./cause { Permitted }
 import ./legacy { Bands }
-import ./reaction { Segment, Obstacle }
+import ./reaction { Obstacle, Segment }
 import ./refusals { rates_cover }
-import ./study { Position, Permitted, Restriction, Speed, Station, Study, line_end }
+import ./study { Position, Restriction, Speed, Station, Study, line_end }
 import ./track { Pull }
 
 fn pulls_of(study: Study) -> List<Pull> {

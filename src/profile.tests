@@ -3,7 +3,7 @@ import ./samples {
   crowded_line, each_line, each_rates, even_line, gentle_line, limit, line_of, random_line,
   rates_for, station, with_stations,
 }
-import ./study { Kmh, Position, Permille, Train }
+import ./study { Kmh, Permille, Position, Train }
 
 fn speeds(line: Study) -> List<Permitted> { permitted_speeds(line, legacy.braking_rates()) }
 

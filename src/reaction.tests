@@ -1,6 +1,6 @@
 import ./braking { ceiling_of }
+import ./cause { Permitted }
 import ./legacy { Band }
-import ./study { Permitted }
 
 const bands: Bands = [Band { top: 100, rate: 1000 }]
 const open = Permitted { speed: 72, cause: none }

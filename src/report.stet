@@ -2,7 +2,7 @@
 part rules/report, proofs/report
 
 import unicode
-import ./comparison { Mark, Governor, Point, Stretch, Tolerance }
+import ./comparison { Governor, Mark, Point, Stretch, Tolerance }
 import ./study { Acceleration, Restriction, Speed, Station, Study, line_end }
 import ./timing { Time }
 import ./track

@@ -1,10 +1,10 @@
 // Studies and braking rates that several modules' tests share.
 import random
+import ./cause { Permitted }
 import ./comparison { Point }
 import ./legacy { Band, Bands }
 import ./study {
-  Acceleration, Kmh, Position, Permille, Permitted, Restriction, Seconds, Slope, Speed, Station,
-  Study, Train,
+  Acceleration, Kmh, Permille, Position, Restriction, Seconds, Slope, Speed, Station, Study, Train,
 }
 
 pub const riverside: Str = embed "../examples/riverside.json"

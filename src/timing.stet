@@ -1,9 +1,10 @@
 // How long a train takes from one station to the next. Rounding always has it go slower.
 part rules/timing, proofs/timing
 
+import ./cause { Permitted }
 import ./legacy { Bands }
 import ./profile
-import ./study { Acceleration, Permitted, Speed, Study, line_end }
+import ./study { Acceleration, Speed, Study, line_end }
 
 // In seconds.
 pub type Time = Decimal(1)

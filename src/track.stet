@@ -1,5 +1,6 @@
 // What holds under the whole train, for each whole metre that its front can be at.
-import ./study { Position, Permille, Permitted, Restriction, Slope, Slopes, Speed, Train, line_end }
+import ./cause { Permitted }
+import ./study { Permille, Position, Restriction, Slope, Slopes, Speed, Train, line_end }
 
 // How hard gravity pulls a train forward, in mm/s². It's negative uphill.
 pub type Pull = Decimal(6) where -9807 <= it <= 9807

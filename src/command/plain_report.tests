@@ -2,11 +2,12 @@
 // agree on random lines.
 import json
 import server/scenarios { run_command }
+import ../cause { Permitted }
 import ../legacy { Legacy }
 import ../main { rows_in, with_tool }
 import ../profile
 import ../samples { each_line, with_accepted_sections }
-import ../study { Permitted, Study, Train }
+import ../study { Study, Train }
 
 fn plain_change(tenths: Int) -> Text {
   sign = ["-", "", "+"][tenths.sign() + 1]
