@@ -1,7 +1,7 @@
 // The braking curve: how fast a train may be going at each metre if its brakes are already on.
 part proofs/braking
 
-import ./cause { Permitted }
+import ./cause { CauseId, Permitted }
 import ./legacy { Band, Bands }
 import ./study { Kmh, Speed }
 import ./track { Pull, rounded_up }
@@ -14,8 +14,8 @@ pub type Square = Int where 0 <= it <= 1_000_000_000_000_000_000
 pub type Part = Int where 0 <= it <= mm_per_metre
 pub const mm_per_metre = 1000
 
-// The most that a braking train may be doing at one position, and the restriction that governs it.
-pub data Ceiling { square: Square, cause: Size? }
+// The most that a braking train may be doing at one position, and what sets that.
+pub data Ceiling { square: Square, cause: CauseId? }
 
 pub fn square_of(speed: Speed) -> Square {
   // A Speed's units are tenths of a km/h, and a kilometre is 1,000,000 mm.

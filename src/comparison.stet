@@ -1,6 +1,6 @@
 // Sets the two speed profiles side by side.
-import ./cause { Permitted }
-import ./study { Kmh, Restriction, Speed }
+import ./cause { Cause, CauseId, Permitted }
+import ./study { Kmh, Speed }
 
 // What each calculation permits at one position. A list of these has one for each metre from 0.
 pub data Point { older: Permitted, newer: Permitted }
@@ -51,33 +51,27 @@ fn Point.mark(self, tolerance: Tolerance) -> Mark {
   if @difference().abs() <= widest { :same } else if @difference() > 0 { :more } else { :less }
 }
 
-// What sets a speed. A restriction is given by its index, and by where it is from the train's
-// front.
-pub type Governor = top_speed | ahead(Size) | here(Size) | behind(Size)
+// What sets a speed. A cause is given with where it is from the train's front.
+pub type Governor = top_speed | ahead(CauseId) | here(CauseId) | behind(CauseId)
 
 // Whether `named` is the speed's cause, and is where it says that it is.
-pub spec fn governs(
-  named: Governor,
-  permitted: Permitted,
-  restrictions: [Restriction],
-  front: Int,
-) -> Bool {
-  index = permitted.cause else return named is :top_speed
-  restriction = restrictions.get(index) else return false
+pub spec fn governs(named: Governor, permitted: Permitted, causes: [Cause], front: Int) -> Bool {
+  id = permitted.cause else return named is :top_speed
+  cause = causes.get(id) else return false
   match named {
     :top_speed => false
-    :ahead(given) => given == index and front < restriction.from
-    :here(given) => given == index and restriction.from <= front <= restriction.to
-    :behind(given) => given == index and restriction.to < front
+    :ahead(given) => given == id and front < cause.from()
+    :here(given) => given == id and cause.from() <= front <= cause.to()
+    :behind(given) => given == id and cause.to() < front
   }
 }
 
-pub fn governor(permitted: Permitted, restrictions: [Restriction], front: Int) -> Governor {
-  claim governs(result, permitted, restrictions, front)
+pub fn governor(permitted: Permitted, causes: [Cause], front: Int) -> Governor {
+  claim governs(result, permitted, causes, front)
 
-  index = permitted.cause else return :top_speed
-  if front < restrictions[index].from { return :ahead(index) }
-  if front <= restrictions[index].to { :here(index) } else { :behind(index) }
+  id = permitted.cause else return :top_speed
+  if front < causes[id].from() { return :ahead(id) }
+  if front <= causes[id].to() { :here(id) } else { :behind(id) }
 }
 
 pub data Marking { mark: Mark, older: Governor, newer: Governor }
@@ -85,39 +79,30 @@ pub data Marking { mark: Mark, older: Governor, newer: Governor }
 pub spec fn is_true_of(
   marking: Marking,
   point: Point,
-  restrictions: [Restriction],
+  causes: [Cause],
   front: Int,
   tolerance: Tolerance,
 ) -> Bool {
   (marking.mark is :more) == exceeds(point.newer.speed, point.older.speed, tolerance)
     and (marking.mark is :less) == exceeds(point.older.speed, point.newer.speed, tolerance)
-    and governs(marking.older, point.older, restrictions, front)
-    and governs(marking.newer, point.newer, restrictions, front)
+    and governs(marking.older, point.older, causes, front)
+    and governs(marking.newer, point.newer, causes, front)
 }
 
-fn marking_at(
-  point: Point,
-  restrictions: [Restriction],
-  front: Int,
-  tolerance: Tolerance,
-) -> Marking {
-  claim is_true_of(result, point, restrictions, front, tolerance)
+fn marking_at(point: Point, causes: [Cause], front: Int, tolerance: Tolerance) -> Marking {
+  claim is_true_of(result, point, causes, front, tolerance)
 
   Marking {
     mark: point.mark(tolerance),
-    older: governor(point.older, restrictions, front),
-    newer: governor(point.newer, restrictions, front),
+    older: governor(point.older, causes, front),
+    newer: governor(point.newer, causes, front),
   }
 }
 
 // A run of positions that have the same marking, including both ends.
 pub data Stretch { from: Size, to: Size, marking: Marking }
 
-pub fn stretches(
-  points: [Point],
-  restrictions: [Restriction],
-  tolerance: Tolerance,
-) -> List<Stretch> {
+pub fn stretches(points: [Point], causes: [Cause], tolerance: Tolerance) -> List<Stretch> {
   require points.size > 0
 
   // They cover the line with no gap or overlap, and each is as long as it can be.
@@ -129,13 +114,13 @@ pub fn stretches(
   // A stretch's marking is true of every position in it.
   claim every stretch in result {
     stretch.from <= stretch.to < points.size and every at in stretch.from..=stretch.to {
-      is_true_of(stretch.marking, points[at], restrictions, at, tolerance)
+      is_true_of(stretch.marking, points[at], causes, at, tolerance)
     }
   }
 
   var found = List<Stretch>()
   for at, point in points {
-    marking = marking_at(point, restrictions, at, tolerance)
+    marking = marking_at(point, causes, at, tolerance)
     if found.last()?.marking == marking {
       found[found.size - 1].to = at
     } else {

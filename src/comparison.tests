@@ -1,4 +1,4 @@
-import ./samples { limit, point }
+import ./samples { as_causes, limit, point }
 
 test "the smallest excess at a single position is marked and listed, even at an end" {
   points = [point(40, 40.1), point(40, 40), point(30, 30), point(40, 39.9), point(0, 0.1)]
@@ -9,7 +9,7 @@ test "the smallest excess at a single position is marked and listed, even at an 
 
 test "a stretch ends where what governs it changes" {
   points = List.filled(5, point(80, 40, 0)) + [point(80, 40, 1), point(80, 40)]
-  found = stretches(points, [limit(2, 3, 40), limit(6, 6, 40)], 0)
+  found = stretches(points, as_causes([limit(2, 3, 40), limit(6, 6, 40)]), 0)
   expect found.map(each => (each.from, each.marking.newer))
     == [(0, :ahead(0)), (2, :here(0)), (4, :behind(0)), (5, :ahead(1)), (6, :top_speed)]
 }

@@ -19,7 +19,7 @@ static st_line line_of(Study study) {
     sections[i] = (st_section){.from = section.from, .slope = section.rise.units};
   }
 
-  // These are in the order of Study.all_restrictions. The module's train is a point, so a station's
+  // These are in the order of causes_of. The module's train is a point, so a station's
   // stop changes nothing beyond it.
   size_t count = study.stations.size + study.restrictions.size;
   st_restriction *restrictions = stet_allocate(count * sizeof *restrictions);

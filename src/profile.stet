@@ -2,11 +2,11 @@
 part rules/profile, proofs/profile
 
 import ./braking
-import ./cause { Permitted }
+import ./cause { Cause, CauseId, Permitted, Span, causes_of }
 import ./legacy { Bands }
 import ./reaction { Obstacle, Segment }
 import ./refusals { rates_cover }
-import ./study { Position, Restriction, Speed, Station, Study, line_end }
+import ./study { Restriction, Speed, Station, Study, Train, line_end }
 import ./track { Pull }
 
 fn pulls_of(study: Study) -> List<Pull> {
@@ -18,8 +18,8 @@ fn course_of(study: Study, pulls: [Pull], bands: Bands) -> List<Segment> {
   require every pull in pulls { braking.holds(bands, pull) }
   claim result.size == pulls.size
   claim every front, here in result {
-    limits = track.limits(study.all_restrictions(), study.train, pulls.size - 1, :at_position)
-    between = track.limits(study.all_restrictions(), study.train, pulls.size - 1, :until_next)
+    limits = track.limits(causes_of(study), study.train, pulls.size - 1, :at_position)
+    between = track.limits(causes_of(study), study.train, pulls.size - 1, :until_next)
     here.pull == pulls[front]
       and here.curve == braking.curve(limits, pulls, bands)[front]
       and here.is_on_limit == (here.curve.square == braking.square_of(limits[front].speed))
@@ -31,10 +31,10 @@ fn course_of(study: Study, pulls: [Pull], bands: Bands) -> List<Segment> {
   }
 
   end = line_end(study.slopes)
-  restrictions = study.all_restrictions()
-  limits = track.limits(restrictions, study.train, end, :at_position)
+  causes = causes_of(study)
+  limits = track.limits(causes, study.train, end, :at_position)
   curve = braking.curve(limits, pulls, bands)
-  between = track.limits(restrictions, study.train, end, :until_next)
+  between = track.limits(causes, study.train, end, :until_next)
   List.filled_by(end + 1, front => {
     Segment {
       curve: curve[front],
@@ -47,49 +47,40 @@ fn course_of(study: Study, pulls: [Pull], bands: Bands) -> List<Segment> {
 
 // Whether `cause` is what puts `met` in the way of a train at `front`.
 spec fn is_cause(
-  cause: Size?,
+  cause: CauseId?,
   met: Obstacle,
   front: Size,
   course: [Segment],
-  study: Study,
+  causes: [Cause],
+  train: Train,
 ) -> Bool {
   end = course.size - 1
   front <= end and match met {
     :curve(ahead) => cause == course[min(front + ahead, end)].curve.cause
     :limit(ahead) => {
       first = min(front + ahead, end)
-      track.comes_first(
-        cause,
-        study.all_restrictions(),
-        study.train,
-        front,
-        first,
-        min(first + 1, end),
-      )
+      track.comes_first(cause, causes, train, front, first, min(first + 1, end))
     }
   }
 }
 
-// It's given the study's `restrictions`, so that they aren't listed again for each metre.
-fn cause_of(
+fn cause_to_name(
   met: Obstacle,
   front: Size,
   course: [Segment],
-  study: Study,
-  restrictions: [Restriction],
-) -> Size? {
-  proved require restrictions == study.all_restrictions()
-  proved require course.size == line_end(study.slopes) + 1
+  causes: [Cause],
+  train: Train,
+) -> CauseId? {
   proved require every at, here in course {
-    is_cause(here.limit.cause, :limit(0), at, course, study)
+    is_cause(here.limit.cause, :limit(0), at, course, causes, train)
   }
 
-  claim is_cause(result, met, front, course, study)
+  claim is_cause(result, met, front, course, causes, train)
 
   cause = try reaction.ceiling_at(course[front..], met).cause
   :limit(ahead) = met else return cause
-  last = min(front + ahead + 1, course.size - 1)
-  track.nearest_like(cause, restrictions, study.train, front, last)
+  end = course.size - 1
+  track.nearest_like(cause, causes, train, end, front, min(front + ahead, end))
 }
 
 spec fn is_explained(
@@ -100,7 +91,7 @@ spec fn is_explained(
   bands: Bands,
 ) -> Bool {
   any met: Obstacle {
-    is_cause(permitted.cause, met, front, course, study)
+    is_cause(permitted.cause, met, front, course, causes_of(study), study.train)
       and reaction.is_held_by(course[front..], bands, study.train.reaction, permitted.speed, met)
   }
 }
@@ -143,7 +134,7 @@ pub fn permitted_speeds(study: Study, bands: Bands) -> List<Permitted> {
   course = course_of(study, pulls_of(study), bands)
   proof the_curve_keeps_to_each_limit(study, bands)
 
-  restrictions = study.all_restrictions()
+  causes = causes_of(study)
   var speeds = List<Permitted>()
   for front in 0..course.size {
     invariant speeds.size == front
@@ -151,7 +142,7 @@ pub fn permitted_speeds(study: Study, bands: Bands) -> List<Permitted> {
 
     guess = speeds.last()?.speed else study.train.top_speed
     (speed, met) = reaction.permitted(course[front..], bands, study.train.reaction, guess)
-    speeds.push(Permitted { speed, cause: cause_of(met, front, course, study, restrictions) })
+    speeds.push(Permitted { speed, cause: cause_to_name(met, front, course, causes, study.train) })
   }
 
   speeds

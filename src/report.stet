@@ -2,28 +2,28 @@
 part rules/report, proofs/report
 
 import unicode
+import ./cause { Cause, applies, causes_of, id_of_station }
 import ./comparison { Governor, Mark, Point, Stretch, Tolerance }
-import ./study { Acceleration, Restriction, Speed, Station, Study, line_end }
+import ./study { Acceleration, Speed, Station, Study, line_end }
 import ./timing { Time }
-import ./track
 
 // The metres between rows of the speed profiles.
 pub type Step = Int where it >= 1
 
 pub fn render(points: [Point], study: Study, step: Step, tolerance: Tolerance) -> Text {
-  restrictions = study.all_restrictions()
-  stretches = comparison.stretches(points, restrictions, tolerance)
+  causes = causes_of(study)
+  stretches = comparison.stretches(points, causes, tolerance)
   var parts: List<Text> = [
     summary(stretches) + tolerance_line(tolerance) + warnings(study),
     profile_table(points, step),
-    stretch_table(stretches, points, restrictions),
+    stretch_table(stretches, points, causes),
   ]
 
   if study.train.acceleration is some(acceleration) and study.stations.size >= 2 {
     parts.push(run_table(points, study.stations, acceleration))
   }
 
-  parts.push(review_table(points, restrictions))
+  parts.push(review_table(points, causes))
   parts.join("\n")
 }
 
@@ -47,8 +47,8 @@ fn tolerance_line(tolerance: Tolerance) -> Text {
 fn warnings(study: Study) -> Text {
   // A line that doesn't end in a stop always gets its warning, and no other line does.
   spec last = line_end(study.slopes)
-  claim result.ends_with(" m is allowed for.\n") == not any given in study.all_restrictions() {
-    given.speed == 0 and track.applies(given, study.train, last, last)
+  claim result.ends_with(" m is allowed for.\n") == not any cause in causes_of(study) {
+    cause.speed() == 0 and applies(cause, study.train, last, last)
   }
 
   var lines = ""
@@ -103,18 +103,18 @@ table mark_text(mark: Mark) -> Str {
   :same => "same"
 }
 
-fn describe(governor: Governor, restrictions: [Restriction]) -> Text {
+fn describe(governor: Governor, causes: [Cause]) -> Text {
   match governor {
     :top_speed => "top speed"
-    :ahead(index) => "before {restrictions[index].name}"
-    :here(index) => "at {restrictions[index].name}"
-    :behind(index) => "clearing {restrictions[index].name}"
+    :ahead(id) => "before {causes[id].name()}"
+    :here(id) => "at {causes[id].name()}"
+    :behind(id) => "clearing {causes[id].name()}"
   }
 }
 
 fn first_to_last(first: Speed, last: Speed) -> Text { "{first} to {last.text().pad_start(4)}" }
 
-fn stretch_table(stretches: [Stretch], points: [Point], restrictions: [Restriction]) -> Text {
+fn stretch_table(stretches: [Stretch], points: [Point], causes: [Cause]) -> Text {
   var rows: List<List<Text>> = [
     ["From", "To", "Old", "New", "Allows", "By up to", "Old set by", "New set by"],
   ]
@@ -126,8 +126,8 @@ fn stretch_table(stretches: [Stretch], points: [Point], restrictions: [Restricti
       first_to_last(points[from].newer.speed, points[to].newer.speed),
       mark_text(marking.mark),
       signed(comparison.widest_difference(points[from..to + 1])),
-      describe(marking.older, restrictions),
-      describe(marking.newer, restrictions),
+      describe(marking.older, causes),
+      describe(marking.newer, causes),
     ])
   }
 
@@ -150,8 +150,9 @@ fn run_table(points: [Point], stations: [Station], acceleration: Acceleration) -
     from = stations[index - 1]
     to = stations[index]
     run = points[from.at..to.at + 1]
-    older = timing.run_time(run.map(point => point.older), index, acceleration)
-    newer = timing.run_time(run.map(point => point.newer), index, acceleration)
+    destination = id_of_station(index)
+    older = timing.run_time(run.map(point => point.older), destination, acceleration)
+    newer = timing.run_time(run.map(point => point.newer), destination, acceleration)
     rows.push(run_row(from.name, to.name, to.at - from.at, older, newer))
     older_total = add_times(older_total, older)
     newer_total = add_times(newer_total, newer)
@@ -164,22 +165,22 @@ fn run_table(points: [Point], stations: [Station], acceleration: Acceleration) -
 }
 
 // The first row is the heading.
-fn review_rows(points: [Point], restrictions: [Restriction]) -> List<List<Text>> {
+fn review_rows(points: [Point], causes: [Cause]) -> List<List<Text>> {
   spec positions = comparison.positions_to_review(points)
   claim result.size == positions.size + 1
   claim every i, at in positions { shows_speeds(result[i + 1], points, at) }
 
   var rows: List<List<Text>> = [["At", "Old", "New", "Change", "New set by"]]
   for at in comparison.positions_to_review(points) {
-    governor = comparison.governor(points[at].newer, restrictions, at)
-    rows.push(speed_cells(at, points[at]) + [describe(governor, restrictions)])
+    governor = comparison.governor(points[at].newer, causes, at)
+    rows.push(speed_cells(at, points[at]) + [describe(governor, causes)])
   }
 
   rows
 }
 
-fn review_table(points: [Point], restrictions: [Restriction]) -> Text {
-  rows = review_rows(points, restrictions)
+fn review_table(points: [Point], causes: [Cause]) -> Text {
+  rows = review_rows(points, causes)
   if rows.size == 1 {
     return "For review: nothing, since the new speed never exceeds the old\n"
   }

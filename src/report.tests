@@ -1,5 +1,5 @@
 import ./samples { line_of, point }
-import ./study { Train }
+import ./study { Restriction, Train }
 
 // A line of 4 m, whose one restriction has this name.
 fn named(name: Str) -> Study {

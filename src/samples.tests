@@ -1,6 +1,6 @@
 // Studies and braking rates that several modules' tests share.
 import random
-import ./cause { Permitted }
+import ./cause { Cause, CauseId, Permitted }
 import ./comparison { Point }
 import ./legacy { Band, Bands }
 import ./study {
@@ -14,6 +14,10 @@ pub fn limit(from: Position, to: Position, speed: Speed) -> Restriction {
   Restriction { name: "{speed} at {from}", from, to, speed }
 }
 
+pub fn as_causes(restrictions: [Restriction]) -> List<Cause> {
+  restrictions.map(given => Cause.restriction(given))
+}
+
 pub fn station(at: Position) -> Station { Station { name: "S{at}", at } }
 
 pub fn buffers(at: Position) -> Restriction {
@@ -25,7 +29,7 @@ pub fn mill_and_quay(mill: Position, quay: Position) -> List<Station> {
 }
 
 // Two speeds at one position. The top speed is named for the old one, and `cause` for the new.
-pub fn point(older: Speed, newer: Speed, cause: Size? = none) -> Point {
+pub fn point(older: Speed, newer: Speed, cause: CauseId? = none) -> Point {
   Point { older: Permitted { speed: older, cause: none }, newer: Permitted { speed: newer, cause } }
 }
 

@@ -35,15 +35,8 @@ pub data Slope { from: Position, to: Position, rise: Permille }
   where from < to, "to_m must be beyond from_m"
 
 // It includes both ends, so a stop at one place has `from == to` and a speed of 0.
-pub data Restriction {
-  name: Name,
-  from: Position,
-  to: Position,
-  speed: Speed,
-
-  // A station's stop holds only the train's front. A file can't set this.
-  is_station: Bool = false,
-} where from <= to, "to_m can't be before from_m", not is_station or (from == to and speed == 0)
+pub data Restriction { name: Name, from: Position, to: Position, speed: Speed }
+  where from <= to, "to_m can't be before from_m"
 
 // `at` is where the train's front stops.
 pub data Station { name: Name, at: Position }
@@ -62,9 +55,8 @@ pub data Study {
   // The most downhill slope within a train's length behind 0 m, for the new calculation.
   rise_behind: Permille? = none,
 }
-  // No file can break these. They tell the prover that the two lists fit in one, and don't mix.
-  where stations.size + restrictions.size <= 1 << 48,
-    every restriction in restrictions { not restriction.is_station }
+  // No file can break this. It tells the prover that the two lists fit in one.
+  where stations.size + restrictions.size <= 1 << 48
 
 Train is Json {
   length as "length_m"
@@ -83,7 +75,6 @@ Restriction is Json {
   from as "from_m"
   to as "to_m"
   speed as "speed_kmh"
-  skip is_station
 }
 
 Station is Json { at as "at_m" }
@@ -97,23 +88,6 @@ pub fn line_end(slopes: Slopes) -> Position {
   claim any slope in slopes { slope.to == result }
 
   slopes[slopes.size - 1].to
-}
-
-fn Station.stop(self) -> Restriction {
-  Restriction { name: @name, from: @at, to: @at, speed: 0, is_station: true }
-}
-
-// The stations come first, so each has the same index here, and wins a tie with a restriction.
-pub fn Study.all_restrictions(self) -> List<Restriction> {
-  claim result.size == @stations.size + @restrictions.size
-  claim every index, station in @stations {
-    stop = result[index]
-    stop.is_station and stop.from == station.at and stop.name == station.name
-  }
-
-  claim every index, given in @restrictions { result[@stations.size + index] == given }
-
-  @stations.map(station => station.stop()) + @restrictions
 }
 
 // If `error` is in a list whose first faulty entry starts in the wrong place, says where. The

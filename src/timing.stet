@@ -1,7 +1,7 @@
 // How long a train takes from one station to the next. Rounding always has it go slower.
 part rules/timing, proofs/timing
 
-import ./cause { Permitted }
+import ./cause { CauseId, Permitted, id_of_station }
 import ./legacy { Bands }
 import ./profile
 import ./study { Acceleration, Speed, Study, line_end }
@@ -98,13 +98,13 @@ spec fn nanos_of_run(speeds: [Permitted], acceleration: Acceleration, stop: Int)
   nanos_until(speeds, acceleration, stop) + (speeds.size - 1 - stop) * 3_600_000_000
 }
 
-// `speeds` runs from one station to the next, including both, and `station` is the second one's
-// index. Returns none if the train is blocked.
-pub fn run_time(speeds: [Permitted], station: Size, acceleration: Acceleration) -> Time? {
+// `speeds` runs from one station to the next, including both, and `destination` is the second.
+// Returns none if the train is blocked.
+pub fn run_time(speeds: [Permitted], destination: CauseId, acceleration: Acceleration) -> Time? {
   claim any stop in 1..speeds.size { is_first_stop(speeds, stop) }
   claim every stop in 1..speeds.size {
     if is_first_stop(speeds, stop) {
-      has_arrived = stop > 1 and stop >= speeds.size - 1 - 10 and speeds[stop].cause == station
+      has_arrived = stop > 1 and stop >= speeds.size - 1 - 10 and speeds[stop].cause == destination
       (result is not none) == has_arrived
         and if result is some(time) {
           (time.units - 1) * 100_000_000
@@ -118,7 +118,7 @@ pub fn run_time(speeds: [Permitted], station: Size, acceleration: Acceleration) 
   stop = ahead + 1
   has_moved = stop > 1
   shortfall = speeds.size - 1 - stop
-  if not (has_moved and shortfall <= max_shortfall and speeds[stop].cause == station) {
+  if not (has_moved and shortfall <= max_shortfall and speeds[stop].cause == destination) {
     return none
   }
 

@@ -93,7 +93,7 @@ fn new_times(line: Study, bands: Bands) -> List<Time?> {
   List.filled_by(line.stations.size - 1, index => {
     run_time(
       speeds[line.stations[index].at..line.stations[index + 1].at + 1],
-      index + 1,
+      id_of_station(index + 1),
       acceleration,
     )
   })

@@ -1,139 +1,96 @@
 // What holds under the whole train, for each whole metre that its front can be at.
-import ./cause { Permitted }
-import ./study { Permille, Position, Restriction, Slope, Slopes, Speed, Train, line_end }
+import ./cause { Cause, CauseId, Permitted, Span, applies, last_of }
+import ./study { Permille, Position, Slope, Slopes, Speed, Train, line_end }
 
 // How hard gravity pulls a train forward, in mm/s². It's negative uphill.
 pub type Pull = Decimal(6) where -9807 <= it <= 9807
 
-// Whether the front has reached the restriction at `first`, and the rear hasn't cleared it at
-// `last`. A station applies if the front is at it at `first`, so no train can run on through it.
-pub spec fn applies(restriction: Restriction, train: Train, first: Int, last: Int) -> Bool {
-  restriction.from <= first
-    and if restriction.is_station {
-      first <= restriction.to
-    } else {
-      last - train.length <= restriction.to
-    }
-}
-
 // Whether a limit is the speed of what it names as its cause.
-pub spec fn is_due(
-  limit: Permitted,
-  restrictions: [Restriction],
-  train: Train,
-  first: Int,
-  last: Int,
-) -> Bool {
-  index = limit.cause else return limit.speed == train.top_speed
-  index < restrictions.size
-    and applies(restrictions[index], train, first, last)
-    and restrictions[index].speed == limit.speed
+pub spec fn is_due(limit: Permitted, causes: [Cause], train: Train, first: Int, last: Int) -> Bool {
+  id = limit.cause else return limit.speed == train.top_speed
+  id < causes.size and applies(causes[id], train, first, last) and causes[id].speed() == limit.speed
 }
 
 // Whether `cause` is the one to name for a train at `front`, of the limits that apply from `first`
 // to `last`. That's the lowest, then the top speed, then the nearest, and then the first listed.
 pub spec fn comes_first(
-  cause: Size?,
-  restrictions: [Restriction],
+  cause: CauseId?,
+  causes: [Cause],
   train: Train,
   front: Int,
   first: Int,
   last: Int,
 ) -> Bool {
-  index = cause else return every other in restrictions {
-    if applies(other, train, first, last) { train.top_speed <= other.speed }
+  id = cause else return every other in causes {
+    if applies(other, train, first, last) { train.top_speed <= other.speed() }
   }
 
-  named = restrictions.get(index) else return false
+  named = causes.get(id) else return false
   applies(named, train, first, last)
-    and named.speed < train.top_speed
-    and every at, other in restrictions {
-      if applies(other, train, first, last) and other.speed <= named.speed {
-        further = max(other.from, front) - max(named.from, front)
-        other.speed == named.speed and (further > 0 or (further == 0 and index <= at))
+    and named.speed() < train.top_speed
+    and every other_id, other in causes {
+      if applies(other, train, first, last) and other.speed() <= named.speed() {
+        further = max(other.from(), front) - max(named.from(), front)
+        other.speed() == named.speed() and (further > 0 or (further == 0 and id <= other_id))
       }
     }
-}
-
-// Whether a limit has to apply just with the front at a position, or all the way to the next one.
-pub type Span = at_position | until_next
-
-// Where the front is when a span that begins at `first` ends.
-pub spec fn last_of(span: Span, first: Int, end: Position) -> Int {
-  match span {
-    :at_position => first
-    :until_next => min(first + 1, end)
-  }
 }
 
 // Returns the lowest limit on any part of the train, over the span that begins at each position.
-pub fn limits(
-  restrictions: [Restriction],
-  train: Train,
-  end: Position,
-  span: Span,
-) -> List<Permitted> {
+pub fn limits(causes: [Cause], train: Train, end: Position, span: Span) -> List<Permitted> {
   claim result.size == end + 1
   claim every front, limit in result {
     limit.speed <= train.top_speed
-      and is_due(limit, restrictions, train, front, last_of(span, front, end))
+      and is_due(limit, causes, train, front, last_of(span, front, end))
   }
 
   claim every front, limit in result {
-    every restriction in restrictions {
-      if applies(restriction, train, front, last_of(span, front, end)) {
-        limit.speed <= restriction.speed
-      }
+    every cause in causes {
+      if applies(cause, train, front, last_of(span, front, end)) { limit.speed <= cause.speed() }
     }
   }
 
   claim every front, limit in result {
-    comes_first(limit.cause, restrictions, train, front, front, last_of(span, front, end))
+    comes_first(limit.cause, causes, train, front, front, last_of(span, front, end))
   }
 
   var lowest = List.filled(end + 1, Permitted { speed: train.top_speed, cause: none })
-  for index, restriction in restrictions {
-    cleared = restriction.to + train.length
-    last = if restriction.is_station {
-      min(restriction.to, end)
-    } else if cleared < end {
-      if span is :until_next { cleared - 1 } else { cleared }
-    } else {
-      end
-    }
-
-    for front in restriction.from..last + 1 {
-      if restriction.speed < lowest[front].speed {
-        lowest[front] = Permitted { speed: restriction.speed, cause: index }
-      }
+  for id, cause in causes {
+    speed = cause.speed()
+    for front in cause.from()..cause.last_front(train, end, span) + 1 {
+      if speed < lowest[front].speed { lowest[front] = Permitted { speed, cause: id } }
     }
   }
 
   lowest
 }
 
-// Of the restrictions that have the speed of `first_listed`, and aren't cleared by `last`, returns
-// the nearest to `front`.
+// Of the causes that have the speed of `first_listed`, and apply from `first` until the next
+// position, returns the nearest to `front`.
 pub fn nearest_like(
-  first_listed: Size,
-  restrictions: [Restriction],
+  first_listed: CauseId,
+  causes: [Cause],
   train: Train,
+  end: Position,
   front: Int,
-  last: Int,
-) -> Size {
-  claim every first: Position {
-    if front <= first and comes_first(first_listed, restrictions, train, first, first, last) {
-      comes_first(result, restrictions, train, front, first, last)
-    }
+  first: Int,
+) -> CauseId {
+  spec last = last_of(:until_next, first, end)
+  claim if front <= first <= end and comes_first(first_listed, causes, train, first, first, last) {
+    comes_first(result, causes, train, front, first, last)
   }
 
-  var nearest = first_listed
-  for index, other in restrictions {
-    best = restrictions[nearest]
-    if best.from <= front { break }
-    if other.speed == best.speed and other.from < best.from and last <= other.to + train.length {
-      // A nearer station is behind the train, or the train would have met it first.
-      if not other.is_station { nearest = index }
+  speed = causes[first_listed].speed()
+  var nearest = first_listed, nearest_from = causes[first_listed].from()
+  for id, other in causes {
+    invariant nearest < causes.size and nearest_from == causes[nearest].from()
+
+    if nearest_from <= front { break }
+    if other.speed() == speed
+        and other.from() < nearest_from
+        and first <= other.last_front(train, end, :until_next) {
+      nearest = id
+      nearest_from = other.from()
     }
   }
 

@@ -1,32 +1,30 @@
-import ./samples { limit }
+import ./samples { as_causes, limit }
 
 const train = Train { length: 100, top_speed: 80, reaction: 0 }
 
 test "a restriction applies from when the front reaches it until the rear has cleared it" {
-  lowest = limits([limit(200, 300, 40)], train, 1000, :at_position)
+  causes = as_causes([limit(200, 300, 40)])
+  lowest = limits(causes, train, 1000, :at_position)
   expect lowest[each(199, 401)] == Permitted { speed: 80, cause: none }
   expect lowest[each(200, 400)] == Permitted { speed: 40, cause: 0 }
 }
 
 test "between two positions, a restriction applies only if it does at both" {
-  lowest = limits([limit(200, 300, 40), limit(401, 900, 20)], train, 1000, :until_next)
+  causes = as_causes([limit(200, 300, 40), limit(401, 900, 20)])
+  lowest = limits(causes, train, 1000, :until_next)
   expect [199, 200, 399, 400, 401, 1000].map(front => lowest[front].speed)
     == [80, 40, 40, 80, 20, 20]
 }
 
 test "the lowest restriction governs, and in a tie the first that's listed" {
-  lowest = limits(
-    [limit(500, 1000, 40), limit(0, 600, 40), limit(550, 550, 20)],
-    train,
-    1000,
-    :at_position,
-  )
+  causes = as_causes([limit(500, 1000, 40), limit(0, 600, 40), limit(550, 550, 20)])
+  lowest = limits(causes, train, 1000, :at_position)
   expect [499, 500, 550, 650, 651, 1000].map(front => lowest[front].cause) == [1, 0, 2, 2, 0, 0]
 }
 
 test "a restriction that the train can't exceed governs nothing" {
-  expect limits([limit(0, 9, each(80, 100))], train, 9, :at_position)
-    .all(lowest => lowest.cause is none)
+  causes = as_causes([limit(0, 9, each(80, 100))])
+  expect limits(causes, train, 9, :at_position).all(lowest => lowest.cause is none)
 }
 
 test "gravity is rounded up both downhill and uphill" {

@@ -18,7 +18,7 @@ spec fn is_settled(
 ) -> Bool {
   front < course.size
     and is_explained(permitted, front, course, study, bands)
-    and braking.square_of(permitted.speed) <= course[front].curve.square
+    and permitted.speed <= braking.speed_of(course[front].curve.square)
     and every speed: Speed {
       (speed <= permitted.speed)
         == reaction.can_react(course[front..], bands, study.train.reaction, speed)
@@ -37,7 +37,7 @@ proof fn the_curve_keeps_to_each_limit(study: Study, bands: Bands) {
   claim every front, here in course {
     every restriction in study.restrictions {
       if restriction.from <= front <= restriction.to + study.train.length {
-        here.curve.square <= braking.square_of(restriction.speed)
+        braking.speed_of(here.curve.square) <= restriction.speed
       }
     }
   }
@@ -46,7 +46,7 @@ proof fn the_curve_keeps_to_each_limit(study: Study, bands: Bands) {
     if station.at < course.size { course[station.at].curve.square == 0 }
   }
 
-  the_list_has_both_kinds(study)
+  the_causes_are_of_both_kinds(study)
 }
 
 // It compares each position of `hard` with the one that's `shift` metres further along `easy`.
@@ -64,12 +64,12 @@ proof fn a_harder_line_allows_no_more(
   require rates_cover(hard, bands), rates_cover(easy, bands), easy.train == hard.train
   require line_end(easy.slopes) == end + shift, front <= end, front + shift >= 0
   require every at in front..end + 1 { strong[at] >= weak[at + shift] }
-  require every loose in easy.all_restrictions() {
-    (loose.is_station and loose.to < front + shift) or any tight in hard.all_restrictions() {
-      tight.speed <= loose.speed
-        and tight.from + shift <= loose.from
-        and tight.to + shift >= loose.to
-        and (loose.is_station or not tight.is_station)
+  require every loose in causes_of(easy) {
+    (loose is :station(passed) and passed.at < front + shift) or any tight in causes_of(hard) {
+      tight.speed() <= loose.speed()
+        and tight.from() + shift <= loose.from()
+        and tight.to() + shift >= loose.to()
+        and (loose is :station(_) or tight is :restriction(_))
     }
   }
 
@@ -79,8 +79,8 @@ proof fn a_harder_line_allows_no_more(
     }
   }
 
-  low_limits = track.limits(hard.all_restrictions(), hard.train, end, :at_position)
-  high_limits = track.limits(easy.all_restrictions(), easy.train, end + shift, :at_position)
+  low_limits = track.limits(causes_of(hard), hard.train, end, :at_position)
+  high_limits = track.limits(causes_of(easy), easy.train, end + shift, :at_position)
   braking.a_harder_line_has_a_lower_curve(
     low_limits, high_limits, strong, weak, bands, front, shift,
   )
@@ -112,29 +112,25 @@ proof fn an_earlier_survey_has_the_same_pulls(study: Study, longer: Study) {
   }
 }
 
-proof fn the_list_has_both_kinds(study: Study) {
-  spec listed = study.all_restrictions()
+proof fn the_causes_are_of_both_kinds(study: Study) {
+  spec causes = causes_of(study)
 
-  claim every given in study.restrictions { listed.has(given) }
-  claim every station in study.stations {
-    any stop in listed { stop.is_station and stop.from == station.at }
-  }
-
-  claim every given in listed {
-    if given.is_station {
-      any station in study.stations { station.at == given.from }
-    } else {
-      study.restrictions.has(given)
+  claim every given in study.restrictions { causes.has(:restriction(given)) }
+  claim every station in study.stations { causes.has(:station(station)) }
+  claim every cause in causes {
+    match cause {
+      :station(station) => study.stations.has(station)
+      :restriction(given) => study.restrictions.has(given)
     }
   }
 }
 
 // Whether two studies have the same limits up to `stop`, and 0 km/h there.
-spec fn agree_until(one: Study, other: Study, stop: Size, span: track.Span) -> Bool {
+spec fn agree_until(one: Study, other: Study, stop: Size, span: Span) -> Bool {
   end = line_end(one.slopes)
   braking.agree_until(
-    track.limits(one.all_restrictions(), one.train, end, span),
-    track.limits(other.all_restrictions(), other.train, end, span),
+    track.limits(causes_of(one), one.train, end, span),
+    track.limits(causes_of(other), other.train, end, span),
     stop,
   )
 }
@@ -144,15 +140,15 @@ proof fn a_station_has_a_stops_limits(
   calling: Study,
   added: Station,
   stop: Restriction,
-  span: track.Span,
+  span: Span,
 ) {
   require adds_station(study, calling, added), study.restrictions == [stop] + calling.restrictions
   require stop.from == added.at, stop.to == added.at, stop.speed == 0
   require added.at <= line_end(study.slopes)
   claim agree_until(study, calling, added.at, span)
 
-  the_list_has_both_kinds(study)
-  the_list_has_both_kinds(calling)
+  the_causes_are_of_both_kinds(study)
+  the_causes_are_of_both_kinds(calling)
 }
 
 proof fn nothing_beyond_a_stop_matters(
@@ -173,8 +169,8 @@ proof fn nothing_beyond_a_stop_matters(
   end = line_end(one.slopes)
   pulls = pulls_of(one)
   braking.curves_agree_until_a_stop(
-    track.limits(one.all_restrictions(), one.train, end, :at_position),
-    track.limits(other.all_restrictions(), other.train, end, :at_position),
+    track.limits(causes_of(one), one.train, end, :at_position),
+    track.limits(causes_of(other), other.train, end, :at_position),
     pulls,
     bands,
     stop,
@@ -194,7 +190,7 @@ proof fn the_cause_keeps_its_obstacle(
   pulls: [Pull],
   bands: Bands,
   front: Size,
-  cause: Size?,
+  cause: CauseId?,
   met: Obstacle,
 ) {
   require has_only(cause, study, alone), pulls.size == line_end(study.slopes) + 1
@@ -203,15 +199,15 @@ proof fn the_cause_keeps_its_obstacle(
   spec all = course_of(study, pulls, bands)
   spec kept = course_of(alone, pulls, bands)
 
-  require is_cause(cause, met, front, all, study)
+  require is_cause(cause, met, front, all, causes_of(study), study.train)
 
   claim reaction.still_has(all[front..], kept[front..], met)
 
   end = pulls.size - 1
   if met is :curve(ahead) {
     at = min(front + ahead, end)
-    limits = track.limits(study.all_restrictions(), study.train, end, :at_position)
-    own_limits = track.limits(alone.all_restrictions(), alone.train, end, :at_position)
+    limits = track.limits(causes_of(study), study.train, end, :at_position)
+    own_limits = track.limits(causes_of(alone), alone.train, end, :at_position)
     braking.a_curve_needs_only_its_cause(limits, own_limits, pulls, bands, at)
   }
 }
@@ -237,7 +233,7 @@ proof fn the_cause_allows_no_more(
   claim is_highest
 
   prove every met: Obstacle {
-    if is_cause(permitted.cause, met, front, all, study)
+    if is_cause(permitted.cause, met, front, all, causes_of(study), study.train)
         and reaction.is_held_by(all[front..], bands, delay, permitted.speed, met) {
       is_highest
     }
@@ -284,11 +280,6 @@ pub proof fn tightening_never_blames_a_station(
   }
 }
 
-proof fn the_whole_list_is_tightened(before: Study, after: Study) {
-  require after.stations == before.stations, is_tightened(before.restrictions, after.restrictions)
-  claim is_tightened(before.all_restrictions(), after.all_restrictions())
-}
-
 proof fn a_station_keeps_its_obstacle(
   before: Study,
   after: Study,
@@ -303,7 +294,7 @@ proof fn a_station_keeps_its_obstacle(
   spec low = course_of(after, pulls, bands)
   spec high = course_of(before, pulls, bands)
 
-  require is_cause(index, met, front, low, after)
+  require is_cause(index, met, front, low, causes_of(after), after.train)
 
   claim reaction.is_no_higher(low[front..], high[front..])
   claim reaction.still_has(low[front..], high[front..], met)
@@ -312,16 +303,15 @@ proof fn a_station_keeps_its_obstacle(
     reaction.is_in_a_stop(high[front])
   }
 
-  claim every cause: Size? {
-    if is_cause(cause, met, front, high, before) { cause == index }
+  claim every cause: CauseId? {
+    if is_cause(cause, met, front, high, causes_of(before), before.train) { cause == index }
   }
 
   end = pulls.size - 1
-  tight = track.limits(after.all_restrictions(), after.train, end, :at_position)
-  loose = track.limits(before.all_restrictions(), before.train, end, :at_position)
-  the_whole_list_is_tightened(before, after)
+  tight = track.limits(causes_of(after), after.train, end, :at_position)
+  loose = track.limits(causes_of(before), before.train, end, :at_position)
   braking.a_harder_line_has_a_lower_curve(tight, loose, pulls, pulls, bands, front, 0)
-  prove before.all_restrictions()[index] == after.all_restrictions()[index]
+  prove causes_of(before)[index] == causes_of(after)[index]
   if met is :curve(ahead) {
     braking.a_curve_keeps_its_cause(tight, loose, pulls, bands, min(front + ahead, end))
   }
@@ -350,7 +340,7 @@ proof fn a_station_stays_named(
   claim is_named
 
   prove every met: Obstacle {
-    if is_cause(index, met, front, low, after)
+    if is_cause(index, met, front, low, causes_of(after), after.train)
         and reaction.is_held_by(low[front..], bands, delay, 0, met) {
       is_named
     }

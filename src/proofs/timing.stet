@@ -2,38 +2,38 @@
 // time.
 part of timing
 
-// Whether `low` is no higher, and is a stop for `station` only if `high` is too.
-spec fn is_no_easier(low: Permitted, high: Permitted, station: Size) -> Bool {
-  low.speed <= high.speed and if low.speed == 0 and low.cause == station { high == low }
+// Whether `low` is no higher, and is a stop for `destination` only if `high` is too.
+spec fn is_no_easier(low: Permitted, high: Permitted, destination: CauseId) -> Bool {
+  low.speed <= high.speed and if low.speed == 0 and low.cause == destination { high == low }
 }
 
 proof fn a_harder_run_is_no_quicker(
   low: [Permitted],
   high: [Permitted],
-  station: Size,
+  destination: CauseId,
   acceleration: Acceleration,
 ) {
   require low.size == high.size
-  require every at in 0..low.size { is_no_easier(low[at], high[at], station) }
-  claim if run_time(low, station, acceleration) returns some(longer) {
-    if run_time(high, station, acceleration) returns time {
+  require every at in 0..low.size { is_no_easier(low[at], high[at], destination) }
+  claim if run_time(low, destination, acceleration) returns some(longer) {
+    if run_time(high, destination, acceleration) returns time {
       time is some(shorter) and shorter <= longer
     }
   }
 
-  a_slower_run_is_no_quicker(low, high, station, acceleration)
+  a_slower_run_is_no_quicker(low, high, destination, acceleration)
 }
 
 proof fn a_slower_run_is_no_quicker(
   low: [Permitted],
   high: [Permitted],
-  station: Size,
+  destination: CauseId,
   acceleration: Acceleration,
 ) {
   require low.size == high.size
   require every at in 0..low.size { low[at].speed <= high[at].speed }
-  claim if run_time(low, station, acceleration) returns some(longer) {
-    if run_time(high, station, acceleration) returns some(shorter) { shorter <= longer }
+  claim if run_time(low, destination, acceleration) returns some(longer) {
+    if run_time(high, destination, acceleration) returns some(shorter) { shorter <= longer }
   }
 
   prove every early in 2..low.size {

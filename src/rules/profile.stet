@@ -2,15 +2,15 @@
 // claims on `permitted_speeds`, and the lemmas that lead to these are in proofs/profile.stet.
 part of profile
 
-// Whether restrictions have only been lowered, lengthened or added, in any order. A station can't
-// take a restriction's place, since it doesn't hold the rear.
-spec fn is_tightened(before: [Restriction], after: [Restriction]) -> Bool {
+// Whether causes have only been lowered, lengthened or added, in any order. A station can't take a
+// restriction's place, since it doesn't hold the rear.
+spec fn is_tightened(before: [Cause], after: [Cause]) -> Bool {
   every loose in before {
     any tight in after {
-      tight.speed <= loose.speed
-        and tight.from <= loose.from
-        and tight.to >= loose.to
-        and (loose.is_station or not tight.is_station)
+      tight.speed() <= loose.speed()
+        and tight.from() <= loose.from()
+        and tight.to() >= loose.to()
+        and (loose is :station(_) or tight is :restriction(_))
     }
   }
 }
@@ -23,7 +23,7 @@ pub proof fn tightening_never_raises_a_speed(
 ) {
   require after.train == before.train, after.slopes == before.slopes
   require after.rise_behind == before.rise_behind
-  require is_tightened(before.all_restrictions(), after.all_restrictions())
+  require is_tightened(causes_of(before), causes_of(after))
   require rates_cover(before, bands), front <= line_end(before.slopes)
   claim if permitted_speeds(after, bands) returns lower {
     if permitted_speeds(before, bands) returns higher { lower[front].speed <= higher[front].speed }
@@ -39,7 +39,7 @@ pub spec fn only_tightens(before: Study, after: Study, bands: Bands) -> Bool {
     and after.slopes == before.slopes
     and after.rise_behind == before.rise_behind
     and after.stations == before.stations
-    and is_tightened(before.restrictions, after.restrictions)
+    and is_tightened(causes_of(before), causes_of(after))
     and rates_cover(before, bands)
 }
 
@@ -160,17 +160,17 @@ spec fn is_surveyed_earlier(study: Study, longer: Study) -> Bool {
     and longer.rise_behind is none
     and longer.slopes.size == study.slopes.size + 1
     and study.rise_behind == longer.slopes[0].rise
-    and longer.all_restrictions().size == study.all_restrictions().size
+    and causes_of(longer).size == causes_of(study).size
     and every i, slope in study.slopes {
       moved = longer.slopes[i + 1]
       moved.from == slope.from + shift and moved.to == slope.to + shift and moved.rise == slope.rise
     }
-    and every i, given in study.all_restrictions() {
-      moved = longer.all_restrictions()[i]
-      moved.from == given.from + shift
-        and moved.to == given.to + shift
-        and moved.speed == given.speed
-        and moved.is_station == given.is_station
+    and every i, given in causes_of(study) {
+      moved = causes_of(longer)[i]
+      moved.from() == given.from() + shift
+        and moved.to() == given.to() + shift
+        and moved.speed() == given.speed()
+        and (moved is :station(_)) == (given is :station(_))
     }
 }
 
@@ -198,15 +198,14 @@ pub proof fn the_slope_behind_counts_as_if_surveyed(
 }
 
 // Whether `alone` is `study` with no restriction or station but `cause`.
-spec fn has_only(cause: Size?, study: Study, alone: Study) -> Bool {
+spec fn has_only(cause: CauseId?, study: Study, alone: Study) -> Bool {
   alone.train == study.train
     and alone.slopes == study.slopes
     and alone.rise_behind == study.rise_behind
-    and if cause is some(index) {
-      index < study.all_restrictions().size
-        and alone.all_restrictions() == [study.all_restrictions()[index]]
+    and if cause is some(id) {
+      id < causes_of(study).size and causes_of(alone) == [causes_of(study)[id]]
     } else {
-      alone.all_restrictions().size == 0
+      causes_of(alone).size == 0
     }
 }
 

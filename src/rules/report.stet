@@ -9,18 +9,18 @@ spec fn is_within(point: Point, tolerance: Tolerance) -> Bool {
 // No wider difference can hide in the count of positions that are the same.
 pub proof fn only_small_differences_count_as_the_same(
   points: [Point],
-  restrictions: [Restriction],
+  causes: [Cause],
   tolerance: Tolerance,
 ) {
   require points.size > 0
 
-  claim if comparison.stretches(points, restrictions, tolerance) returns stretches {
+  claim if comparison.stretches(points, causes, tolerance) returns stretches {
     if count_positions(stretches, :same) returns same {
       same == points.count(point => is_within(point, tolerance))
     }
   }
 
-  if comparison.stretches(points, restrictions, tolerance) returns stretches {
+  if comparison.stretches(points, causes, tolerance) returns stretches {
     same_stretches_add_up(stretches, points, tolerance)
   }
 }

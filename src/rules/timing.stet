@@ -14,13 +14,14 @@ pub proof fn tightening_never_shortens_or_unblocks_a_run(
 
   spec from = before.stations[index - 1].at
   spec to = before.stations[index].at
+  spec destination = id_of_station(index)
 
   require from < to <= line_end(before.slopes)
 
   claim if profile.permitted_speeds(after, bands) returns lower {
     if profile.permitted_speeds(before, bands) returns higher {
-      if run_time(lower[from..to + 1], index, acceleration) returns some(longer) {
-        if run_time(higher[from..to + 1], index, acceleration) returns time {
+      if run_time(lower[from..to + 1], destination, acceleration) returns some(longer) {
+        if run_time(higher[from..to + 1], destination, acceleration) returns time {
           time is some(shorter) and shorter <= longer
         }
       }
@@ -29,11 +30,11 @@ pub proof fn tightening_never_shortens_or_unblocks_a_run(
 
   if profile.permitted_speeds(after, bands) returns lower
       and profile.permitted_speeds(before, bands) returns higher {
-    prove every at in from..to + 1 { is_no_easier(lower[at], higher[at], index) } by {
+    prove every at in from..to + 1 { is_no_easier(lower[at], higher[at], destination) } by {
       profile.tightening_never_blames_a_station(before, after, bands, at)
     }
 
-    a_harder_run_is_no_quicker(lower[from..to + 1], higher[from..to + 1], index, acceleration)
+    a_harder_run_is_no_quicker(lower[from..to + 1], higher[from..to + 1], destination, acceleration)
   }
 }
 
@@ -49,13 +50,14 @@ pub proof fn a_steeper_descent_never_shortens_a_run(
 
   spec from = before.stations[index - 1].at
   spec to = before.stations[index].at
+  spec destination = id_of_station(index)
 
   require from < to <= line_end(before.slopes)
 
   claim if profile.permitted_speeds(after, bands) returns lower {
     if profile.permitted_speeds(before, bands) returns higher {
-      if run_time(lower[from..to + 1], index, acceleration) returns some(longer) {
-        if run_time(higher[from..to + 1], index, acceleration) returns some(shorter) {
+      if run_time(lower[from..to + 1], destination, acceleration) returns some(longer) {
+        if run_time(higher[from..to + 1], destination, acceleration) returns some(shorter) {
           shorter <= longer
         }
       }
@@ -68,6 +70,6 @@ pub proof fn a_steeper_descent_never_shortens_a_run(
       profile.a_steeper_descent_never_raises_a_speed(before, after, bands, at)
     }
 
-    a_slower_run_is_no_quicker(lower[from..to + 1], higher[from..to + 1], index, acceleration)
+    a_slower_run_is_no_quicker(lower[from..to + 1], higher[from..to + 1], destination, acceleration)
   }
 }
