@@ -12,40 +12,32 @@ static RowList legacy_rate_table(void) {
   return rows;
 }
 
-static st_line line_of(Study study) {
-  st_section *sections = stet_allocate(study.sections.size * sizeof *sections);
-  for (size_t i = 0; i < study.sections.size; i++) {
-    Slope section = study.sections.data[i];
-    sections[i] = (st_section){.from = section.from, .slope = section.rise.units};
+static st_line line_of(Kmh top_speed, SlopeList sections, LimitList limits) {
+  st_section *old_sections = stet_allocate(sections.size * sizeof *old_sections);
+  for (size_t i = 0; i < sections.size; i++) {
+    Slope section = sections.data[i];
+    old_sections[i] = (st_section){.from = section.from, .slope = section.rise.units};
   }
 
-  // These are in the order of causes_of. The module's train is a point, so a station's
-  // stop changes nothing beyond it.
-  size_t count = study.stations.size + study.restrictions.size;
-  st_restriction *restrictions = stet_allocate(count * sizeof *restrictions);
-  for (size_t i = 0; i < study.stations.size; i++) {
-    Station station = study.stations.data[i];
-    restrictions[i] = (st_restriction){.from = station.at, .to = station.at, .speed = 0};
-  }
-
-  for (size_t i = 0; i < study.restrictions.size; i++) {
-    Restriction given = study.restrictions.data[i];
-    restrictions[study.stations.size + i] =
-      (st_restriction){.from = given.from, .to = given.to, .speed = given.speed.units};
+  st_restriction *restrictions = stet_allocate(limits.size * sizeof *restrictions);
+  for (size_t i = 0; i < limits.size; i++) {
+    Limit limit = limits.data[i];
+    restrictions[i] =
+      (st_restriction){.from = limit.from, .to = limit.to, .speed = limit.speed.units};
   }
 
   return (st_line){
-    .end = study.sections.data[study.sections.size - 1].to,
-    .top_speed = study.train.top_speed.units,
-    .sections = sections,
-    .section_count = study.sections.size,
+    .end = sections.data[sections.size - 1].to,
+    .top_speed = top_speed.units,
+    .sections = old_sections,
+    .section_count = sections.size,
     .restrictions = restrictions,
-    .restriction_count = count,
+    .restriction_count = limits.size,
   };
 }
 
-static PermittedList legacy_profile(Study study) {
-  st_line line = line_of(study);
+static PermittedList legacy_profile(Kmh top_speed, SlopeList sections, LimitList limits) {
+  st_line line = line_of(top_speed, sections, limits);
   size_t count = (size_t)line.end + 1;
   st_entry *table = stet_allocate(count * sizeof *table);
   st_build(&line, table);

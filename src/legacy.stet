@@ -1,6 +1,6 @@
 // The older C module, which is in legacy/. legacy.c answers the port by calling it.
-import ./cause { Permitted }
-import ./study { Kmh, Speed, Study }
+import ./cause { Cause, Permitted, causes_of }
+import ./study { Kmh, Position, Slopes, Speed, Study }
 
 // A deceleration on level track, in mm/s².
 pub type Rate = Int where 1 <= it <= 10_000
@@ -16,11 +16,38 @@ pub type Bands = List<Band>
 // A band as it's written in the C module, which nothing has checked yet.
 pub data Row { top: Kmh, rate: Int }
 
+// A cause as the older module takes it. Its train is a point, so a station is like any other stop.
+pub data Limit { from: Position, to: Position, speed: Speed }
+
 pub port Legacy {
   rate_table() readonly -> List<Row>
 
-  // Returns an item for each whole metre, including both ends of the line.
-  profile(study: Study) readonly -> List<Permitted>
+  // Each cause in the result is an index in `limits`.
+  profile(top_speed: Speed, sections: Slopes, limits: [Limit]) readonly -> List<Permitted>
+}
+
+// Returns an item for each whole metre, including both ends of the line.
+pub fn permitted_speeds(study: Study) -> List<Permitted> {
+  // The older module gets this study, with each cause at its own id.
+  spec causes = causes_of(study)
+  claim before Legacy.profile(top_speed, sections, limits) {
+    top_speed == study.train.top_speed
+      and sections == study.sections
+      and limits.size == causes.size
+      and every id, limit in limits {
+        limit.from == causes[id].from()
+          and limit.to == causes[id].to()
+          and limit.speed == causes[id].speed()
+      }
+  }
+
+  claim Legacy.profile returned result
+
+  Legacy.profile(study.train.top_speed, study.sections, causes_of(study).map(limit_of))
+}
+
+fn limit_of(cause: Cause) -> Limit {
+  Limit { from: cause.from(), to: cause.to(), speed: cause.speed() }
 }
 
 pub data InvalidRates { message: Text }

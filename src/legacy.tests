@@ -9,7 +9,7 @@ test "the braking rates weaken with speed" {
 }
 
 test "the older module rounds to the nearest speed" {
-  profile = Legacy.profile(even_line(0, [limit(1000, 1000, 0)]))
+  profile = permitted_speeds(even_line(0, [limit(1000, 1000, 0)]))
   expect profile.size == 1001
   expect profile[1000] == Permitted { speed: 0, cause: 0 }
   expect profile[990] == Permitted { speed: 16.9, cause: 0 }  // 16.885
@@ -18,12 +18,12 @@ test "the older module rounds to the nearest speed" {
 }
 
 test "the older module's rounding can raise a speed when a restriction is tightened" {
-  expect Legacy.profile(even_line(0, [limit(500, 600, 7)]))[466].speed == 31.7
-  expect Legacy.profile(even_line(0, [limit(500, 600, 6.9)]))[466].speed == 31.8
+  expect permitted_speeds(even_line(0, [limit(500, 600, 7)]))[466].speed == 31.7
+  expect permitted_speeds(even_line(0, [limit(500, 600, 6.9)]))[466].speed == 31.8
 }
 
 test "the older module lifts a restriction as soon as the front has passed" {
-  profile = Legacy.profile(even_line(0, [limit(100, 200, 60), limit(500, 600, 40)]))
+  profile = permitted_speeds(even_line(0, [limit(100, 200, 60), limit(500, 600, 40)]))
   expect profile[600] == Permitted { speed: 40, cause: 1 }
   expect profile[601] == Permitted { speed: 80, cause: none }
 }
@@ -31,7 +31,7 @@ test "the older module lifts a restriction as soon as the front has passed" {
 test "the older module uses each section's slope, and not the survey's" {
   var line = even_line(50, [limit(500, 500, 0), limit(1000, 1000, 0)])
   line.sections = [Slope { from: 0, to: 500, rise: -40 }, Slope { from: 500, to: 1000, rise: 20 }]
-  profile = Legacy.profile(line)
+  profile = permitted_speeds(line)
   expect profile[490].speed == 13.5  // 13.543
   expect profile[990].speed == 18.3  // 18.330
 }
@@ -39,7 +39,7 @@ test "the older module uses each section's slope, and not the survey's" {
 test "an old curve that crosses into another section changes slope at its first metre" {
   var line = even_line(0, [limit(505, 505, 0)])
   line.sections = [Slope { from: 0, to: 500, rise: -40 }, Slope { from: 500, to: 1000, rise: 20 }]
-  profile = Legacy.profile(line)
+  profile = permitted_speeds(line)
   expect profile[500] == Permitted { speed: 13, cause: 0 }    // 12.961
   expect profile[490] == Permitted { speed: 18.7, cause: 0 }  // 18.746
 }
@@ -78,16 +78,16 @@ fn plain_profile(line: Study, bands: Bands) -> List<Permitted> {
 
 test "old speeds and causes are a plain version's, with the module's own rates" (seed: u64) {
   line = each_line(seed)
-  expect Legacy.profile(line) == plain_profile(line, braking_rates())
+  expect permitted_speeds(line) == plain_profile(line, braking_rates())
 }
 
 test "the older module stops at a station, and ignores it once it's passed" (seed: u64) {
   line = samples.with_stations(each_line(seed), seed)
-  samples.expect_stations_as_stops(line, given => Legacy.profile(given))
+  samples.expect_stations_as_stops(line, given => permitted_speeds(given))
 }
 
 test "the older module names a restriction that ties exactly with the curve to a later one" {
   // As the module rounds, a train on this slope stops from 12 km/h in exactly 6 m.
   line = even_line(-17.7, [limit(506, 506, 0), limit(500, 500, 12)])
-  expect Legacy.profile(line)[500] == Permitted { speed: 12, cause: 1 }
+  expect permitted_speeds(line)[500] == Permitted { speed: 12, cause: 1 }
 }

@@ -3,7 +3,7 @@ import cli
 import io
 import system
 import ./comparison
-import ./legacy { InvalidRates, Legacy }
+import ./legacy { InvalidRates }
 import ./profile
 import ./refusals
 import ./report
@@ -26,7 +26,7 @@ fn run(options: Options) -> Text {
     study.parse returned given and legacy.braking_rates returned bands
   }
 
-  claim before Legacy.profile(given) { study.parse returned given }
+  claim before legacy.permitted_speeds(given) { study.parse returned given }
 
   // Neither gives speeds for a slope on which the brakes can't hold a standing train.
   claim before report.render(_, given, _, _) {
@@ -38,7 +38,7 @@ fn run(options: Options) -> Text {
   // The two profiles aren't swapped, and the report is of them, that study and the user's
   // tolerance.
   claim before comparison.pair(first, second) {
-    Legacy.profile returned first and profile.permitted_speeds returned second
+    legacy.permitted_speeds returned first and profile.permitted_speeds returned second
   }
 
   claim before report.render(points, given, _, tolerance) {
@@ -51,7 +51,7 @@ fn run(options: Options) -> Text {
   rates = legacy.braking_rates()
   refusals.check(line, rates)
   newer = profile.permitted_speeds(line, rates)
-  older = Legacy.profile(line)
+  older = legacy.permitted_speeds(line)
   report.render(comparison.pair(older, newer), line, options.step, options.tolerance)
 }
 

@@ -1,4 +1,4 @@
-import ./legacy { Band, Legacy }
+import ./legacy { Band }
 import ./samples {
   crowded_line, each_line, each_rates, even_line, gentle_line, limit, line_of, random_line,
   rates_for, station, with_stations,
@@ -318,7 +318,7 @@ test "on one slope with no delay, both follow the exact curve, and the new is ne
   var line = even_line(each(-30, 0, 30), [limit(1000, 1000, 0)])
   line.train.top_speed = 120
   bands = legacy.braking_rates()
-  older = Legacy.profile(line)
+  older = legacy.permitted_speeds(line)
   for front, newer in speeds(line) {
     exact = exact_speed(bands, gravity_at(line, 0.0), F64(1000 - front))
     expect exact - 0.101 < F64(newer.speed.units) / 10.0 <= exact + 1e-9

@@ -3,7 +3,7 @@
 import json
 import server/scenarios { run_command }
 import ../cause { Permitted }
-import ../legacy { Legacy }
+import ../legacy
 import ../main { rows_in, with_tool }
 import ../profile
 import ../samples { each_line, with_accepted_sections }
@@ -90,7 +90,7 @@ test "both profiles are printed, with each warning, stretch and position to revi
   line = if each(false, true) { samples.with_stations(drawn, seed) } else { drawn }
   step = each(1, 2 + Int(seed % 200))
   tolerance = each(0, 1 + Int(seed % 50))  // In tenths, like the changes.
-  older = Legacy.profile(line)
+  older = legacy.permitted_speeds(line)
   newer = profile.permitted_speeds(line, legacy.braking_rates())
   changes = List.filled_by(newer.size, at => newer[at].speed.units - older[at].speed.units)
   marks = List.filled_by(
@@ -163,7 +163,7 @@ fn plain_times(older: Int?, newer: Int?) -> Text {
 test "each run is printed with its times, and acceleration changes nothing else" (seed: u64)
     with scenarios {
   line = samples.timed_line(with_accepted_sections(each_line(seed)), seed)
-  older = Legacy.profile(line)
+  older = legacy.permitted_speeds(line)
   newer = profile.permitted_speeds(line, legacy.braking_rates())
   untimed = Study { ..line, train: Train { ..line.train, acceleration: none } }
   command = "- --step {1 + seed % 200}"
