@@ -14,7 +14,7 @@ pub fn render(points: [Point], study: Study, step: Step, tolerance: Tolerance) -
   causes = causes_of(study)
   stretches = comparison.stretches(points, causes, tolerance)
   var parts: List<Text> = [
-    summary(stretches) + tolerance_line(tolerance) + warnings(study),
+    summary(stretches) + tolerance_line(tolerance) + warnings(study).join(""),
     profile_table(points, step),
     stretch_table(stretches, points, causes),
   ]
@@ -43,18 +43,24 @@ fn tolerance_line(tolerance: Tolerance) -> Text {
   if tolerance > 0 { "The tolerance is {tolerance} km/h.\n" } else { "" }
 }
 
-// What the study doesn't say about the track beyond the line's two ends.
-fn warnings(study: Study) -> Text {
+// What the study doesn't say about the track beyond the line's two ends, with a line for each.
+fn warnings(study: Study) -> List<Text> {
   // A line that doesn't end in a stop always gets its warning, and no other line does.
   spec last = line_end(study.slopes)
-  claim result.ends_with(" m is allowed for.\n") == not any cause in causes_of(study) {
+  spec warning =
+    "Warning: the line doesn't end in a stop, and nothing beyond {last} m is allowed for.\n"
+  claim result.has(warning) == not any cause in causes_of(study) {
     cause.speed() == 0 and applies(cause, study.train, last, last)
   }
 
-  var lines = ""
+  claim if result.has(warning) { result.last() == warning }
+
+  var lines = List<Text>()
   if study.rise_behind is none {
-    lines += "Warning: no slope is given behind 0 m, "
-      + "so new speeds before {study.train.length} m may be too high.\n"
+    lines.push(
+      "Warning: no slope is given behind 0 m, "
+        + "so new speeds before {study.train.length} m may be too high.\n"
+    )
   }
 
   end = line_end(study.slopes)
@@ -64,7 +70,9 @@ fn warnings(study: Study) -> Text {
     })
 
   if not ends_in_a_stop {
-    lines += "Warning: the line doesn't end in a stop, and nothing beyond {end} m is allowed for.\n"
+    lines.push(
+      "Warning: the line doesn't end in a stop, and nothing beyond {end} m is allowed for.\n"
+    )
   }
 
   lines
