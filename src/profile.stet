@@ -6,20 +6,21 @@ import ./cause { Cause, CauseId, Permitted, Span, causes_of }
 import ./legacy { Bands }
 import ./reaction { Obstacle, Segment }
 import ./refusals { rates_cover }
-import ./study { Restriction, Speed, Station, Study, Train, line_end }
+import ./study { Position, Restriction, Speed, Station, Study, Train, line_end }
 import ./track { Pull }
 
 fn pulls_of(study: Study) -> List<Pull> {
   track.pulls(study.slopes, study.rise_behind, study.train)
 }
 
-fn course_of(study: Study, pulls: [Pull], bands: Bands) -> List<Segment> {
-  require pulls.size == line_end(study.slopes) + 1
+// `pulls` has an item for each position, and so does the result.
+fn course_of(causes: [Cause], train: Train, pulls: [Pull], bands: Bands) -> List<Segment> {
+  require 0 < pulls.size <= 1_000_001  // The last index is a Position.
   require every pull in pulls { braking.holds(bands, pull) }
   claim result.size == pulls.size
   claim every front, here in result {
-    limits = track.limits(causes_of(study), study.train, pulls.size - 1, :at_position)
-    between = track.limits(causes_of(study), study.train, pulls.size - 1, :until_next)
+    limits = track.limits(causes, train, pulls.size - 1, :at_position)
+    between = track.limits(causes, train, pulls.size - 1, :until_next)
     here.pull == pulls[front]
       and here.curve == braking.curve(limits, pulls, bands)[front]
       and here.is_on_limit == (here.curve.square == braking.square_of(limits[front].speed))
@@ -30,11 +31,10 @@ fn course_of(study: Study, pulls: [Pull], bands: Bands) -> List<Segment> {
       }
   }
 
-  end = line_end(study.slopes)
-  causes = causes_of(study)
-  limits = track.limits(causes, study.train, end, :at_position)
+  end = pulls.size - 1
+  limits = track.limits(causes, train, end, :at_position)
   curve = braking.curve(limits, pulls, bands)
-  between = track.limits(causes, study.train, end, :until_next)
+  between = track.limits(causes, train, end, :until_next)
   List.filled_by(end + 1, front => {
     Segment {
       curve: curve[front],
@@ -101,7 +101,7 @@ spec fn is_explained(
 pub fn permitted_speeds(study: Study, bands: Bands) -> List<Permitted> {
   proved require rates_cover(study, bands)
 
-  spec whole_course = course_of(study, pulls_of(study), bands)
+  spec whole_course = course_of(causes_of(study), study.train, pulls_of(study), bands)
   claim result.size == line_end(study.slopes) + 1
 
   // Each speed is the highest from which a train can react, and then brake for all that's ahead.
@@ -131,10 +131,10 @@ pub fn permitted_speeds(study: Study, bands: Bands) -> List<Permitted> {
     if station.at < result.size { result[station.at].speed == 0 }
   }
 
-  course = course_of(study, pulls_of(study), bands)
+  causes = causes_of(study)
+  course = course_of(causes, study.train, pulls_of(study), bands)
   proof the_curve_keeps_to_each_limit(study, bands)
 
-  causes = causes_of(study)
   var speeds = List<Permitted>()
   for front in 0..course.size {
     invariant speeds.size == front

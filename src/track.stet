@@ -86,8 +86,10 @@ pub fn nearest_like(
     invariant nearest < causes.size and nearest_from == causes[nearest].from()
 
     if nearest_from <= front { break }
-    if other.speed() == speed
-        and other.from() < nearest_from
+
+    // This loop can be most of a run, and is quickest with the position tested first.
+    if other.from() < nearest_from
+        and other.speed() == speed
         and first <= other.last_front(train, end, :until_next) {
       nearest = id
       nearest_from = other.from()

@@ -28,7 +28,7 @@ spec fn is_settled(
 proof fn the_curve_keeps_to_each_limit(study: Study, bands: Bands) {
   require rates_cover(study, bands)
 
-  spec course = course_of(study, pulls_of(study), bands)
+  spec course = course_of(causes_of(study), study.train, pulls_of(study), bands)
 
   claim every here in course {
     here.curve.square <= braking.square_of(study.train.top_speed)
@@ -85,8 +85,8 @@ proof fn a_harder_line_allows_no_more(
     low_limits, high_limits, strong, weak, bands, front, shift,
   )
   reaction.a_higher_curve_is_safe_too(
-    course_of(hard, strong, bands)[front..],
-    course_of(easy, weak, bands)[front + shift..],
+    course_of(causes_of(hard), hard.train, strong, bands)[front..],
+    course_of(causes_of(easy), easy.train, weak, bands)[front + shift..],
     bands,
     hard.train.reaction,
   )
@@ -176,8 +176,8 @@ proof fn nothing_beyond_a_stop_matters(
     stop,
   )
   reaction.speeds_agree_until_a_stop(
-    course_of(one, pulls, bands)[front..],
-    course_of(other, pulls, bands)[front..],
+    course_of(causes_of(one), one.train, pulls, bands)[front..],
+    course_of(causes_of(other), other.train, pulls, bands)[front..],
     bands,
     one.train.reaction,
     stop - front,
@@ -196,8 +196,8 @@ proof fn the_cause_keeps_its_obstacle(
   require has_only(cause, study, alone), pulls.size == line_end(study.slopes) + 1
   require every pull in pulls { braking.holds(bands, pull) }
 
-  spec all = course_of(study, pulls, bands)
-  spec kept = course_of(alone, pulls, bands)
+  spec all = course_of(causes_of(study), study.train, pulls, bands)
+  spec kept = course_of(causes_of(alone), alone.train, pulls, bands)
 
   require is_cause(cause, met, front, all, causes_of(study), study.train)
 
@@ -222,8 +222,8 @@ proof fn the_cause_allows_no_more(
   require rates_cover(study, bands), has_only(permitted.cause, study, alone)
 
   spec pulls = pulls_of(study)
-  spec all = course_of(study, pulls, bands)
-  spec kept = course_of(alone, pulls, bands)
+  spec all = course_of(causes_of(study), study.train, pulls, bands)
+  spec kept = course_of(causes_of(alone), alone.train, pulls, bands)
   spec delay = study.train.reaction
 
   require is_explained(permitted, front, all, study, bands)
@@ -291,8 +291,8 @@ proof fn a_station_keeps_its_obstacle(
   require only_tightens(before, after, bands), index < after.stations.size
 
   spec pulls = pulls_of(before)
-  spec low = course_of(after, pulls, bands)
-  spec high = course_of(before, pulls, bands)
+  spec low = course_of(causes_of(after), after.train, pulls, bands)
+  spec high = course_of(causes_of(before), before.train, pulls, bands)
 
   require is_cause(index, met, front, low, causes_of(after), after.train)
 
@@ -328,8 +328,8 @@ proof fn a_station_stays_named(
   require only_tightens(before, after, bands), index < after.stations.size
 
   spec pulls = pulls_of(before)
-  spec low = course_of(after, pulls, bands)
-  spec high = course_of(before, pulls, bands)
+  spec low = course_of(causes_of(after), after.train, pulls, bands)
+  spec high = course_of(causes_of(before), before.train, pulls, bands)
   spec delay = before.train.reaction
 
   require is_explained(Permitted { speed: 0, cause: index }, front, low, after, bands)
