@@ -26,6 +26,18 @@ pub fn rows_in(printed: Str) -> List<Text> {
   printed.lines().filter(row => row.trim()[0].is_digit()).map(row => row.words().list().join(" "))
 }
 
+const readme: Str = embed "../README.md"
+const first_study: Str = embed "../examples/first.json"
+
+test "README.md shows its example's whole study and report" with scenarios {
+  arguments = "examples/first.json --step 200"
+  expect readme.contains("```json\n{first_study}```") and readme.contains("tmp/main {arguments}\n")
+  with_tool(() => {
+    scenarios.write_file("examples/first.json", first_study)
+    expect readme.contains("```text\n{run_command(arguments).stdout}```")
+  })
+}
+
 test "a study is read from a file or from standard input" with scenarios {
   with_tool(() => {
     outcome = run_command("riverside.json")
