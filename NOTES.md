@@ -38,17 +38,28 @@ These are the rules that neither SPEC.md nor README.md gives.
 - The train's top speed is a limit like any other. Downhill, the permitted speed is below a limit by
   what the train would gain before its delay ends or its rear clears that limit.
 - A permitted speed of 0 means that the train has to stand with its brakes on.
-- If a train 0.1 km/h faster would break no limit during its delay, the one that's named is the one
-  whose braking curve it would cross first. So of two that tie only once the speed is rounded, the
-  farther may be named.
+- During the delay, a train gains speed only while a descent is under it, and holds its speed
+  elsewhere. A limit counts only where it applies.
+- If limits give the same speed, the one that's named is the first that a train 0.1 km/h faster would
+  break during its delay, or else the one whose braking curve it would cross first. So of two that tie
+  only once the speed is rounded, the farther may be named.
+- Of equally low limits, the top speed is named first. Of others that a train would break together
+  during its delay, it's the one that its front reaches first. At one place, it's a station, and then
+  the first listed restriction. A limit wins an exact tie with the braking curve for a later one.
+- A tolerance above 0 is printed under the counts, before any warnings.
 
 ### Run times
-- A train hasn't moved if the permitted speed is 0 a metre after its start. So a run between stations
-  that are 1 m apart is always blocked.
-- A run that ends up to 10 m short of its station isn't marked. The next run still starts at the
-  station.
-- The crawl in a run's last 20 metres holds even in a restriction below 1 km/h, and covers all of a
-  run that's no longer than that.
+- The train's speed v at each next metre is the lower of the permitted speed and what it can reach
+  from its speed u a metre earlier, by v² = u² + 2a. That metre takes 2/(u + v) seconds.
+- A run ends at the first metre after its start where the permitted speed is 0. It's blocked unless
+  the second station is what's named there, and the train has moved. It hasn't if that's the very
+  next metre, so a run between stations that are 1 m apart is always blocked.
+- A run that ends up to 10 m short isn't marked, and each metre that it's short takes 3.6 s. The next
+  run still starts at the station.
+- The last 20 metres are counted back from the station, wherever the train stops. None takes over
+  3.6 s, even in a restriction below 1 km/h.
+- Change and Total go by the printed figures, so a blocked run has no change, and blocks its column's
+  total. `--step` changes no time, and the acceleration changes no permitted speed.
 - A run time whose exact sum is a whole number of tenths, or under 0.002 s short of one, may be
   printed as the next tenth.
 
@@ -59,11 +70,11 @@ These are the rules that neither SPEC.md nor README.md gives.
 - A study is refused for a number with too many decimal places, a field that isn't known, or a
   restriction that goes beyond the line. If it has both a misplaced station and a shared name, the
   complaint is about the misplaced one.
-- A study is refused if the train is faster than the rates go, or if the brakes can't hold a standing
-  train on the slope behind 0 m. Those come before a surveyed slope's refusal, which names the first.
-- Whether the brakes hold on a section goes by the new calculation's gravity and rounding, and not
-  the older module's.
-- A complaint numbers a list's entries from 0. If both `slopes` and `sections` have one that starts in
-  the wrong place, it's about the list that comes first in the file.
+- Once a study has been read, it's refused for the first of these: a train that's faster than the
+  rates go, and then brakes that can't hold on the slope behind 0 m, on a surveyed slope or on a
+  section. The first such slope or section is named. All go by the new calculation's gravity and
+  rounding.
+- A complaint about a gap or an overlap names the first entry that starts in the wrong place, counting
+  from 0. If both `slopes` and `sections` have one, it's about the list that comes first in the file.
 - Two names are one if they differ only in spacing, in how an accent was typed, or in characters that
   the report doesn't show. Capitals count, and so do letters of different alphabets that look alike.

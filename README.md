@@ -5,8 +5,8 @@ highest speed from which a train can still slow for each restriction and station
 that new speed beside the one from an older C module, and marks where it allows more or less. It can
 also time the runs between stations.
 
-**The braking rates are invented.** A study says nothing about a real train until you [put in the
-real ones](#putting-in-real-braking-rates).
+**The braking rates are invented.** A study says nothing about a real train until you
+[put in the real ones](#putting-in-real-braking-rates).
 
 ## Running a study
 
@@ -72,13 +72,14 @@ For review: every position where the new speed exceeds the old
 436  59.6  59.7    +0.1  before Quay
 ```
 
-A stretch is a run of positions with the same mark and the same causes, and its row gives the speeds
-at its two ends. Here the new calculation allows less after Curve, because the rear is still in it.
-It allows a little more at 435 and 436 m, because the older module takes that level track for a
-descent. examples/ has two longer studies.
+A stretch's row gives the speeds at its two ends. Here the new calculation allows less after Curve,
+while the rear is still in it. It allows more at 435 and 436 m, where the older module takes level
+track for a descent. examples/ has two longer studies.
 
 - `--step METRES` sets the distance between the rows of the speed profiles. It's 100 by default.
-- `--tolerance KMH` has [small differences](#small-differences) count as the same.
+- `--tolerance KMH` marks and counts a difference up to that size as the same, unless just one of
+  the speeds is 0. It's from 0 (the default) to 5, with up to one decimal place. **Every position
+  where the new speed exceeds the old is still listed for review.**
 - Give `-` in place of the file to read standard input.
 - If you move the program, keep tmp/main.foreign beside it.
 
@@ -103,10 +104,8 @@ one decimal place.
 - `stations` are optional. Each has a `name` and `at_m`, where the train's front stops. Each must be
   on the line, and beyond the one before it. No two stations or restrictions may share a name.
 
-A study is refused at the first slope or section that starts in the wrong place. It's also refused
-if the brakes can't hold a standing train on a slope or a section. With the invented rates, -112.1
-per mille passes and -112.2 doesn't. A section's refusal comes after every other, and says where the
-first such section starts.
+A study is refused if the brakes can't hold a standing train on a slope or a section. With the
+invented rates, -112.1 per mille passes and -112.2 doesn't.
 
 ## Putting in real braking rates
 
@@ -124,39 +123,10 @@ program checks this on every run.
 | Reaction delay | None                         | Runs on, and gains speed downhill |
 | Rounding       | To the nearest               | Toward the lower speed            |
 
-During the delay, a train gains speed only while a descent is under it, and holds its speed
-elsewhere. A limit counts only where it applies.
-
-### Stations and run times
-
-In both calculations, a station at or ahead of the front counts as a 0 km/h restriction that's
-listed before the others, and one behind it doesn't count. So the report never says "clearing Quay".
-A restriction still holds across a station, until the rear clears it.
-
-Given `acceleration_ms2` and at least two stations, the report times each run by both profiles. The
-acceleration changes no permitted speed, and `--step` changes no time.
-
-- The train starts at rest. Its speed v at each next metre is the lower of the permitted speed and
-  what it can reach from its speed u a metre earlier, by v² = u² + 2a. That metre takes 2/(u + v)
-  seconds.
-- The run ends at the first metre after its start where the permitted speed is 0, which downhill may
-  be short of the station. The train has arrived if it has moved, is at most 10 m short, and the
-  second station is what's named there. Otherwise the time reads `blocked`.
-- None of the last 20 metres before the station takes more than 3.6 s, which is a crawl at 1 km/h.
-  Each metre by which a train that has arrived is short of the station takes 3.6 s too.
-- Times are rounded up to 0.1 s. Change and Total go by the printed figures, so a blocked run has no
-  change, and blocks its column's total.
-
-### Small differences
-
-A position is marked and counted as the same if its two printed speeds differ by no more than
-`--tolerance`. That's from 0 to 5, with up to one decimal place, and is 0 by default. A tolerance
-above 0 is printed under the counts, before any warnings. Where just one of the speeds is 0, the
-position is more or less, whatever the tolerance.
-
-The tolerance changes only the marks and the counts, so a stretch may read "same" by up to -0.3.
-**Every position where the new speed exceeds the old is still listed for review,** so that list may
-have more rows than the count of "more".
+A station counts as a 0 km/h restriction until the front has passed it. Given an acceleration and at
+least two stations, the report times each run, from rest and within the permitted speeds. The last
+20 m are timed at no less than 1 km/h. A run reads `blocked` if the train has to stop for anything
+but the station, or more than 10 m short of it. NOTES.md has the exact rules.
 
 ## Limits
 
@@ -188,91 +158,67 @@ cautious train, which differs from a real one in two ways. **Either can withhold
 **Tightening a restriction can raise an old speed,** since the older module keeps its rounding. On
 the level, lowering one from 7.0 to 6.9 km/h raises the old speed 34 m before it from 31.7 to 31.8.
 
-NOTES.md has the finer rules.
-
 ## What's proved
 
-Everything in this section is proved for every study and table of rates that the program accepts.
-The proofs begin once a study has been read, and end before the report is put together.
+These hold for every study and table of rates that the program accepts. The proofs begin once a
+study has been read, and end before the report is put together.
 
 ### The new speeds
 
-- Each speed is the highest, in steps of 0.1 km/h, from which a train can run for the reaction delay
-  and then brake to keep every limit ahead. That's in a cautious model, which moves the train in
-  steps of at most a metre (`can_react` in src/reaction.stet and `can_brake` in src/braking.stet).
+- Each is the highest, in steps of 0.1 km/h, from which a train can run for the reaction delay and
+  then brake to keep every limit ahead. That's in a cautious model, which moves the train at most a
+  metre at a time (`can_react` in src/reaction.stet and `can_brake` in src/braking.stet).
 - Each step follows the equations of motion, except that a climb doesn't slow the train during the
-  delay. It's rounded toward the lower speed, by no more than a fixed amount, such as a microsecond.
-- No speed is above the train's top speed, or above a restriction that any part of the train is in.
-- The speed at each station is 0. Up to a station, each speed is the one that a 0 km/h restriction
-  there would give. Adding a station never raises a speed, and changes none beyond its own position.
-- Lowering, lengthening or adding restrictions never raises a speed, and nor do steeper descents.
-- Giving the slope behind 0 m never raises a speed, and changes none from a train's length onward.
-  Each speed is then the one that the line would get if it were surveyed from a train's length
-  earlier.
-
-### What's named for a new speed
-
-- The restriction or station that's named would give that speed with no others on the line. If the
-  top speed is named, a line with neither would.
-- If a train 0.1 km/h faster would break a limit during its delay, the first such limit is named,
-  rather than one that it would have to brake for later.
-- Of equally low limits at one place, the top speed is named first, then a station, and then the
-  first listed restriction. But of stations and restrictions that a train would break together
-  during its delay, the nearest is named. A limit also wins an exact tie with the braking curve for
-  a later one.
+  delay. It's rounded toward the lower speed, by no more than a fixed amount.
+- None is above the train's top speed, or above a restriction that any part of the train is in.
+- The speed at a station is 0, and those before it are what a 0 km/h restriction there would give. A
+  station changes none beyond itself.
+- Tighter or added restrictions, added stations and steeper descents never raise one.
+- Giving the slope behind 0 m never raises one, and changes none from a train's length onward. Each
+  is then what a survey from a train's length earlier would give.
+- What's named for a speed would give that speed with nothing else on the line. A limit that's
+  broken during the delay is named before one that's braked for, and ties go as NOTES.md says.
 
 ### The time of one run
 
-- A run is blocked exactly when the rule above says so. Otherwise its time is the sum of its metres'
-  times, with the crawl at its end, rounded up to 0.1 s. Each metre's speed is rounded down, by
-  under 0.00000000001 km/h, and its time up, by under a nanosecond.
-- Lowering, lengthening or adding restrictions never shortens a new run time, or unblocks one.
-- Making any slopes more downhill, or the one behind 0 m, never shortens a new run time. That says
-  nothing about a run that's blocked on either line.
+- A run is blocked exactly when its rule says so. Otherwise its time is the sum of its metres'
+  times, rounded up to 0.1 s. Each metre's speed is rounded down by under 0.00000000001 km/h, and
+  its time up by under a nanosecond.
+- Tighter or added restrictions never shorten or unblock a new run. Steeper descents never shorten
+  one, if it's blocked on neither line.
 
 ### The comparison, at any tolerance
 
-- Both calculations get the same study, and the new one gets the rates that the C module reports.
-  Their two profiles are compared the right way round.
-- No report is made of a study with a slope or a section on which the brakes can't hold a standing
-  train.
-- The stretches cover the line with no gap or overlap. Each one's mark is true at every position in
-  it, so a difference wider than the tolerance is never marked as the same. Nor is a position where
-  just one speed is 0.
-- A stretch names what each calculation named at every position in it, and rightly says whether the
-  train is before, at or clearing that.
-- The count of "same" is the number of positions whose speeds differ by no more than the tolerance,
-  leaving out those where just one is 0.
-- "By up to" is the widest difference among the positions that are searched, and the first if
-  several are equally wide.
-- The table for review has one row for each position where the new speed exceeds the old, in order
-  and with both speeds, and has no others.
-- The warning about the line's end is made exactly when no station is at the last metre and no
-  0 km/h restriction applies there.
+- Both calculations get the same study, the new one gets the rates that the C module reports, and
+  the two are compared the right way round.
+- No report is made if the brakes can't hold a standing train on a slope or a section.
+- The stretches cover the line with no gap or overlap. Each one's mark, and what it names, are true
+  at every position in it.
+- The count of "same" is exact, and "By up to" is the first of the widest differences that are
+  searched.
+- The table for review has just the positions where the new speed exceeds the old, in order and with
+  both speeds.
+- The warning about the line's end is made exactly when no stop applies at the last metre.
 
 ## What's only tested
 
-Nothing in this section is proved. Unless it says otherwise, each is tested on random studies.
+None of this is proved. It's tested on random studies, except where it says otherwise.
 
-- **The model matches the physics.** It's compared with exact curves, and with a cautious train
-  that's simulated in floating point. From the permitted speed, that train has to keep every limit
-  and stop at each station, with the invented rates and with random ones.
-- **Rounding costs at most 0.5 km/h in all,** as measured against the same train.
-- **The older module, and the C that calls it, are right.** Their speeds and causes are compared
-  with a plain version's.
-- **Stations act as 0 km/h restrictions up to themselves,** in both profiles and in what's named.
-- **The nearest of equal limits that give the same speed is named.** That's tested with the invented
-  rates and descents up to 30 per mille. On a descent that's stronger than the brakes, a farther one
-  may be named.
-- **A run time is never below the exact sum, and less than 0.11 s above it,** even over 1,000 km.
-- **The report puts each answer in its place.** Every printed number, name and warning is compared
-  with a plain version's. That covers the counts of "more" and "less", the positions that "By up to"
-  searches, picking out each run and adding up the times. The layout is tested on fixed examples.
-- **The marks and counts use the tolerance that you gave,** and it changes nothing else.
-- **A study is read rightly, and each refusal comes in its order and names the right thing.** That's
-  tested on fixed examples. Gaps, overlaps, misplaced stations, slopes that are too steep and bad
-  tables of rates are tested on random ones too.
-- **1,000 stations take at most twice as long as 1,000 restrictions,** on one line of 1,000 km.
+- The model matches the physics, and withholds at most 0.5 km/h in all. That's tested against exact
+  curves and a simulation of the cautious train, with the invented rates and with random ones.
+- The older module, and the C that passes it the study and reads its rates, agree with a plain
+  version.
+- Stations act as 0 km/h restrictions in the old speeds, and in what both calculations name.
+- The nearest of equal limits that give the same speed is named, with the invented rates and
+  descents up to 30 per mille. On a descent that's stronger than the brakes, a farther one may be
+  named.
+- A run time is never below the exact sum, and is less than 0.11 s above it, even over 1,000 km.
+- Every printed number, name and warning agrees with a plain version of the report. That covers the
+  counts of "more" and "less", the positions that "By up to" searches, and the table of run times.
+- The marks and counts use the tolerance that you gave, and it changes no other answer.
+- A study is read rightly, the refusals of a study or of the rates come in order and name the right
+  thing, and the report is laid out as shown. Most of those tests are fixed examples.
+- On one line of 1,000 km, 1,000 stations take at most twice as long as 1,000 restrictions.
 
 ## Working on it
 
