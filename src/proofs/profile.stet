@@ -45,8 +45,6 @@ proof fn the_curve_keeps_to_each_limit(study: Study, bands: Bands) {
   claim every station in study.stations {
     if station.at < course.size { course[station.at].curve.square == 0 }
   }
-
-  the_causes_are_of_both_kinds(study)
 }
 
 // It compares each position of `hard` with the one that's `shift` metres further along `easy`.
