@@ -52,8 +52,8 @@ These are the rules that neither SPEC.md nor README.md gives.
 - The train's speed v at each next metre is the lower of the permitted speed and what it can reach
   from its speed u a metre earlier, by v² = u² + 2a. That metre takes 2/(u + v) seconds.
 - A run ends at the first metre after its start where the permitted speed is 0. It's blocked unless
-  the second station is what's named there, and the train has moved. It hasn't if that's the very
-  next metre, so a run between stations that are 1 m apart is always blocked.
+  the second station is named there, is at most 10 m on, and the train has moved. It hasn't if it
+  stops at the very next metre, so a run between stations that are 1 m apart is always blocked.
 - A run that ends up to 10 m short isn't marked, and each metre that it's short takes 3.6 s. The next
   run still starts at the station.
 - The last 20 metres are counted back from the station, wherever the train stops. None takes over
